@@ -1,0 +1,80 @@
+// Lengths, points and boxes. Every length is a whole number of micrometers, so that the layout is
+// exact. The origin is at the top left, and y grows downward.
+
+pub const mm = 1000
+
+// 100 m is far beyond any quilt, and lets two lengths be multiplied in an Int.
+pub const max_length = 100_000 * mm
+
+pub type Length = Int where 0 <= it <= max_length
+
+pub data Point { x: Int, y: Int }
+pub data Extent { width: Int, height: Int }
+pub data Rect { left: Int, top: Int, right: Int, bottom: Int }
+
+pub fn Point.plus(self, other: Point) -> Point { Point { x: @x + other.x, y: @y + other.y } }
+
+pub fn Extent.fits_in(self, room: Extent) -> Bool {
+  @width <= room.width and @height <= room.height
+}
+
+pub fn Extent.swapped(self) -> Extent { Extent { width: @height, height: @width } }
+
+pub fn Rect.at(corner: Point, extent: Extent) -> Rect {
+  Rect {
+    left: corner.x,
+    top: corner.y,
+    right: corner.x + extent.width,
+    bottom: corner.y + extent.height,
+  }
+}
+
+// Returns the smallest box that holds all of the points.
+pub fn Rect.around(points: [Point]) -> Rect {
+  require not points.is_empty()
+
+  var box = Rect.at(points[0], Extent { width: 0, height: 0 })
+  for point in points {
+    box.left = min(box.left, point.x)
+    box.top = min(box.top, point.y)
+    box.right = max(box.right, point.x)
+    box.bottom = max(box.bottom, point.y)
+  }
+
+  box
+}
+
+pub fn Rect.extent(self) -> Extent { Extent { width: @right - @left, height: @bottom - @top } }
+
+pub fn Rect.inset(self, by: Int) -> Rect {
+  Rect { left: @left + by, top: @top + by, right: @right - by, bottom: @bottom - by }
+}
+
+pub fn Rect.encloses(self, other: Rect) -> Bool {
+  @left <= other.left and other.right <= @right and @top <= other.top and other.bottom <= @bottom
+}
+
+// Returns the length of the line that joins the points in order.
+pub fn line_length(points: [Point]) -> Int {
+  var length = 0.0
+  for i in 1..points.size {
+    length += F64(points[i].x - points[i - 1].x).hypot(F64(points[i].y - points[i - 1].y))
+  }
+
+  rounded(length)
+}
+
+pub fn rounded(length: F64) -> Int { length.round().to_int() else panic("a length is finite") }
+
+// Returns a length in millimeters, with no unit and no trailing zeros.
+pub fn in_mm(length: Int) -> Text { Millimeters.units(length).text().without_trailing_zeros() }
+
+pub type Millimeters = Decimal(3)
+
+pub fn Extent.text(self) -> Text { "{in_mm(@width)} x {in_mm(@height)} mm" }
+
+expect in_mm(12_500) == "12.5" and in_mm(-1) == "-0.001" and in_mm(100_000) == "100"
+expect line_length([Point { x: 0, y: 0 }, Point { x: 3, y: 4 }, Point { x: 3, y: 0 }]) == 9
+
+expect Rect.around([Point { x: 5, y: -1 }, Point { x: 2, y: 7 }])
+  == Rect { left: 2, top: -1, right: 5, bottom: 7 }
