@@ -1,0 +1,61 @@
+import ./geometry { Rect, line_length }
+
+fn corners(path: Str) -> List<List<(Int, Int)>> {
+  parse(path).map(line => line.map(point => (point.x, point.y)))
+}
+
+fn box(path: Str) -> Rect { Rect.around(parse(path)[0]) }
+
+fn is_near(length: Int, expected: Int) -> Bool { (length - expected).abs() <= 30 }
+
+fn mistake(path: Str) -> Text {
+  _ = parse(path) catch e { return "{e.column}: {e.message}" }
+  "none"
+}
+
+test "straight lines, absolute and relative" {
+  square = [[(1000, 1000), (3000, 1000), (3000, 3000), (1000, 3000), (1000, 1000)]]
+  expect "{corners("M1 1 H3 V3 L1,3 Z")}" == "{square}"
+  expect corners("m1 1 h2 v2 l-2 0 z") == corners("M1 1 3 1 3 3 1 3 1 1")
+  expect corners("M0 0l1.5.5-2-1e1") == corners("M0 0 L1.5 0.5 L-0.5 -9.5")
+}
+
+test "a move or a close starts a new line, and a lone move draws nothing" {
+  expect parse("M0 0 h1 m1 0 h1 M9 9").size == 2
+  expect corners("M5 5 h1 v1 z l-1 0")[1] == corners("M5 5 H4")[0]
+}
+
+test "curves have their true length and height" {
+  // This cubic is exactly 20 mm long. The parabola is 14.789 mm long.
+  expect is_near(line_length(parse("M0 0 C0 10 10 10 10 0")[0]), 20_000)
+  expect is_near(line_length(parse("M0 0 Q5 10 10 0")[0]), 14_789)
+  expect is_near(box("M0 0 Q5 10 10 0").bottom, 5000)
+}
+
+test "a smooth curve reflects only a handle of its own kind" {
+  expect parse("M0 0 C0 5 5 5 5 0 S10 -5 10 0") == parse("M0 0 C0 5 5 5 5 0 C5 -5 10 -5 10 0")
+  expect parse("M0 0 Q2 4 4 0 t4 0") == parse("M0 0 Q2 4 4 0 Q6 -4 8 0")
+  expect parse("M0 0 Q2 4 4 0 S8 4 8 0") == parse("M0 0 Q2 4 4 0 C4 0 8 4 8 0")
+}
+
+test "an arc's flags choose its side and its size" {
+  expect is_near(line_length(parse("M0 0 a10 10 0 0 1 20 0 a10 10 0 01-20 0")[0]), 62_832)
+  expect is_near(box("M0 0 A5 5 0 0 1 6 0").top, -1000)
+  expect is_near(box("M0 0 A5 5 0 1 1 6 0").top, -9000)
+  expect is_near(box("M0 0 A5 5 0 0 0 6 0").bottom, 1000)
+  expect is_near(box("M0 0 A5 5 0 1 0 6 0").bottom, 9000)
+  expect is_near(box("M0 0 A10 5 90 0 1 10 0").top, -10_000)
+  expect is_near(box("M0 0 A1 1 0 0 1 10 0").top, -5000)
+  expect parse("M0 0 A0 5 0 0 1 10 0") == parse("M0 0 H10")
+}
+
+test "a mistake is reported with its place" {
+  expect mistake("") == "1: a path has to start with M"
+  expect mistake("M1 1 L1 1") == "10: the path draws nothing"
+  expect mistake("M0 0 X1") == "6: X isn't a path command"
+  expect mistake("M0 0 L1") == "8: expected a number"
+  expect mistake("M0 0 h1 z 4") == "11: expected a command"
+  expect mistake("M0 0 A1 1 0 2 0 1 1") == "13: expected an arc's flag, 0 or 1"
+  expect mistake("M0 0 h1e9") == "7: this number is over 100 m"
+  expect mistake("M0 0 h1e5 h1") == "13: the path goes more than 100 m from its origin"
+}
