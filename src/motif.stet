@@ -1,0 +1,128 @@
+// A designer's motif, and the figures that are made from it by resizing and turning it.
+import ./footprint { Footprint, covers }
+import ./geometry { Extent, Point, Rect, rounded }
+import ./outline { Polyline }
+
+pub type Percent = Int where 1 <= it <= 1000
+pub type Degrees = Int where 0 <= it < 360
+
+pub data Limits { min: Percent = 100, max: Percent = 100 }
+  where min <= max, "has a min that's above its max"
+
+pub type Stretch = Limits where it.min <= 100 <= it.max, "has to include 100"
+
+// `thread` is a position in the design's list of threads.
+pub data Stroke { thread: Size, points: Polyline }
+
+pub type Strokes = List<Stroke> where not it.is_empty()
+
+// 1% of a motif's drawn width or height. The drawing's box is rounded up to a tenth of a
+// millimeter, so that every whole percentage of it is an exact length.
+type Hundredth = Int where it >= 1
+
+pub type Motif {
+  pub readonly name: Text,
+  pub readonly scale: Limits,     // its size, as a percentage of the drawing
+  pub readonly stretch: Stretch,  // its length along a border, as a percentage of that size
+  pub readonly is_upright: Bool,
+  pub readonly width_step: Hundredth,
+  pub readonly height_step: Hundredth,
+  strokes: Strokes,
+}
+
+pub fn Motif.new(
+  name: Str,
+  take strokes: Strokes,
+  scale: Limits,
+  stretch: Stretch,
+  is_upright: Bool,
+) -> Motif {
+  drawn = move_to_origin(edit strokes)
+  width_step = max(1, drawn.width.ceil_div(100))
+  height_step = max(1, drawn.height.ceil_div(100))
+  Motif { name, scale, stretch, is_upright, width_step, height_step, strokes }
+}
+
+// One dimension is within the limits of scale, and the other is in proportion to it, or within the
+// limits of stretch.
+pub spec fn allows(motif: Motif, size: Extent) -> Bool {
+  within_limits(motif, size.width, motif.width_step, size.height, motif.height_step)
+    or within_limits(motif, size.height, motif.height_step, size.width, motif.width_step)
+}
+
+spec fn within_limits(
+  motif: Motif,
+  along: Int,
+  along_step: Int,
+  across: Int,
+  across_step: Int,
+) -> Bool {
+  motif.scale.min * across_step <= across <= motif.scale.max * across_step
+    and motif.stretch.min * along_step * across <= 100 * along * across_step
+    and 100 * along * across_step <= motif.stretch.max * along_step * across
+}
+
+pub fn Motif.size_at(self, scale: Percent) -> Extent {
+  claim if @scale.min <= scale <= @scale.max { allows(self, result) }
+
+  Extent { width: @width_step * scale, height: @height_step * scale }
+}
+
+// Returns the allowed scale that's nearest to the one that's wanted.
+pub fn Motif.nearest_scale(self, wanted: Int) -> Percent { wanted.clamp(@scale.min, @scale.max) }
+
+// Returns the largest scale at which the motif fits in the room, whatever its limits are.
+pub fn Motif.scale_to_fit(self, room: Extent) -> Int {
+  min(room.width / @width_step, room.height / @height_step)
+}
+
+// A motif at one size and angle, with the top left of its box at the origin. Only a figure can be
+// put on the quilt.
+pub type Figure {
+  pub readonly motif: Motif,
+  pub readonly size: Extent,   // before it's turned
+  pub readonly turn: Degrees,  // clockwise
+  pub readonly strokes: Strokes,
+  pub readonly footprint: Footprint,
+}
+  claim allows(@motif, @size)
+  claim if @motif.is_upright { @turn == 0 }
+  claim every stroke in @strokes {
+    every point in stroke.points { covers(@footprint, point) }
+  }
+
+// An upright motif ignores `wanted_turn`.
+pub fn Figure.new(motif: Motif, size: Extent, wanted_turn: Degrees) -> Figure {
+  proved require allows(motif, size)
+
+  turn = if motif.is_upright { 0 } else { wanted_turn }
+  angle = F64(turn).to_radians()
+  (sine, cosine) = (angle.sin(), angle.cos())
+  var strokes = motif.strokes
+  change_points(edit strokes, point => {
+    x = F64(point.x * size.width / (100 * motif.width_step))
+    y = F64(point.y * size.height / (100 * motif.height_step))
+    Point { x: rounded(x * cosine - y * sine), y: rounded(x * sine + y * cosine) }
+  })
+
+  _ = move_to_origin(edit strokes)
+  footprint = Footprint.around(all_points(strokes))
+  Figure { motif, size, turn, strokes, footprint }
+}
+
+pub fn Figure.extent(self) -> Extent { @footprint.box().extent() }
+
+fn all_points(strokes: [Stroke]) -> List<Point> { strokes.flat_map(stroke => stroke.points) }
+
+fn change_points(edit strokes: [Stroke], change: fn(Point) -> Point) {
+  for edit stroke in strokes {
+    for edit point in stroke.points { point = change(point) }
+  }
+}
+
+// Returns the size of the strokes' box.
+fn move_to_origin(edit strokes: [Stroke]) -> Extent {
+  box = Rect.around(all_points(strokes))
+  change_points(edit strokes, point => Point { x: point.x - box.left, y: point.y - box.top })
+  box.extent()
+}
