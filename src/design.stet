@@ -1,0 +1,112 @@
+// Reads a design from its JSON file, and resolves the names in it. README.md describes the format.
+import json { Json }
+import ./geometry { Length, Millimeters, max_length, mm }
+import ./motif { Limits, Motif, Stretch, Stroke, Strokes }
+import ./outline
+import ./spacing { Leeway }
+
+pub data Design {
+  name: Text,
+  threads: List<Thread>,
+  margin: Length,         // the plain edge, for the hem
+  clearance: Length,      // the least room between a motif and the edges of its band or field
+  borders: List<Border>,  // from the outside in
+}
+
+pub data Thread { name: Text, color: Color }
+
+pub data Border { width: Length, motif: Motif, gap: Leeway, corner: Motif?, rail: Size? }
+
+pub type Color = Text where is_color(it), "has to be a color such as #b22222"
+
+fn is_color(text: Str) -> Bool {
+  text.size == 7 and text.starts_with("#") and text.bytes[1..].all(b => b.to_digit(16) is not none)
+}
+
+pub data Mistake { message: Text }
+
+type Distance = Millimeters where 0 <= it.units <= max_length, "has to be from 0 to 100000 mm"
+type Thickness = Millimeters where 0 < it.units <= max_length, "has to be over 0, up to 100000 mm"
+
+data DesignFile is Json {
+  name: Text,
+  threads: Map<Text, ThreadEntry>,
+  motifs: Map<Text, MotifEntry>,
+  margin: Distance = 15,
+  clearance: Thickness = 4,
+  borders: List<BorderEntry> = [],
+}
+
+data ThreadEntry { color: Color }
+
+data MotifEntry {
+  lines: Map<Text, Text>,  // path data for each thread
+  scale: Limits = Limits {},
+  stretch: Stretch = Limits {},
+  upright: Bool = false,
+}
+
+data BorderEntry { width: Thickness, motif: Text, gap: GapEntry, corner: Text?, rail: Text? }
+
+data GapEntry { min: Distance, max: Distance } where min <= max, "has a min that's above its max"
+
+pub fn parse(source: [u8]) -> Design fails Mistake {
+  file = json.decode_strict<DesignFile>(source) catch e { fail Mistake { message: "{e}" } }
+  threads = file.threads.map((name, entry) => Thread { name, color: entry.color })
+  var motifs = Map<Text, Motif>()
+  for name, entry in file.motifs { motifs[name] = read_motif(name, entry, threads) }
+
+  var borders = List<Border>()
+  for at, entry in file.borders {
+    borders.push(read_border("border {at + 1}", entry, motifs, threads))
+  }
+
+  Design {
+    name: file.name,
+    threads,
+    margin: file.margin.units,
+    clearance: file.clearance.units,
+    borders,
+  }
+}
+
+fn read_motif(name: Str, entry: MotifEntry, threads: [Thread]) -> Motif {
+  place = "motif \"{name}\""
+  var strokes = List<Stroke>()
+  for thread_name, path in entry.lines {
+    thread = find_thread(place, thread_name, threads)
+    lines = outline.parse(path) catch e {
+      fail Mistake { message: "{place}, thread \"{thread_name}\", column {e.column}: {e.message}" }
+    }
+
+    for points in take lines { strokes.push(Stroke { thread, points }) }
+  }
+
+  drawn = Strokes.of(strokes) else fail Mistake { message: "{place} has no lines" }
+  Motif(name, drawn, entry.scale, entry.stretch, entry.upright)
+}
+
+fn read_border(
+  place: Str,
+  entry: BorderEntry,
+  motifs: Map<Text, Motif>,
+  threads: [Thread],
+) -> Border {
+  (least, most) = (entry.gap.min.units, entry.gap.max.units)
+  Border {
+    width: entry.width.units,
+    motif: find_motif(place, entry.motif, motifs),
+    gap: Leeway { least, ideal: (least + most) / 2, most },
+    corner: if entry.corner is some(name) { find_motif(place, name, motifs) } else { none },
+    rail: if entry.rail is some(name) { find_thread(place, name, threads) } else { none },
+  }
+}
+
+fn find_thread(place: Str, name: Str, threads: [Thread]) -> Size {
+  threads.find_where(thread => thread.name == name)
+    else fail Mistake { message: "{place}: there's no thread named \"{name}\"" }
+}
+
+fn find_motif(place: Str, name: Str, motifs: Map<Text, Motif>) -> Motif {
+  motifs.get(name) else fail Mistake { message: "{place}: there's no motif named \"{name}\"" }
+}

@@ -1,0 +1,47 @@
+import ./samples { design_file }
+
+const one_border = `
+  "borders": [
+    {"width": 30.5, "motif": "flag", "gap": {"min": 2, "max": 7}, "corner": "tile", "rail": "blue"}
+  ]
+  `
+
+// Returns the message for the sample after one edit.
+fn mistake(from: Str, to: Str) -> Text {
+  _ = parse(design_file(one_border).replace(from, to)) catch e { return e.message }
+  "none"
+}
+
+test "names are resolved, and millimeters become micrometers" {
+  design = parse(design_file(one_border))
+  expect design.threads.map(thread => thread.name) == ["red", "blue"]
+  expect design.margin == 10_000 and design.clearance == 5000
+
+  border = design.borders[0]
+  expect border.width == 30_500 and border.rail == 1
+  expect border.gap == Leeway { least: 2000, ideal: 4500, most: 7000 }
+  expect border.motif.name == "flag" and border.motif.stretch == Limits { min: 80, max: 125 }
+  expect border.corner?.scale == Limits { min: 100, max: 100 }
+}
+
+test "a name that isn't defined is refused" {
+  expect mistake(`"motif": "flag"`, `"motif": "fig"`) == `border 1: there's no motif named "fig"`
+  expect mistake(`"rail": "blue"`, `"rail": "tan"`) == `border 1: there's no thread named "tan"`
+  expect mistake(`"red": "M0 0`, `"tan": "M0 0`) == `motif "tile": there's no thread named "tan"`
+}
+
+test "a bad outline is refused" {
+  expect mistake("h20 v20", "h20 v") == `motif "tile", thread "red", column 12: expected a number`
+  expect mistake(`"red": "M0 0 h20 v20 h-20 z"`, "") == `motif "tile" has no lines`
+}
+
+test "a misspelled limit is refused, and so is one that makes no sense" {
+  expect mistake("upright", "upwright")
+    == `"motifs.*": line 7: upwright isn't allowed here. Did you mean upright?`
+  expect mistake(`"min": 50`, `"min": 500`)
+    == `"motifs.*.scale, line 6": has a min that's above its max`
+  expect mistake(`"min": 80`, `"min": 101`) == `"motifs.*.stretch, line 6": has to include 100`
+  expect mistake(`"min": 2,`, `"min": 8,`) == `"borders[0].gap": has a min that's above its max`
+  expect mistake("30.5", "0") == `"borders[0].width": has to be over 0, up to 100000 mm`
+  expect mistake("#b22222", "red") == `"threads.*.color, line 2": has to be a color such as #b22222`
+}
