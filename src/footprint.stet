@@ -2,7 +2,7 @@
 // or at 45 degrees. It hugs a round or a slanting motif much more closely than a box does.
 import ./geometry { Point, Rect }
 
-pub data Span { low: Int, high: Int }
+pub data Span { low: Int, high: Int } where low <= high
 
 // The ranges of x, y, x + y and x - y.
 pub data Footprint { x: Span, y: Span, sum: Span, difference: Span }
@@ -95,8 +95,7 @@ pub fn Footprint.overlaps(self, other: Footprint) -> Bool {
 }
 
 fn Span.include(edit self, value: Int) {
-  @low = min(@low, value)
-  @high = max(@high, value)
+  self = Span { low: min(@low, value), high: max(@high, value) }
 }
 
 fn Span.moved(self, by: Int) -> Span { Span { low: @low + by, high: @high + by } }

@@ -1,0 +1,135 @@
+// The quilt's surface, and the motifs that have been placed on it. It refuses any motif that would
+// overlap another or leave the quilt, so the code that chooses positions can't cause either.
+import ./footprint { Footprint, Span, apart }
+import ./geometry { Extent, Point, Rect, mm }
+import ./motif { Figure }
+
+// One copy of a figure. `figure` is a position in the cloth's list, and `at` is its box's top left.
+pub data Piece { figure: Size, at: Point, footprint: Footprint }
+
+// The side of the squares by which pieces are indexed, so that only neighbors are compared.
+const cell_size = 40 * mm
+
+// The pieces that reach each square, by its column and row.
+type Cells = Map<(Int, Int), List<Size>>
+
+pub type Cloth {
+  pub readonly bounds: Rect,
+  pub readonly figures: List<Figure> = [],
+  pub readonly pieces: List<Piece> = [],
+  cells: Cells = Map(),
+}
+  claim every i in 0..@pieces.size {
+    every j in 0..i { apart(@pieces[i].footprint, @pieces[j].footprint) }
+  }
+  claim every piece in @pieces { @bounds.encloses(piece.footprint.box()) }
+  claim every piece in @pieces {
+    piece.figure < @figures.size
+      and piece.footprint == @figures[piece.figure].footprint.moved(piece.at)
+  }
+  claim every i, piece in @pieces { is_indexed(@cells, i, piece.footprint) }
+
+spec fn is_indexed(cells: Cells, piece: Int, footprint: Footprint) -> Bool {
+  every column in cell(footprint.x.low)..=cell(footprint.x.high) {
+    every row in cell(footprint.y.low)..=cell(footprint.y.high) { lists(cells, column, row, piece) }
+  }
+}
+
+spec fn lists(cells: Cells, column: Int, row: Int, piece: Int) -> Bool {
+  cells.get((column, row)) is some(listed) and any each in listed { each == piece }
+}
+
+fn cell(position: Int) -> Int { position / cell_size }
+
+pub fn Cloth.new(size: Extent) -> Cloth { Cloth { bounds: Rect.at(Point { x: 0, y: 0 }, size) } }
+
+// Returns the number by which the figure can be placed.
+pub fn Cloth.add_figure(edit self, take figure: Figure) -> Size {
+  @figures.push(figure)
+  @figures.size - 1
+}
+
+// Places a figure if it would be on the quilt, and at least `distance` from every other.
+pub fn Cloth.try_place(edit self, figure: Size, at: Point, distance: Size) -> Bool {
+  claim @pieces.size == (old @pieces).size + if result { 1 } else { 0 }
+
+  footprint = @figures[figure].footprint.moved(at)
+  if not @bounds.encloses(footprint.box()) or not @is_free(footprint.grown(distance)) {
+    return false
+  }
+
+  index(edit @cells, @pieces.size, footprint)
+  @pieces.push(Piece { figure, at, footprint })
+  true
+}
+
+// Places a figure in a space that the caller has set aside for it.
+pub fn Cloth.place(edit self, figure: Size, at: Point) {
+  if not @try_place(figure, at, 0) { panic("the space that was set aside for a motif is free") }
+}
+
+fn Cloth.is_free(self, footprint: Footprint) -> Bool {
+  claim if result {
+    every piece in @pieces { apart(footprint, piece.footprint) }
+  }
+
+  for column in cell(footprint.x.low)..cell(footprint.x.high) + 1 {
+    invariant every piece in @pieces {
+      apart(footprint, piece.footprint) or meeting_cell(footprint.x, piece.footprint.x) >= column
+    }
+
+    for row in cell(footprint.y.low)..cell(footprint.y.high) + 1 {
+      invariant every piece in @pieces {
+        apart(footprint, piece.footprint)
+          or meeting_cell(footprint.x, piece.footprint.x) != column
+          or meeting_cell(footprint.y, piece.footprint.y) >= row
+      }
+
+      prove every i, piece in @pieces {
+        apart(footprint, piece.footprint)
+          or meeting_cell(footprint.x, piece.footprint.x) != column
+          or meeting_cell(footprint.y, piece.footprint.y) != row
+          or lists(@cells, column, row, i)
+      }
+
+      listed = @cells.get((column, row)) else continue
+      if listed.any(piece => footprint.overlaps(@pieces[piece].footprint)) { return false }
+    }
+  }
+
+  true
+}
+
+// Two spans that overlap both reach this cell.
+spec fn meeting_cell(a: Span, b: Span) -> Int { cell(max(a.low, b.low)) }
+
+fn index(edit cells: Cells, piece: Size, footprint: Footprint) {
+  claim is_indexed(cells, piece, footprint), keeps_entries(old cells, cells)
+
+  for column in cell(footprint.x.low)..cell(footprint.x.high) + 1 {
+    invariant keeps_entries(old cells, cells)
+    invariant every done in cell(footprint.x.low)..column {
+      every row in cell(footprint.y.low)..=cell(footprint.y.high) { lists(cells, done, row, piece) }
+    }
+
+    spec before = cells
+    for row in cell(footprint.y.low)..cell(footprint.y.high) + 1 {
+      invariant keeps_entries(before, cells)
+      invariant every done in cell(footprint.y.low)..row { lists(cells, column, done, piece) }
+
+      add_entry(edit cells, column, row, piece)
+    }
+  }
+}
+
+fn add_entry(edit cells: Cells, column: Int, row: Int, piece: Size) {
+  claim lists(cells, column, row, piece), keeps_entries(old cells, cells)
+
+  cells.get_or_insert((column, row), []).push(piece)
+}
+
+spec fn keeps_entries(before: Cells, after: Cells) -> Bool {
+  every column: Int, row: Int, piece: Int {
+    if lists(before, column, row, piece) { lists(after, column, row, piece) }
+  }
+}
