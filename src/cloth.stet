@@ -63,9 +63,10 @@ pub fn Cloth.try_place(edit self, figure: Size, at: Point, distance: Size) -> Bo
   true
 }
 
-// Places a figure in a space that the caller has set aside for it.
-pub fn Cloth.place(edit self, figure: Size, at: Point) {
-  if not @try_place(figure, at, 0) { panic("the space that was set aside for a motif is free") }
+// Places a figure in the middle of a space that the caller has set aside for it.
+pub fn Cloth.place_centered(edit self, figure: Size, space: Rect) {
+  box = space.centered(@figures[figure].extent())
+  if not @try_place(figure, box.top_left(), 0) { panic("a space that was set aside is free") }
 }
 
 fn Cloth.is_free(self, footprint: Footprint) -> Bool {

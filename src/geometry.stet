@@ -46,6 +46,15 @@ pub fn Rect.around(points: [Point]) -> Rect {
 
 pub fn Rect.extent(self) -> Extent { Extent { width: @right - @left, height: @bottom - @top } }
 
+pub fn Rect.top_left(self) -> Point { Point { x: @left, y: @top } }
+
+// Returns a box of this size in the middle of this one.
+pub fn Rect.centered(self, size: Extent) -> Rect {
+  x = @left + (@right - @left - size.width) / 2
+  y = @top + (@bottom - @top - size.height) / 2
+  Rect.at(Point { x, y }, size)
+}
+
 pub fn Rect.inset(self, by: Int) -> Rect {
   Rect { left: @left + by, top: @top + by, right: @right - by, bottom: @bottom - by }
 }

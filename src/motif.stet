@@ -50,7 +50,7 @@ pub spec fn allows(motif: Motif, size: Extent) -> Bool {
     or within_limits(motif, size.height, motif.height_step, size.width, motif.width_step)
 }
 
-spec fn within_limits(
+pub spec fn within_limits(
   motif: Motif,
   along: Int,
   along_step: Int,
@@ -60,6 +60,20 @@ spec fn within_limits(
   motif.scale.min * across_step <= across <= motif.scale.max * across_step
     and motif.stretch.min * along_step * across <= 100 * along * across_step
     and 100 * along * across_step <= motif.stretch.max * along_step * across
+}
+
+pub proof fn stretch_is_allowed(
+  motif: Motif,
+  scale: Int,
+  along: Int,
+  along_step: Int,
+  across_step: Int,
+) {
+  require motif.scale.min <= scale <= motif.scale.max, across_step >= 1
+  require along_step * scale * motif.stretch.min
+    <= 100 * along
+    <= along_step * scale * motif.stretch.max
+  claim within_limits(motif, along, along_step, across_step * scale, across_step)
 }
 
 pub fn Motif.size_at(self, scale: Percent) -> Extent {

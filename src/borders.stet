@@ -1,0 +1,161 @@
+// Lays out one border: a square at each corner, and a run of whole motifs along each side between
+// them. Motifs turn with the border, so that their tops face outward.
+import ./cloth { Cloth }
+import ./design { Border }
+import ./geometry { Extent, Length, Point, Rect, in_mm }
+import ./motif { Degrees, Figure, Motif, Percent, allows, stretch_is_allowed }
+import ./spacing { Leeway, Run, fills, fit_run }
+
+// Opposite sides share one run, and all four share one scale.
+pub data Fit { scale: Percent, horizontal: Run, vertical: Run }
+
+// Why a design can't be made at this size.
+pub data Misfit { message: Text }
+
+// Places the border's motifs in the band that's just inside `outer`.
+pub fn place_border(edit cloth: Cloth, border: Border, outer: Rect, clearance: Length) -> Fit {
+  sides = outer.inset(border.width).extent()
+  if min(sides.width, sides.height) <= 0 {
+    fail Misfit { message: "the quilt is too small to hold it" }
+  }
+
+  room = border.width - 2 * clearance
+  fit = fit_sides(border, sides.width, sides.height, room)
+  place_horizontal(edit cloth, border, outer, fit)
+  place_vertical(edit cloth, border, outer, fit)
+  if border.corner is some(corner) { place_corners(edit cloth, corner, outer, border.width, room) }
+  fit
+}
+
+// Uses the largest scale that suits the band and all four sides.
+fn fit_sides(border: Border, width: Length, height: Length, room: Int) -> Fit {
+  claim if succeeds {
+    fills_side(border, result.scale, result.horizontal, width, border.motif.width_step)
+      and fills_side(border, result.scale, result.vertical, height, vertical_steps(border.motif).0)
+      and allows(border.motif, horizontal_size(border.motif, result))
+      and allows(border.motif, vertical_size(border.motif, result))
+  }
+
+  motif = border.motif
+  (along_step, across_step) = vertical_steps(motif)
+  thickest_step = max(motif.height_step, across_step)
+  largest = min(room / thickest_step, motif.scale.max)
+  if largest < motif.scale.min { fail too_wide(motif, thickest_step, room) }
+
+  for scale in reverse motif.scale.min..largest + 1 {
+    horizontal = fit_run(width, leeway(motif, motif.width_step, scale), border.gap) else continue
+    vertical = fit_run(height, leeway(motif, along_step, scale), border.gap) else continue
+    proof stretch_is_allowed(motif, scale, horizontal.length, motif.width_step, motif.height_step)
+    proof stretch_is_allowed(motif, scale, vertical.length, along_step, across_step)
+    return Fit { scale, horizontal, vertical }
+  }
+
+  sides = "{in_mm(width)} and {in_mm(height)} mm"
+  fail Misfit {
+    message: "whole repeats of \"{motif.name}\" can't fill sides of {sides}. "
+      + "Change the size, or widen the limits on its gap, stretch or scale",
+  }
+}
+
+spec fn fills_side(border: Border, scale: Percent, run: Run, side: Int, step: Int) -> Bool {
+  fills(run, side, leeway(border.motif, step, scale), border.gap)
+}
+
+fn too_wide(motif: Motif, across_step: Int, room: Int) -> Misfit {
+  needed = in_mm(across_step * motif.scale.min - room)
+  Misfit { message: "it has to be {needed} mm wider to hold \"{motif.name}\"" }
+}
+
+// The lengths to which a dimension may be stretched. Both ends are rounded inward.
+fn leeway(motif: Motif, step: Int, scale: Percent) -> Leeway {
+  ideal = step * scale
+  Leeway {
+    least: (ideal * motif.stretch.min).ceil_div(100),
+    ideal,
+    most: ideal * motif.stretch.max / 100,
+  }
+}
+
+// Returns the motif's steps along and across the left and right sides, where an upright one is
+// stacked.
+fn vertical_steps(motif: Motif) -> (Int, Int) {
+  if motif.is_upright {
+    (motif.height_step, motif.width_step)
+  } else {
+    (motif.width_step, motif.height_step)
+  }
+}
+
+fn horizontal_size(motif: Motif, fit: Fit) -> Extent {
+  Extent { ..motif.size_at(fit.scale), width: fit.horizontal.length }
+}
+
+fn vertical_size(motif: Motif, fit: Fit) -> Extent {
+  size = motif.size_at(fit.scale)
+  length = fit.vertical.length
+  if motif.is_upright {
+    Extent { ..size, height: length }
+  } else {
+    Extent { ..size, width: length }
+  }
+}
+
+fn place_horizontal(edit cloth: Cloth, border: Border, outer: Rect, fit: Fit) {
+  proved require allows(border.motif, horizontal_size(border.motif, fit))
+
+  inner = outer.inset(border.width)
+  for (turn, top) in [(0, outer.top), (180, inner.bottom)] {
+    figure = cloth.add_figure(Figure(border.motif, horizontal_size(border.motif, fit), turn))
+    slot = Extent { width: fit.horizontal.pitch(), height: border.width }
+    for x in slot_starts(fit.horizontal, inner.left, inner.right) {
+      cloth.place_centered(figure, Rect.at(Point { x, y: top }, slot))
+    }
+  }
+}
+
+fn place_vertical(edit cloth: Cloth, border: Border, outer: Rect, fit: Fit) {
+  proved require allows(border.motif, vertical_size(border.motif, fit))
+
+  inner = outer.inset(border.width)
+  for (turn, left) in [(270, outer.left), (90, inner.right)] {
+    figure = cloth.add_figure(Figure(border.motif, vertical_size(border.motif, fit), turn))
+    slot = Extent { width: border.width, height: fit.vertical.pitch() }
+    for y in slot_starts(fit.vertical, inner.top, inner.bottom) {
+      cloth.place_centered(figure, Rect.at(Point { x: left, y }, slot))
+    }
+  }
+}
+
+// The few micrometers that the run leaves over are shared between its ends.
+fn slot_starts(run: Run, from: Int, to: Int) -> List<Int> {
+  first = from + (to - from - run.count * run.pitch()) / 2
+  List.filled_by(run.count, i => first + i * run.pitch())
+}
+
+fn place_corners(edit cloth: Cloth, motif: Motif, outer: Rect, width: Length, room: Int) {
+  largest = motif.scale_to_fit(Extent { width: room, height: room })
+  if largest < motif.scale.min {
+    fail too_wide(motif, max(motif.width_step, motif.height_step), room)
+  }
+
+  for corner in Corner.all {
+    figure =
+      cloth.add_figure(Figure(motif, motif.size_at(motif.nearest_scale(largest)), corner.turn))
+    cloth.place_centered(figure, corner.of(outer, Extent { width, height: width }))
+  }
+}
+
+// A corner motif is drawn for the top left, and turned for the others.
+pub table Corner | turn: Degrees | is_left: Bool | is_top: Bool {
+  top_left       | 0             | true          | true
+  top_right      | 90            | false         | true
+  bottom_right   | 180           | false         | false
+  bottom_left    | 270           | true          | false
+}
+
+// Returns a box of this size that's tucked into this corner of `outer`.
+pub fn Corner.of(self, outer: Rect, size: Extent) -> Rect {
+  x = if @is_left { outer.left } else { outer.right - size.width }
+  y = if @is_top { outer.top } else { outer.bottom - size.height }
+  Rect.at(Point { x, y }, size)
+}

@@ -1,0 +1,44 @@
+// Fits a whole design to a quilt, from the outside in.
+import ./borders { Fit, Misfit, place_border }
+import ./cloth { Cloth }
+import ./design { Design }
+import ./geometry { Extent, Point, Rect }
+import ./motif { Stroke }
+
+pub data Layout {
+  cloth: Cloth,
+  rails: List<Stroke>,  // the lines along the borders' edges, in the quilt's coordinates
+  fits: List<Fit>,      // one for each border
+}
+
+pub fn lay_out(design: Design, size: Extent) -> Layout {
+  var cloth = Cloth(size), rails = List<Stroke>(), fits = List<Fit>()
+  var outer = cloth.bounds.inset(design.margin)
+  if min(size.width, size.height) <= 2 * design.margin {
+    fail Misfit { message: "the margin takes up the whole quilt" }
+  }
+
+  for at, border in design.borders {
+    fit = place_border(edit cloth, border, outer, design.clearance) catch e {
+      fail Misfit { message: "border {at + 1}: {e.message}" }
+    }
+
+    fits.push(fit)
+    inner = outer.inset(border.width)
+    if border.rail is some(thread) {
+      // Where two railed borders meet, the line between them is stitched only once.
+      if at == 0 or design.borders[at - 1].rail is none { rails.push(rail(outer, thread)) }
+      rails.push(rail(inner, thread))
+    }
+
+    outer = inner
+  }
+
+  Layout { cloth, rails, fits }
+}
+
+fn rail(edge: Rect, thread: Size) -> Stroke {
+  Rect { left, top, right, bottom } = edge
+  corners = [(left, top), (right, top), (right, bottom), (left, bottom), (left, top)]
+  Stroke { thread, points: corners.map(((x, y)) => Point { x, y }) }
+}

@@ -1,0 +1,81 @@
+import ./geometry { mm }
+import ./samples { sample }
+
+fn laid_out(members: Str, width: Int, height: Int) -> Layout {
+  lay_out(sample(members), Extent { width: width * mm, height: height * mm })
+}
+
+fn misfit(members: Str, width: Int, height: Int) -> Text {
+  _ = laid_out(members, width, height) catch Misfit(e) { return e.message }
+  "none"
+}
+
+// Describes each piece as "left,top widthxheight turn", in millimeters and degrees.
+fn pieces(layout: Layout) -> List<Text> {
+  layout.cloth.pieces.map(piece => {
+    figure = layout.cloth.figures[piece.figure]
+    [x, y, width, height] = [
+      piece.at.x,
+      piece.at.y,
+      figure.extent().width,
+      figure.extent().height,
+    ].map(length => geometry.in_mm(length)) else panic("there are four")
+    "{x},{y} {width}x{height} {figure.turn}"
+  })
+}
+
+fn border(width: Int, motif: Str, min_gap: Int, max_gap: Int, more: Str = "") -> Text {
+  gap = `"gap": {"min": ` + "{min_gap}, \"max\": {max_gap}}"
+  "\{\"width\": {width}, \"motif\": \"{motif}\", {gap}{more}}"
+}
+
+fn borders(entries: [Text]) -> Text { "\"borders\": [{entries.join(", ")}]" }
+
+test "motifs face outward, and are stretched to meet the corner squares" {
+  layout = laid_out(borders([border(30, "flag", 0, 0, `, "corner": "flag"`)]), 146, 107)
+  expect pieces(layout) == [
+    "40,15 33x20 0",
+    "73,15 33x20 0",
+    "40,72 33x20 180",
+    "73,72 33x20 180",
+    "15,40 20x27 270",
+    "111,40 20x27 90",
+    "15.1,18.4 19.8x13.2 0",
+    "114.4,15.1 13.2x19.8 90",
+    "111.1,75.4 19.8x13.2 180",
+    "18.4,72.1 13.2x19.8 270",
+  ]
+}
+
+test "an upright motif stands the same way on every side and corner" {
+  layout = laid_out(borders([border(50, "tree", 10, 10, `, "corner": "tree"`)]), 150, 174)
+  expect pieces(layout) == [
+    "65,15 20x40 0", "65,119 20x40 0", "25,65 20x44 0", "105,65 20x44 0",
+    "25,15 20x40 0", "105,15 20x40 0", "105,119 20x40 0", "25,119 20x40 0",
+  ]
+}
+
+test "a motif shrinks within its limits if that's the only way to fill the sides" {
+  layout = laid_out(borders([border(50, "gem", 0, 0)]), 210, 180)
+  expect layout.fits[0].scale == 75
+  expect layout.fits[0].horizontal.count == 3 and layout.fits[0].vertical.count == 2
+}
+
+test "a rail that two borders share is drawn once" {
+  railed = ["red", "blue"].map(thread => border(30, "tile", 0, 20, ", \"rail\": \"{thread}\""))
+  layout = laid_out(borders([railed[0], railed[1], border(30, "tile", 0, 20), railed[1]]), 500, 500)
+  expect layout.rails.map(rail => (rail.thread, rail.points[0].x / mm))
+    == [(0, 10), (0, 40), (1, 70), (1, 100), (1, 130)]
+}
+
+test "a design that can't fit is refused with the reason" {
+  tiles = border(30, "tile", 0, 0)
+  expect misfit(borders([]), 20, 500) == "the margin takes up the whole quilt"
+  expect misfit(borders([tiles, tiles]), 140, 500) == "border 2: the quilt is too small to hold it"
+  expect misfit(borders([border(8, "tile", 0, 0)]), 500, 500)
+    == `border 1: it has to be 22 mm wider to hold "tile"`
+  expect misfit(borders([border(25, "flag", 0, 9, `, "corner": "tile"`)]), 500, 500)
+    == `border 1: it has to be 5 mm wider to hold "tile"`
+  expect misfit(borders([tiles]), 500, 510)
+    .starts_with(`border 1: whole repeats of "tile" can't fill sides of 420 and 430 mm.`)
+}
