@@ -1,0 +1,32 @@
+// The summary that's printed for the workshop.
+import unicode
+import ./design { Design }
+import ./geometry { mm }
+import ./layout { Layout }
+import ./spacing { Run }
+
+pub fn summary(design: Design, layout: Layout) -> Text {
+  var sections: List<Text> = [
+    unicode.format_table([[design.name + ", " + layout.cloth.bounds.extent().text()]], []),
+  ]
+  if not design.borders.is_empty() { sections.push(border_table(design, layout)) }
+  sections.join("\n")
+}
+
+fn border_table(design: Design, layout: Layout) -> Text {
+  var rows: List<List<Text>> = [["Border", "Motif", "Scale", "Sides", "Repeats", "Length", "Gap"]]
+  for at, fit in layout.fits {
+    heading: List<Text> = ["{at + 1}", design.borders[at].motif.name, "{fit.scale}%"]
+    blank: List<Text> = ["", "", ""]
+    rows.push(heading + run_cells("top, bottom", fit.horizontal))
+    rows.push(blank + run_cells("left, right", fit.vertical))
+  }
+
+  unicode.format_table(rows, [:left, :left, :right, :left, :right, :right, :right])
+}
+
+fn run_cells(sides: Str, run: Run) -> List<Text> {
+  [sides, "{run.count}", to_tenths(run.length), to_tenths(run.gap)]
+}
+
+fn to_tenths(length: Int) -> Text { "{(F64(length) / F64(mm)).to_fixed(1)} mm" }
