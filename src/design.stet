@@ -11,11 +11,18 @@ pub data Design {
   margin: Length,         // the plain edge, for the hem
   clearance: Length,      // the least room between a motif and the edges of its band or field
   borders: List<Border>,  // from the outside in
+  center: Feature?,
+  corners: Feature?,
 }
 
 pub data Thread { name: Text, color: Color }
 
 pub data Border { width: Length, motif: Motif, gap: Leeway, corner: Motif?, rail: Size? }
+
+// `share` is the size that's wanted, as a percentage of the field's shorter side.
+pub data Feature { motif: Motif, share: Share }
+
+type Share = Int where 1 <= it <= 100
 
 pub type Color = Text where is_color(it), "has to be a color such as #b22222"
 
@@ -35,6 +42,8 @@ data DesignFile is Json {
   margin: Distance = 15,
   clearance: Thickness = 4,
   borders: List<BorderEntry> = [],
+  center: FeatureEntry?,
+  corners: FeatureEntry?,
 }
 
 data ThreadEntry { color: Color }
@@ -47,6 +56,8 @@ data MotifEntry {
 }
 
 data BorderEntry { width: Thickness, motif: Text, gap: GapEntry, corner: Text?, rail: Text? }
+
+data FeatureEntry { motif: Text, share: Share }
 
 data GapEntry { min: Distance, max: Distance } where min <= max, "has a min that's above its max"
 
@@ -67,6 +78,8 @@ pub fn parse(source: [u8]) -> Design fails Mistake {
     margin: file.margin.units,
     clearance: file.clearance.units,
     borders,
+    center: read_feature("center", file.center, motifs),
+    corners: read_feature("corners", file.corners, motifs),
   }
 }
 
@@ -100,6 +113,11 @@ fn read_border(
     corner: if entry.corner is some(name) { find_motif(place, name, motifs) } else { none },
     rail: if entry.rail is some(name) { find_thread(place, name, threads) } else { none },
   }
+}
+
+fn read_feature(place: Str, entry: FeatureEntry?, motifs: Map<Text, Motif>) -> Feature? {
+  given = try entry
+  Feature { motif: find_motif(place, given.motif, motifs), share: given.share }
 }
 
 fn find_thread(place: Str, name: Str, threads: [Thread]) -> Size {

@@ -2,6 +2,7 @@
 import ./borders { Fit, Misfit, place_border }
 import ./cloth { Cloth }
 import ./design { Design }
+import ./field { FieldFit, place_features }
 import ./geometry { Extent, Point, Rect }
 import ./motif { Stroke }
 
@@ -9,6 +10,7 @@ pub data Layout {
   cloth: Cloth,
   rails: List<Stroke>,  // the lines along the borders' edges, in the quilt's coordinates
   fits: List<Fit>,      // one for each border
+  field: FieldFit,
 }
 
 pub fn lay_out(design: Design, size: Extent) -> Layout {
@@ -34,7 +36,9 @@ pub fn lay_out(design: Design, size: Extent) -> Layout {
     outer = inner
   }
 
-  Layout { cloth, rails, fits }
+  ground = outer.inset(design.clearance)
+  field = place_features(edit cloth, design, ground)
+  Layout { cloth, rails, fits, field }
 }
 
 fn rail(edge: Rect, thread: Size) -> Stroke {

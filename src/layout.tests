@@ -79,3 +79,26 @@ test "a design that can't fit is refused with the reason" {
   expect misfit(borders([tiles]), 500, 510)
     .starts_with(`border 1: whole repeats of "tile" can't fill sides of 420 and 430 mm.`)
 }
+
+const features =
+  `"center": {"motif": "gem", "share": 50}, "corners": {"motif": "flag", "share": 15}`
+
+test "the center and corners take their shares of the field" {
+  expect pieces(laid_out(features, 430, 630)) == [
+    "115,215 200x200 0", "15,15 60x40 0", "375,15 40x60 90", "355,575 60x40 180",
+    "15,555 40x60 270",
+  ]
+}
+
+test "the center and corners stop growing at their limits" {
+  expect laid_out(features, 3000, 3000).field == FieldFit { center: 1000, corners: 400 }
+}
+
+test "a center and corners that would collide shrink together" {
+  crowded = `"center": {"motif": "gem", "share": 100}, "corners": {"motif": "gem", "share": 60}`
+
+  // Along a diagonal, the center's half width and a corner's 1.5 widths have to fit in 192.9 mm.
+  expect laid_out(crowded, 230, 230).field == FieldFit { center: 340, corners: 204 }
+  expect misfit(features, 50, 50)
+    == "the field is too small for the center and corners at their least scale"
+}

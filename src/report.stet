@@ -10,7 +10,8 @@ pub fn summary(design: Design, layout: Layout) -> Text {
     unicode.format_table([[design.name + ", " + layout.cloth.bounds.extent().text()]], []),
   ]
   if not design.borders.is_empty() { sections.push(border_table(design, layout)) }
-  sections.join("\n")
+  sections.push(field_table(design, layout))
+  sections.filter(section => not section.is_empty()).join("\n")
 }
 
 fn border_table(design: Design, layout: Layout) -> Text {
@@ -23,6 +24,19 @@ fn border_table(design: Design, layout: Layout) -> Text {
   }
 
   unicode.format_table(rows, [:left, :left, :right, :left, :right, :right, :right])
+}
+
+fn field_table(design: Design, layout: Layout) -> Text {
+  var rows: List<List<Text>> = [["Field", "Motif", "Scale", "Count"]]
+  if design.center is some(center) and layout.field.center is some(scale) {
+    rows.push(["center", center.motif.name, "{scale}%", "1"])
+  }
+
+  if design.corners is some(corners) and layout.field.corners is some(scale) {
+    rows.push(["corners", corners.motif.name, "{scale}%", "4"])
+  }
+
+  if rows.size == 1 { "" } else { unicode.format_table(rows, [:left, :left, :right, :right]) }
 }
 
 fn run_cells(sides: Str, run: Run) -> List<Text> {

@@ -1,0 +1,66 @@
+// Places the center motif and the four corner motifs in the field that the borders enclose.
+import ./borders { Corner, Misfit }
+import ./cloth { Cloth }
+import ./design { Design, Feature }
+import ./footprint { Footprint }
+import ./geometry { Extent, Rect }
+import ./motif { Degrees, Figure, Percent }
+
+// The scales that were chosen.
+pub data FieldFit { center: Percent?, corners: Percent? }
+
+data Proposal { figure: Figure, box: Rect }
+
+// Starts with the shares that the designer asked for. If the motifs then crowd each other or the
+// field, they shrink together, each as far as its own limit.
+pub fn place_features(edit cloth: Cloth, design: Design, field: Rect) -> FieldFit {
+  for percent in reverse 0..=100 {
+    var proposals = List<Proposal>()
+    if design.center is some(center) {
+      figure = shrunk_figure(center, field, percent, 0)
+      proposals.push(Proposal { box: field.centered(figure.extent()), figure })
+    }
+
+    if design.corners is some(corners) {
+      for corner in Corner.all {
+        figure = shrunk_figure(corners, field, percent, corner.turn)
+        proposals.push(Proposal { box: corner.of(field, figure.extent()), figure })
+      }
+    }
+
+    if not have_room(proposals, field, design.clearance) { continue }
+    for proposal in proposals {
+      cloth.place_centered(cloth.add_figure(proposal.figure), proposal.box)
+    }
+
+    return FieldFit {
+      center: design.center.map(center => shrunk_scale(center, field, percent)),
+      corners: design.corners.map(corners => shrunk_scale(corners, field, percent)),
+    }
+  }
+
+  fail Misfit { message: "the field is too small for the center and corners at their least scale" }
+}
+
+fn shrunk_scale(feature: Feature, field: Rect, percent: Int) -> Percent {
+  side = min(field.extent().width, field.extent().height) * feature.share / 100
+  motif = feature.motif
+  wanted = motif.nearest_scale(motif.scale_to_fit(Extent { width: side, height: side }))
+  motif.nearest_scale(wanted * percent / 100)
+}
+
+fn shrunk_figure(feature: Feature, field: Rect, percent: Int, turn: Degrees) -> Figure {
+  Figure(feature.motif, feature.motif.size_at(shrunk_scale(feature, field, percent)), turn)
+}
+
+fn have_room(proposals: [Proposal], field: Rect, clearance: Size) -> Bool {
+  for at, proposal in proposals {
+    if not field.encloses(proposal.box) { return false }
+    reach = proposal.footprint().grown(clearance)
+    if proposals[..at].any(other => reach.overlaps(other.footprint())) { return false }
+  }
+
+  true
+}
+
+fn Proposal.footprint(self) -> Footprint { @figure.footprint.moved(@box.top_left()) }
