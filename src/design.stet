@@ -13,6 +13,7 @@ pub data Design {
   borders: List<Border>,  // from the outside in
   center: Feature?,
   corners: Feature?,
+  scatter: Scatter?,
 }
 
 pub data Thread { name: Text, color: Color }
@@ -23,6 +24,9 @@ pub data Border { width: Length, motif: Motif, gap: Leeway, corner: Motif?, rail
 pub data Feature { motif: Motif, share: Share }
 
 type Share = Int where 1 <= it <= 100
+
+// `spacing` is the least distance from a scattered motif to any other.
+pub data Scatter { motifs: List<Motif>, spacing: Length, seed: Int } where not motifs.is_empty()
 
 pub type Color = Text where is_color(it), "has to be a color such as #b22222"
 
@@ -44,6 +48,7 @@ data DesignFile is Json {
   borders: List<BorderEntry> = [],
   center: FeatureEntry?,
   corners: FeatureEntry?,
+  scatter: ScatterEntry?,
 }
 
 data ThreadEntry { color: Color }
@@ -58,6 +63,10 @@ data MotifEntry {
 data BorderEntry { width: Thickness, motif: Text, gap: GapEntry, corner: Text?, rail: Text? }
 
 data FeatureEntry { motif: Text, share: Share }
+
+data ScatterEntry { motifs: Names, spacing: Thickness, seed: Int = 1 }
+
+type Names = List<Text> where not it.is_empty(), "has to name a motif"
 
 data GapEntry { min: Distance, max: Distance } where min <= max, "has a min that's above its max"
 
@@ -80,6 +89,7 @@ pub fn parse(source: [u8]) -> Design fails Mistake {
     borders,
     center: read_feature("center", file.center, motifs),
     corners: read_feature("corners", file.corners, motifs),
+    scatter: read_scatter(file.scatter, motifs),
   }
 }
 
@@ -118,6 +128,13 @@ fn read_border(
 fn read_feature(place: Str, entry: FeatureEntry?, motifs: Map<Text, Motif>) -> Feature? {
   given = try entry
   Feature { motif: find_motif(place, given.motif, motifs), share: given.share }
+}
+
+fn read_scatter(entry: ScatterEntry?, motifs: Map<Text, Motif>) -> Scatter? {
+  given = try entry
+  var chosen = List<Motif>()
+  for name in given.motifs { chosen.push(find_motif("scatter", name, motifs)) }
+  Scatter { motifs: chosen, spacing: given.spacing.units, seed: given.seed }
 }
 
 fn find_thread(place: Str, name: Str, threads: [Thread]) -> Size {

@@ -5,12 +5,14 @@ import ./design { Design }
 import ./field { FieldFit, place_features }
 import ./geometry { Extent, Point, Rect }
 import ./motif { Stroke }
+import ./scatter { Scattered, scatter_motifs }
 
 pub data Layout {
   cloth: Cloth,
   rails: List<Stroke>,  // the lines along the borders' edges, in the quilt's coordinates
   fits: List<Fit>,      // one for each border
   field: FieldFit,
+  scattered: List<Scattered>,
 }
 
 pub fn lay_out(design: Design, size: Extent) -> Layout {
@@ -38,7 +40,9 @@ pub fn lay_out(design: Design, size: Extent) -> Layout {
 
   ground = outer.inset(design.clearance)
   field = place_features(edit cloth, design, ground)
-  Layout { cloth, rails, fits, field }
+  var scattered = List<Scattered>()
+  if design.scatter is some(scatter) { scattered = scatter_motifs(edit cloth, scatter, ground) }
+  Layout { cloth, rails, fits, field, scattered }
 }
 
 fn rail(edge: Rect, thread: Size) -> Stroke {

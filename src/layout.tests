@@ -102,3 +102,35 @@ test "a center and corners that would collide shrink together" {
   expect misfit(features, 50, 50)
     == "the field is too small for the center and corners at their least scale"
 }
+
+fn scatter(motifs: Str, seed: Int) -> Text {
+  "\"scatter\": \{\"motifs\": {motifs}, \"spacing\": 10, \"seed\": {seed}}"
+}
+
+test "a seed repeats its scatter, and another seed changes it" {
+  first = pieces(laid_out(scatter(`["tile"]`, 1), 300, 300))
+  expect first == pieces(laid_out(scatter(`["tile"]`, 1), 300, 300))
+  expect first != pieces(laid_out(scatter(`["tile"]`, 2), 300, 300))
+}
+
+test "the scatter mixes its motifs, and leaves no bald patch" {
+  layout = laid_out(scatter(`["tile", "flag"]`, each(1..4)), 630, 630)
+  expect layout.scattered.sum(kind => kind.count) == layout.cloth.pieces.size
+  expect layout.scattered.all(kind => 3 * kind.count > layout.cloth.pieces.size)
+  for x in 15..=555 by 20 {
+    for y in 15..=555 by 20 {
+      patch = Rect.at(Point { x: x * mm, y: y * mm }, Extent { width: 60 * mm, height: 60 * mm })
+      expect layout.cloth.pieces.any(piece => {
+        box = piece.footprint.box()
+        box.left < patch.right
+          and patch.left < box.right
+          and box.top < patch.bottom
+          and patch.top < box.bottom
+      })
+    }
+  }
+}
+
+test "a field with no room for a scattered motif stays empty" {
+  expect laid_out(scatter(`["tile"]`, 1), each(21, 30, 49), 300).scattered[0].count == 0
+}

@@ -36,6 +36,10 @@ fn field_table(design: Design, layout: Layout) -> Text {
     rows.push(["corners", corners.motif.name, "{scale}%", "4"])
   }
 
+  for kind in layout.scattered {
+    rows.push(["scattered", kind.motif, "{kind.scale}%", kind.count.with_commas()])
+  }
+
   if rows.size == 1 { "" } else { unicode.format_table(rows, [:left, :left, :right, :right]) }
 }
 

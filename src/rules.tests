@@ -1,0 +1,150 @@
+// Checks the rules in NOTES.md on generated designs and sizes. It measures the lines that would be
+// traced, and doesn't rely on the footprints, sizes or turns that the layout records.
+import ./borders { Misfit }
+import ./geometry { Extent, Point, Rect, mm }
+import ./layout { Layout, lay_out }
+import ./samples { sample }
+
+// What samples.tests says of each motif, in millimeters and percent.
+table Shape | width: F64 | height: F64 | least: F64 | most: F64 | stretch: (F64, F64) {
+  tile      | 20.0       | 20.0        | 100.0      | 100.0     | (100.0, 100.0)
+  flag      | 30.0       | 20.0        | 50.0       | 400.0     | (80.0, 125.0)
+  tree      | 20.0       | 40.0        | 50.0       | 150.0     | (90.0, 110.0)
+  gem       | 40.0       | 40.0        | 25.0       | 1000.0    | (100.0, 100.0)
+}
+
+type Small = Int where 0 <= it <= 30
+type Side = Int where 0 <= it <= 400_000
+
+data Band { motif: Shape, corner: Shape?, extra_width: Small, least_gap: Small, gap_range: Small }
+
+// A motif's name, and its points on the quilt.
+data Drawn { shape: Shape, points: List<Point> }
+
+fn band_json(band: Band) -> Text {
+  corner = if band.corner is some(shape) { ", \"corner\": \"{shape.name}\"" } else { "" }
+  gap = "\{\"min\": {band.least_gap}, \"max\": {band.least_gap + band.gap_range}}"
+  "\{\"width\": {30 + band.extra_width}, \"motif\": \"{band.motif.name}\", \"gap\": {gap}{corner}}"
+}
+
+fn drawn(layout: Layout) -> List<Drawn> {
+  layout.cloth.pieces.map(piece => {
+    figure = layout.cloth.figures[piece.figure]
+    shape = Shape.from_name(figure.motif.name) else panic("it's one of the samples")
+    points = figure.strokes.flat_map(stroke => stroke.points).map(point => point.plus(piece.at))
+    Drawn { shape, points }
+  })
+}
+
+fn distance(a: Point, b: Point) -> F64 { F64(a.x - b.x).hypot(F64(a.y - b.y)) / 1000.0 }
+
+fn keeps_limits(motif: Drawn) -> Bool {
+  (shape, p) = (motif.shape, motif.points)
+  (width, height) = match shape {
+    :tile => (distance(p[0], p[1]), distance(p[1], p[2]))
+    :flag => (distance(p[2], p[3]), distance(p[0], p[1]))
+    :tree => (distance(p[2], p[3]), distance(p[0], p[1]))
+    :gem => (distance(p[0], p[2]), distance(p[1], p[3]))
+  }
+
+  // The points are rounded to micrometers, which is up to 0.02% of these motifs.
+  (x, y) = (100.0 * width / shape.width, 100.0 * height / shape.height)
+  [(x, y), (y, x)].any(((along, across)) => {
+    shape.least - 0.02 <= across <= shape.most + 0.02
+      and shape.stretch.0 - 0.04 <= 100.0 * along / across <= shape.stretch.1 + 0.04
+  })
+}
+
+// The tree's first line is its trunk, which is drawn straight up, and its crown is level.
+fn stands_upright(p: [Point]) -> Bool { p[0].x == p[1].x and p[0].y > p[1].y and p[2].x > p[3].x }
+
+// Looks for a direction in which all of one motif comes before all of the other.
+fn are_separated(a: [Point], b: [Point]) -> Bool {
+  [(1, 0), (0, 1), (1, 1), (1, -1), (-1, 0), (0, -1), (-1, -1), (-1, 1)].any(((dx, dy)) => {
+    a.all(p => b.all(q => p.x * dx + p.y * dy <= q.x * dx + q.y * dy))
+  })
+}
+
+// The start and end of each motif that lies wholly within the strip, along its length.
+fn spans(boxes: [Rect], strip: Rect, is_level: Bool) -> List<(Int, Int)> {
+  inside = boxes.filter(box => strip.encloses(box))
+  inside.map(box => if is_level { (box.left, box.right) } else { (box.top, box.bottom) }).sorted()
+}
+
+// The two ends together make one more gap, which also takes what's left over from rounding.
+fn expect_whole_and_matching(
+  band: Band,
+  one: [(Int, Int)],
+  other: [(Int, Int)],
+  from: Int,
+  to: Int,
+) {
+  expect not one.is_empty() and one == other
+  ends = one[0].0 - from + to - one[one.size - 1].1
+  (least, most) = (band.least_gap * mm, (band.least_gap + band.gap_range) * mm)
+  expect least <= ends < most + one.size
+  for i in 1..one.size { expect least <= one[i].0 - one[i - 1].1 <= most }
+}
+
+fn check(bands: [Band], center: Shape, corners: Shape, size: Extent) -> Bool {
+  design = sample("""
+    "borders": [{bands.map(band_json).join(", ")}],
+    "center": \{"motif": "{center.name}", "share": 60},
+    "corners": \{"motif": "{corners.name}", "share": 25},
+    "scatter": \{"motifs": ["tree", "flag", "tile"], "spacing": 8}
+    """)
+
+  layout = lay_out(design, size) catch Misfit(_) { return false }
+  motifs = drawn(layout)
+  boxes = motifs.map(motif => Rect.around(motif.points))
+  var outer = Rect.at(Point { x: 0, y: 0 }, size).inset(10 * mm)
+  for at, motif in motifs {
+    expect outer.encloses(boxes[at]) and keeps_limits(motif)
+    expect motif.shape != :tree or stands_upright(motif.points)
+    expect motifs[..at].all(other => are_separated(motif.points, other.points))
+  }
+
+  for band in bands {
+    inner = outer.inset((30 + band.extra_width) * mm)
+    top = spans(boxes, Rect { ..inner, top: outer.top, bottom: inner.top }, true)
+    bottom = spans(boxes, Rect { ..inner, top: inner.bottom, bottom: outer.bottom }, true)
+    left = spans(boxes, Rect { ..inner, left: outer.left, right: inner.left }, false)
+    right = spans(boxes, Rect { ..inner, left: inner.right, right: outer.right }, false)
+    expect_whole_and_matching(band, top, bottom, inner.left, inner.right)
+    expect_whole_and_matching(band, left, right, inner.top, inner.bottom)
+
+    // Nothing straddles the border's inner edge.
+    expect boxes.all(
+      box => inner.encloses(box)
+        or box.right <= inner.left
+        or box.left >= inner.right
+        or box.bottom <= inner.top
+        or box.top >= inner.bottom
+    )
+    outer = inner
+  }
+
+  true
+}
+
+test "whatever is laid out keeps the rules" (
+  outer: Band,
+  inner: Band?,
+  center: Shape,
+  corners: Shape,
+  width: Side,
+  height: Side,
+) {
+  var bands: List<Band> = [outer]
+  if inner is some(band) { bands.push(band) }
+  _ = check(bands, center, corners, Extent { width: 200 * mm + width, height: 200 * mm + height })
+}
+
+test "a design with some leeway fits every size, and keeps the rules" (width: Side, height: Side) {
+  vine = Band { motif: :flag, corner: :gem, extra_width: 5, least_gap: 0, gap_range: 0 }
+  grove = Band { motif: :tree, corner: :tree, extra_width: 10, least_gap: 4, gap_range: 8 }
+  expect check([vine, grove], :gem, :flag, Extent {
+    width: 300 * mm + width,
+    height: 300 * mm + height,
+  })
+}

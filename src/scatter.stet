@@ -1,0 +1,69 @@
+// Scatters small motifs through the ground that the center and corners leave open.
+import random
+import ./cloth { Cloth }
+import ./design { Scatter }
+import ./geometry { Extent, Point, Rect }
+import ./motif { Figure, Motif, Percent }
+
+pub data Scattered { motif: Text, scale: Percent, count: Int }
+
+// One of the scatter's motifs, with a figure for each angle at which it may be placed.
+type Kind { figures: List<Size>, scattered: Scattered }
+
+const turn_step = 15
+
+// The ground is divided into squares, and a motif is tried once in each. This many squares span a
+// motif and its spacing, which is enough to leave no bald patches.
+const squares_per_motif = 4
+
+// The same seed always gives the same pattern, so that a lost page can be printed again.
+pub fn scatter_motifs(edit cloth: Cloth, scatter: Scatter, ground: Rect) -> List<Scattered> {
+  var rng = random.new(scatter.seed), kinds = List<Kind>()
+  for motif in scatter.motifs { kinds.push(add_kind(edit cloth, motif)) }
+
+  smallest = scatter.motifs.map(longest_side).min() else panic("a scatter has a motif")
+  square = (smallest + scatter.spacing).ceil_div(squares_per_motif)
+  columns = max(0, ground.extent().width).ceil_div(square)
+  rows = max(0, ground.extent().height).ceil_div(square)
+  var squares = List.filled_by(columns * rows, i => i)
+  rng.shuffle(edit squares)
+
+  // The rarest motif is tried first, to keep the mix even.
+  var rarest_first = List.filled_by(kinds.size, i => i)
+  for number in squares {
+    middle = Point {
+      x: ground.left + number % columns * square + rng.below(square),
+      y: ground.top + number / columns * square + rng.below(square),
+    }
+
+    for kind in copy rarest_first {
+      figure = rng.choice(kinds[kind].figures) else panic("a motif has an unturned figure")
+      box = Rect.at(middle, Extent { width: 0, height: 0 }).centered(cloth.figures[figure].extent())
+      if ground.encloses(box) and cloth.try_place(figure, box.top_left(), scatter.spacing) {
+        kinds[kind].scattered.count += 1
+        rarest_first.sort_by(each => kinds[each].scattered.count)
+        break
+      }
+    }
+  }
+
+  kinds.map(kind => kind.scattered)
+}
+
+fn add_kind(edit cloth: Cloth, motif: Motif) -> Kind {
+  scale = scatter_scale(motif)
+  var figures = List<Size>()
+  for turn in 0..(if motif.is_upright { 1 } else { 360 }) by turn_step {
+    figures.push(cloth.add_figure(Figure(motif, motif.size_at(scale), turn)))
+  }
+
+  Kind { figures, scattered: Scattered { motif: motif.name, scale, count: 0 } }
+}
+
+// A scattered motif is as near to its drawn size as its limits allow.
+fn scatter_scale(motif: Motif) -> Percent { motif.nearest_scale(100) }
+
+fn longest_side(motif: Motif) -> Int {
+  size = motif.size_at(scatter_scale(motif))
+  max(size.width, size.height)
+}
