@@ -7,6 +7,7 @@ import ./spacing { Leeway }
 
 pub data Design {
   name: Text,
+  cloth: Color,
   threads: List<Thread>,
   margin: Length,         // the plain edge, for the hem
   clearance: Length,      // the least room between a motif and the edges of its band or field
@@ -41,6 +42,7 @@ type Thickness = Millimeters where 0 < it.units <= max_length, "has to be over 0
 
 data DesignFile is Json {
   name: Text,
+  cloth: Color = "#f7f0e1",
   threads: Map<Text, ThreadEntry>,
   motifs: Map<Text, MotifEntry>,
   margin: Distance = 15,
@@ -83,6 +85,7 @@ pub fn parse(source: [u8]) -> Design fails Mistake {
 
   Design {
     name: file.name,
+    cloth: file.cloth,
     threads,
     margin: file.margin.units,
     clearance: file.clearance.units,

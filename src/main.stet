@@ -6,13 +6,15 @@ import ./borders { Misfit }
 import ./design { Mistake }
 import ./geometry { Extent }
 import ./layout
+import ./preview
 import ./quilt_size
 import ./report
 
 // Fits an embroidery design to a quilt.
 data Options {
   design: cli.File,
-  size: Text,  // the finished quilt, as in 150x200cm, 1500x2000mm or 60x80in
+  size: Text,          // the finished quilt, as in 150x200cm, 1500x2000mm or 60x80in
+  preview: cli.File?,  // write a picture of the whole quilt, as SVG
 }
 
 Options is cli.Cli { design as "DESIGN", size as "-s --size WIDTHxHEIGHT" }
@@ -20,7 +22,18 @@ Options is cli.Cli { design as "DESIGN", size as "-s --size WIDTHxHEIGHT" }
 fn run(options: Options, size: Extent) {
   chosen = design.parse(io.read(options.design.path()))
   fitted = layout.lay_out(chosen, size)
+  if options.preview is some(file) {
+    refuse_to_replace(options.design.path(), file.path())
+    io.save(file.path(), preview.svg(chosen, fitted))
+  }
+
   io.write_stdout(report.summary(chosen, fitted))
+}
+
+type SameFile {}
+
+fn refuse_to_replace(kept: Path, output: Path) {
+  if io.is_same_file(kept, output) { fail SameFile {} }
 }
 
 fn refuse(message: LogLine) -> u8 { cli.report(cli.invalid("kantha", message)) }
@@ -38,6 +51,7 @@ fn main() -> u8 {
     return match e {
       Misfit(misfit) => report_error(1, "the design doesn't fit {size.text()}: {misfit.message}")
       Mistake(mistake) => report_error(2, "{options.design}: {mistake.message}")
+      SameFile(_) => refuse("the design and each output have to be different files")
       io.Error(error) => report_error(3, "{error}")
     }
   }

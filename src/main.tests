@@ -1,5 +1,5 @@
 // These tests run the real main on a simulated machine.
-import server/scenarios { CommandResult, run_command }
+import server/scenarios { CommandResult, read_file, run_command }
 import ./samples { design_file }
 
 const members = `
@@ -42,5 +42,21 @@ test "each kind of failure has its own exit code" with scenarios {
     expect no_unit.exit_code == 2 and no_unit.stderr.contains("--size has to be like")
     expect run_command("x -s 40x60cm")
       == CommandResult { exit_code: 3, stderr: "kantha: \"x\": no such file or folder\n" }
+  })
+}
+
+test "the preview shows every motif and rail, in its thread's color" with scenarios {
+  with_tool(() => {
+    expect run_command("design.json -s 40x60cm --preview out.svg").exit_code == 0
+    picture = read_file("out.svg") else panic("it was written")
+    expect picture.count("<use ") == 2 * 11 + 2 * 17 + 4
+    expect picture.contains("stroke='#b22222' points='40,40 360,40 360,560 40,560 40,40'")
+  })
+}
+
+test "an output never replaces the design" with scenarios {
+  with_tool(() => {
+    expect run_command("design.json -s 40x60cm --preview ./design.json").exit_code == 2
+    expect read_file("design.json") == design_file(members)
   })
 }
