@@ -134,3 +134,8 @@ test "the scatter mixes its motifs, and leaves no bald patch" {
 test "a field with no room for a scattered motif stays empty" {
   expect laid_out(scatter(`["tile"]`, 1), each(21, 30, 49), 300).scattered[0].count == 0
 }
+
+test "a small motif doesn't crowd out a larger one" {
+  layout = laid_out(scatter(`["gem", "tile"]`, each(1..4)), 1000, 1000)
+  expect 5 * layout.scattered[0].count > 2 * layout.cloth.pieces.size
+}

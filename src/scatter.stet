@@ -2,7 +2,7 @@
 import random
 import ./cloth { Cloth }
 import ./design { Scatter }
-import ./geometry { Extent, Point, Rect }
+import ./geometry { Rect }
 import ./motif { Figure, Motif, Percent }
 
 pub data Scattered { motif: Text, scale: Percent, count: Int }
@@ -12,7 +12,7 @@ type Kind { figures: List<Size>, scattered: Scattered }
 
 const turn_step = 15
 
-// The ground is divided into squares, and a motif is tried once in each. This many squares span a
+// The ground is divided into squares, and each pass tries a spot in each. This many squares span a
 // motif and its spacing, which is enough to leave no bald patches.
 const squares_per_motif = 4
 
@@ -28,21 +28,22 @@ pub fn scatter_motifs(edit cloth: Cloth, scatter: Scatter, ground: Rect) -> List
   var squares = List.filled_by(columns * rows, i => i)
   rng.shuffle(edit squares)
 
-  // The rarest motif is tried first, to keep the mix even.
+  // The first pass offers only the rarest motif, or the smallest would crowd out the rest. The
+  // second fills what's left with any that fits.
   var rarest_first = List.filled_by(kinds.size, i => i)
-  for number in squares {
-    middle = Point {
-      x: ground.left + number % columns * square + rng.below(square),
-      y: ground.top + number / columns * square + rng.below(square),
-    }
-
-    for kind in copy rarest_first {
-      figure = rng.choice(kinds[kind].figures) else panic("a motif has an unturned figure")
-      box = Rect.at(middle, Extent { width: 0, height: 0 }).centered(cloth.figures[figure].extent())
-      if ground.encloses(box) and cloth.try_place(figure, box.top_left(), scatter.spacing) {
-        kinds[kind].scattered.count += 1
-        rarest_first.sort_by(each => kinds[each].scattered.count)
-        break
+  for choices in [1, kinds.size] {
+    for number in squares {
+      x = ground.left + number % columns * square + rng.below(square)
+      y = ground.top + number / columns * square + rng.below(square)
+      for rank in 0..choices {
+        edit kind = kinds[rarest_first[rank]]
+        figure = rng.choice(kind.figures) else panic("a motif has an unturned figure")
+        box = Rect { left: x, top: y, right: x, bottom: y }.centered(cloth.figures[figure].extent())
+        if ground.encloses(box) and cloth.try_place(figure, box.top_left(), scatter.spacing) {
+          kind.scattered.count += 1
+          rarest_first.sort_by(each => kinds[each].scattered.count)
+          break
+        }
       }
     }
   }
