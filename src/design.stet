@@ -15,9 +15,10 @@ pub data Design {
   center: Feature?,
   corners: Feature?,
   scatter: Scatter?,
+  stitching: Stitching,
 }
 
-pub data Thread { name: Text, color: Color }
+pub data Thread { name: Text, color: Color, strands: Positive }
 
 pub data Border { width: Length, motif: Motif, gap: Leeway, corner: Motif?, rail: Size? }
 
@@ -29,6 +30,17 @@ type Share = Int where 1 <= it <= 100
 // `spacing` is the least distance from a scattered motif to any other.
 pub data Scatter { motifs: List<Motif>, spacing: Length, seed: Int } where not motifs.is_empty()
 
+// How the workshop sews. README.md explains each figure.
+pub data Stitching {
+  stitch: PositiveDistance = 5,
+  thickness: Distance = 1.5,
+  tail: Distance = 60,
+  waste: Size = 10,
+  stitches_per_hour: Positive = 600,
+}
+
+type Positive = Int where it >= 1
+
 pub type Color = Text where is_color(it), "has to be a color such as #b22222"
 
 fn is_color(text: Str) -> Bool {
@@ -38,7 +50,9 @@ fn is_color(text: Str) -> Bool {
 pub data Mistake { message: Text }
 
 type Distance = Millimeters where 0 <= it.units <= max_length, "has to be from 0 to 100000 mm"
-type Thickness = Millimeters where 0 < it.units <= max_length, "has to be over 0, up to 100000 mm"
+
+type PositiveDistance = Millimeters
+  where 0 < it.units <= max_length, "has to be over 0, up to 100000 mm"
 
 data DesignFile is Json {
   name: Text,
@@ -46,14 +60,15 @@ data DesignFile is Json {
   threads: Map<Text, ThreadEntry>,
   motifs: Map<Text, MotifEntry>,
   margin: Distance = 15,
-  clearance: Thickness = 4,
+  clearance: PositiveDistance = 4,
   borders: List<BorderEntry> = [],
   center: FeatureEntry?,
   corners: FeatureEntry?,
   scatter: ScatterEntry?,
+  stitching: Stitching = Stitching {},
 }
 
-data ThreadEntry { color: Color }
+data ThreadEntry { color: Color, strands: Positive = 1 }
 
 data MotifEntry {
   lines: Map<Text, Text>,  // path data for each thread
@@ -62,11 +77,11 @@ data MotifEntry {
   upright: Bool = false,
 }
 
-data BorderEntry { width: Thickness, motif: Text, gap: GapEntry, corner: Text?, rail: Text? }
+data BorderEntry { width: PositiveDistance, motif: Text, gap: GapEntry, corner: Text?, rail: Text? }
 
 data FeatureEntry { motif: Text, share: Share }
 
-data ScatterEntry { motifs: Names, spacing: Thickness, seed: Int = 1 }
+data ScatterEntry { motifs: Names, spacing: PositiveDistance, seed: Int = 1 }
 
 type Names = List<Text> where not it.is_empty(), "has to name a motif"
 
@@ -74,7 +89,8 @@ data GapEntry { min: Distance, max: Distance } where min <= max, "has a min that
 
 pub fn parse(source: [u8]) -> Design fails Mistake {
   file = json.decode_strict<DesignFile>(source) catch e { fail Mistake { message: "{e}" } }
-  threads = file.threads.map((name, entry) => Thread { name, color: entry.color })
+  threads =
+    file.threads.map((name, entry) => Thread { name, color: entry.color, strands: entry.strands })
   var motifs = Map<Text, Motif>()
   for name, entry in file.motifs { motifs[name] = read_motif(name, entry, threads) }
 
@@ -93,6 +109,7 @@ pub fn parse(source: [u8]) -> Design fails Mistake {
     center: read_feature("center", file.center, motifs),
     corners: read_feature("corners", file.corners, motifs),
     scatter: read_scatter(file.scatter, motifs),
+    stitching: file.stitching,
   }
 }
 

@@ -14,13 +14,19 @@ fn with_tool(scene: fn()) {
   scenarios.run(main, autostart: false, files: files, scene)
 }
 
-test "the summary gives each border's repeats and spacing" with scenarios {
+test "the summary gives each border's repeats, the thread and the work" with scenarios {
   summary = """
     Sampler, 400 x 600 mm
 
     Border  Motif  Scale  Sides        Repeats   Length     Gap
     1       flag    100%  top, bottom       11  29.1 mm  0.0 mm
                           left, right       17  30.6 mm  0.0 mm
+
+    Thread  Color      Line  Stitches  To buy
+    1 red   #b22222  5.04 m     1,008    13 m
+    2 blue  #1f3a93  2.24 m       448     8 m
+
+    Work: 1,456 stitches, or 2.4 hours at 600 an hour
 
     """
 

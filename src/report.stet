@@ -1,6 +1,7 @@
 // The summary that's printed for the workshop.
 import unicode
 import ./design { Design }
+import ./estimate { Tally, hours, tally_threads }
 import ./geometry { mm }
 import ./layout { Layout }
 import ./spacing { Run }
@@ -11,6 +12,9 @@ pub fn summary(design: Design, layout: Layout) -> Text {
   ]
   if not design.borders.is_empty() { sections.push(border_table(design, layout)) }
   sections.push(field_table(design, layout))
+  tallies = tally_threads(design, layout)
+  sections.push(thread_table(design, tallies))
+  sections.push(work(design, tallies))
   sections.filter(section => not section.is_empty()).join("\n")
 }
 
@@ -41,6 +45,32 @@ fn field_table(design: Design, layout: Layout) -> Text {
   }
 
   if rows.size == 1 { "" } else { unicode.format_table(rows, [:left, :left, :right, :right]) }
+}
+
+fn thread_table(design: Design, tallies: [Tally]) -> Text {
+  var rows: List<List<Text>> = [["Thread", "Color", "Line", "Stitches", "To buy"]]
+  for at, thread in design.threads {
+    tally = tallies[at]
+
+    // This is rounded up, so that nobody runs out.
+    to_buy = tally.thread_meters(design.stitching, thread.strands).ceil().to_fixed(0)
+    line = tally.line_meters().to_fixed(2)
+    rows.push([
+      "{at + 1} {thread.name}",
+      thread.color,
+      "{line} m",
+      tally.stitches.with_commas(),
+      "{to_buy} m",
+    ])
+  }
+
+  unicode.format_table(rows, [:left, :left, :right, :right, :right])
+}
+
+fn work(design: Design, tallies: [Tally]) -> Text {
+  stitches = tallies.sum(tally => tally.stitches)
+  time = hours(stitches, design.stitching).to_fixed(1)
+  "Work: {stitches.with_commas()} stitches, or {time} hours at {design.stitching.stitches_per_hour} an hour\n"
 }
 
 fn run_cells(sides: Str, run: Run) -> List<Text> {
