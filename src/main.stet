@@ -9,25 +9,41 @@ import ./layout
 import ./preview
 import ./quilt_size
 import ./report
+import ./sheets { Grid, Overlap, Paper }
 
 // Fits an embroidery design to a quilt.
 data Options {
   design: cli.File,
-  size: Text,          // the finished quilt, as in 150x200cm, 1500x2000mm or 60x80in
-  preview: cli.File?,  // write a picture of the whole quilt, as SVG
+  size: Text,             // the finished quilt, as in 150x200cm, 1500x2000mm or 60x80in
+  pages: cli.File?,       // write the full-size tracing pages, as PDF
+  paper: Paper = :a4,     // the paper for the tracing pages
+  overlap: Overlap = 15,  // how many millimeters neighboring pages share
+  preview: cli.File?,     // write a picture of the whole quilt, as SVG
 }
 
-Options is cli.Cli { design as "DESIGN", size as "-s --size WIDTHxHEIGHT" }
+Options is cli.Cli {
+  design as "DESIGN",
+  size as "-s --size WIDTHxHEIGHT",
+  paper as "--paper",
+  overlap as "--overlap MM"
+}
 
 fn run(options: Options, size: Extent) {
   chosen = design.parse(io.read(options.design.path()))
   fitted = layout.lay_out(chosen, size)
+  grid = Grid(size, options.paper, options.overlap)
+  if options.pages is some(file) {
+    refuse_to_replace(options.design.path(), file.path())
+    io.save(file.path(), sheets.tracing_pdf(chosen, fitted, grid))
+  }
+
   if options.preview is some(file) {
     refuse_to_replace(options.design.path(), file.path())
+    if options.pages is some(pages) { refuse_to_replace(pages.path(), file.path()) }
     io.save(file.path(), preview.svg(chosen, fitted))
   }
 
-  io.write_stdout(report.summary(chosen, fitted))
+  io.write_stdout(report.summary(chosen, fitted, grid))
 }
 
 type SameFile {}

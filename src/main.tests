@@ -27,6 +27,7 @@ test "the summary gives each border's repeats, the thread and the work" with sce
     2 blue  #1f3a93  2.24 m       448     8 m
 
     Work: 1,456 stitches, or 2.4 hours at 600 an hour
+    Tracing pages: 9 of a4, 3 across and 3 down
 
     """
 
@@ -63,6 +64,17 @@ test "the preview shows every motif and rail, in its thread's color" with scenar
 test "an output never replaces the design" with scenarios {
   with_tool(() => {
     expect run_command("design.json -s 40x60cm --preview ./design.json").exit_code == 2
+    expect run_command("design.json -s 40x60cm --pages design.json").exit_code == 2
+    expect run_command("design.json -s 40x60cm --pages out --preview out").exit_code == 2
     expect read_file("design.json") == design_file(members)
+  })
+}
+
+test "the paper and the overlap change the pages, and never the estimate" with scenarios {
+  options = "--paper {each(Paper.all).name} --overlap {each(1, 100)} --pages out.pdf"
+  with_tool(() => {
+    usual = run_command("design.json -s 40x60cm").stdout
+    expect run_command("design.json -s 40x60cm {options}").stdout
+      .starts_with(usual.cut_text("Tracing pages").0)
   })
 }

@@ -4,9 +4,10 @@ import ./design { Design }
 import ./estimate { Tally, hours, tally_threads }
 import ./geometry { mm }
 import ./layout { Layout }
+import ./sheets { Grid }
 import ./spacing { Run }
 
-pub fn summary(design: Design, layout: Layout) -> Text {
+pub fn summary(design: Design, layout: Layout, grid: Grid) -> Text {
   var sections: List<Text> = [
     unicode.format_table([[design.name + ", " + layout.cloth.bounds.extent().text()]], []),
   ]
@@ -14,7 +15,7 @@ pub fn summary(design: Design, layout: Layout) -> Text {
   sections.push(field_table(design, layout))
   tallies = tally_threads(design, layout)
   sections.push(thread_table(design, tallies))
-  sections.push(work(design, tallies))
+  sections.push(work(design, tallies) + page_count(grid))
   sections.filter(section => not section.is_empty()).join("\n")
 }
 
@@ -71,6 +72,11 @@ fn work(design: Design, tallies: [Tally]) -> Text {
   stitches = tallies.sum(tally => tally.stitches)
   time = hours(stitches, design.stitching).to_fixed(1)
   "Work: {stitches.with_commas()} stitches, or {time} hours at {design.stitching.stitches_per_hour} an hour\n"
+}
+
+fn page_count(grid: Grid) -> Text {
+  (rows, columns) = (grid.rows.count(), grid.columns.count())
+  "Tracing pages: {rows * columns} of {grid.paper.name}, {columns} across and {rows} down\n"
 }
 
 fn run_cells(sides: Str, run: Run) -> List<Text> {

@@ -1,0 +1,177 @@
+// Draws the full-size tracing pages.
+import ./design { Color, Design }
+import ./geometry { Extent, Point, Rect, mm }
+import ./layout { Layout }
+import ./motif { Stroke }
+import ./pages { Tiling }
+import ./pdf { Document, Drawing, Rgb, Stamp }
+
+pub table Paper | width: Int | height: Int {
+  a4            | 210_000    | 297_000
+  a3            | 297_000    | 420_000
+  a2            | 420_000    | 594_000
+  a1            | 594_000    | 841_000
+  a0            | 841_000    | 1_189_000
+  letter        | 215_900    | 279_400
+  tabloid       | 279_400    | 431_800
+}
+
+// In millimeters. The most is about half of what the smallest paper shows.
+pub type Overlap = Int where 1 <= it <= 100
+
+pub data Grid { paper: Paper, rows: Tiling, columns: Tiling }
+
+const pen_width = 350
+const guide_width = 150
+const text_size = 3 * mm
+const gray = Rgb { red: 0.5, green: 0.5, blue: 0.5 }
+
+// The part of a page that shows the quilt. The rest is for labels, and the printer's margins.
+fn Paper.window(self) -> Rect {
+  Rect { left: 10 * mm, top: 16 * mm, right: @width - 10 * mm, bottom: @height - 16 * mm }
+}
+
+pub fn Grid.new(quilt: Extent, paper: Paper, overlap: Overlap) -> Grid {
+  window = paper.window().extent()
+  Grid {
+    paper,
+    rows: Tiling { length: quilt.height, window: window.height, overlap: overlap * mm },
+    columns: Tiling { length: quilt.width, window: window.width, overlap: overlap * mm },
+  }
+}
+
+pub fn tracing_pdf(design: Design, layout: Layout, grid: Grid) -> Text {
+  var document = Document(Extent { width: grid.paper.width, height: grid.paper.height })
+  var stamps = List<Stamp>()
+  for figure in layout.cloth.figures {
+    stamps.push(
+      document.add_stamp(
+        draw_strokes(design, figure.strokes),
+        figure.footprint.box().inset(-pen_width),
+      )
+    )
+  }
+
+  var edges = draw_strokes(design, layout.rails)
+  edges.set_color(gray)
+  edges.frame(layout.cloth.bounds)
+
+  for number, pieces in pieces_by_page(layout, grid) {
+    var quilt = copy edges
+    for at in pieces {
+      piece = layout.cloth.pieces[at]
+      quilt.stamp(stamps[piece.figure], piece.at)
+    }
+
+    (row, column) = (number / grid.columns.count(), number % grid.columns.count())
+    document.add_page(tracing_page(title(design, layout), quilt, grid, row, column))
+  }
+
+  document.finish()
+}
+
+// Pages are in reading order.
+fn pieces_by_page(layout: Layout, grid: Grid) -> List<List<Size>> {
+  var pages = List.filled(grid.rows.count() * grid.columns.count(), List<Size>())
+  for at, piece in layout.cloth.pieces {
+    box = piece.footprint.box()
+    (first_row, last_row) = grid.rows.pages_showing(box.top, box.bottom)
+    (first_column, last_column) = grid.columns.pages_showing(box.left, box.right)
+    for row in first_row..=last_row {
+      for column in first_column..=last_column {
+        pages[row * grid.columns.count() + column].push(at)
+      }
+    }
+  }
+
+  pages
+}
+
+fn tracing_page(heading: Str, quilt: Drawing, grid: Grid, row: Int, column: Int) -> Drawing {
+  window = grid.paper.window()
+  shift = Point {
+    x: window.left - grid.columns.start(column),
+    y: window.top - grid.rows.start(row),
+  }
+
+  var page = Drawing()
+  page.set_pen(pen_width)
+  page.show(quilt, window, shift)
+  draw_guides(edit page, grid, row, column)
+
+  place = "Row {row + 1} of {grid.rows.count()}, column {column + 1} of {grid.columns.count()}"
+  page.label(Point { x: window.left, y: window.top - 3 * mm }, text_size, "{place}     {heading}")
+  draw_ruler(edit page, Point { x: window.left, y: window.bottom + 6 * mm })
+  page
+}
+
+// A dashed line shows where each neighbor's frame goes, and the crosses in the overlap are on both.
+fn draw_guides(edit page: Drawing, grid: Grid, row: Int, column: Int) {
+  window = grid.paper.window()
+  overlap = grid.rows.overlap
+  page.set_color(gray)
+  page.set_pen(guide_width)
+  page.frame(window)
+  marks = window.inset(overlap / 2)
+  arm = min(3 * mm, overlap / 2)
+  for x in [marks.left, marks.right] {
+    for y in [marks.top, marks.bottom] {
+      page.line(level(y, x - arm, x + arm))
+      page.line(plumb(x, y - arm, y + arm))
+    }
+  }
+
+  own = window.inset(overlap)
+  page.set_pen(guide_width, is_dashed: true)
+  if row > 0 { page.line(level(own.top, window.left, window.right)) }
+  if row + 1 < grid.rows.count() { page.line(level(own.bottom, window.left, window.right)) }
+  if column > 0 { page.line(plumb(own.left, window.top, window.bottom)) }
+  if column + 1 < grid.columns.count() { page.line(plumb(own.right, window.top, window.bottom)) }
+}
+
+fn draw_ruler(edit page: Drawing, start: Point) {
+  page.set_pen(pen_width)
+  page.line(level(start.y, start.x, start.x + 100 * mm))
+  for x in start.x..=start.x + 100 * mm by 10 * mm {
+    page.line(plumb(x, start.y - 2 * mm, start.y))
+  }
+
+  page.label(
+    Point { ..start, x: start.x + 103 * mm },
+    text_size,
+    "At full size, this is 100 mm long.",
+  )
+}
+
+fn level(y: Int, from: Int, to: Int) -> [Point; 2] { [Point { x: from, y }, Point { x: to, y }] }
+
+fn plumb(x: Int, from: Int, to: Int) -> [Point; 2] { [Point { x, y: from }, Point { x, y: to }] }
+
+fn title(design: Design, layout: Layout) -> Text {
+  size = layout.cloth.bounds.extent().text()
+  if pdf.can_print(design.name) { "{size}, {design.name}" } else { size }
+}
+
+fn draw_strokes(design: Design, strokes: [Stroke]) -> Drawing {
+  var drawing = Drawing()
+  for stroke in strokes {
+    drawing.set_color(ink(design.threads[stroke.thread].color))
+    drawing.line(stroke.points)
+  }
+
+  drawing
+}
+
+// A pale thread is printed darker, or its lines couldn't be seen on the paper.
+fn ink(color: Color) -> Rgb {
+  (red, green, blue) = (channel(color, 1), channel(color, 3), channel(color, 5))
+  dimming = 0.6 / max(0.6, 0.3 * red + 0.59 * green + 0.11 * blue)
+  Rgb { red: red * dimming, green: green * dimming, blue: blue * dimming }
+}
+
+fn channel(color: Color, at: Int) -> F64 {
+  F64(color[at..at + 2].parse_digits(16) else panic("a color has hex digits")) / 255.0
+}
+
+expect ink("#ff0000") == Rgb { red: 1.0, green: 0.0, blue: 0.0 }
+expect ink("#ffffff").green < 0.61
