@@ -1,5 +1,5 @@
 // These tests run the real main on a simulated machine.
-import server/scenarios { CommandResult, read_file, run_command }
+import server/scenarios { CommandResult, read_file, run_command, write_file }
 import ./samples { design_file }
 
 const members = `
@@ -76,5 +76,26 @@ test "the paper and the overlap change the pages, and never the estimate" with s
     usual = run_command("design.json -s 40x60cm").stdout
     expect run_command("design.json -s 40x60cm {options}").stdout
       .starts_with(usual.cut_text("Tracing pages").0)
+  })
+}
+
+test "a map and a key come before the tracing pages" with scenarios {
+  with_tool(() => {
+    expect run_command("design.json -s 40x60cm --pages out.pdf").exit_code == 0
+    file = read_file("out.pdf") else panic("it was written")
+    expect file.contains("/Count 11 ")
+    expect file.contains("(3-3)")
+      and not file.contains("(3-4)")
+      and file.contains("(2 blue #1f3a93)")
+  })
+}
+
+test "Bengali names are in the summary, and the key gives their numbers" with scenarios {
+  with_tool(() => {
+    write_file("design.json", design_file(members).replace("blue", "নীল").replace("Sampler", "পদ্ম"))
+    summary = run_command("design.json -s 40x60cm --pages out.pdf").stdout
+    expect summary.starts_with("পদ্ম, 400 x 600 mm") and summary.contains("2 নীল")
+    file = read_file("out.pdf") else panic("it was written")
+    expect file.is_ascii() and file.contains("(2  #1f3a93)")
   })
 }

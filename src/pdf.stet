@@ -39,10 +39,8 @@ pub fn Drawing.frame(edit self, box: Rect) { @commands.add("{rectangle(box)} S\n
 // The built-in font has no Bengali, so anything but ASCII has to be left out.
 pub fn can_print(text: Str) -> Bool { text.bytes.all(byte => byte is ' '..='~') }
 
-// `at` is the left end of the baseline.
+// `at` is the left end of the baseline. Text that fails `can_print` comes out garbled.
 pub fn Drawing.label(edit self, at: Point, size: Int, text: Str) {
-  require can_print(text)
-
   escaped = text.replace("\\", "\\\\").replace("(", "\\(").replace(")", "\\)")
   @commands.add("BT /F {in_mm(size)} Tf 1 0 0 -1 {pair(at)} Tm ({escaped}) Tj ET\n")
 }

@@ -1,6 +1,6 @@
-// Draws the full-size tracing pages.
+// Draws the full-size tracing pages, after a map of how they join and a key to the threads.
 import ./design { Color, Design }
-import ./geometry { Extent, Point, Rect, mm }
+import ./geometry { Extent, Point, Rect, mm, rounded }
 import ./layout { Layout }
 import ./motif { Stroke }
 import ./pages { Tiling }
@@ -24,6 +24,8 @@ pub data Grid { paper: Paper, rows: Tiling, columns: Tiling }
 const pen_width = 350
 const guide_width = 150
 const text_size = 3 * mm
+const line_height = 6 * mm
+const threads_per_page = 36
 const gray = Rgb { red: 0.5, green: 0.5, blue: 0.5 }
 
 // The part of a page that shows the quilt. The rest is for labels, and the printer's margins.
@@ -56,6 +58,13 @@ pub fn tracing_pdf(design: Design, layout: Layout, grid: Grid) -> Text {
   edges.set_color(gray)
   edges.frame(layout.cloth.bounds)
 
+  var whole = copy edges
+  for piece in layout.cloth.pieces { whole.stamp(stamps[piece.figure], piece.at) }
+  document.add_page(map_page(title(design, layout), whole, grid))
+  for first in 0..design.threads.size by threads_per_page {
+    document.add_page(key_page(design, first, grid.paper))
+  }
+
   for number, pieces in pieces_by_page(layout, grid) {
     var quilt = copy edges
     for at in pieces {
@@ -68,6 +77,73 @@ pub fn tracing_pdf(design: Design, layout: Layout, grid: Grid) -> Text {
   }
 
   document.finish()
+}
+
+const instructions = [
+  "Print at actual size, and measure the ruler at the head of a page to be sure.",
+  "Cut each page along the top and the left of its frame.",
+  "Lay the cut edges on the dashed lines of the pages before, so that the crosses match.",
+  "The map gives each page's row and column. Its gray outline is the edge of the quilt.",
+]
+
+fn map_page(heading: Str, quilt: Drawing, grid: Grid) -> Drawing {
+  var page = Drawing(), room = grid.paper.window()
+  page.label(room.top_left(), 5 * mm, heading)
+  for sentence in instructions {
+    room.top += line_height
+    page.label(room.top_left(), text_size, sentence)
+  }
+
+  room.top += line_height
+  (rows, columns) = (grid.rows.count(), grid.columns.count())
+  scale = min(
+    F64(room.extent().width) / F64(grid.columns.start(columns - 1) + grid.columns.window),
+    F64(room.extent().height) / F64(grid.rows.start(rows - 1) + grid.rows.window),
+  )
+
+  page.set_pen(rounded(F64(guide_width) / scale))
+  page.show(quilt, room.inset(-mm), room.top_left(), scale)
+  page.set_pen(guide_width, is_dashed: true)
+  page.set_color(gray)
+  for row in 0..rows {
+    for column in 0..columns {
+      (left, right) = shrunk_span(grid.columns, column, scale)
+      (top, bottom) = shrunk_span(grid.rows, row, scale)
+      corner = room.top_left().plus(Point { x: left, y: top })
+      page.frame(Rect.at(corner, Extent { width: right - left, height: bottom - top }))
+      size = min(text_size, rounded(F64(grid.columns.step()) * scale) / 5)
+      page.label(corner.plus(Point { x: size / 3, y: size }), size, "{row + 1}-{column + 1}")
+    }
+  }
+
+  page
+}
+
+// Where a page starts and ends on the map, which leaves out what the next page covers.
+fn shrunk_span(tiling: Tiling, page: Int, scale: F64) -> (Int, Int) {
+  start = tiling.start(page)
+  end = start + if page + 1 == tiling.count() { tiling.window } else { tiling.step() }
+  (rounded(F64(start) * scale), rounded(F64(end) * scale))
+}
+
+// Threads are numbered as in the summary, which also has the names that can't be printed here.
+fn key_page(design: Design, first: Size, paper: Paper) -> Drawing {
+  var page = Drawing(), at = paper.window().top_left()
+  page.label(at, 5 * mm, "Threads")
+  page.set_pen(mm)
+  for offset, thread in design.threads[first..].first_items(threads_per_page) {
+    at.y += line_height
+    page.set_color(ink(thread.color))
+    page.line(level(at.y - mm, at.x, at.x + 20 * mm))
+    name = if pdf.can_print(thread.name) { thread.name[..] } else { "" }
+    page.label(
+      Point { ..at, x: at.x + 25 * mm },
+      text_size,
+      "{first + offset + 1} {name} {thread.color}",
+    )
+  }
+
+  page
 }
 
 // Pages are in reading order.
@@ -100,8 +176,14 @@ fn tracing_page(heading: Str, quilt: Drawing, grid: Grid, row: Int, column: Int)
   draw_guides(edit page, grid, row, column)
 
   place = "Row {row + 1} of {grid.rows.count()}, column {column + 1} of {grid.columns.count()}"
-  page.label(Point { x: window.left, y: window.top - 3 * mm }, text_size, "{place}     {heading}")
-  draw_ruler(edit page, Point { x: window.left, y: window.bottom + 6 * mm })
+
+  // The page's place is at its foot, since the head is cut off when the pages are joined.
+  page.label(
+    Point { x: window.left, y: window.bottom + 6 * mm },
+    text_size,
+    "{place}     {heading}",
+  )
+  draw_ruler(edit page, Point { x: window.left, y: window.top - 4 * mm })
   page
 }
 
