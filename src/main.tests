@@ -99,3 +99,13 @@ test "Bengali names are in the summary, and the key gives their numbers" with sc
     expect file.is_ascii() and file.contains("(2  #1f3a93)")
   })
 }
+
+const example: [u8] = embed "../examples/lotus-pond.json"
+
+test "the example fits quilts from a baby's to a double bed's" with scenarios {
+  size = each("60x80cm", "45x60in", "230x250cm")
+  with_tool(() => {
+    write_file("lotus.json", example)
+    expect run_command("lotus.json -s {size}").exit_code == 0
+  })
+}
