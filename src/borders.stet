@@ -6,8 +6,15 @@ import ./geometry { Extent, Length, Point, Rect, in_mm }
 import ./motif { Degrees, Figure, Motif, Percent, allows, stretch_is_allowed }
 import ./spacing { Leeway, Run, fills, fit_run }
 
-// Opposite sides share one run, and all four share one scale.
-pub data Fit { scale: Percent, horizontal: Run, vertical: Run }
+// Opposite sides share one run, and all four share one scale. The sizes are the motif's own, before
+// it's turned.
+pub data Fit {
+  scale: Percent,
+  horizontal: Run,
+  vertical: Run,
+  horizontal_size: Extent,
+  vertical_size: Extent,
+}
 
 // Why a design can't be made at this size.
 pub data Misfit { message: Text }
@@ -32,8 +39,8 @@ fn fit_sides(border: Border, width: Length, height: Length, room: Int) -> Fit {
   claim if succeeds {
     fills_side(border, result.scale, result.horizontal, width, border.motif.width_step)
       and fills_side(border, result.scale, result.vertical, height, vertical_steps(border.motif).0)
-      and allows(border.motif, horizontal_size(border.motif, result))
-      and allows(border.motif, vertical_size(border.motif, result))
+      and allows(border.motif, result.horizontal_size)
+      and allows(border.motif, result.vertical_size)
   }
 
   motif = border.motif
@@ -47,7 +54,15 @@ fn fit_sides(border: Border, width: Length, height: Length, room: Int) -> Fit {
     vertical = fit_run(height, leeway(motif, along_step, scale), border.gap) else continue
     proof stretch_is_allowed(motif, scale, horizontal.length, motif.width_step, motif.height_step)
     proof stretch_is_allowed(motif, scale, vertical.length, along_step, across_step)
-    return Fit { scale, horizontal, vertical }
+    size = motif.size_at(scale)
+    horizontal_size = Extent { ..size, width: horizontal.length }
+    vertical_size = if motif.is_upright {
+      Extent { ..size, height: vertical.length }
+    } else {
+      Extent { ..size, width: vertical.length }
+    }
+
+    return Fit { scale, horizontal, vertical, horizontal_size, vertical_size }
   }
 
   sides = "{in_mm(width)} and {in_mm(height)} mm"
@@ -86,26 +101,12 @@ fn vertical_steps(motif: Motif) -> (Int, Int) {
   }
 }
 
-fn horizontal_size(motif: Motif, fit: Fit) -> Extent {
-  Extent { ..motif.size_at(fit.scale), width: fit.horizontal.length }
-}
-
-fn vertical_size(motif: Motif, fit: Fit) -> Extent {
-  size = motif.size_at(fit.scale)
-  length = fit.vertical.length
-  if motif.is_upright {
-    Extent { ..size, height: length }
-  } else {
-    Extent { ..size, width: length }
-  }
-}
-
 fn place_horizontal(edit cloth: Cloth, border: Border, outer: Rect, fit: Fit) {
-  proved require allows(border.motif, horizontal_size(border.motif, fit))
+  proved require allows(border.motif, fit.horizontal_size)
 
   inner = outer.inset(border.width)
   for (turn, top) in [(0, outer.top), (180, inner.bottom)] {
-    figure = cloth.add_figure(Figure(border.motif, horizontal_size(border.motif, fit), turn))
+    figure = cloth.add_figure(Figure(border.motif, fit.horizontal_size, turn))
     slot = Extent { width: fit.horizontal.pitch(), height: border.width }
     for x in slot_starts(fit.horizontal, inner.left, inner.right) {
       cloth.place_centered(figure, Rect.at(Point { x, y: top }, slot))
@@ -114,11 +115,11 @@ fn place_horizontal(edit cloth: Cloth, border: Border, outer: Rect, fit: Fit) {
 }
 
 fn place_vertical(edit cloth: Cloth, border: Border, outer: Rect, fit: Fit) {
-  proved require allows(border.motif, vertical_size(border.motif, fit))
+  proved require allows(border.motif, fit.vertical_size)
 
   inner = outer.inset(border.width)
   for (turn, left) in [(270, outer.left), (90, inner.right)] {
-    figure = cloth.add_figure(Figure(border.motif, vertical_size(border.motif, fit), turn))
+    figure = cloth.add_figure(Figure(border.motif, fit.vertical_size, turn))
     slot = Extent { width: border.width, height: fit.vertical.pitch() }
     for y in slot_starts(fit.vertical, inner.top, inner.bottom) {
       cloth.place_centered(figure, Rect.at(Point { x: left, y }, slot))

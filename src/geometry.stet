@@ -14,12 +14,6 @@ pub data Rect { left: Int, top: Int, right: Int, bottom: Int }
 
 pub fn Point.plus(self, other: Point) -> Point { Point { x: @x + other.x, y: @y + other.y } }
 
-pub fn Extent.fits_in(self, room: Extent) -> Bool {
-  @width <= room.width and @height <= room.height
-}
-
-pub fn Extent.swapped(self) -> Extent { Extent { width: @height, height: @width } }
-
 pub fn Rect.at(corner: Point, extent: Extent) -> Rect {
   Rect {
     left: corner.x,
