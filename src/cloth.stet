@@ -108,16 +108,7 @@ fn index(edit cells: Cells, piece: Size, footprint: Footprint) {
   claim is_indexed(cells, piece, footprint), keeps_entries(old cells, cells)
 
   for column in cell(footprint.x.low)..cell(footprint.x.high) + 1 {
-    invariant keeps_entries(old cells, cells)
-    invariant every done in cell(footprint.x.low)..column {
-      every row in cell(footprint.y.low)..=cell(footprint.y.high) { lists(cells, done, row, piece) }
-    }
-
-    spec before = cells
     for row in cell(footprint.y.low)..cell(footprint.y.high) + 1 {
-      invariant keeps_entries(before, cells)
-      invariant every done in cell(footprint.y.low)..row { lists(cells, column, done, piece) }
-
       add_entry(edit cells, column, row, piece)
     }
   }

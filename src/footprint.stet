@@ -44,9 +44,7 @@ pub fn Footprint.around(points: [Point]) -> Footprint {
   claim every point in points { covers(result, point) }
 
   var footprint = Footprint.of_point(points[0])
-  for at, point in points {
-    invariant every done in points[..at] { covers(footprint, done) }
-
+  for point in points {
     footprint.x.include(point.x)
     footprint.y.include(point.y)
     footprint.sum.include(point.x + point.y)
