@@ -139,3 +139,20 @@ test "a small motif doesn't crowd out a larger one" {
   layout = laid_out(scatter(`["gem", "tile"]`, each(1..4)), 1000, 1000)
   expect 5 * layout.scattered[0].count > 2 * layout.cloth.pieces.size
 }
+
+test "scattered motifs keep their spacing from each other and the center" (seed: Int) {
+  cloth = laid_out("{features}, {scatter(`["tile", "flag", "tree"]`, seed)}", 300, 300).cloth
+  outlines = cloth.pieces.map(piece => {
+    cloth.figures[piece.figure].strokes
+      .flat_map(stroke => stroke.points)
+      .map(point => point.plus(piece.at))
+  })
+
+  // The center and the four corners come first.
+  expect outlines.size > 10
+  for at in 5..outlines.size {
+    for other in outlines[..at] {
+      expect outlines[at].all(a => other.all(b => geometry.line_length([a, b]) >= 10 * mm))
+    }
+  }
+}
