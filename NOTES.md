@@ -15,3 +15,22 @@
 4. A motif that's marked upright is never turned.
 5. Every line is on the tracing pages at full size, and neighboring pages overlap.
 6. A line that's repeated on overlapping pages counts only once in the estimates.
+
+## Other rules
+- Opposite sides match in count, size and position. One is the other turned half around, not its
+  mirror image, and corner motifs are turned too. Nothing is ever mirrored.
+- A border's motif takes the largest whole percentage that fits the band and all four sides. The gaps
+  then take up the slack, starting from the middle of their range, before the motif is stretched.
+- Each end of a side has half a gap. A border with no `corner` has plain corner squares.
+- Where two railed borders meet, there's one line, in the outer border's thread.
+- Lines that the designer's motifs put on top of each other, as touching squares do, each count.
+- If the center and corners would crowd each other, they shrink together, each to its own limit.
+- A motif takes up the smallest octagon around it, so nothing is scattered in its hollows.
+- Scattered motifs are as near their drawn size as their limits allow, and turn in steps of 15
+  degrees. They're placed in equal numbers at first, and then whichever fits fills the gaps.
+- The same design and size always give the same pattern, whatever the paper.
+- A line takes the nearest whole number of stitches, and at least one. Thread is rounded up to meters.
+- The pages show threads by color alone, with pale ones darkened. They leave out any name that isn't
+  ASCII, such as a Bengali one, so the key numbers the threads as the printed summary does.
+- No length may be over 100 m, which keeps the arithmetic exact.
+- An output replaces an existing file, but never the design or the other output.
