@@ -5,6 +5,7 @@ import math
 import os
 import re
 import subprocess
+from xml.etree import ElementTree
 
 from printer import box_around, read_sheets
 
@@ -19,6 +20,7 @@ PAPERS = {
     "tabloid": (11 * 25.4, 17 * 25.4),
 }
 INKS = {(1, 0, 0): "red", (0, 0, 1): "blue"}
+GRAY = (0.5, 0.5, 0.5)
 DESIGN = {
     "name": "Rings (and leaves)",
     "threads": {"red": {"color": "#ff0000"}, "blue": {"color": "#0000ff"}},
@@ -31,12 +33,14 @@ DESIGN = {
             "lines": {"red": "M0 9 a9 9 0 0 1 18 0 a9 9 0 0 1 -18 0"},
             "scale": {"min": 100, "max": 1000},
         },
+        "hut": {"lines": {"red": "M0 10 L7 0 L20 10 V24 H3"}, "upright": True},
     },
     "margin": 12.3,
     "borders": [
         {"width": 31, "motif": "leaf", "gap": {"min": 0, "max": 0}, "corner": "ring", "rail": "red"}
     ],
     "center": {"motif": "ring", "share": 50},
+    "corners": {"motif": "hut", "share": 5},
     "scatter": {"motifs": ["leaf", "ring"], "spacing": 20},
 }
 
@@ -111,16 +115,154 @@ def check_estimate(sheets, overlap, summary):
         assert estimate > 1000 and all(abs(length - estimate) < 5.5 for length in lengths), (name, lengths, estimate)
 
 
+def guides(sheet):
+    """Returns the sheet's frame, the centers of its crosses, and the boxes of its dashed lines."""
+    lines = [line for line in sheet.lines if not line.clip and line.width < 0.2]
+    assert all(line.color == GRAY and line.width > 0.1 for line in lines)
+    solid = [line.points for line in lines if not line.is_dashed]
+    [frame] = [box_around(points) for points in solid if len(points) == 5]
+    arms = [points for points in solid if len(points) == 2]
+    level = sorted(((a[0] + b[0]) / 2, a[1]) for a, b in arms if a[1] == b[1] and a[0] != b[0])
+    plumb = sorted((a[0], (a[1] + b[1]) / 2) for a, b in arms if a[0] == b[0] and a[1] != b[1])
+    assert len(level) == 4 and all(any(is_near(one, other) for other in plumb) for one in level)
+    return frame, level, [box_around(line.points) for line in lines if line.is_dashed]
+
+
+def join(before, sheet, axis):
+    """Lays a sheet's cut edge on a dashed line of the one before, so that their crosses match.
+
+    Returns how far its frame is then from the other's, across if `axis` is 0 and down if it's 1.
+    """
+    frame, crosses, dashed = guides(before)
+    next_frame, next_crosses, _ = guides(sheet)
+    far = sorted(crosses, key=lambda cross: cross[axis])[2:]
+    near = sorted(next_crosses, key=lambda cross: cross[axis])[:2]
+    steps = []
+    for box in dashed:
+        shift = (box[0] - next_frame[0], box[1] - next_frame[1])
+        laid = [(x + shift[0], y + shift[1]) for x, y in near]
+        if box[axis] == box[axis + 2] and all(map(is_near, laid, far)):
+            # Both sheets have to show the crosses, even after the cut.
+            assert all(box[axis] < cross[axis] < frame[axis + 2] for cross in far)
+            assert is_near([box[1 - axis], box[3 - axis]], [frame[1 - axis], frame[3 - axis]])
+            steps.append(box[axis] - frame[axis])
+
+    [step] = steps
+    return step
+
+
+def assemble(sheets, overlap):
+    """Joins the sheets by their guides alone, and returns where each one's frame is on the quilt."""
+    corners = {(0, 0): (0, 0)}
+    for (row, column), sheet in sheets.items():
+        frame, _, dashed = guides(sheet)
+        neighbors = [(row, column - 1), (row - 1, column), (row, column + 1), (row + 1, column)]
+        assert len(dashed) == sum(neighbor in sheets for neighbor in neighbors)
+        for axis, before in enumerate(neighbors[:2]):
+            if before in sheets:
+                step = join(sheets[before], sheet, axis)
+                assert is_near([frame[axis + 2] - frame[axis] - step], [overlap])
+                x, y = corners[before]
+                corner = (x + step, y) if axis == 0 else (x, y + step)
+                assert is_near(corners.setdefault((row, column), corner), corner)
+    return corners
+
+
+def in_micrometers(points, shift=(0, 0)):
+    return tuple((round(1000 * (x + shift[0])), round(1000 * (y + shift[1]))) for x, y in points)
+
+
+def read_preview(path):
+    """Returns the color and the points of each line. src/preview.tests ties them to the layout."""
+    picture = ElementTree.parse(path).getroot()
+    groups = {"#" + group.get("id"): group for group in picture.find("{*}defs")}
+    lines = []
+    for item in picture.find("{*}g"):
+        shift = (float(item.get("x", 0)), float(item.get("y", 0)))
+        for line in groups[item.get("href")] if item.get("href") else [item]:
+            color = tuple(byte / 255 for byte in bytes.fromhex(line.get("stroke")[1:]))
+            points = [map(float, pair.split(",")) for pair in line.get("points").split()]
+            lines.append((color, in_micrometers(points, shift)))
+    return lines
+
+
+def check_pattern(sheets, corners, size, expected):
+    """Each sheet has every line that crosses its frame, in its place to a micrometer, and no other."""
+    boxes = {line: box_around(line[1]) for line in expected}
+    traced = set()
+    for place, sheet in sheets.items():
+        frame, _, _ = guides(sheet)
+        shift = (corners[place][0] - frame[0], corners[place][1] - frame[1])
+        lines = [line for line in sheet.lines if line.clip]
+        assert all(is_near(line.clip, frame) and not line.is_dashed and 0.3 < line.width < 0.4 for line in lines)
+        found = [(line.color, in_micrometers(line.points, shift)) for line in lines]
+        (left, top), (right, bottom) = in_micrometers([frame[:2], frame[2:]], shift)
+        crossing = {
+            line for line, box in boxes.items()
+            if box[0] <= right and left <= box[2] and box[1] <= bottom and top <= box[3]
+        }
+        assert len(set(found)) == len(found) and crossing <= set(found) <= set(expected), place
+        traced.update(found)
+
+    # The last sheet reaches the quilt's far corner.
+    assert right >= 1000 * size[0] and bottom >= 1000 * size[1]
+    return traced
+
+
+def check_huts(traced, size):
+    """These are worked out by hand, so that the pages and the preview can't be wrong together."""
+    inset = 12.3 + 31 + 4  # the margin, the border and the clearance
+    hut = [(0, 10), (7, 0), (20, 10), (20, 24), (3, 24)]
+    for left in (inset, size[0] - inset - 20):
+        for top in (inset, size[1] - inset - 24):
+            assert ((1, 0, 0), in_micrometers(hut, (left, top))) in traced
+
+
+def check_map(sheet, corners, size, expected):
+    """It's the whole pattern in miniature, with each sheet's row and column in that sheet's place."""
+    lines = [line for line in sheet.lines if line.clip]
+    [edge] = [box_around(line.points) for line in lines if line.color == GRAY]
+    left, top, right, bottom = lines[0].clip
+    assert 5 < left < edge[0] < edge[2] < right < sheet.size[0] - 5
+    assert 5 < top < edge[1] < edge[3] < bottom < sheet.size[1] - 5
+    scale = (edge[2] - edge[0]) / size[0]
+
+    def enlarged(point):
+        return ((point[0] - edge[0]) / scale, (point[1] - edge[1]) / scale)
+
+    assert sorted((line.color, in_micrometers(map(enlarged, line.points))) for line in lines) == sorted(expected)
+    frames = [box_around(line.points) for line in sheet.lines if line.is_dashed]
+    for (row, column), corner in corners.items():
+        [(x, y)] = [label.at for label in sheet.labels if label.text == f"{row + 1}-{column + 1}"]
+        [frame] = [box for box in frames if box[0] < x < box[2] and box[1] < y < box[3]]
+        assert math.dist(enlarged(frame), corner) * scale < 0.002
+
+
+def check_key(sheet):
+    """Each thread's name is beside a sample of the ink that its lines are printed in."""
+    names = [min(sheet.labels, key=lambda label: abs(label.at[1] - line.points[0][1])) for line in sheet.lines]
+    assert [name.text for name in names] == ["1 red #ff0000", "2 blue #0000ff"]
+    assert [INKS[line.color] for line in sheet.lines] == ["red", "blue"]
+
+
 def check(size, paper, overlap):
-    options = f"design.json -s {size[0]}x{size[1]}mm --pages out.pdf --paper {paper} --overlap {overlap}"
+    options = f"-s {size[0]}x{size[1]}mm --paper {paper} --overlap {overlap}"
     print(options, flush=True)
-    summary = subprocess.check_output([os.environ["PROGRAM"], *options.split()], text=True)
+    arguments = f"design.json --pages out.pdf --preview out.svg {options}".split()
+    summary = subprocess.check_output([os.environ["PROGRAM"], *arguments], text=True)
     printed = read_sheets("out.pdf")
     assert all(is_near(sheet.size, PAPERS[paper]) for sheet in printed)
     sheets = tracing_sheets(printed)
     for sheet in sheets.values():
         check_ruler(sheet)
     check_estimate(sheets, overlap, summary)
+
+    edge = [(0, 0), (size[0], 0), size, (0, size[1]), (0, 0)]
+    expected = read_preview("out.svg") + [(GRAY, in_micrometers(edge))]
+    corners = assemble(sheets, overlap)
+    check_huts(check_pattern(sheets, corners, size, expected), size)
+    check_map(printed[0], corners, size, expected)
+    check_key(printed[1])
 
 
 if __name__ == "__main__":
@@ -132,3 +274,7 @@ if __name__ == "__main__":
     # The largest papers need a larger quilt to have any joins.
     for paper in ["a1", "a0"]:
         check((910, 1250), paper, 15)
+
+    # This quilt ends exactly at the frames of its last sheets, and this one fits on a single sheet.
+    check((190 + 2 * 175, 265 + 2 * 250), "a4", 15)
+    check((610, 830), "a0", 15)
