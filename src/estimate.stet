@@ -1,5 +1,6 @@
 // Estimates the thread and the work. It measures the layout and knows nothing of pages, so a line
 // counts once however many pages show it.
+import big { Integer }
 import ./design { Design, Stitching }
 import ./geometry { line_length, mm }
 import ./layout { Layout }
@@ -41,16 +42,29 @@ fn stitches_in(length: Size, stitch: Size) -> Int {
   max(1, (2 * length + stitch) / (2 * stitch))
 }
 
+// A meter, in the hundredths of a micrometer in which a length with its waste is exact.
+const meter = 100 * 1000 * mm
+
 // Running stitch follows the line on one face or the other, and crosses the layers twice a stitch.
-pub fn Tally.thread_meters(self, stitching: Stitching, strands: Int) -> F64 {
-  crossings = 2.0 * F64(@stitches) * F64(stitching.thickness.units)
-  tails = F64(@lines) * F64(stitching.tail.units)
-  meters(F64(@length) + crossings + tails) * F64(strands) * (1.0 + F64(stitching.waste) / 100.0)
+pub spec fn thread_needed(tally: Tally, stitching: Stitching, strands: Int) -> Int {
+  (
+    tally.length + 2 * tally.stitches * stitching.thickness.units
+      + tally.lines * stitching.tail.units
+  ) * strands * (100 + stitching.waste)
 }
 
-pub fn Tally.line_meters(self) -> F64 { meters(F64(@length)) }
+// A design sets no limit on strands or waste, so this may not fit in an Int.
+pub fn Tally.meters_to_buy(self, stitching: Stitching, strands: Int) -> Integer {
+  // Nobody runs out, and nobody buys a whole meter too much.
+  claim 0 <= result.value() * meter - thread_needed(self, stitching, strands) < meter
 
-fn meters(length: F64) -> F64 { length / F64(1000 * mm) }
+  crossings = Integer.from_int(@stitches).mul_int(2 * stitching.thickness.units)
+  tails = Integer.from_int(@lines).mul_int(stitching.tail.units)
+  needed = crossings.add(tails).add_int(@length).mul_int(strands).mul_int(100 + stitching.waste)
+  needed.div_rounded(Integer.from_int(meter), :ceiling) else panic("a meter isn't zero")
+}
+
+pub fn Tally.line_meters(self) -> F64 { F64(@length) / F64(1000 * mm) }
 
 pub fn hours(stitches: Int, stitching: Stitching) -> F64 {
   F64(stitches) / F64(stitching.stitches_per_hour)

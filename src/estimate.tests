@@ -23,7 +23,14 @@ test "each thread's lines are measured as they're placed, stretch and all" {
 
 test "thread is allowed for the layers, the tails, the strands and waste" {
   stitching = sample(members).stitching
-  tally = Tally { lines: 10, length: 1000 * mm, stitches: 250 }
-  expect tally.thread_meters(stitching, 2) == (1.0 + 1.0 + 0.5) * 2.0 * 1.25
+  tally = Tally { lines: 1000, length: 100_000 * mm, stitches: 25_000 }
+  expect tally.meters_to_buy(stitching, 2).to_int() == (100 + 100 + 50) * 2 * 125 / 100
   expect hours(250, stitching) == 0.5
+}
+
+test "thread is rounded up, but a whole number of meters isn't" {
+  // In floating point, 50 times 1.1 is a little over 55.
+  expect Tally { length: 50_000 * mm }.meters_to_buy(Stitching {}, 1).to_int() == 55
+  expect Tally { length: 50_000 * mm + 1 }.meters_to_buy(Stitching {}, 1).to_int() == 56
+  expect Tally {}.meters_to_buy(Stitching {}, 1).to_int() == 0
 }

@@ -36,6 +36,41 @@ test "the summary gives each border's repeats, the thread and the work" with sce
   })
 }
 
+test "the summary follows each thread's strands, and the workshop's stitching" with scenarios {
+  workshop = `
+    "center": {"motif": "gem", "share": 50},
+    "corners": {"motif": "flag", "share": 15},
+    "stitching": {"stitch": 4, "thickness": 2, "tail": 100, "waste": 50, "stitches_per_hour": 100}
+    `
+
+  // Red has four poles of 40 mm, so it takes (160 + 40 * 4 + 4 * 100) * 6 * 1.5 = 6,480 mm. Blue
+  // has four flags of 80 mm and a gem of 566, and takes (886 + 221 * 4 + 5 * 100) * 3 * 1.5 =
+  // 10,215 mm.
+  summary = """
+    Sampler, 430 x 630 mm
+
+    Field    Motif  Scale  Count
+    center   gem     500%      1
+    corners  flag    200%      4
+
+    Thread  Color      Line  Stitches  To buy
+    1 red   #b22222  0.16 m        40     7 m
+    2 blue  #1f3a93  0.89 m       221    11 m
+
+    Work: 261 stitches, or 2.6 hours at 100 an hour
+    Tracing pages: 4 of a3, 2 across and 2 down
+
+    """
+
+  source = design_file(workshop)
+    .replace(`"#b22222"`, `"#b22222", "strands": 6`)
+    .replace(`"#1f3a93"`, `"#1f3a93", "strands": 3`)
+  with_tool(() => {
+    write_file("design.json", source)
+    expect run_command("design.json -s 43x63cm --paper a3") == CommandResult { stdout: summary }
+  })
+}
+
 test "each kind of failure has its own exit code" with scenarios {
   with_tool(() => {
     expect run_command("design.json -s 8x60cm") == CommandResult {

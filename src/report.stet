@@ -52,9 +52,7 @@ fn thread_table(design: Design, tallies: [Tally]) -> Text {
   var rows: List<List<Text>> = [["Thread", "Color", "Line", "Stitches", "To buy"]]
   for at, thread in design.threads {
     tally = tallies[at]
-
-    // This is rounded up, so that nobody runs out.
-    to_buy = tally.thread_meters(design.stitching, thread.strands).ceil().to_fixed(0)
+    to_buy = tally.meters_to_buy(design.stitching, thread.strands)
     line = tally.line_meters().to_fixed(2)
     rows.push([
       "{at + 1} {thread.name}",
