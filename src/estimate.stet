@@ -1,35 +1,149 @@
 // Estimates the thread and the work. It measures the layout and knows nothing of pages, so a line
 // counts once however many pages show it.
 import big { Integer }
+import ./cloth { Cloth, Piece }
 import ./design { Design, Stitching }
 import ./geometry { line_length, mm }
 import ./layout { Layout }
-import ./motif { Stroke }
+import ./motif { Figure, Stroke }
 
 // The work that's done in one thread.
 pub data Tally { lines: Int = 0, length: Int = 0, stitches: Int = 0 }
 
+// Names one of the numbers in a list of tallies.
+data Entry { thread: Size, measure: Measure }
+type Measure = lines | length | stitches
+
+spec fn amount(tallies: [Tally], entry: Entry) -> Int {
+  tally = tallies.get(entry.thread) else return 0
+  match entry.measure {
+    :lines => tally.lines
+    :length => tally.length
+    :stitches => tally.stitches
+  }
+}
+
+// What stitching these lines once adds to an entry.
+spec fn work(strokes: [Stroke], entry: Entry, stitching: Stitching) -> Int {
+  strokes.sum(stroke => line_work(stroke, entry, stitching))
+}
+
+spec fn line_work(stroke: Stroke, entry: Entry, stitching: Stitching) -> Int {
+  if stroke.thread != entry.thread { return 0 }
+  if not (line_length(stroke.points) returns _) { return 0 }  // Such a line stops the program.
+  match entry.measure {
+    :lines => 1
+    :length => line_length(stroke.points)
+    :stitches => stitches_in(line_length(stroke.points), stitching.stitch.units)
+  }
+}
+
 // Returns a tally for each of the design's threads.
 pub fn tally_threads(design: Design, layout: Layout) -> List<Tally> {
-  var copies = List.filled(layout.cloth.figures.size, 0)
-  for piece in layout.cloth.pieces { copies[piece.figure] += 1 }
+  // Each rail, and each line of each motif on the quilt, counts exactly once, in its own thread.
+  claim every entry: Entry {
+    amount(result, entry)
+      == work(layout.rails, entry, design.stitching) + layout.cloth.pieces.sum(piece => {
+        work(layout.cloth.figures[piece.figure].strokes, entry, design.stitching)
+      })
+  }
 
+  (cloth, stitching) = (layout.cloth, design.stitching)
+  copies = count_copies(cloth)
   var tallies = List.filled(design.threads.size, Tally {})
-  for rail in layout.rails { tallies[rail.thread].add(rail, 1, design.stitching) }
-  for number, figure in layout.cloth.figures {
-    for stroke in figure.strokes {
-      tallies[stroke.thread].add(stroke, copies[number], design.stitching)
+  add_strokes(edit tallies, layout.rails, 1, stitching)
+  for number, figure in cloth.figures {
+    invariant every entry: Entry {
+      amount(tallies, entry)
+        == work(layout.rails, entry, stitching)
+          + work_before(cloth.pieces, cloth.figures, number, entry, stitching)
+    }
+
+    add_strokes(edit tallies, figure.strokes, copies[number], stitching)
+    prove every entry: Entry {
+      work_before(cloth.pieces, cloth.figures, number + 1, entry, stitching)
+        == work_before(cloth.pieces, cloth.figures, number, entry, stitching)
+          + copies[number] * work(figure.strokes, entry, stitching)
+    } by {
+      one_more_figure(cloth.pieces, cloth.figures, number, entry, stitching)
     }
   }
 
   tallies
 }
 
-fn Tally.add(edit self, stroke: Stroke, copies: Int, stitching: Stitching) {
-  length = line_length(stroke.points)
-  @lines += copies
-  @length += copies * length
-  @stitches += copies * stitches_in(length, stitching.stitch.units)
+// The work in the pieces whose figures are numbered below `end`.
+spec fn work_before(
+  pieces: [Piece],
+  figures: [Figure],
+  end: Int,
+  entry: Entry,
+  stitching: Stitching,
+) -> Int {
+  pieces.sum(piece => {
+    if piece.figure < min(end, figures.size) {
+      work(figures[piece.figure].strokes, entry, stitching)
+    } else {
+      0
+    }
+  })
+}
+
+proof fn one_more_figure(
+  pieces: [Piece],
+  figures: [Figure],
+  number: Int,
+  entry: Entry,
+  stitching: Stitching,
+) {
+  require 0 <= number < figures.size
+  claim work_before(pieces, figures, number + 1, entry, stitching)
+    == work_before(pieces, figures, number, entry, stitching)
+      + pieces.count(piece => piece.figure == number) * work(
+        figures[number].strokes,
+        entry,
+        stitching,
+      )
+}
+
+// Returns how many times each figure is on the quilt.
+fn count_copies(cloth: Cloth) -> List<Int> {
+  claim result.size == cloth.figures.size
+  claim every number, copies in result {
+    copies == cloth.pieces.count(piece => piece.figure == number)
+  }
+
+  var copies = List.filled(cloth.figures.size, 0)
+  for piece in cloth.pieces { copies[piece.figure] += 1 }
+  copies
+}
+
+fn add_strokes(edit tallies: [Tally], strokes: [Stroke], copies: Int, stitching: Stitching) {
+  claim every entry: Entry {
+    amount(tallies, entry) == amount(old tallies, entry) + copies * work(strokes, entry, stitching)
+  }
+
+  for at, stroke in strokes {
+    invariant every entry: Entry {
+      amount(tallies, entry)
+        == amount(old tallies, entry) + copies * work(strokes[..at], entry, stitching)
+    }
+
+    spec before = tallies
+    edit tally = tallies[stroke.thread]
+    length = line_length(stroke.points)
+    tally.lines += copies
+    tally.length += copies * length
+    tally.stitches += copies * stitches_in(length, stitching.stitch.units)
+    prove every entry: Entry {
+      amount(tallies, entry) == amount(before, entry) + copies * line_work(stroke, entry, stitching)
+    }
+
+    prove every entry: Entry {
+      work(strokes[..at + 1], entry, stitching)
+        == work(strokes[..at], entry, stitching) + line_work(stroke, entry, stitching)
+    }
+  }
 }
 
 // An embroiderer evens out the stitches along a line, and even the shortest line takes one.
