@@ -3,7 +3,8 @@
 import ./cloth { Cloth }
 import ./design { Border }
 import ./geometry { Extent, Length, Point, Rect, in_mm }
-import ./motif { Degrees, Figure, Motif, Percent, allows, stretch_is_allowed }
+import ./motif { Figure, Motif, Percent, allows, stretch_is_allowed }
+import ./rotation { Degrees }
 import ./spacing { Leeway, Run, fills, fit_run }
 
 // Opposite sides share one run, and all four share one scale. The sizes are the motif's own, before

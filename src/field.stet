@@ -4,7 +4,8 @@ import ./cloth { Cloth }
 import ./design { Design, Feature }
 import ./footprint { Footprint }
 import ./geometry { Extent, Rect }
-import ./motif { Degrees, Figure, Percent }
+import ./motif { Figure, Percent }
+import ./rotation { Degrees }
 
 // The scales that were chosen.
 pub data FieldFit { center: Percent?, corners: Percent? }

@@ -1,10 +1,10 @@
 // A designer's motif, and the figures that are made from it by resizing and turning it.
 import ./footprint { Footprint, covers }
-import ./geometry { Extent, Point, Rect, rounded }
+import ./geometry { Extent, Point, Rect }
 import ./outline { Polyline }
+import ./rotation { Degrees, turned }
 
 pub type Percent = Int where 1 <= it <= 1000
-pub type Degrees = Int where 0 <= it < 360
 
 pub data Limits { min: Percent = 100, max: Percent = 100 }
   where min <= max, "has a min that's above its max"
@@ -110,13 +110,11 @@ pub fn Figure.new(motif: Motif, size: Extent, wanted_turn: Degrees) -> Figure {
   proved require allows(motif, size)
 
   turn = if motif.is_upright { 0 } else { wanted_turn }
-  angle = F64(turn).to_radians()
-  (sine, cosine) = (angle.sin(), angle.cos())
   var strokes = motif.strokes
   change_points(edit strokes, point => {
-    x = F64(point.x * size.width / (100 * motif.width_step))
-    y = F64(point.y * size.height / (100 * motif.height_step))
-    Point { x: rounded(x * cosine - y * sine), y: rounded(x * sine + y * cosine) }
+    x = point.x * size.width / (100 * motif.width_step)
+    y = point.y * size.height / (100 * motif.height_step)
+    turned(Point { x, y }, turn)
   })
 
   _ = move_to_origin(edit strokes)
