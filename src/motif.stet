@@ -1,8 +1,10 @@
 // A designer's motif, and the figures that are made from it by resizing and turning it.
+part proofs/motif
+
 import ./footprint { Footprint, covers }
 import ./geometry { Extent, Point, Rect }
 import ./outline { Polyline }
-import ./rotation { Degrees, turned }
+import ./rotation { Degrees, turned, turns_to }
 
 pub type Percent = Int where 1 <= it <= 1000
 
@@ -27,7 +29,7 @@ pub type Motif {
   pub readonly is_upright: Bool,
   pub readonly width_step: Hundredth,
   pub readonly height_step: Hundredth,
-  strokes: Strokes,
+  pub readonly strokes: Strokes,
 }
 
 pub fn Motif.new(
@@ -37,7 +39,11 @@ pub fn Motif.new(
   stretch: Stretch,
   is_upright: Bool,
 ) -> Motif {
-  drawn = move_to_origin(edit strokes)
+  // The motif has the designer's lines, limits and marking.
+  claim result.scale == scale and result.stretch == stretch and result.is_upright == is_upright
+  claim is_moved(old strokes, result.strokes, box_of(old strokes).top_left())
+
+  drawn = move_to_origin(edit strokes).extent()
   width_step = max(1, drawn.width.ceil_div(100))
   height_step = max(1, drawn.height.ceil_div(100))
   Motif { name, scale, stretch, is_upright, width_step, height_step, strokes }
@@ -96,18 +102,63 @@ pub type Figure {
   pub readonly motif: Motif,
   pub readonly size: Extent,   // before it's turned
   pub readonly turn: Degrees,  // clockwise
+  pub readonly shift: Point,   // what's taken off each turned point, to bring the box to the origin
   pub readonly strokes: Strokes,
   pub readonly footprint: Footprint,
 }
   claim allows(@motif, @size)
   claim if @motif.is_upright { @turn == 0 }
+  claim is_drawn(@motif, @size, @turn, @shift, @strokes)
   claim every stroke in @strokes {
     every point in stroke.points { covers(@footprint, point) }
   }
 
+// These are the motif's lines, point for point, resized to this size and then turned.
+pub spec fn is_drawn(
+  motif: Motif,
+  size: Extent,
+  turn: Degrees,
+  shift: Point,
+  strokes: [Stroke],
+) -> Bool {
+  have_same_outline(motif.strokes, strokes) and every i in 0..strokes.size {
+    every j in 0..strokes[i].points.size {
+      turns_to(
+        resized(motif.strokes[i].points[j].x, size.width, motif.width_step),
+        resized(motif.strokes[i].points[j].y, size.height, motif.height_step),
+        turn,
+        strokes[i].points[j].x + shift.x,
+        strokes[i].points[j].y + shift.y,
+      )
+    }
+  }
+}
+
+pub spec fn resized(position: Int, length: Int, step: Hundredth) -> Int {
+  position * length / (100 * step)
+}
+
+// Each line has a partner, in the same thread and with as many points.
+pub spec fn have_same_outline(a: [Stroke], b: [Stroke]) -> Bool {
+  a.size == b.size and every i in 0..a.size {
+    a[i].thread == b[i].thread and a[i].points.size == b[i].points.size
+  }
+}
+
+spec fn is_moved(from: [Stroke], to: [Stroke], shift: Point) -> Bool {
+  have_same_outline(from, to) and every i in 0..to.size {
+    every j in 0..to[i].points.size {
+      to[i].points[j].x == from[i].points[j].x - shift.x
+        and to[i].points[j].y == from[i].points[j].y - shift.y
+    }
+  }
+}
+
 // An upright motif ignores `wanted_turn`.
 pub fn Figure.new(motif: Motif, size: Extent, wanted_turn: Degrees) -> Figure {
   proved require allows(motif, size)
+  claim result.motif == motif and result.size == size
+  claim result.turn == if motif.is_upright { 0 } else { wanted_turn }
 
   turn = if motif.is_upright { 0 } else { wanted_turn }
   var strokes = motif.strokes
@@ -117,24 +168,44 @@ pub fn Figure.new(motif: Motif, size: Extent, wanted_turn: Degrees) -> Figure {
     turned(Point { x, y }, turn)
   })
 
-  _ = move_to_origin(edit strokes)
+  prove is_drawn(motif, size, turn, Point { x: 0, y: 0 }, strokes)
+  shift = move_to_origin(edit strokes).top_left()
   footprint = Footprint.around(all_points(strokes))
-  Figure { motif, size, turn, strokes, footprint }
+  Figure { motif, size, turn, shift, strokes, footprint }
 }
 
 pub fn Figure.extent(self) -> Extent { @footprint.box().extent() }
 
 fn all_points(strokes: [Stroke]) -> List<Point> { strokes.flat_map(stroke => stroke.points) }
 
+fn box_of(strokes: [Stroke]) -> Rect { Rect.around(all_points(strokes)) }
+
 fn change_points(edit strokes: [Stroke], change: fn(Point) -> Point) {
-  for edit stroke in strokes {
-    for edit point in stroke.points { point = change(point) }
+  claim have_same_outline(old strokes, strokes)
+  claim every i in 0..strokes.size {
+    every j in 0..strokes[i].points.size {
+      strokes[i].points[j] == change((old strokes)[i].points[j])
+    }
+  }
+
+  for at, edit stroke in strokes {
+    invariant have_same_outline(old strokes, strokes)
+    invariant every i in at..strokes.size { strokes[i] == (old strokes)[i] }
+    invariant every i in 0..at {
+      every j in 0..strokes[i].points.size {
+        strokes[i].points[j] == change((old strokes)[i].points[j])
+      }
+    }
+
+    stroke.points = stroke.points.map(change)
   }
 }
 
-// Returns the size of the strokes' box.
-fn move_to_origin(edit strokes: [Stroke]) -> Extent {
-  box = Rect.around(all_points(strokes))
+// Returns the box that the strokes had.
+fn move_to_origin(edit strokes: [Stroke]) -> Rect {
+  claim result == box_of(old strokes) and is_moved(old strokes, strokes, result.top_left())
+
+  box = box_of(strokes)
   change_points(edit strokes, point => Point { x: point.x - box.left, y: point.y - box.top })
-  box.extent()
+  box
 }
