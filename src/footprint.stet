@@ -1,6 +1,6 @@
 // The ground that a motif takes up: the smallest octagon around it whose sides are level, upright
 // or at 45 degrees. It hugs a round or a slanting motif much more closely than a box does.
-import ./geometry { Point, Rect }
+import ./geometry { Point, Rect, is_around }
 
 pub data Span { low: Int, high: Int } where low <= high
 
@@ -42,6 +42,7 @@ pub proof fn apart_never_intrudes(a: Footprint, b: Footprint, point: Point) {
 pub fn Footprint.around(points: [Point]) -> Footprint {
   require not points.is_empty()
   claim every point in points { covers(result, point) }
+  claim is_around(result.box(), points)
 
   var footprint = Footprint.of_point(points[0])
   for point in points {

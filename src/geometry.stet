@@ -23,9 +23,20 @@ pub fn Rect.at(corner: Point, extent: Extent) -> Rect {
   }
 }
 
-// Returns the smallest box that holds all of the points.
+// The box holds all of the points, and no smaller one would.
+pub spec fn is_around(box: Rect, points: [Point]) -> Bool {
+  every point in points {
+    box.left <= point.x <= box.right and box.top <= point.y <= box.bottom
+  }
+    and any point in points { point.x == box.left }
+    and any point in points { point.x == box.right }
+    and any point in points { point.y == box.top }
+    and any point in points { point.y == box.bottom }
+}
+
 pub fn Rect.around(points: [Point]) -> Rect {
   require not points.is_empty()
+  claim is_around(result, points)
 
   var box = Rect.at(points[0], Extent { width: 0, height: 0 })
   for point in points {

@@ -31,6 +31,11 @@ pub type Motif {
   pub readonly height_step: Hundredth,
   pub readonly strokes: Strokes,
 }
+  claim every stroke in @strokes {
+    every point in stroke.points {
+      0 <= point.x <= 100 * @width_step and 0 <= point.y <= 100 * @height_step
+    }
+  }
 
 pub fn Motif.new(
   name: Str,
@@ -112,6 +117,28 @@ pub type Figure {
   claim every stroke in @strokes {
     every point in stroke.points { covers(@footprint, point) }
   }
+  claim @footprint.x.low == 0 and @footprint.y.low == 0 and is_box_of(@footprint.box(), @strokes)
+
+// The box holds all of the lines, and they reach each of its sides.
+pub spec fn is_box_of(box: Rect, strokes: [Stroke]) -> Bool {
+  every stroke in strokes {
+    every point in stroke.points {
+      box.left <= point.x <= box.right and box.top <= point.y <= box.bottom
+    }
+  }
+    and any stroke in strokes {
+      any point in stroke.points { point.x == box.left }
+    }
+    and any stroke in strokes {
+      any point in stroke.points { point.x == box.right }
+    }
+    and any stroke in strokes {
+      any point in stroke.points { point.y == box.top }
+    }
+    and any stroke in strokes {
+      any point in stroke.points { point.y == box.bottom }
+    }
+}
 
 // These are the motif's lines, point for point, resized to this size and then turned.
 pub spec fn is_drawn(
@@ -171,6 +198,7 @@ pub fn Figure.new(motif: Motif, size: Extent, wanted_turn: Degrees) -> Figure {
   prove is_drawn(motif, size, turn, Point { x: 0, y: 0 }, strokes)
   shift = move_to_origin(edit strokes).top_left()
   footprint = Footprint.around(all_points(strokes))
+  prove is_box_of(footprint.box(), strokes)
   Figure { motif, size, turn, shift, strokes, footprint }
 }
 
@@ -178,7 +206,11 @@ pub fn Figure.extent(self) -> Extent { @footprint.box().extent() }
 
 fn all_points(strokes: [Stroke]) -> List<Point> { strokes.flat_map(stroke => stroke.points) }
 
-fn box_of(strokes: [Stroke]) -> Rect { Rect.around(all_points(strokes)) }
+fn box_of(strokes: [Stroke]) -> Rect {
+  claim is_box_of(result, strokes)
+
+  Rect.around(all_points(strokes))
+}
 
 fn change_points(edit strokes: [Stroke], change: fn(Point) -> Point) {
   claim have_same_outline(old strokes, strokes)
@@ -204,6 +236,7 @@ fn change_points(edit strokes: [Stroke], change: fn(Point) -> Point) {
 // Returns the box that the strokes had.
 fn move_to_origin(edit strokes: [Stroke]) -> Rect {
   claim result == box_of(old strokes) and is_moved(old strokes, strokes, result.top_left())
+  claim is_box_of(Rect.at(Point { x: 0, y: 0 }, result.extent()), strokes)
 
   box = box_of(strokes)
   change_points(edit strokes, point => Point { x: point.x - box.left, y: point.y - box.top })

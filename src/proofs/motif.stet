@@ -80,3 +80,70 @@ proof fn resized_distance(
   prove (to - from) * least * step < 10_000 * (distance + 1) * step
   prove 10_000 * (distance - 1) * step < (to - from) * most * step
 }
+
+// A figure that's level or on its side takes up no more than its size.
+pub spec fn is_within_size(figure: Figure) -> Bool {
+  (width, height) = (figure.footprint.x.high, figure.footprint.y.high)
+  match figure.turn {
+    0 | 180 => width <= figure.size.width and height <= figure.size.height
+    90 | 270 => width <= figure.size.height and height <= figure.size.width
+    else => true
+  }
+}
+
+pub proof fn stays_within_its_size(figure: Figure) {
+  claim is_within_size(figure)
+
+  motif = figure.motif
+  prove every i in 0..motif.strokes.size {
+    every j in 0..motif.strokes[i].points.size {
+      0
+          <= resized(motif.strokes[i].points[j].x, figure.size.width, motif.width_step)
+          <= figure.size.width
+        and 0
+          <= resized(motif.strokes[i].points[j].y, figure.size.height, motif.height_step)
+          <= figure.size.height
+    }
+  }
+}
+
+// One figure is the other turned half around in the same box, or else is just the same.
+pub spec fn are_twins(a: Figure, b: Figure, is_turned: Bool) -> Bool {
+  (width, height) = (a.footprint.x.high, a.footprint.y.high)
+  b.footprint.x.high == width
+    and b.footprint.y.high == height
+    and have_same_outline(a.strokes, b.strokes)
+    and every i in 0..a.strokes.size {
+      every j in 0..a.strokes[i].points.size {
+        (p, q) = (a.strokes[i].points[j], b.strokes[i].points[j])
+        if is_turned { p.x + q.x == width and p.y + q.y == height } else { p == q }
+      }
+    }
+}
+
+pub proof fn opposite_figures_are_twins(a: Figure, b: Figure) {
+  require a.motif == b.motif, a.size == b.size
+  require a.motif.is_upright or (a.turn == 0 and b.turn == 180) or (a.turn == 270 and b.turn == 90)
+  claim are_twins(a, b, not a.motif.is_upright)
+
+  if a.motif.is_upright {
+    prove every i in 0..a.strokes.size {
+      every j in 0..a.strokes[i].points.size {
+        a.strokes[i].points[j].x + a.shift.x == b.strokes[i].points[j].x + b.shift.x
+          and a.strokes[i].points[j].y + a.shift.y == b.strokes[i].points[j].y + b.shift.y
+      }
+    }
+
+    prove a.shift == b.shift
+  } else {
+    prove every i in 0..a.strokes.size {
+      every j in 0..a.strokes[i].points.size {
+        a.strokes[i].points[j].x + a.shift.x + b.strokes[i].points[j].x + b.shift.x == 0
+          and a.strokes[i].points[j].y + a.shift.y + b.strokes[i].points[j].y + b.shift.y == 0
+      }
+    }
+
+    prove a.shift.x + b.shift.x + a.footprint.x.high == 0
+    prove a.shift.y + b.shift.y + a.footprint.y.high == 0
+  }
+}
