@@ -1,7 +1,7 @@
 // The quilt's surface, and the motifs that have been placed on it. It refuses any motif that would
 // overlap another or leave the quilt, so the code that chooses positions can't cause either.
-import ./footprint { Footprint, Span, apart }
-import ./geometry { Extent, Point, Rect, mm }
+import ./footprint { Footprint, Span, apart, apart_by }
+import ./geometry { Extent, Point, Rect, is_centered, mm }
 import ./motif { Figure }
 
 // One copy of a figure. `figure` is a position in the cloth's list, and `at` is its box's top left.
@@ -43,15 +43,36 @@ fn cell(position: Int) -> Int { position / cell_size }
 
 pub fn Cloth.new(size: Extent) -> Cloth { Cloth { bounds: Rect.at(Point { x: 0, y: 0 }, size) } }
 
+// Nothing that was on the cloth has been moved, changed or taken off.
+pub spec fn keeps(before: Cloth, after: Cloth) -> Bool {
+  before.bounds == after.bounds
+    and before.figures.is_prefix_of(after.figures)
+    and before.pieces.is_prefix_of(after.pieces)
+}
+
+// The pieces from `first` on are all within the area.
+pub spec fn are_within(cloth: Cloth, first: Size, area: Rect) -> Bool {
+  every i in first..cloth.pieces.size { area.encloses(cloth.pieces[i].footprint.box()) }
+}
+
 // Returns the number by which the figure can be placed.
 pub fn Cloth.add_figure(edit self, take figure: Figure) -> Size {
+  claim result == (old @figures).size and @figures == old @figures + [old figure]
+  claim @pieces == old @pieces and @bounds == old @bounds
+
   @figures.push(figure)
   @figures.size - 1
 }
 
 // Places a figure if it would be on the quilt, and at least `distance` from every other.
 pub fn Cloth.try_place(edit self, figure: Size, at: Point, distance: Size) -> Bool {
-  claim @pieces.size == (old @pieces).size + if result { 1 } else { 0 }
+  spec wanted = (old @figures)[figure].footprint.moved(at)
+  claim result
+    == (@bounds.encloses(wanted.box())
+      and every piece in old @pieces { apart_by(wanted, piece.footprint, distance) })
+  claim @pieces
+    == if result { old @pieces + [Piece { figure, at, footprint: wanted }] } else { old @pieces }
+  claim @figures == old @figures and @bounds == old @bounds
 
   footprint = @figures[figure].footprint.moved(at)
   if not @bounds.encloses(footprint.box()) or not @is_free(footprint.grown(distance)) {
@@ -65,14 +86,20 @@ pub fn Cloth.try_place(edit self, figure: Size, at: Point, distance: Size) -> Bo
 
 // Places a figure in the middle of a space that the caller has set aside for it.
 pub fn Cloth.place_centered(edit self, figure: Size, space: Rect) {
+  spec first = (old @pieces).size
+  claim keeps(old self, self) and @figures == old @figures
+  claim @pieces.size == first + 1 and @pieces[first].figure == figure
+  claim if @figures[figure].footprint.x.high <= space.right - space.left
+      and @figures[figure].footprint.y.high <= space.bottom - space.top {
+    is_centered(@pieces[first].footprint.box(), space)
+  }
+
   box = space.centered(@figures[figure].extent())
   if not @try_place(figure, box.top_left(), 0) { panic("a space that was set aside is free") }
 }
 
 fn Cloth.is_free(self, footprint: Footprint) -> Bool {
-  claim if result {
-    every piece in @pieces { apart(footprint, piece.footprint) }
-  }
+  claim result == every piece in @pieces { apart(footprint, piece.footprint) }
 
   for column in cell(footprint.x.low)..cell(footprint.x.high) + 1 {
     invariant every piece in @pieces {

@@ -1,6 +1,6 @@
 // Places the center motif and the four corner motifs in the field that the borders enclose.
 import ./borders { Corner, Misfit }
-import ./cloth { Cloth }
+import ./cloth { Cloth, are_within, keeps }
 import ./design { Design, Feature }
 import ./footprint { Footprint }
 import ./geometry { Extent, Rect }
@@ -15,6 +15,8 @@ data Proposal { figure: Figure, box: Rect }
 // Starts with the shares that the designer asked for. If the motifs then crowd each other or the
 // field, they shrink together, each as far as its own limit.
 pub fn place_features(edit cloth: Cloth, design: Design, field: Rect) -> FieldFit {
+  claim keeps(old cloth, cloth) and are_within(cloth, (old cloth).pieces.size, field)
+
   for percent in reverse 0..=100 {
     var proposals = List<Proposal>()
     if design.center is some(center) {
@@ -30,7 +32,10 @@ pub fn place_features(edit cloth: Cloth, design: Design, field: Rect) -> FieldFi
     }
 
     if not have_room(proposals, field, design.clearance) { continue }
+    prove every proposal in proposals { proposal.box.extent() == proposal.figure.extent() }
     for proposal in proposals {
+      invariant keeps(old cloth, cloth) and are_within(cloth, (old cloth).pieces.size, field)
+
       cloth.place_centered(cloth.add_figure(proposal.figure), proposal.box)
     }
 
@@ -55,6 +60,10 @@ fn shrunk_figure(feature: Feature, field: Rect, percent: Int, turn: Degrees) -> 
 }
 
 fn have_room(proposals: [Proposal], field: Rect, clearance: Size) -> Bool {
+  claim if result {
+    every proposal in proposals { field.encloses(proposal.box) }
+  }
+
   for at, proposal in proposals {
     if not field.encloses(proposal.box) { return false }
     reach = proposal.footprint().grown(clearance)

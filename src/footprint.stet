@@ -39,6 +39,39 @@ pub proof fn apart_never_intrudes(a: Footprint, b: Footprint, point: Point) {
     or point.x - point.y == b.difference.high
 }
 
+// A strip that's at least `distance` wide runs between the two. 1.415 is just over the square root
+// of 2.
+pub spec fn apart_by(a: Footprint, b: Footprint, distance: Int) -> Bool {
+  gap(a.x, b.x) >= distance
+    or gap(a.y, b.y) >= distance
+    or 1000 * gap(a.sum, b.sum) >= 1415 * distance
+    or 1000 * gap(a.difference, b.difference) >= 1415 * distance
+}
+
+spec fn gap(a: Span, b: Span) -> Int { max(b.low - a.high, a.low - b.high) }
+
+// What `apart_by` is for: no point of one footprint is nearer than that to a point of the other.
+pub proof fn apart_by_keeps_distance(
+  a: Footprint,
+  b: Footprint,
+  distance: Size,
+  p: Point,
+  q: Point,
+) {
+  require apart_by(a, b, distance), covers(a, p), covers(b, q)
+  claim (p.x - q.x) * (p.x - q.x) + (p.y - q.y) * (p.y - q.y) >= distance * distance
+
+  far_enough(p.x - q.x, p.y - q.y, distance)
+}
+
+proof fn far_enough(x: Int, y: Int, distance: Size) {
+  require max(x.abs(), y.abs()) >= distance or 1000 * (x.abs() + y.abs()) >= 1415 * distance
+  claim x * x + y * y >= distance * distance
+
+  prove 2 * (x * x + y * y)
+    == (x.abs() + y.abs()) * (x.abs() + y.abs()) + (x.abs() - y.abs()) * (x.abs() - y.abs())
+}
+
 pub fn Footprint.around(points: [Point]) -> Footprint {
   require not points.is_empty()
   claim every point in points { covers(result, point) }

@@ -53,6 +53,13 @@ pub fn Rect.extent(self) -> Extent { Extent { width: @right - @left, height: @bo
 
 pub fn Rect.top_left(self) -> Point { Point { x: @left, y: @top } }
 
+// The box is inside the space, with the same room on opposite sides, but for an odd micrometer.
+pub spec fn is_centered(box: Rect, space: Rect) -> Bool {
+  (left, right) = (box.left - space.left, space.right - box.right)
+  (top, bottom) = (box.top - space.top, space.bottom - box.bottom)
+  0 <= left <= right <= left + 1 and 0 <= top <= bottom <= top + 1
+}
+
 // Returns a box of this size in the middle of this one.
 pub fn Rect.centered(self, size: Extent) -> Rect {
   x = @left + (@right - @left - size.width) / 2

@@ -1,7 +1,8 @@
 // Scatters small motifs through the ground that the center and corners leave open.
 import random
-import ./cloth { Cloth }
+import ./cloth { Cloth, are_within, keeps }
 import ./design { Scatter }
+import ./footprint { apart_by }
 import ./geometry { Rect }
 import ./motif { Figure, Motif, Percent }
 
@@ -16,8 +17,21 @@ const turn_step = 15
 // motif and its spacing, which is enough to leave no bald patches.
 const squares_per_motif = 4
 
+// Each piece from `first` on is at least this far from every piece before it.
+pub spec fn are_spaced(cloth: Cloth, first: Size, spacing: Int) -> Bool {
+  every i in first..cloth.pieces.size {
+    every j in 0..i {
+      apart_by(cloth.pieces[i].footprint, cloth.pieces[j].footprint, spacing)
+    }
+  }
+}
+
 // The same seed always gives the same pattern, so that a lost page can be printed again.
 pub fn scatter_motifs(edit cloth: Cloth, scatter: Scatter, ground: Rect) -> List<Scattered> {
+  spec first = (old cloth).pieces.size
+  claim keeps(old cloth, cloth) and are_within(cloth, first, ground)
+  claim are_spaced(cloth, first, scatter.spacing)
+
   var rng = random.new(scatter.seed), kinds = List<Kind>()
   for motif in scatter.motifs { kinds.push(add_kind(edit cloth, motif)) }
 
@@ -52,6 +66,8 @@ pub fn scatter_motifs(edit cloth: Cloth, scatter: Scatter, ground: Rect) -> List
 }
 
 fn add_kind(edit cloth: Cloth, motif: Motif) -> Kind {
+  claim keeps(old cloth, cloth) and cloth.pieces == (old cloth).pieces
+
   scale = scatter_scale(motif)
   var figures = List<Size>()
   for turn in 0..(if motif.is_upright { 1 } else { 360 }) by turn_step {
