@@ -35,13 +35,48 @@ pub fn place_border(edit cloth: Cloth, border: Border, outer: Rect, clearance: L
   fit
 }
 
-// Uses the largest scale that suits the band and all four sides.
+// Whole repeats at this scale fill all four sides, and fit across the band. An upright motif is
+// stacked up the left and right sides, and any other lies along them.
+pub spec fn suits(fit: Fit, border: Border, width: Int, height: Int, room: Int) -> Bool {
+  motif = border.motif
+  (wide, tall) = (motif.width_step * fit.scale, motif.height_step * fit.scale)
+  (across, down) = (fit.horizontal_size, fit.vertical_size)
+  motif.scale.min <= fit.scale <= motif.scale.max
+    and fills_side(fit.horizontal, border, wide, width)
+    and across.width == fit.horizontal.length
+    and across.height == tall
+    and tall <= room
+    and if motif.is_upright {
+      fills_side(fit.vertical, border, tall, height)
+        and down.height == fit.vertical.length
+        and down.width == wide
+        and wide <= room
+    } else {
+      fills_side(fit.vertical, border, wide, height)
+        and down.width == fit.vertical.length
+        and down.height == tall
+    }
+}
+
+// `unstretched` is the motif's length along the side, at the border's scale.
+pub spec fn fills_side(run: Run, border: Border, unstretched: Int, side: Int) -> Bool {
+  stretch = border.motif.stretch
+  run.count >= 1
+    and unstretched * stretch.min <= 100 * run.length <= unstretched * stretch.max
+    and border.gap.least <= run.gap <= border.gap.most
+    and 0 <= side - run.count * (run.length + run.gap) < run.count
+}
+
 fn fit_sides(border: Border, width: Length, height: Length, room: Int) -> Fit {
   claim if succeeds {
-    fills_side(border, result.scale, result.horizontal, width, border.motif.width_step)
-      and fills_side(border, result.scale, result.vertical, height, vertical_steps(border.motif).0)
+    suits(result, border, width, height, room)
       and allows(border.motif, result.horizontal_size)
       and allows(border.motif, result.vertical_size)
+  }
+
+  // A border is refused only if nothing suits it, and otherwise takes the largest scale that does.
+  claim every other: Fit {
+    if suits(other, border, width, height, room) { succeeds and other.scale <= result.scale }
   }
 
   motif = border.motif
@@ -51,8 +86,12 @@ fn fit_sides(border: Border, width: Length, height: Length, room: Int) -> Fit {
   if largest < motif.scale.min { fail too_wide(motif, thickest_step, room) }
 
   for scale in reverse motif.scale.min..largest + 1 {
-    horizontal = fit_run(width, leeway(motif, motif.width_step, scale), border.gap) else continue
-    vertical = fit_run(height, leeway(motif, along_step, scale), border.gap) else continue
+    invariant every other: Fit {
+      if suits(other, border, width, height, room) { other.scale < scale }
+    }
+
+    horizontal = fit_side(border, motif.width_step * scale, width) else continue
+    vertical = fit_side(border, along_step * scale, height) else continue
     proof stretch_is_allowed(motif, scale, horizontal.length, motif.width_step, motif.height_step)
     proof stretch_is_allowed(motif, scale, vertical.length, along_step, across_step)
     size = motif.size_at(scale)
@@ -63,7 +102,14 @@ fn fit_sides(border: Border, width: Length, height: Length, room: Int) -> Fit {
       Extent { ..size, width: vertical.length }
     }
 
-    return Fit { scale, horizontal, vertical, horizontal_size, vertical_size }
+    fit = Fit { scale, horizontal, vertical, horizontal_size, vertical_size }
+    prove scale * thickest_step <= room
+    prove motif.height_step * scale <= room
+    prove across_step * scale <= room
+    prove suits(fit, border, width, height, room)
+    prove allows(motif, horizontal_size)
+    prove allows(motif, vertical_size)
+    return fit
   }
 
   sides = "{in_mm(width)} and {in_mm(height)} mm"
@@ -73,23 +119,30 @@ fn fit_sides(border: Border, width: Length, height: Length, room: Int) -> Fit {
   }
 }
 
-spec fn fills_side(border: Border, scale: Percent, run: Run, side: Int, step: Int) -> Bool {
-  fills(run, side, leeway(border.motif, step, scale), border.gap)
+fn fit_side(border: Border, unstretched: Size, side: Length) -> Run? {
+  claim if result is some(run) { fills_side(run, border, unstretched, side) }
+  claim if result is none {
+    every run: Run { not fills_side(run, border, unstretched, side) }
+  }
+
+  // Both ends are rounded inward.
+  stretch = border.motif.stretch
+  length = Leeway {
+    least: (unstretched * stretch.min).ceil_div(100),
+    ideal: unstretched,
+    most: unstretched * stretch.max / 100,
+  }
+
+  prove every run: Run {
+    fills_side(run, border, unstretched, side) == fills(run, side, length, border.gap)
+  }
+
+  fit_run(side, length, border.gap)
 }
 
 fn too_wide(motif: Motif, across_step: Int, room: Int) -> Misfit {
   needed = in_mm(across_step * motif.scale.min - room)
   Misfit { message: "it has to be {needed} mm wider to hold \"{motif.name}\"" }
-}
-
-// The lengths to which a dimension may be stretched. Both ends are rounded inward.
-fn leeway(motif: Motif, step: Int, scale: Percent) -> Leeway {
-  ideal = step * scale
-  Leeway {
-    least: (ideal * motif.stretch.min).ceil_div(100),
-    ideal,
-    most: ideal * motif.stretch.max / 100,
-  }
 }
 
 // Returns the motif's steps along and across the left and right sides, where an upright one is
