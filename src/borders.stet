@@ -1,9 +1,13 @@
 // Lays out one border: a square at each corner, and a run of whole motifs along each side between
 // them. Motifs turn with the border, so that their tops face outward.
-import ./cloth { Cloth }
+import ./border_rules {
+  band_is_kept, end_of, first_corner, first_of, holds_band, holds_corner, holds_repeat, holds_side,
+  is_suited, side_of, slot_start,
+}
+import ./cloth { Cloth, keeps }
 import ./design { Border }
 import ./geometry { Extent, Length, Point, Rect, in_mm }
-import ./motif { Figure, Motif, Percent, allows, stretch_is_allowed }
+import ./motif { Figure, Motif, Percent, allows, stays_within_its_size, stretch_is_allowed }
 import ./rotation { Degrees }
 import ./spacing { Leeway, Run, fills, fit_run }
 
@@ -17,22 +21,34 @@ pub data Fit {
   vertical_size: Extent,
 }
 
+// A border on the quilt, just inside `outer`. Its pieces are together on the cloth, from `first`
+// on.
+pub data Band { border: Border, outer: Rect, clearance: Length, fit: Fit, first: Size }
+
 // Why a design can't be made at this size.
 pub data Misfit { message: Text }
 
-// Places the border's motifs in the band that's just inside `outer`.
-pub fn place_border(edit cloth: Cloth, border: Border, outer: Rect, clearance: Length) -> Fit {
+pub fn place_border(edit cloth: Cloth, border: Border, outer: Rect, clearance: Length) -> Band {
+  claim keeps(old cloth, cloth)
+  claim if succeeds {
+    result == Band { border, outer, clearance, fit: result.fit, first: (old cloth).pieces.size }
+      and holds_band(cloth, result)
+      and cloth.pieces.size == end_of(result)
+  }
+
   sides = outer.inset(border.width).extent()
   if min(sides.width, sides.height) <= 0 {
     fail Misfit { message: "the quilt is too small to hold it" }
   }
 
-  room = border.width - 2 * clearance
-  fit = fit_sides(border, sides.width, sides.height, room)
-  place_horizontal(edit cloth, border, outer, fit)
-  place_vertical(edit cloth, border, outer, fit)
-  if border.corner is some(corner) { place_corners(edit cloth, corner, outer, border.width, room) }
-  fit
+  fit = fit_sides(border, sides.width, sides.height, border.width - 2 * clearance)
+  band = Band { border, outer, clearance, fit, first: cloth.pieces.size }
+  place_side(edit cloth, band, :top)
+  place_side(edit cloth, band, :bottom)
+  place_side(edit cloth, band, :left)
+  place_side(edit cloth, band, :right)
+  if border.corner is some(corner) { place_corners(edit cloth, band, corner) }
+  band
 }
 
 // Whole repeats at this scale fill all four sides, and fit across the band. An upright motif is
@@ -68,11 +84,7 @@ pub spec fn fills_side(run: Run, border: Border, unstretched: Int, side: Int) ->
 }
 
 fn fit_sides(border: Border, width: Length, height: Length, room: Int) -> Fit {
-  claim if succeeds {
-    suits(result, border, width, height, room)
-      and allows(border.motif, result.horizontal_size)
-      and allows(border.motif, result.vertical_size)
-  }
+  claim if succeeds { suits(result, border, width, height, room) }
 
   // A border is refused only if nothing suits it, and otherwise takes the largest scale that does.
   claim every other: Fit {
@@ -92,8 +104,6 @@ fn fit_sides(border: Border, width: Length, height: Length, room: Int) -> Fit {
 
     horizontal = fit_side(border, motif.width_step * scale, width) else continue
     vertical = fit_side(border, along_step * scale, height) else continue
-    proof stretch_is_allowed(motif, scale, horizontal.length, motif.width_step, motif.height_step)
-    proof stretch_is_allowed(motif, scale, vertical.length, along_step, across_step)
     size = motif.size_at(scale)
     horizontal_size = Extent { ..size, width: horizontal.length }
     vertical_size = if motif.is_upright {
@@ -107,8 +117,6 @@ fn fit_sides(border: Border, width: Length, height: Length, room: Int) -> Fit {
     prove motif.height_step * scale <= room
     prove across_step * scale <= room
     prove suits(fit, border, width, height, room)
-    prove allows(motif, horizontal_size)
-    prove allows(motif, vertical_size)
     return fit
   }
 
@@ -155,48 +163,122 @@ fn vertical_steps(motif: Motif) -> (Int, Int) {
   }
 }
 
-fn place_horizontal(edit cloth: Cloth, border: Border, outer: Rect, fit: Fit) {
-  proved require allows(border.motif, fit.horizontal_size)
+fn place_side(edit cloth: Cloth, band: Band, edge: Edge) {
+  proved require is_suited(band) and cloth.pieces.size == first_of(band, edge)
+  claim keeps(old cloth, cloth) and holds_side(cloth, band, edge)
+  claim cloth.pieces.size == first_of(band, edge) + side_of(band, edge).run.count
+  claim every other: Edge {
+    if holds_side(old cloth, band, other) { holds_side(cloth, band, other) }
+  } by {
+    band_is_kept(old cloth, cloth, band)
+  }
 
-  inner = outer.inset(border.width)
-  for (turn, top) in [(0, outer.top), (180, inner.bottom)] {
-    figure = cloth.add_figure(Figure(border.motif, fit.horizontal_size, turn))
-    slot = Extent { width: fit.horizontal.pitch(), height: border.width }
-    for x in slot_starts(fit.horizontal, inner.left, inner.right) {
-      cloth.place_centered(figure, Rect.at(Point { x, y: top }, slot))
+  (run, size) = if edge.is_level {
+    (band.fit.horizontal, band.fit.horizontal_size)
+  } else {
+    (band.fit.vertical, band.fit.vertical_size)
+  }
+
+  proof suited_sizes_are_allowed(band)
+  figure = Figure(band.border.motif, size, edge.turn)
+  proof stays_within_its_size(figure)
+  number = cloth.add_figure(figure)
+  spec figures = cloth.figures
+  strip = edge.strip(band.outer, band.border.width)
+  (from, to) = if edge.is_level { (strip.left, strip.right) } else { (strip.top, strip.bottom) }
+
+  // The few micrometers that the run leaves over are shared between its ends.
+  first_start = from + (to - from - run.count * run.pitch()) / 2
+  for i in 0..run.count {
+    invariant keeps(old cloth, cloth) and cloth.figures == figures
+    invariant cloth.pieces.size == first_of(band, edge) + i
+    invariant every slot in 0..i { holds_repeat(cloth, band, edge, slot) }
+
+    start = first_start + i * run.pitch()
+    end = start + run.pitch()
+    prove start == slot_start(side_of(band, edge), i)
+      and end == slot_start(side_of(band, edge), i + 1)
+    slot = if edge.is_level {
+      Rect { ..strip, left: start, right: end }
+    } else {
+      Rect { ..strip, top: start, bottom: end }
     }
+
+    spec before = cloth
+    cloth.place_centered(number, slot)
+    proof band_is_kept(before, cloth, band)
+    prove holds_repeat(cloth, band, edge, i)
   }
 }
 
-fn place_vertical(edit cloth: Cloth, border: Border, outer: Rect, fit: Fit) {
-  proved require allows(border.motif, fit.vertical_size)
+proof fn suited_sizes_are_allowed(band: Band) {
+  require is_suited(band)
+  claim allows(band.border.motif, band.fit.horizontal_size)
+  claim allows(band.border.motif, band.fit.vertical_size)
 
-  inner = outer.inset(border.width)
-  for (turn, left) in [(270, outer.left), (90, inner.right)] {
-    figure = cloth.add_figure(Figure(border.motif, fit.vertical_size, turn))
-    slot = Extent { width: border.width, height: fit.vertical.pitch() }
-    for y in slot_starts(fit.vertical, inner.top, inner.bottom) {
-      cloth.place_centered(figure, Rect.at(Point { x: left, y }, slot))
-    }
+  (motif, fit) = (band.border.motif, band.fit)
+  stretch_is_allowed(motif, fit.scale, fit.horizontal.length, motif.width_step, motif.height_step)
+  if motif.is_upright {
+    stretch_is_allowed(motif, fit.scale, fit.vertical.length, motif.height_step, motif.width_step)
+  } else {
+    stretch_is_allowed(motif, fit.scale, fit.vertical.length, motif.width_step, motif.height_step)
   }
 }
 
-// The few micrometers that the run leaves over are shared between its ends.
-fn slot_starts(run: Run, from: Int, to: Int) -> List<Int> {
-  first = from + (to - from - run.count * run.pitch()) / 2
-  List.filled_by(run.count, i => first + i * run.pitch())
-}
+fn place_corners(edit cloth: Cloth, band: Band, motif: Motif) {
+  proved require band.border.corner == motif and cloth.pieces.size == first_corner(band)
+  claim keeps(old cloth, cloth)
+  claim if succeeds {
+    cloth.pieces.size == end_of(band) and every corner in 0..4 { holds_corner(cloth, band, corner) }
+  }
 
-fn place_corners(edit cloth: Cloth, motif: Motif, outer: Rect, width: Length, room: Int) {
+  claim every edge: Edge {
+    if holds_side(old cloth, band, edge) { holds_side(cloth, band, edge) }
+  } by {
+    band_is_kept(old cloth, cloth, band)
+  }
+
+  width = band.border.width
+  room = width - 2 * band.clearance
   largest = motif.scale_to_fit(Extent { width: room, height: room })
   if largest < motif.scale.min {
     fail too_wide(motif, max(motif.width_step, motif.height_step), room)
   }
 
-  for corner in Corner.all {
-    figure =
-      cloth.add_figure(Figure(motif, motif.size_at(motif.nearest_scale(largest)), corner.turn))
-    cloth.place_centered(figure, corner.of(outer, Extent { width, height: width }))
+  size = motif.size_at(motif.nearest_scale(largest))
+  prove size.width <= room and size.height <= room
+  for at, corner in Corner.all {
+    invariant keeps(old cloth, cloth) and cloth.pieces.size == first_corner(band) + at
+    invariant every done in 0..at { holds_corner(cloth, band, done) }
+
+    figure = Figure(motif, size, corner.turn)
+    proof stays_within_its_size(figure)
+    spec before = cloth
+    cloth.place_centered(
+      cloth.add_figure(figure),
+      corner.of(band.outer, Extent { width, height: width }),
+    )
+    proof band_is_kept(before, cloth, band)
+    prove holds_corner(cloth, band, at)
+  }
+}
+
+// A border's motif is drawn for the top, and turned for the others.
+pub table Edge | turn: Degrees | is_level: Bool {
+  top          | 0             | true
+  bottom       | 180           | true
+  left         | 270           | false
+  right        | 90            | false
+}
+
+// Returns the part of a band that runs along this edge, between two corner squares.
+fn Edge.strip(self, outer: Rect, width: Length) -> Rect {
+  inner = outer.inset(width)
+  match self {
+    :top => Rect { ..inner, top: outer.top, bottom: inner.top }
+    :bottom => Rect { ..inner, top: inner.bottom, bottom: outer.bottom }
+    :left => Rect { ..inner, left: outer.left, right: inner.left }
+    :right => Rect { ..inner, left: inner.right, right: outer.right }
   }
 }
 

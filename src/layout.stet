@@ -1,5 +1,5 @@
 // Fits a whole design to a quilt, from the outside in.
-import ./borders { Fit, Misfit, place_border }
+import ./borders { Band, Misfit, place_border }
 import ./cloth { Cloth }
 import ./design { Design }
 import ./field { FieldFit, place_features }
@@ -10,24 +10,24 @@ import ./scatter { Scattered, scatter_motifs }
 pub data Layout {
   cloth: Cloth,
   rails: List<Stroke>,  // the lines along the borders' edges, in the quilt's coordinates
-  fits: List<Fit>,      // one for each border
+  bands: List<Band>,    // one for each border
   field: FieldFit,
   scattered: List<Scattered>,
 }
 
 pub fn lay_out(design: Design, size: Extent) -> Layout {
-  var cloth = Cloth(size), rails = List<Stroke>(), fits = List<Fit>()
+  var cloth = Cloth(size), rails = List<Stroke>(), bands = List<Band>()
   var outer = cloth.bounds.inset(design.margin)
   if min(size.width, size.height) <= 2 * design.margin {
     fail Misfit { message: "the margin takes up the whole quilt" }
   }
 
   for at, border in design.borders {
-    fit = place_border(edit cloth, border, outer, design.clearance) catch e {
+    band = place_border(edit cloth, border, outer, design.clearance) catch e {
       fail Misfit { message: "border {at + 1}: {e.message}" }
     }
 
-    fits.push(fit)
+    bands.push(band)
     inner = outer.inset(border.width)
     if border.rail is some(thread) {
       // Where two railed borders meet, the line between them is stitched only once.
@@ -42,7 +42,7 @@ pub fn lay_out(design: Design, size: Extent) -> Layout {
   field = place_features(edit cloth, design, ground)
   var scattered = List<Scattered>()
   if design.scatter is some(scatter) { scattered = scatter_motifs(edit cloth, scatter, ground) }
-  Layout { cloth, rails, fits, field, scattered }
+  Layout { cloth, rails, bands, field, scattered }
 }
 
 fn rail(edge: Rect, thread: Size) -> Stroke {

@@ -57,8 +57,8 @@ test "an upright motif stands the same way on every side and corner" {
 
 test "a motif shrinks within its limits if that's the only way to fill the sides" {
   layout = laid_out(borders([border(50, "gem", 0, 0)]), 210, 180)
-  expect layout.fits[0].scale == 75
-  expect layout.fits[0].horizontal.count == 3 and layout.fits[0].vertical.count == 2
+  expect layout.bands[0].fit.scale == 75
+  expect layout.bands[0].fit.horizontal.count == 3 and layout.bands[0].fit.vertical.count == 2
 }
 
 test "a rail that two borders share is drawn once" {

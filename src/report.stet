@@ -11,7 +11,7 @@ pub fn summary(design: Design, layout: Layout, grid: Grid) -> Text {
   var sections: List<Text> = [
     unicode.format_table([[design.name + ", " + layout.cloth.bounds.extent().text()]], []),
   ]
-  if not design.borders.is_empty() { sections.push(border_table(design, layout)) }
+  if not design.borders.is_empty() { sections.push(border_table(layout)) }
   sections.push(field_table(design, layout))
   tallies = tally_threads(design, layout)
   sections.push(thread_table(design, tallies))
@@ -19,10 +19,11 @@ pub fn summary(design: Design, layout: Layout, grid: Grid) -> Text {
   sections.filter(section => not section.is_empty()).join("\n")
 }
 
-fn border_table(design: Design, layout: Layout) -> Text {
+fn border_table(layout: Layout) -> Text {
   var rows: List<List<Text>> = [["Border", "Motif", "Scale", "Sides", "Repeats", "Length", "Gap"]]
-  for at, fit in layout.fits {
-    heading: List<Text> = ["{at + 1}", design.borders[at].motif.name, "{fit.scale}%"]
+  for at, band in layout.bands {
+    fit = band.fit
+    heading: List<Text> = ["{at + 1}", band.border.motif.name, "{fit.scale}%"]
     blank: List<Text> = ["", "", ""]
     rows.push(heading + run_cells("top, bottom", fit.horizontal))
     rows.push(blank + run_cells("left, right", fit.vertical))
