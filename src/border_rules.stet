@@ -1,10 +1,10 @@
 // What it means for a border to be on the cloth. Only claims use this, and it calls none of the
 // code that it judges.
 import ./borders { Band, Edge, suits }
-import ./cloth { Cloth, keeps }
+import ./cloth { Cloth, Piece, keeps }
 import ./footprint { Span }
 import ./geometry { Extent }
-import ./motif { Figure, Motif }
+import ./motif { Figure, Motif, are_twins, have_same_outline, opposite_figures_are_twins }
 import ./spacing { Run }
 
 // The repeats that were chosen are the ones that are placed, and so are the corners.
@@ -138,6 +138,79 @@ pub spec fn is_turned(figure: Figure, motif: Motif, turn: Int) -> Bool {
 pub spec fn is_midway(span: Span, from: Int, to: Int, spare: Int) -> Bool {
   (before, after) = (span.low - from, to - span.high)
   0 <= before <= after <= before + 1 and before + after >= spare
+}
+
+// The bottom has the top's lines, and the right has the left's. This speaks only of where the lines
+// are on the quilt, and not of any size, turn or slot that was chosen for them.
+pub spec fn sides_match(cloth: Cloth, band: Band) -> Bool {
+  every slot in 0..band.fit.horizontal.count { has_opposite(cloth, band, :top, :bottom, slot) }
+    and every slot in 0..band.fit.vertical.count { has_opposite(cloth, band, :left, :right, slot) }
+}
+
+// An upright motif is repeated straight across the quilt. Any other is turned half around the
+// band's center, to within 2 micrometers.
+pub spec fn has_opposite(cloth: Cloth, band: Band, edge: Edge, opposite: Edge, slot: Int) -> Bool {
+  one = cloth.pieces.get(first_of(band, edge) + slot) else return false
+  other =
+    cloth.pieces.get(first_of(band, opposite) + opposite_slot(band, edge, slot)) else return false
+  (these, those) = (cloth.figures[one.figure].strokes, cloth.figures[other.figure].strokes)
+  (outer, width) = (band.outer, band.border.width)
+  have_same_outline(these, those) and every i in 0..these.size {
+    every j in 0..these[i].points.size {
+      (x, y) = (one.at.x + these[i].points[j].x, one.at.y + these[i].points[j].y)
+      (other_x, other_y) = (other.at.x + those[i].points[j].x, other.at.y + those[i].points[j].y)
+      if not band.border.motif.is_upright {
+        (x + other_x - outer.left - outer.right).abs() <= 2
+          and (y + other_y - outer.top - outer.bottom).abs() <= 2
+      } else if edge is :top {
+        other_x == x and other_y - (outer.bottom - width) == y - outer.top
+      } else {
+        other_y == y and other_x - (outer.right - width) == x - outer.left
+      }
+    }
+  }
+}
+
+pub spec fn opposite_slot(band: Band, edge: Edge, slot: Int) -> Int {
+  if band.border.motif.is_upright { slot } else { side_of(band, edge).run.count - 1 - slot }
+}
+
+pub proof fn opposite_sides_match(cloth: Cloth, band: Band) {
+  require holds_band(cloth, band)
+  claim sides_match(cloth, band)
+
+  prove every slot in 0..band.fit.horizontal.count {
+    has_opposite(cloth, band, :top, :bottom, slot)
+  } by {
+    repeat_has_opposite(cloth, band, :top, :bottom, slot)
+  }
+
+  prove every slot in 0..band.fit.vertical.count {
+    has_opposite(cloth, band, :left, :right, slot)
+  } by {
+    repeat_has_opposite(cloth, band, :left, :right, slot)
+  }
+}
+
+proof fn repeat_has_opposite(cloth: Cloth, band: Band, edge: Edge, opposite: Edge, slot: Int) {
+  require (edge, opposite) is (:top, :bottom) | (:left, :right)
+  require is_suited(band), holds_repeat(cloth, band, edge, slot)
+  require holds_repeat(cloth, band, opposite, opposite_slot(band, edge, slot))
+  claim has_opposite(cloth, band, edge, opposite, slot)
+
+  one = cloth.pieces[first_of(band, edge) + slot]
+  other = cloth.pieces[first_of(band, opposite) + opposite_slot(band, edge, slot)]
+  opposite_figures_are_twins(cloth.figures[one.figure], cloth.figures[other.figure])
+  side = side_of(band, edge)
+  prove 0
+    <= side.start + side.end - slot_start(side, slot) - slot_start(side, side.run.count - slot)
+    <= 1
+  prove 0
+    <= side.start
+      + side.end
+      - slot_start(side, slot + 1)
+      - slot_start(side, side.run.count - 1 - slot)
+    <= 1
 }
 
 // Placing more motifs doesn't disturb a border.

@@ -1,4 +1,5 @@
 // Fits a whole design to a quilt, from the outside in.
+import ./border_rules { band_is_kept, end_of, holds_band, opposite_sides_match, sides_match }
 import ./borders { Band, Misfit, place_border }
 import ./cloth { Cloth }
 import ./design { Design }
@@ -15,7 +16,46 @@ pub data Layout {
   scattered: List<Scattered>,
 }
 
+// These are the design's borders. The first is just inside the margin, and each of the others is
+// just inside the one before it. No piece comes between two bands' pieces.
+spec fn are_nested(bands: [Band], design: Design, bounds: Rect) -> Bool {
+  bands.size <= design.borders.size and every at, band in bands {
+    band.border == design.borders[at]
+      and band.clearance == design.clearance
+      and if at == 0 {
+        band.first == 0 and is_inset(band.outer, bounds, design.margin)
+      } else {
+        band.first == end_of(bands[at - 1])
+          and is_inset(band.outer, bands[at - 1].outer, bands[at - 1].border.width)
+      }
+  }
+}
+
+spec fn is_inset(inner: Rect, outer: Rect, by: Int) -> Bool {
+  inner.left == outer.left + by
+    and inner.top == outer.top + by
+    and inner.right == outer.right - by
+    and inner.bottom == outer.bottom - by
+}
+
 pub fn lay_out(design: Design, size: Extent) -> Layout {
+  claim if succeeds {
+    result.cloth.bounds == Rect { left: 0, top: 0, right: size.width, bottom: size.height }
+  }
+
+  claim if succeeds {
+    result.bands.size == design.borders.size
+      and are_nested(result.bands, design, result.cloth.bounds)
+  }
+
+  claim if succeeds {
+    every band in result.bands { holds_band(result.cloth, band) }
+  }
+
+  claim if succeeds {
+    every band in result.bands { sides_match(result.cloth, band) }
+  }
+
   var cloth = Cloth(size), rails = List<Stroke>(), bands = List<Band>()
   var outer = cloth.bounds.inset(design.margin)
   if min(size.width, size.height) <= 2 * design.margin {
@@ -23,8 +63,24 @@ pub fn lay_out(design: Design, size: Extent) -> Layout {
   }
 
   for at, border in design.borders {
+    invariant cloth.bounds == Rect { left: 0, top: 0, right: size.width, bottom: size.height }
+    invariant bands.size == at and are_nested(bands, design, cloth.bounds)
+    invariant if at == 0 {
+      cloth.pieces.size == 0 and is_inset(outer, cloth.bounds, design.margin)
+    } else {
+      cloth.pieces.size == end_of(bands[at - 1])
+        and is_inset(outer, bands[at - 1].outer, bands[at - 1].border.width)
+    }
+
+    invariant every band in bands { holds_band(cloth, band) }
+
+    spec before = cloth
     band = place_border(edit cloth, border, outer, design.clearance) catch e {
       fail Misfit { message: "border {at + 1}: {e.message}" }
+    }
+
+    prove every earlier in bands { holds_band(cloth, earlier) } by {
+      band_is_kept(before, cloth, earlier)
     }
 
     bands.push(band)
@@ -38,10 +94,13 @@ pub fn lay_out(design: Design, size: Extent) -> Layout {
     outer = inner
   }
 
+  spec bordered = cloth
   ground = outer.inset(design.clearance)
   field = place_features(edit cloth, design, ground)
   var scattered = List<Scattered>()
   if design.scatter is some(scatter) { scattered = scatter_motifs(edit cloth, scatter, ground) }
+  prove every band in bands { holds_band(cloth, band) } by { band_is_kept(bordered, cloth, band) }
+  prove every band in bands { sides_match(cloth, band) } by { opposite_sides_match(cloth, band) }
   Layout { cloth, rails, bands, field, scattered }
 }
 
