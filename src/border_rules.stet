@@ -1,7 +1,7 @@
 // What it means for a border to be on the cloth. Only claims use this, and it calls none of the
 // code that it judges.
 import ./borders { Band, Edge, suits }
-import ./cloth { Cloth, Piece, keeps }
+import ./cloth { Cloth, are_within, keeps }
 import ./footprint { Span }
 import ./geometry { Extent }
 import ./motif { Figure, Motif, are_twins, have_same_outline, opposite_figures_are_twins }
@@ -211,6 +211,54 @@ proof fn repeat_has_opposite(cloth: Cloth, band: Band, edge: Edge, opposite: Edg
       - slot_start(side, slot + 1)
       - slot_start(side, side.run.count - 1 - slot)
     <= 1
+}
+
+// Whatever was placed after the band is inside it, so that it holds no motifs but its own.
+pub spec fn is_left_clear(cloth: Cloth, band: Band) -> Bool {
+  (level, plumb) = (side_of(band, :top), side_of(band, :left))
+  every at, piece in cloth.pieces {
+    if at >= end_of(band) {
+      level.start <= piece.footprint.x.low
+        and piece.footprint.x.high <= level.end
+        and plumb.start <= piece.footprint.y.low
+        and piece.footprint.y.high <= plumb.end
+    }
+  }
+}
+
+pub proof fn band_stays_within(cloth: Cloth, band: Band) {
+  require holds_band(cloth, band), cloth.pieces.size == end_of(band)
+  claim are_within(cloth, band.first, band.outer)
+
+  prove every at in band.first..end_of(band) {
+    band.outer.encloses(cloth.pieces[at].footprint.box())
+  } by {
+    if at >= first_corner(band) {
+      prove holds_corner(cloth, band, at - first_corner(band))
+    } else {
+      edge = if at >= first_of(band, :right) {
+        Edge.right
+      } else if at >= first_of(band, :left) {
+        Edge.left
+      } else if at >= first_of(band, :bottom) {
+        Edge.bottom
+      } else {
+        Edge.top
+      }
+
+      repeat_stays_within(cloth, band, edge, at - first_of(band, edge))
+    }
+  }
+}
+
+proof fn repeat_stays_within(cloth: Cloth, band: Band, edge: Edge, slot: Int) {
+  require holds_band(cloth, band), 0 <= slot < side_of(band, edge).run.count
+  claim cloth.pieces.get(first_of(band, edge) + slot) is some(piece)
+    and band.outer.encloses(piece.footprint.box())
+
+  side = side_of(band, edge)
+  prove holds_repeat(cloth, band, edge, slot)
+  prove side.start <= slot_start(side, slot) and slot_start(side, slot + 1) <= side.end
 }
 
 // Placing more motifs doesn't disturb a border.

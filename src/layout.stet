@@ -1,5 +1,8 @@
 // Fits a whole design to a quilt, from the outside in.
-import ./border_rules { band_is_kept, end_of, holds_band, opposite_sides_match, sides_match }
+import ./border_rules {
+  band_is_kept, band_stays_within, end_of, holds_band, is_left_clear, opposite_sides_match,
+  sides_match,
+}
 import ./borders { Band, Misfit, place_border }
 import ./cloth { Cloth }
 import ./design { Design }
@@ -38,22 +41,28 @@ spec fn is_inset(inner: Rect, outer: Rect, by: Int) -> Bool {
     and inner.bottom == outer.bottom - by
 }
 
+spec fn surrounds(band: Band, area: Rect) -> Bool {
+  (outer, width) = (band.outer, band.border.width)
+  outer.left + width <= area.left
+    and outer.top + width <= area.top
+    and area.right <= outer.right - width
+    and area.bottom <= outer.bottom - width
+}
+
 pub fn lay_out(design: Design, size: Extent) -> Layout {
   claim if succeeds {
     result.cloth.bounds == Rect { left: 0, top: 0, right: size.width, bottom: size.height }
-  }
-
-  claim if succeeds {
-    result.bands.size == design.borders.size
+      and result.bands.size == design.borders.size
       and are_nested(result.bands, design, result.cloth.bounds)
   }
 
+  // Every border holds a whole number of motifs and nothing else, and its opposite sides match.
   claim if succeeds {
-    every band in result.bands { holds_band(result.cloth, band) }
-  }
-
-  claim if succeeds {
-    every band in result.bands { sides_match(result.cloth, band) }
+    every band in result.bands {
+      holds_band(result.cloth, band)
+        and is_left_clear(result.cloth, band)
+        and sides_match(result.cloth, band)
+    }
   }
 
   var cloth = Cloth(size), rails = List<Stroke>(), bands = List<Band>()
@@ -72,7 +81,8 @@ pub fn lay_out(design: Design, size: Extent) -> Layout {
         and is_inset(outer, bands[at - 1].outer, bands[at - 1].border.width)
     }
 
-    invariant every band in bands { holds_band(cloth, band) }
+    invariant every band in bands { holds_band(cloth, band) and is_left_clear(cloth, band) }
+    invariant every band in bands { surrounds(band, outer) }
 
     spec before = cloth
     band = place_border(edit cloth, border, outer, design.clearance) catch e {
@@ -83,6 +93,8 @@ pub fn lay_out(design: Design, size: Extent) -> Layout {
       band_is_kept(before, cloth, earlier)
     }
 
+    proof band_stays_within(cloth, band)
+    prove every earlier in bands { is_left_clear(cloth, earlier) }
     bands.push(band)
     inner = outer.inset(border.width)
     if border.rail is some(thread) {
