@@ -29,6 +29,10 @@ Options is cli.Cli {
 }
 
 fn run(options: Options, size: Extent) {
+  // Each output is first checked not to be the design.
+  claim before io.save(path, _, _) { io.is_same_file(options.design.path(), path) returned false }
+  claim never uses files except [io.read, io.is_same_file, io.save]
+
   chosen = design.parse(io.read(options.design.path()))
   fitted = layout.lay_out(chosen, size)
   grid = Grid(size, options.paper, options.overlap)

@@ -1,9 +1,10 @@
 // Draws the full-size tracing pages, after a map of how they join and a key to the threads.
+import ./cloth { Piece }
 import ./design { Color, Design }
 import ./geometry { Extent, Point, Rect, mm, rounded }
 import ./layout { Layout }
 import ./motif { Stroke }
-import ./pages { Tiling }
+import ./pages { Tiling, shows }
 import ./pdf { Document, Drawing, Rgb, Stamp }
 
 pub table Paper | width: Int | height: Int {
@@ -65,15 +66,16 @@ pub fn tracing_pdf(design: Design, layout: Layout, grid: Grid) -> Text {
     document.add_page(key_page(design, first, grid.paper))
   }
 
-  for number, pieces in pieces_by_page(layout, grid) {
-    var quilt = copy edges
-    for at in pieces {
-      piece = layout.cloth.pieces[at]
-      quilt.stamp(stamps[piece.figure], piece.at)
-    }
+  for row, pages in pieces_by_page(layout, grid) {
+    for column, pieces in pages {
+      var quilt = copy edges
+      for at in pieces {
+        piece = layout.cloth.pieces[at]
+        quilt.stamp(stamps[piece.figure], piece.at)
+      }
 
-    (row, column) = (number / grid.columns.count(), number % grid.columns.count())
-    document.add_page(tracing_page(title(design, layout), quilt, grid, row, column))
+      document.add_page(tracing_page(title(design, layout), quilt, grid, row, column))
+    }
   }
 
   document.finish()
@@ -146,17 +148,31 @@ fn key_page(design: Design, first: Size, paper: Paper) -> Drawing {
   page
 }
 
-// Pages are in reading order.
-fn pieces_by_page(layout: Layout, grid: Grid) -> List<List<Size>> {
-  var pages = List.filled(grid.rows.count() * grid.columns.count(), List<Size>())
+// The page in this row and column shows some of the piece's box.
+spec fn is_on_page(piece: Piece, grid: Grid, row: Int, column: Int) -> Bool {
+  any x in piece.footprint.x.low..=piece.footprint.x.high { shows(grid.columns, column, x) }
+    and any y in piece.footprint.y.low..=piece.footprint.y.high { shows(grid.rows, row, y) }
+}
+
+// Returns the pieces for each page, by its row and then its column.
+fn pieces_by_page(layout: Layout, grid: Grid) -> List<List<List<Size>>> {
+  claim result.size == grid.rows.count()
+    and every row in result { row.size == grid.columns.count() }
+
+  // No motif is missing from a page that shows any of it.
+  claim every at, piece in layout.cloth.pieces {
+    every row in 0..result.size, column in 0..result[row].size {
+      if is_on_page(piece, grid, row, column) { result[row][column].has(at) }
+    }
+  }
+
+  var pages = List.filled(grid.rows.count(), List.filled(grid.columns.count(), List<Size>()))
   for at, piece in layout.cloth.pieces {
     box = piece.footprint.box()
     (first_row, last_row) = grid.rows.pages_showing(box.top, box.bottom)
     (first_column, last_column) = grid.columns.pages_showing(box.left, box.right)
-    for row in first_row..=last_row {
-      for column in first_column..=last_column {
-        pages[row * grid.columns.count() + column].push(at)
-      }
+    for row in first_row..last_row + 1 {
+      for column in first_column..last_column + 1 { pages[row][column].push(at) }
     }
   }
 
