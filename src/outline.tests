@@ -49,6 +49,67 @@ test "an arc's flags choose its side and its size" {
   expect parse("M0 0 A0 5 0 0 1 10 0") == parse("M0 0 H10")
 }
 
+type Offset = Int where -40 <= it <= 40
+
+data Spread { x: Offset, y: Offset }
+
+type Command =
+  | move(Spread)
+  | line(Spread)
+  | horizontal(Offset)
+  | vertical(Offset)
+  | cubic(Spread, Spread, Spread)
+  | smooth_cubic(Spread, Spread)
+  | quadratic(Spread, Spread)
+  | smooth_quadratic(Spread)
+  | arc(Spread)
+  | close
+
+// Writes a path that starts at (7, 11), with each command's points measured from the pen.
+fn path_of(commands: [Command], is_relative: Bool) -> Text {
+  var path = "M7 11 l1 0", pen = (8, 11), start = (7, 11)
+  for command in commands {
+    (x, y) = if is_relative { (0, 0) } else { pen }
+    (head, points): (Text, List<Spread>) = match command {
+      :move(end) => ("M", [end])
+      :line(end) => ("L", [end])
+      :horizontal(by) => ("H{x + by}", [])
+      :vertical(by) => ("V{y + by}", [])
+      :cubic(first, second, end) => ("C", [first, second, end])
+      :smooth_cubic(second, end) => ("S", [second, end])
+      :quadratic(control, end) => ("Q", [control, end])
+      :smooth_quadratic(end) => ("T", [end])
+      :arc(end) => ("A90 70 30 0 1", [end])
+      :close => ("Z", [])
+    }
+
+    path.add(" " + if is_relative { head.lower_ascii() } else { head })
+    for point in points { path.add(" {x + point.x},{y + point.y}") }
+    if points.last() is some(end) { pen = (pen.0 + end.x, pen.1 + end.y) }
+    if command is :horizontal(by) { pen.0 += by }
+    if command is :vertical(by) { pen.1 += by }
+    if command is :move(_) { start = pen }
+    if command is :close { pen = start }
+  }
+
+  path
+}
+
+test "every command draws the same whether it's relative or absolute" (commands: List<Command>) {
+  expect parse(path_of(commands, is_relative: true)) == parse(path_of(commands, is_relative: false))
+}
+
+test "a tilted arc keeps to its ellipse" {
+  // It's centered at (50, 70), with radii of 50 and 25 along (0.8, 0.6) and (-0.6, 0.8).
+  points = parse("M90 100 A50 25 36.869897646 1 0 35 90")[0]
+  expect points.size > 50 and points.last() == Point { x: 35_000, y: 90_000 }
+  for point in points {
+    (x, y) = (F64(point.x - 50_000), F64(point.y - 70_000))
+    radius = ((0.8 * x + 0.6 * y) / 50_000.0).hypot((0.8 * y - 0.6 * x) / 25_000.0)
+    expect (radius - 1.0).abs() < 0.0001
+  }
+}
+
 test "a mistake is reported with its place" {
   expect mistake("") == "1: a path has to start with M"
   expect mistake("M1 1 L1 1") == "10: the path draws nothing"
