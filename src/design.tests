@@ -24,6 +24,30 @@ test "names are resolved, and millimeters become micrometers" {
   expect border.corner?.scale == Limits { min: 100, max: 100 }
 }
 
+test "what a design leaves out has the value that README.md gives" {
+  source = `
+    {
+      "name": "Bare",
+      "threads": {"red": {"color": "#b22222"}},
+      "motifs": {"dash": {"lines": {"red": "M0 0 h9"}}},
+      "scatter": {"motifs": ["dash"], "spacing": 2.5}
+    }
+    `
+
+  design = parse(source)
+  expect design.margin == 15_000 and design.clearance == 4000 and design.threads[0].strands == 1
+  expect design.cloth == "#f7f0e1"
+  expect design.stitching
+    == Stitching { stitch: 5, thickness: 1.5, tail: 60, waste: 10, stitches_per_hour: 600 }
+
+  // Another default seed would change every pattern that has been printed with this one.
+  scatter = design.scatter else panic("it has one")
+  expect scatter.seed == 1 and scatter.spacing == 2500
+
+  (motif, fixed) = (scatter.motifs[0], Limits { min: 100, max: 100 })
+  expect motif.scale == fixed and motif.stretch == fixed and not motif.is_upright
+}
+
 test "a name that isn't defined is refused" {
   expect mistake(`"motif": "flag"`, `"motif": "fig"`) == `border 1: there's no motif named "fig"`
   expect mistake(`"rail": "blue"`, `"rail": "tan"`) == `border 1: there's no thread named "tan"`

@@ -131,6 +131,13 @@ test "the scatter mixes its motifs, and leaves no bald patch" {
   }
 }
 
+test "a scattered motif keeps its drawn size, and takes every multiple of 15 degrees" {
+  cloth = laid_out(scatter(`["flag"]`, 1), 900, 900).cloth
+  figures = cloth.pieces.map(piece => cloth.figures[piece.figure])
+  expect figures.all(figure => figure.size == Extent { width: 30 * mm, height: 20 * mm })
+  expect Set.of(figures.map(figure => Int(figure.turn))) == Set.of(List.filled_by(24, i => 15 * i))
+}
+
 test "a field with no room for a scattered motif stays empty" {
   expect laid_out(scatter(`["tile"]`, 1), each(21, 30, 49), 300).scattered[0].count == 0
 }

@@ -71,6 +71,34 @@ test "the summary follows each thread's strands, and the workshop's stitching" w
   })
 }
 
+test "the summary has each border, and each motif's own scale" with scenarios {
+  nested = `
+    "borders": [
+      {"width": 25, "motif": "flag", "gap": {"min": 0, "max": 0}},
+      {"width": 40, "motif": "tree", "gap": {"min": 5, "max": 5}}
+    ],
+    "scatter": {"motifs": ["gem"], "spacing": 900}
+    `
+
+  // A gem can't have its drawn size here, and has nowhere to go that's 900 mm from the borders.
+  source = design_file(nested).replace(`"min": 25`, `"min": 120`)
+  tables = """
+    Border  Motif  Scale  Sides        Repeats   Length     Gap
+    1       flag     75%  top, bottom       12  23.3 mm  0.0 mm
+                          left, right       16  22.5 mm  0.0 mm
+    2       tree     75%  top, bottom       10  15.0 mm  5.0 mm
+                          left, right        8  30.0 mm  5.0 mm
+
+    Field      Motif  Scale  Count
+    scattered  gem     120%      0
+    """
+
+  with_tool(() => {
+    write_file("design.json", source)
+    expect run_command("design.json -s 35x43cm").stdout.contains(tables)
+  })
+}
+
 test "each kind of failure has its own exit code" with scenarios {
   with_tool(() => {
     expect run_command("design.json -s 8x60cm") == CommandResult {

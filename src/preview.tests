@@ -38,7 +38,7 @@ fn lines_seen(picture: Str) -> List<Seen> {
 }
 
 test "a small quilt's whole picture" {
-  chosen = sample(`"center": {"motif": "flag", "share": 60}`)
+  chosen = sample(`"center": {"motif": "flag", "share": 60}, "cloth": "#102030"`)
   picture = """
     <svg xmlns='http://www.w3.org/2000/svg' viewBox='0 0 130 200.5'>
     <title>Sampler</title>
@@ -48,7 +48,7 @@ test "a small quilt's whole picture" {
     <polyline stroke='#1f3a93' points='0,0 60,0 60,20'/>
     </g>
     </defs>
-    <rect width='130' height='200.5' fill='#f7f0e1'/>
+    <rect width='130' height='200.5' fill='#102030'/>
     <g fill='none' stroke-width='1.2' stroke-linecap='round' stroke-linejoin='round'>
     <use href='#f0' x='35' y='80.25'/>
     </g>

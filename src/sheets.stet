@@ -272,4 +272,5 @@ fn channel(color: Color, at: Int) -> F64 {
 }
 
 expect ink("#ff0000") == Rgb { red: 1.0, green: 0.0, blue: 0.0 }
-expect ink("#ffffff").green < 0.61
+expect 0.59 < ink("#ffffff").green < 0.61
+expect ink("#3366cc") == Rgb { red: 0.2, green: 0.4, blue: 0.8 }
