@@ -238,23 +238,59 @@ def check_map(sheet, corners, size, expected):
         assert math.dist(enlarged(frame), corner) * scale < 0.002
 
 
-def check_key(sheet):
-    """Each thread's name is beside a sample of the ink that its lines are printed in."""
-    names = [min(sheet.labels, key=lambda label: abs(label.at[1] - line.points[0][1])) for line in sheet.lines]
-    assert [name.text for name in names] == ["1 red #ff0000", "2 blue #0000ff"]
-    assert [INKS[line.color] for line in sheet.lines] == ["red", "blue"]
+def read_key(sheets):
+    """Returns each sample line's color, and the label that's beside it."""
+    key = []
+    for sheet in sheets:
+        if sheet.labels[0].text == "Threads":
+            for line in sheet.lines:
+                beside = min(sheet.labels, key=lambda label: abs(label.at[1] - line.points[0][1]))
+                key.append((line.color, beside.text))
+    return key
 
 
-def check(size, paper, overlap):
-    options = f"-s {size[0]}x{size[1]}mm --paper {paper} --overlap {overlap}"
+def check_labels(printed):
+    """Every label starts where a printer can reach, and has a sensible size."""
+    for sheet in printed:
+        for label in sheet.labels:
+            assert 5 < label.at[0] < sheet.size[0] - 5 and 5 < label.at[1] - label.size
+            assert label.at[1] < sheet.size[1] - 5 and 0.5 < label.size < 6
+
+
+def check_footer(sheet, size):
+    """It names the quilt, and is below the frame, so that it survives the cut and hides no line."""
+    [footer] = [label for label in sheet.labels if label.text.startswith("Row ")]
+    frame, _, _ = guides(sheet)
+    assert footer.text.endswith(f" {size[0]} x {size[1]} mm, {DESIGN['name']}")
+    assert footer.at[1] - footer.size > frame[3] and footer.at[0] > frame[0] - 0.001
+
+
+def run(design, options):
+    """Returns the summary and the printed sheets."""
     print(options, flush=True)
+    with open("design.json", "w") as file:
+        json.dump(design, file)
     arguments = f"design.json --pages out.pdf --preview out.svg {options}".split()
     summary = subprocess.check_output([os.environ["PROGRAM"], *arguments], text=True)
     printed = read_sheets("out.pdf")
+    check_labels(printed)
+    return summary, printed
+
+
+def check_long_key():
+    """The key goes on to more sheets, even of the shortest paper."""
+    spare = {f"spare{number}": {"color": "#00ff00"} for number in range(3, 81)}
+    _, printed = run({**DESIGN, "threads": DESIGN["threads"] | spare}, "-s 61x83cm --paper letter")
+    assert read_key(printed)[2:] == [((0, 1, 0), f"{number} spare{number} #00ff00") for number in range(3, 81)]
+
+
+def check(size, paper, overlap):
+    summary, printed = run(DESIGN, f"-s {size[0]}x{size[1]}mm --paper {paper} --overlap {overlap}")
     assert all(is_near(sheet.size, PAPERS[paper]) for sheet in printed)
     sheets = tracing_sheets(printed)
     for sheet in sheets.values():
         check_ruler(sheet)
+        check_footer(sheet, size)
     check_estimate(sheets, overlap, summary)
 
     edge = [(0, 0), (size[0], 0), size, (0, size[1]), (0, 0)]
@@ -262,12 +298,11 @@ def check(size, paper, overlap):
     corners = assemble(sheets, overlap)
     check_huts(check_pattern(sheets, corners, size, expected), size)
     check_map(printed[0], corners, size, expected)
-    check_key(printed[1])
+    assert read_key(printed) == [((1, 0, 0), "1 red #ff0000"), ((0, 0, 1), "2 blue #0000ff")]
 
 
 if __name__ == "__main__":
-    with open("design.json", "w") as file:
-        json.dump(DESIGN, file)
+    check_long_key()
     for paper, overlap in [("a4", 15), ("a4", 100), ("a3", 1), ("letter", 25), ("tabloid", 7), ("a2", 40)]:
         check((610, 830), paper, overlap)
 

@@ -38,7 +38,8 @@ class Line:
 @dataclass
 class Label:
     text: str
-    at: tuple
+    at: tuple  # the left end of its baseline
+    size: float
 
 
 @dataclass
@@ -104,6 +105,7 @@ def draw(sheet, objects, stamps, stream, pen):
         elif word == "w":
             pen = replace(pen, width=values[0])
         elif word == "d":
+            assert values[0] in ("[]", "[2 2]")
             pen = replace(pen, is_dashed=values[0] != "[]")
         elif word == "m":
             paths.append([place(pen.matrix, *values)])
@@ -122,15 +124,18 @@ def draw(sheet, objects, stamps, stream, pen):
             width = pen.width * math.hypot(*pen.matrix[:2])
             sheet.lines += [Line(path, pen.color, width, pen.is_dashed, pen.clip) for path in paths]
             paths = []
+        elif word == "Tf":
+            font_size = values[1]
         elif word == "Tm":
             a, b, c, d, *baseline = combine(pen.matrix, values)
             assert a > 0 and d < 0 and b == c == 0, "a label is turned or mirrored"
         elif word == "Tj":
-            sheet.labels.append(Label(re.sub(r"\\(.)", r"\1", values[0][1:-1]), tuple(baseline)))
+            text = re.sub(r"\\(.)", r"\1", values[0][1:-1])
+            sheet.labels.append(Label(text, tuple(baseline), font_size * a))
         elif word == "Do":
             draw_stamp(sheet, objects, int(re.search(values[0] + r" (\d+) 0 R", stamps)[1]), pen)
         else:
-            assert word in ("J", "j", "BT", "Tf", "ET"), word
+            assert word in ("J", "j", "BT", "ET"), word
         values = []
     assert not saved and not paths
 
