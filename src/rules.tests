@@ -1,7 +1,8 @@
 // Checks the rules in NOTES.md on generated designs and sizes. It measures the lines that would be
 // traced, and doesn't rely on the footprints, sizes or turns that the layout records.
 import ./borders { Misfit }
-import ./geometry { Extent, Point, Rect, mm }
+import ./design
+import ./geometry { Extent, Point, Rect, in_mm, mm }
 import ./layout { Layout, lay_out }
 import ./samples { sample }
 
@@ -147,4 +148,48 @@ test "a design with some leeway fits every size, and keeps the rules" (width: Si
     width: 300 * mm + width,
     height: 300 * mm + height,
   })
+}
+
+// Any number of micrometers, so that a motif may be a speck, a straight line or an odd size.
+type Reach = Int where 0 <= it <= 20_000
+
+data Scribble { x: Reach, y: Reach, more: List<(Reach, Reach)>, is_upright: Bool }
+  where x + y > 0 and more.size <= 4
+
+fn scribble_json(scribble: Scribble) -> Text {
+  more = scribble.more.map(((x, y)) => " {in_mm(x)} {in_mm(y)}").join("")
+  """
+    \{
+      "lines": \{"red": "M0 0 {in_mm(scribble.x)} {in_mm(scribble.y)}{more}"},
+      "scale": \{"min": 40, "max": 1000}, "stretch": \{"min": 80, "max": 125},
+      "upright": {scribble.is_upright}
+    }
+    """
+}
+
+// The proofs say nothing of a run that stops, as one does if a space that was set aside is taken.
+test "motifs of any shape get their spaces, with no room to spare" (
+  repeat: Scribble,
+  corner: Scribble,
+  width: Reach,
+  height: Reach,
+) {
+  chosen = design.parse("""
+    \{
+      "name": "Scribbles", "margin": 0, "clearance": 0.001,
+      "threads": \{"red": \{"color": "#b22222"}},
+      "motifs": \{"repeat": {scribble_json(repeat)}, "corner": {scribble_json(corner)}},
+      "borders": [
+        \{"width": 10.001, "motif": "repeat", "gap": \{"min": 0, "max": 0}, "corner": "corner"},
+        \{"width": 10, "motif": "corner", "gap": \{"min": 0, "max": 1}, "corner": "repeat"}
+      ],
+      "center": \{"motif": "repeat", "share": 100},
+      "corners": \{"motif": "corner", "share": 100}
+    }
+    """)
+
+  size = Extent { width: 100 * mm + width, height: 100 * mm + height }
+  layout = lay_out(chosen, size)
+  repeats = layout.bands.sum(band => band.fit.horizontal.count + band.fit.vertical.count)
+  expect layout.cloth.pieces.size == 2 * repeats + 4 + 4 + 1 + 4
 }
