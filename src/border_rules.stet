@@ -185,6 +185,7 @@ pub proof fn opposite_sides_match(cloth: Cloth, band: Band) {
     repeat_has_opposite(cloth, band, :top, :bottom, slot)
   }
 
+  // The left and right match for the same reason.
   prove every slot in 0..band.fit.vertical.count {
     has_opposite(cloth, band, :left, :right, slot)
   } by {
@@ -201,16 +202,6 @@ proof fn repeat_has_opposite(cloth: Cloth, band: Band, edge: Edge, opposite: Edg
   one = cloth.pieces[first_of(band, edge) + slot]
   other = cloth.pieces[first_of(band, opposite) + opposite_slot(band, edge, slot)]
   opposite_figures_are_twins(cloth.figures[one.figure], cloth.figures[other.figure])
-  side = side_of(band, edge)
-  prove 0
-    <= side.start + side.end - slot_start(side, slot) - slot_start(side, side.run.count - slot)
-    <= 1
-  prove 0
-    <= side.start
-      + side.end
-      - slot_start(side, slot + 1)
-      - slot_start(side, side.run.count - 1 - slot)
-    <= 1
 }
 
 // Whatever was placed after the band is inside it, so that it holds no motifs but its own.
@@ -233,9 +224,7 @@ pub proof fn band_stays_within(cloth: Cloth, band: Band) {
   prove every at in band.first..end_of(band) {
     band.outer.encloses(cloth.pieces[at].footprint.box())
   } by {
-    if at >= first_corner(band) {
-      prove holds_corner(cloth, band, at - first_corner(band))
-    } else {
+    if at < first_corner(band) {
       edge = if at >= first_of(band, :right) {
         Edge.right
       } else if at >= first_of(band, :left) {

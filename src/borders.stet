@@ -98,10 +98,6 @@ fn fit_sides(border: Border, width: Length, height: Length, room: Int) -> Fit {
   if largest < motif.scale.min { fail too_wide(motif, thickest_step, room) }
 
   for scale in reverse motif.scale.min..largest + 1 {
-    invariant every other: Fit {
-      if suits(other, border, width, height, room) { other.scale < scale }
-    }
-
     horizontal = fit_side(border, motif.width_step * scale, width) else continue
     vertical = fit_side(border, along_step * scale, height) else continue
     size = motif.size_at(scale)
@@ -113,7 +109,6 @@ fn fit_sides(border: Border, width: Length, height: Length, room: Int) -> Fit {
     }
 
     fit = Fit { scale, horizontal, vertical, horizontal_size, vertical_size }
-    prove scale * thickest_step <= room
     prove motif.height_step * scale <= room
     prove across_step * scale <= room
     prove suits(fit, border, width, height, room)
@@ -139,10 +134,6 @@ fn fit_side(border: Border, unstretched: Size, side: Length) -> Run? {
     least: (unstretched * stretch.min).ceil_div(100),
     ideal: unstretched,
     most: unstretched * stretch.max / 100,
-  }
-
-  prove every run: Run {
-    fills_side(run, border, unstretched, side) == fills(run, side, length, border.gap)
   }
 
   fit_run(side, length, border.gap)
@@ -221,6 +212,7 @@ proof fn suited_sizes_are_allowed(band: Band) {
   if motif.is_upright {
     stretch_is_allowed(motif, fit.scale, fit.vertical.length, motif.height_step, motif.width_step)
   } else {
+    // Any other motif is stretched along its width on every side.
     stretch_is_allowed(motif, fit.scale, fit.vertical.length, motif.width_step, motif.height_step)
   }
 }
@@ -234,8 +226,6 @@ fn place_corners(edit cloth: Cloth, band: Band, motif: Motif) {
 
   claim every edge: Edge {
     if holds_side(old cloth, band, edge) { holds_side(cloth, band, edge) }
-  } by {
-    band_is_kept(old cloth, cloth, band)
   }
 
   width = band.border.width
@@ -259,7 +249,6 @@ fn place_corners(edit cloth: Cloth, band: Band, motif: Motif) {
       corner.of(band.outer, Extent { width, height: width }),
     )
     proof band_is_kept(before, cloth, band)
-    prove holds_corner(cloth, band, at)
   }
 }
 

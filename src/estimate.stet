@@ -124,20 +124,11 @@ fn add_strokes(edit tallies: [Tally], strokes: [Stroke], copies: Int, stitching:
   }
 
   for at, stroke in strokes {
-    invariant every entry: Entry {
-      amount(tallies, entry)
-        == amount(old tallies, entry) + copies * work(strokes[..at], entry, stitching)
-    }
-
-    spec before = tallies
     edit tally = tallies[stroke.thread]
     length = line_length(stroke.points)
     tally.lines += copies
     tally.length += copies * length
     tally.stitches += copies * stitches_in(length, stitching.stitch.units)
-    prove every entry: Entry {
-      amount(tallies, entry) == amount(before, entry) + copies * line_work(stroke, entry, stitching)
-    }
 
     prove every entry: Entry {
       work(strokes[..at + 1], entry, stitching)

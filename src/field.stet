@@ -34,8 +34,6 @@ pub fn place_features(edit cloth: Cloth, design: Design, field: Rect) -> FieldFi
     if not have_room(proposals, field, design.clearance) { continue }
     prove every proposal in proposals { proposal.box.extent() == proposal.figure.extent() }
     for proposal in proposals {
-      invariant keeps(old cloth, cloth) and are_within(cloth, (old cloth).pieces.size, field)
-
       cloth.place_centered(cloth.add_figure(proposal.figure), proposal.box)
     }
 

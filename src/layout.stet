@@ -72,7 +72,6 @@ pub fn lay_out(design: Design, size: Extent) -> Layout {
   }
 
   for at, border in design.borders {
-    invariant cloth.bounds == Rect { left: 0, top: 0, right: size.width, bottom: size.height }
     invariant bands.size == at and are_nested(bands, design, cloth.bounds)
     invariant if at == 0 {
       cloth.pieces.size == 0 and is_inset(outer, cloth.bounds, design.margin)
@@ -94,7 +93,6 @@ pub fn lay_out(design: Design, size: Extent) -> Layout {
     }
 
     proof band_stays_within(cloth, band)
-    prove every earlier in bands { is_left_clear(cloth, earlier) }
     bands.push(band)
     inner = outer.inset(border.width)
     if border.rail is some(thread) {

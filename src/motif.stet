@@ -220,17 +220,7 @@ fn change_points(edit strokes: [Stroke], change: fn(Point) -> Point) {
     }
   }
 
-  for at, edit stroke in strokes {
-    invariant have_same_outline(old strokes, strokes)
-    invariant every i in at..strokes.size { strokes[i] == (old strokes)[i] }
-    invariant every i in 0..at {
-      every j in 0..strokes[i].points.size {
-        strokes[i].points[j] == change((old strokes)[i].points[j])
-      }
-    }
-
-    stroke.points = stroke.points.map(change)
-  }
+  for edit stroke in strokes { stroke.points = stroke.points.map(change) }
 }
 
 // Returns the box that the strokes had.

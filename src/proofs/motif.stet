@@ -74,11 +74,7 @@ proof fn resized_distance(
   require from <= to, 0 <= least, least * step <= 100 * length <= most * step
   claim is_resized_within(from, to, length, step, least, most)
 
-  distance = resized(to, length, step) - resized(from, length, step)
-  prove 100 * step * (distance - 1) < (to - from) * length < 100 * step * (distance + 1)
   prove (to - from) * least * step <= 100 * (to - from) * length <= (to - from) * most * step
-  prove (to - from) * least * step < 10_000 * (distance + 1) * step
-  prove 10_000 * (distance - 1) * step < (to - from) * most * step
 }
 
 // A figure that's level or on its side takes up no more than its size.
