@@ -1,8 +1,8 @@
 // The quilt's surface, and the motifs that have been placed on it. It refuses any motif that would
 // overlap another or leave the quilt, so the code that chooses positions can't cause either.
-import ./footprint { Footprint, Span, apart, apart_by }
+import ./footprint { Footprint, Span, apart, apart_by, covers }
 import ./geometry { Extent, Point, Rect, is_centered, mm }
-import ./motif { Figure }
+import ./motif { Figure, PointAt, is_in, point_at }
 
 // One copy of a figure. `figure` is a position in the cloth's list, and `at` is its box's top left.
 pub data Piece { figure: Size, at: Point, footprint: Footprint }
@@ -28,6 +28,19 @@ pub type Cloth {
       and piece.footprint == @figures[piece.figure].footprint.moved(piece.at)
   }
   claim every i, piece in @pieces { is_indexed(@cells, i, piece.footprint) }
+
+// What the claims on a Cloth are for. Each point of a piece, at the spot where it's traced, is on
+// the quilt and in the footprint that's kept apart from the others.
+pub proof fn lines_stay_in_footprints(cloth: Cloth, piece: Piece, at: PointAt, spot: Point) {
+  require cloth.pieces.has(piece),
+    piece.figure < cloth.figures.size,
+    is_in(at, cloth.figures[piece.figure].strokes)
+  require spot.x == piece.at.x + point_at(cloth.figures[piece.figure].strokes, at).x
+  require spot.y == piece.at.y + point_at(cloth.figures[piece.figure].strokes, at).y
+  claim covers(piece.footprint, spot)
+  claim cloth.bounds.left <= spot.x <= cloth.bounds.right
+  claim cloth.bounds.top <= spot.y <= cloth.bounds.bottom
+}
 
 spec fn is_indexed(cells: Cells, piece: Int, footprint: Footprint) -> Bool {
   every column in cell(footprint.x.low)..=cell(footprint.x.high) {

@@ -48,6 +48,10 @@ pub fn Motif.new(
   claim result.scale == scale and result.stretch == stretch and result.is_upright == is_upright
   claim is_moved(old strokes, result.strokes, box_of(old strokes).top_left())
 
+  // Its box is no more than a tenth of a millimeter larger than its lines, so that a vine joins up.
+  claim 100 * (result.width_step - 1) <= box_of(old strokes).extent().width
+  claim 100 * (result.height_step - 1) <= box_of(old strokes).extent().height
+
   drawn = move_to_origin(edit strokes).extent()
   width_step = max(1, drawn.width.ceil_div(100))
   height_step = max(1, drawn.height.ceil_div(100))
