@@ -36,6 +36,13 @@ pub fn place_border(edit cloth: Cloth, border: Border, outer: Rect, clearance: L
       and cloth.pieces.size == end_of(result)
   }
 
+  // No larger scale would suit this band.
+  claim if succeeds {
+    every fit: Fit {
+      if is_suited(Band { ..result, fit }) { fit.scale <= result.fit.scale }
+    }
+  }
+
   sides = outer.inset(border.width).extent()
   if min(sides.width, sides.height) <= 0 {
     fail Misfit { message: "the quilt is too small to hold it" }
