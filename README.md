@@ -68,24 +68,46 @@ Only `name`, `threads` and `motifs` are required at the top.
   These defaults are guesses, so measure a sample before you set a price.
 
 ## What's proved, and what's tested
+The proofs are about the layout, which is each line's place on the quilt, in micrometers. They start
+from a design that has been read, and stop before anything is written out. They hold for every run
+that finishes.
+
 Proved:
-- The repeats that are chosen for a border's sides are whole, keep to the limits on gaps, and fill
-  each side to within a micrometer a repeat. At a given scale, a count is found whenever one exists.
-- No two placed motifs overlap, and none leaves the quilt.
-- The size that's chosen for every motif is within its limits of scale and stretch, and the angle
-  that's chosen for an upright one is zero.
-- The rows and the columns of pages each cover the whole quilt, neighbors share exactly the overlap,
-  and the range of pages that's found for a motif leaves out none that shows it.
+- **Borders.** Each of the design's borders is on the quilt, just inside the one before. Each side
+  is divided into a whole number of equal slots, which fill it to within a micrometer a repeat. Each
+  slot is a motif's length and a gap within the limits, and has one whole motif in its middle,
+  facing outward unless it's upright. Each corner motif is in the middle of its square. They all
+  keep the clearance, and no other motif is in the border. The repeats have the largest scale that
+  suits it.
+- **Opposite sides match,** point for point. One is the other turned half around the quilt's center,
+  to within 2 micrometers, or for an upright motif is the other moved straight across.
+- **Limits and upright motifs.** Every motif's lines are the designer's, resized within the limits of
+  scale and stretch, and then turned and moved, with each step rounded to micrometers. None is
+  mirrored, and an upright one isn't turned.
+- **Overlap.** Any two motifs are on opposite sides of a straight line, which both may touch, and no
+  motif leaves the quilt. Scattered motifs keep their spacing from every other.
+- **Pages.** The rows and the columns each cover the whole quilt, and neighbors share exactly the
+  overlap. The list of motifs for a page leaves out none that it shows.
+- **The estimate.** Each rail and each line of each placed motif counts exactly once, in its own
+  thread, for the nearest whole number of stitches and at least one. Given those totals and a
+  thread's strands, the meters to buy are the formula above, rounded up.
+- **The design file.** No output is saved until it has been checked not to be the design.
+
+Checked when the program is built: the sines and cosines that turn a motif change no length.
 
 Checked on every run: a border, center or corner motif really has the space that was set aside for
 it. If it didn't, the program would stop rather than write a bad pattern.
 
 Only tested:
-- Drawing the lines at the chosen sizes, angles and places, and so that opposite sides match.
-  src/rules.tests measures the lines of generated designs.
-- The PDF, and that overlaps count once. test/pages.py measures the ink on the pages, trims off the
-  overlaps, and compares what's left with the estimate.
-- Reading designs and outlines, the scatter's spacing and evenness, the preview and the estimate's
-  totals.
+- **The PDF.** test/pages.py reads it for every paper, and measures the sheets and their rulers. It
+  joins them by their dashed lines and crosses, and compares each line with the preview's, point for
+  point. It also trims off the overlaps and compares the ink with the estimate, and checks the map,
+  the key and the labels. It uses a reader of our own, and not a real viewer or printer.
+- **The preview,** which src/preview.tests reads back and compares with the layout.
+- **The summary's text,** its hours, and measuring a line's length.
+- **Reading** designs, outlines and sizes, and flattening curves.
+- **That a design which fits isn't refused,** and that the two outputs aren't the same file.
+- **The rails, and the rest of the field:** that the center, corners and scatter are placed at all,
+  their sizes and angles, and the scatter's evenness.
 
 With the example design, a bed quilt takes under 0.1 s, and one of 50 m a side takes about a minute.
