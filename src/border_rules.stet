@@ -185,10 +185,10 @@ pub proof fn opposite_sides_match(cloth: Cloth, band: Band) {
     repeat_has_opposite(cloth, band, :top, :bottom, slot)
   }
 
-  // The left and right match for the same reason.
   prove every slot in 0..band.fit.vertical.count {
     has_opposite(cloth, band, :left, :right, slot)
   } by {
+    // The left and right match for the same reason.
     repeat_has_opposite(cloth, band, :left, :right, slot)
   }
 }

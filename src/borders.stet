@@ -118,7 +118,6 @@ fn fit_sides(border: Border, width: Length, height: Length, room: Int) -> Fit {
     fit = Fit { scale, horizontal, vertical, horizontal_size, vertical_size }
     prove motif.height_step * scale <= room
     prove across_step * scale <= room
-    prove suits(fit, border, width, height, room)
     return fit
   }
 
@@ -217,6 +216,7 @@ proof fn suited_sizes_are_allowed(band: Band) {
   (motif, fit) = (band.border.motif, band.fit)
   stretch_is_allowed(motif, fit.scale, fit.horizontal.length, motif.width_step, motif.height_step)
   if motif.is_upright {
+    // On the left and right, it's stretched along its height.
     stretch_is_allowed(motif, fit.scale, fit.vertical.length, motif.height_step, motif.width_step)
   } else {
     // Any other motif is stretched along its width on every side.
