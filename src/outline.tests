@@ -49,6 +49,11 @@ test "an arc's flags choose its side and its size" {
   expect parse("M0 0 A0 5 0 0 1 10 0") == parse("M0 0 H10")
 }
 
+test "a circle that's drawn as one arc, which all but closes, is kept" {
+  lines = parse("M0 0 h100 M50 0 a50 50 0 1 0 0.0001 0 z")
+  expect lines.size == 2 and is_near(line_length(lines[1]), 314_159)
+}
+
 type Offset = Int where -40 <= it <= 40
 
 data Spread { x: Offset, y: Offset }
