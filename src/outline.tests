@@ -54,6 +54,26 @@ test "a circle that's drawn as one arc, which all but closes, is kept" {
   expect lines.size == 2 and is_near(line_length(lines[1]), 314_159)
 }
 
+type Radius = Int where 1 <= it <= 100
+type Places = Int where 0 <= it <= 7
+
+// A number that's far finer than the layout's micrometers can still decide an arc's whole shape.
+test "an arc has its true length, however near its ends or short its radii" (
+  radius: Radius,
+  places: Places,
+  is_level: Bool,
+  is_clockwise: Bool,
+) {
+  (tiny, sweep) = ("1e-{places}", if is_clockwise { 1 } else { 0 })
+  step = if is_level { "{tiny} 0" } else { "0 {tiny}" }
+  circle = parse("M7 11 a{radius} {radius} 0 1 {sweep} {step}")[0]
+  angle = tau - 2.0 * ((0.1).powi(places) / F64(2 * radius)).asin()
+  expect is_near(line_length(circle), rounded(angle * F64(radius * mm)))
+
+  half = parse("M7 11 a{tiny} {tiny} 0 0 {sweep} {2 * radius} 0")[0]
+  expect is_near(line_length(half), rounded(tau / 2.0 * F64(radius * mm)))
+}
+
 type Offset = Int where -40 <= it <= 40
 
 data Spread { x: Offset, y: Offset }
