@@ -11,6 +11,11 @@ type Spot = Vec2<F64>
 
 // How far a flattened curve may stray, in millimeters. A pencil hides ten times as much.
 const tolerance = 0.01
+
+// A length that's less than this is zero, but for a float's rounding. Even one that's far under a
+// micrometer can decide an arc's whole shape.
+const negligible = 1e-9
+
 const reach = F64(max_length / mm)
 const digits = ascii_set("0123456789")
 const separators = ascii_set(" \t\r\n,")
@@ -90,7 +95,10 @@ fn Pen.follow(edit self, command: u8, edit input: Scanner) {
       tilt = number(edit input).to_radians()
       is_large = flag(edit input)
       is_clockwise = flag(edit input)
-      @arc_to(radii, tilt, is_large, is_clockwise, spot(edit input, origin))
+      end = spot(edit input, origin)
+      @arc_to(radii, tilt, is_large, is_clockwise, end) catch HugeArc(_) {
+        fail input.error("this arc needs a radius of over 100 m")
+      }
     }
     'z' => {
       @line_to(@start)
@@ -125,15 +133,19 @@ fn Pen.curve_to(edit self, first: Spot, second: Spot, end: Spot) {
   @line_to(end)
 }
 
+type HugeArc {}
+
 // Works in a frame where the ellipse is a unit circle.
 fn Pen.arc_to(edit self, radii: Spot, tilt: F64, is_large: Bool, is_clockwise: Bool, end: Spot) {
-  if to_point(end) == to_point(@at) { return }
-  if min(radii.x, radii.y) * F64(mm) < 1.0 { return @line_to(end) }
+  if (end - @at).length() < negligible { return }
+  if min(radii.x, radii.y) < negligible { return @line_to(end) }
 
   // As in SVG, radii that are too short to reach the end are enlarged.
   middle = @at.mix(end, 0.5)
   half_chord = turned(@at - middle, -tilt)
   reaching = radii.scale(max(1.0, half_chord.over(radii).length()))
+  if max(reaching.x, reaching.y) > reach { fail HugeArc {} }
+
   from = half_chord.over(reaching)
   side = if is_large == is_clockwise { -1.0 } else { 1.0 }
   center = vec2(from.y, -from.x).scale(side * max(0.0, 1.0 / from.length_squared() - 1.0).sqrt())

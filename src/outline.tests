@@ -54,6 +54,10 @@ test "a circle that's drawn as one arc, which all but closes, is kept" {
   expect lines.size == 2 and is_near(line_length(lines[1]), 314_159)
 }
 
+test "an arc that ends where it starts draws nothing, even after a float's rounding" {
+  expect parse("M0.1 0 h0.2 A5 5 0 1 1 0.3 0") == parse("M0.1 0 h0.2")
+}
+
 type Radius = Int where 1 <= it <= 100
 type Places = Int where 0 <= it <= 7
 
@@ -143,5 +147,6 @@ test "a mistake is reported with its place" {
   expect mistake("M0 0 h1 z 4") == "11: expected a command"
   expect mistake("M0 0 A1 1 0 2 0 1 1") == "13: expected an arc's flag, 0 or 1"
   expect mistake("M0 0 h1e9") == "7: this number is over 100 m"
+  expect mistake("M0 0 a1e5 1e-8 0 0 1 0 1e5") == "27: this arc needs a radius of over 100 m"
   expect mistake("M0 0 h1e5 h1") == "13: the path goes more than 100 m from its origin"
 }
