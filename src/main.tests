@@ -163,6 +163,15 @@ test "Bengali names are in the summary, and the key gives their numbers" with sc
   })
 }
 
+test "a design that's far too fine to trace is refused at once" with scenarios {
+  specks = `"scatter": {"motifs": ["tile"], "spacing": 0.001}`
+  with_tool(() => {
+    write_file("design.json", design_file(specks).replace("h20 v20 h-20 z", "h0.001"))
+    result = run_command("design.json -s 150x200cm")
+    expect result.exit_code == 1 and result.stderr.contains("Are its lengths in millimeters?")
+  })
+}
+
 const example: [u8] = embed "../examples/lotus-pond.json"
 
 test "the example fits quilts from a baby's to a double bed's" with scenarios {
