@@ -28,6 +28,9 @@ pub data Band { border: Border, outer: Rect, clearance: Length, fit: Fit, first:
 // Why a design can't be made at this size.
 pub data Misfit { message: Text }
 
+// The lines of repeats that were any closer would run together on the page.
+const least_pitch = 500
+
 pub fn place_border(edit cloth: Cloth, border: Border, outer: Rect, clearance: Length) -> Band {
   claim keeps(old cloth, cloth)
   claim if succeeds {
@@ -40,6 +43,14 @@ pub fn place_border(edit cloth: Cloth, border: Border, outer: Rect, clearance: L
   claim if succeeds {
     every fit: Fit {
       if is_suited(Band { ..result, fit }) { fit.scale <= result.fit.scale }
+    }
+  }
+
+  // However a design is drawn, no side has more repeats than could be traced.
+  claim if succeeds {
+    every edge: Edge {
+      side = side_of(result, edge)
+      side.run.count * least_pitch <= side.end - side.start
     }
   }
 

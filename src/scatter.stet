@@ -3,7 +3,7 @@ import random
 import ./cloth { Cloth, are_within, keeps }
 import ./design { Scatter }
 import ./footprint { apart_by }
-import ./geometry { Rect }
+import ./geometry { Rect, mm }
 import ./motif { Figure, Motif, Percent }
 
 pub data Scattered { motif: Text, scale: Percent, count: Int }
@@ -16,6 +16,15 @@ const turn_step = 15
 // The ground is divided into squares, and each pass tries a spot in each. This many squares span a
 // motif and its spacing, which is enough to leave no bald patches.
 const squares_per_motif = 4
+
+// Nothing finer than this could be stitched, and the time to place it grows with the fourth power
+// of its fineness.
+const least_pitch = 2 * mm
+
+// This is enough for the example design on the largest quilt.
+const max_squares = 80_000_000
+
+data Squares { side: Int, columns: Int, rows: Int }
 
 // Each piece from `first` on is at least this far from every piece before it.
 pub spec fn are_spaced(cloth: Cloth, first: Size, spacing: Int) -> Bool {
@@ -35,10 +44,7 @@ pub fn scatter_motifs(edit cloth: Cloth, scatter: Scatter, ground: Rect) -> List
   var rng = random.new(scatter.seed), kinds = List<Kind>()
   for motif in scatter.motifs { kinds.push(add_kind(edit cloth, motif)) }
 
-  smallest = scatter.motifs.map(longest_side).min() else panic("a scatter has a motif")
-  square = (smallest + scatter.spacing).ceil_div(squares_per_motif)
-  columns = max(0, ground.extent().width).ceil_div(square)
-  rows = max(0, ground.extent().height).ceil_div(square)
+  Squares { side, columns, rows } = divide(ground, scatter)
   var squares = List.filled_by(columns * rows, i => i)
   rng.shuffle(edit squares)
 
@@ -47,8 +53,8 @@ pub fn scatter_motifs(edit cloth: Cloth, scatter: Scatter, ground: Rect) -> List
   var rarest_first = List.filled_by(kinds.size, i => i)
   for choices in [1, kinds.size] {
     for number in squares {
-      x = ground.left + number % columns * square + rng.below(square)
-      y = ground.top + number / columns * square + rng.below(square)
+      x = ground.left + number % columns * side + rng.below(side)
+      y = ground.top + number / columns * side + rng.below(side)
       for rank in 0..choices {
         edit kind = kinds[rarest_first[rank]]
         figure = rng.choice(kind.figures) else panic("a motif has an unturned figure")
@@ -63,6 +69,19 @@ pub fn scatter_motifs(edit cloth: Cloth, scatter: Scatter, ground: Rect) -> List
   }
 
   kinds.map(kind => kind.scattered)
+}
+
+fn divide(ground: Rect, scatter: Scatter) -> Squares {
+  // However a design is drawn, the spots to try are neither too many nor too close together.
+  claim if succeeds {
+    result.columns * result.rows <= max_squares and result.side * squares_per_motif >= least_pitch
+  }
+
+  smallest = scatter.motifs.map(longest_side).min() else panic("a scatter has a motif")
+  side = (smallest + scatter.spacing).ceil_div(squares_per_motif)
+  columns = max(0, ground.extent().width).ceil_div(side)
+  rows = max(0, ground.extent().height).ceil_div(side)
+  Squares { side, columns, rows }
 }
 
 fn add_kind(edit cloth: Cloth, motif: Motif) -> Kind {
