@@ -60,6 +60,12 @@ pub fn place_border(edit cloth: Cloth, border: Border, outer: Rect, clearance: L
   }
 
   fit = fit_sides(border, sides.width, sides.height, border.width - 2 * clearance)
+  if min(fit.horizontal.pitch(), fit.vertical.pitch()) < least_pitch {
+    fail too_fine("\"{border.motif.name}\" and its gap", least_pitch)
+  }
+
+  proof repeats_are_few(fit.horizontal, sides.width)
+  proof repeats_are_few(fit.vertical, sides.height)
   band = Band { border, outer, clearance, fit, first: cloth.pieces.size }
   place_side(edit cloth, band, :top)
   place_side(edit cloth, band, :bottom)
@@ -67,6 +73,12 @@ pub fn place_border(edit cloth: Cloth, border: Border, outer: Rect, clearance: L
   place_side(edit cloth, band, :right)
   if border.corner is some(corner) { place_corners(edit cloth, band, corner) }
   band
+}
+
+proof fn repeats_are_few(run: Run, side: Int) {
+  require run.count >= 1, run.length + run.gap >= least_pitch
+  require run.count * (run.length + run.gap) <= side
+  claim run.count * least_pitch <= side
 }
 
 // Whole repeats at this scale fill all four sides, and fit across the band. An upright motif is
@@ -159,6 +171,13 @@ fn fit_side(border: Border, unstretched: Size, side: Length) -> Run? {
 fn too_wide(motif: Motif, across_step: Int, room: Int) -> Misfit {
   needed = in_mm(across_step * motif.scale.min - room)
   Misfit { message: "it has to be {needed} mm wider to hold \"{motif.name}\"" }
+}
+
+pub fn too_fine(repeat: Str, least: Int) -> Misfit {
+  Misfit {
+    message: "{repeat} come to under {in_mm(least)} mm, which is too fine to trace. "
+      + "Are the design's lengths in millimeters?",
+  }
 }
 
 // Returns the motif's steps along and across the left and right sides, where an upright one is

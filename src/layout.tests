@@ -1,8 +1,13 @@
 import ./geometry { mm }
-import ./samples { sample }
+import ./samples { design_file, sample }
 
 fn laid_out(members: Str, width: Int, height: Int) -> Layout {
   lay_out(sample(members), Extent { width: width * mm, height: height * mm })
+}
+
+// In this design, the tile is a dash that's 0.4 mm long.
+fn with_dashes(members: Str) -> Design {
+  design.parse(design_file(members).replace("h20 v20 h-20 z", "h0.4"))
 }
 
 fn misfit(members: Str, width: Int, height: Int) -> Text {
@@ -161,5 +166,26 @@ test "scattered motifs keep their spacing from each other and the center" (seed:
     for other in outlines[..at] {
       expect outlines[at].all(a => other.all(b => geometry.line_length([a, b]) >= 10 * mm))
     }
+  }
+}
+
+test "a border's repeats may be half a millimeter apart, and no closer" {
+  tight = `"borders": [{"width": 20, "motif": "tile", "gap": {"min": 0.1, "max": 0.1}}]`
+  size = Extent { width: 100 * mm, height: 100 * mm }
+  expect lay_out(with_dashes(tight), size).cloth.pieces.size == 4 * 80
+  expect lay_out(with_dashes(tight.replace("0.1", "0")), size) fails Misfit {
+    message: `border 1: "tile" and its gap come to under 0.5 mm, which is too fine to trace. `
+      + "Are the design's lengths in millimeters?",
+  }
+}
+
+test "a scatter may be as fine as 2 mm, unless it would have millions of motifs" {
+  fine = `"scatter": {"motifs": ["tree", "tile"], "spacing": 1.6}`
+  (small, huge) =
+    (Extent { width: 60 * mm, height: 60 * mm }, Extent { width: 4600 * mm, height: 4600 * mm })
+  expect lay_out(with_dashes(fine), small).scattered[1].count > 100
+  expect lay_out(with_dashes(fine.replace("1.6", "1.599")), small) fails Misfit { .. }
+  expect lay_out(with_dashes(fine), huge) fails Misfit {
+    message: "the scatter would have millions of motifs. Widen its spacing",
   }
 }

@@ -168,7 +168,7 @@ test "a design that's far too fine to trace is refused at once" with scenarios {
   with_tool(() => {
     write_file("design.json", design_file(specks).replace("h20 v20 h-20 z", "h0.001"))
     result = run_command("design.json -s 150x200cm")
-    expect result.exit_code == 1 and result.stderr.contains("Are its lengths in millimeters?")
+    expect result.exit_code == 1 and result.stderr.contains("too fine to trace")
   })
 }
 

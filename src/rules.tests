@@ -167,6 +167,15 @@ fn scribble_json(scribble: Scribble) -> Text {
     """
 }
 
+// Repeats have to be half a millimeter apart, so a motif that may be thinner than that needs a gap.
+fn gap_json(scribble: Scribble, most: Int) -> Text {
+  points =
+    [(0, 0), (Int(scribble.x), Int(scribble.y))] + scribble.more.map(((x, y)) => (Int(x), Int(y)))
+  drawn = Rect.around(points.map(((x, y)) => Point { x, y })).extent()
+  is_thin = drawn.width < 1600 or (scribble.is_upright and drawn.height < 1600)
+  if is_thin { `{"min": 0.5, "max": 1}` } else { "\{\"min\": 0, \"max\": {most}}" }
+}
+
 // The proofs say nothing of a run that stops, as one does if a space that was set aside is taken.
 test "motifs of any shape get their spaces, with no room to spare" (
   repeat: Scribble,
@@ -180,8 +189,8 @@ test "motifs of any shape get their spaces, with no room to spare" (
       "threads": \{"red": \{"color": "#b22222"}},
       "motifs": \{"repeat": {scribble_json(repeat)}, "corner": {scribble_json(corner)}},
       "borders": [
-        \{"width": 10.001, "motif": "repeat", "gap": \{"min": 0, "max": 0}, "corner": "corner"},
-        \{"width": 10, "motif": "corner", "gap": \{"min": 0, "max": 1}, "corner": "repeat"}
+        \{"width": 10.001, "motif": "repeat", "gap": {gap_json(repeat, 0)}, "corner": "corner"},
+        \{"width": 10, "motif": "corner", "gap": {gap_json(corner, 1)}, "corner": "repeat"}
       ],
       "center": \{"motif": "repeat", "share": 100},
       "corners": \{"motif": "corner", "share": 100}

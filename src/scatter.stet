@@ -1,5 +1,6 @@
 // Scatters small motifs through the ground that the center and corners leave open.
 import random
+import ./borders { Misfit, too_fine }
 import ./cloth { Cloth, are_within, keeps }
 import ./design { Scatter }
 import ./footprint { apart_by }
@@ -78,9 +79,18 @@ fn divide(ground: Rect, scatter: Scatter) -> Squares {
   }
 
   smallest = scatter.motifs.map(longest_side).min() else panic("a scatter has a motif")
-  side = (smallest + scatter.spacing).ceil_div(squares_per_motif)
+  pitch = smallest + scatter.spacing
+  if pitch < least_pitch {
+    fail too_fine("the scatter's smallest motif and its spacing", least_pitch)
+  }
+
+  side = pitch.ceil_div(squares_per_motif)
   columns = max(0, ground.extent().width).ceil_div(side)
   rows = max(0, ground.extent().height).ceil_div(side)
+  if columns * rows > max_squares {
+    fail Misfit { message: "the scatter would have millions of motifs. Widen its spacing" }
+  }
+
   Squares { side, columns, rows }
 }
 
