@@ -5,10 +5,12 @@ fn laid_out(members: Str, width: Int, height: Int) -> Layout {
   lay_out(sample(members), Extent { width: width * mm, height: height * mm })
 }
 
-// In this design, the tile is a dash that's 0.4 mm long.
-fn with_dashes(members: Str) -> Design {
-  design.parse(design_file(members).replace("h20 v20 h-20 z", "h0.4"))
+// Returns the sample design, with this path in place of its tile.
+fn with_tile(path: Str, members: Str) -> Design {
+  design.parse(design_file(members).replace("M0 0 h20 v20 h-20 z", path))
 }
+
+fn with_dashes(members: Str) -> Design { with_tile("M0 0 h0.4", members) }
 
 fn misfit(members: Str, width: Int, height: Int) -> Text {
   _ = laid_out(members, width, height) catch Misfit(e) { return e.message }
@@ -64,6 +66,18 @@ test "a motif shrinks within its limits if that's the only way to fill the sides
   layout = laid_out(borders([border(50, "gem", 0, 0)]), 210, 180)
   expect layout.bands[0].fit.scale == 75
   expect layout.bands[0].fit.horizontal.count == 3 and layout.bands[0].fit.vertical.count == 2
+}
+
+test "tiles of an inch and a quarter fill sides of 50 and 60 inches" {
+  tiles = with_tile("M0 0 h31.75 v31.75 h-31.75 z", borders([border(50, "tile", 0, 0)]))
+  fit = lay_out(tiles, Extent { width: 1390 * mm, height: 1644 * mm }).bands[0].fit
+  expect fit.horizontal.count == 40 and fit.vertical.count == 48
+}
+
+test "an enlarged vine joins up, whatever length it's drawn" {
+  source = design_file(borders([border(90, "flag", 0, 0)])).replace("h30 v10", "h30.001 v10")
+  cloth = lay_out(design.parse(source), Extent { width: 800 * mm, height: 800 * mm }).cloth
+  expect cloth.pieces[0].footprint.x.high == cloth.pieces[1].footprint.x.low
 }
 
 test "a rail that two borders share is drawn once" {
