@@ -88,7 +88,8 @@ pub spec fn holds_side(cloth: Cloth, band: Band, edge: Edge) -> Bool {
   every slot in 0..side_of(band, edge).run.count { holds_repeat(cloth, band, edge, slot) }
 }
 
-// A whole motif is in the middle of this slot, with its top facing outward.
+// A whole motif is in the middle of this slot, with its top facing outward. Its lines take up all
+// of the slot but the gap.
 pub spec fn holds_repeat(cloth: Cloth, band: Band, edge: Edge, slot: Int) -> Bool {
   piece = cloth.pieces.get(first_of(band, edge) + slot) else return false
   (side, figure, footprint) = (side_of(band, edge), cloth.figures[piece.figure], piece.footprint)
@@ -107,6 +108,7 @@ pub spec fn holds_repeat(cloth: Cloth, band: Band, edge: Edge, slot: Int) -> Boo
 
   is_turned(figure, band.border.motif, turn)
     and figure.size == side.size
+    and along.high - along.low == side.run.length
     and is_midway(along, slot_start(side, slot), slot_start(side, slot + 1), side.run.gap)
     and is_midway(across, side.near, side.far, 2 * band.clearance)
 }

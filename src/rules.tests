@@ -202,3 +202,60 @@ test "motifs of any shape get their spaces, with no room to spare" (
   repeats = layout.bands.sum(band => band.fit.horizontal.count + band.fit.vertical.count)
   expect layout.cloth.pieces.size == 2 * repeats + 4 + 4 + 1 + 4
 }
+
+type Half = Int where 250 <= it <= 20_000
+type Count = Int where 1 <= it <= 12
+type Outline = box | ellipse | lens | wave | tick
+
+// Each is twice `x` wide and twice `y` high, but for a tick, which has no width. No command ends at
+// the top or the bottom of a curved one.
+fn Outline.path(self, x: Half, y: Half) -> Text {
+  (width, height) = (in_mm(2 * x), in_mm(2 * y))
+  arc = "a{in_mm(x)} {in_mm(y)} 0 0 1"
+  match self {
+    :box => "M0 0 h{width} v{height} H0 z"
+    :ellipse => "M0 0 {arc} {width} 0 {arc} -{width} 0"
+    :lens => "M0 0 Q{in_mm(x)} {height} {width} 0 Q{in_mm(x)} -{height} 0 0"
+    :wave => "M0 0 C0 {F64(2 * y) / 750.0} {width} {F64(2 * y) / 750.0} {width} 0"
+    :tick => "M0 0 v{height}"
+  }
+}
+
+test "a border that fits exactly is laid out, with just its gap between the lines" (
+  outline: Outline,
+  x: Half,
+  y: Half,
+  is_upright: Bool,
+  wanted_gap: Reach,
+  across: Count,
+  down: Count,
+) {
+  (width, height) = (if outline is :tick { 0 } else { 2 * x }, 2 * y)
+  gap = max(wanted_gap, 500 - width)
+  band = 2 * mm + if is_upright { max(width, height) } else { height }
+  chosen = design.parse("""
+    \{
+      "name": "Exact", "margin": 0, "clearance": 1, "threads": \{"red": \{"color": "#b22222"}},
+      "motifs": \{"it": \{"lines": \{"red": "{outline.path(x, y)}"}, "upright": {is_upright}}},
+      "borders": [
+        \{"width": {in_mm(band)}, "motif": "it", "gap": \{"min": {in_mm(gap)}, "max": {in_mm(gap)}}}
+      ]
+    }
+    """)
+
+  length_down = if is_upright { height } else { width }
+  (right, bottom) = (band + across * (width + gap), band + down * (length_down + gap))
+  cloth = lay_out(chosen, Extent { width: right + band, height: bottom + band }).cloth
+  boxes = cloth.pieces.map(piece => {
+    strokes = cloth.figures[piece.figure].strokes
+    Rect.around(strokes.flat_map(stroke => stroke.points).map(point => point.plus(piece.at)))
+  })
+
+  top = spans(boxes, Rect { left: band, top: 0, right, bottom: band }, true)
+  left = spans(boxes, Rect { left: 0, top: band, right: band, bottom }, false)
+  expect top == evenly(band, across, width, gap) and left == evenly(band, down, length_down, gap)
+}
+
+fn evenly(from: Int, count: Size, length: Int, gap: Int) -> List<(Int, Int)> {
+  List.filled_by(count, i => from + gap / 2 + i * (length + gap)).map(at => (at, at + length))
+}
