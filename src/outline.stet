@@ -1,5 +1,5 @@
 // Reads an outline that's written as SVG path data, in millimeters, and flattens its curves.
-import math { tau }
+import math { pi, tau }
 import scan { Scanner }
 import vectors { Vec2, vec2 }
 import ./geometry { Point, max_length, mm, rounded }
@@ -124,13 +124,34 @@ fn Pen.curve_to(edit self, first: Spot, second: Spot, end: Spot) {
   // A chord strays by at most an eighth of the curve's second derivative.
   bend = max((start - first - first + second).length(), (first - second - second + end).length())
   steps = rounded((0.75 * bend / tolerance).sqrt()) + 1
-  for step in 1..steps {
-    t = F64(step) / F64(steps)
+  (leaving, crossing, arriving) = (first - start, second - first, end - second)
+  extremes = turning_points(leaving.x, crossing.x, arriving.x)
+    + turning_points(leaving.y, crossing.y, arriving.y)
+  for t in stops(steps, extremes) {
     middle = first.mix(second, t)
     @line_to(start.mix(first, t).mix(middle, t).mix(middle.mix(second.mix(end, t), t), t))
   }
 
   @line_to(end)
+}
+
+// Returns where a cubic stops moving along one axis, given how far each of its control points is
+// from the one before.
+fn turning_points(leaving: F64, crossing: F64, arriving: F64) -> List<F64> {
+  discriminant = crossing * crossing - leaving * arriving
+  if discriminant < 0.0 { return [] }
+
+  // This form of the quadratic formula stays exact as the curve nears a parabola.
+  slope = leaving - crossing
+  q = slope + if slope < 0.0 { -discriminant.sqrt() } else { discriminant.sqrt() }
+  [q / (leaving - 2.0 * crossing + arriving), leaving / q]
+}
+
+// Returns the fractions of a curve at which its chords meet. They include any extremes that are on
+// the curve, so that it keeps its true width and height.
+fn stops(steps: Size, extremes: [F64]) -> List<F64> {
+  even = List.filled_by(steps, step => F64(step) / F64(steps))
+  (even + extremes).filter(t => 0.0 < t < 1.0).sorted_by(t => t)
 }
 
 type HugeArc {}
@@ -156,8 +177,17 @@ fn Pen.arc_to(edit self, radii: Spot, tilt: F64, is_large: Bool, is_clockwise: B
   if not is_clockwise and sweep > 0.0 { sweep -= tau }
 
   steps = rounded(sweep.abs() * (max(reaching.x, reaching.y) / (8.0 * tolerance)).sqrt()) + 1
-  for step in 1..steps {
-    on_circle = center + turned(vec2(1.0, 0.0), first_angle + sweep * F64(step) / F64(steps))
+  rightmost = angle(turned(vec2(1.0, 0.0), -tilt).times(reaching))
+  lowest = angle(turned(vec2(0.0, 1.0), -tilt).times(reaching))
+  var extremes = List<F64>()
+  for half_turns in -4..=4 {
+    for extreme in [rightmost, lowest] {
+      extremes.push((extreme + pi * F64(half_turns) - first_angle) / sweep)
+    }
+  }
+
+  for t in stops(steps, extremes) {
+    on_circle = center + turned(vec2(1.0, 0.0), first_angle + sweep * t)
     @line_to(middle + turned(on_circle.times(reaching), tilt))
   }
 

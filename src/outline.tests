@@ -128,6 +128,31 @@ test "every command draws the same whether it's relative or absolute" (commands:
   expect parse(path_of(commands, is_relative: true)) == parse(path_of(commands, is_relative: false))
 }
 
+test "a flattened curve is as wide and as high as the true one" (
+  a: Spread,
+  b: Spread,
+  end: Spread,
+) {
+  fine = List.filled_by(2001, i => F64(i) / 2000.0).map(t => {
+    (first, second, last) = (3.0 * t * (1.0 - t).powi(2), 3.0 * t * t * (1.0 - t), t.powi(3))
+    x = first * F64(a.x) + second * F64(b.x) + last * F64(end.x)
+    to_point(vec2(x, first * F64(a.y) + second * F64(b.y) + last * F64(end.y)))
+  })
+
+  found = box("M0.001 0 H0 C{a.x} {a.y} {b.x} {b.y} {end.x} {end.y}")
+  expect found.inset(-1).encloses(Rect.around(fine)) and Rect.around(fine).inset(-1).encloses(found)
+}
+
+test "a flattened ellipse is as wide and as high as the true one" {
+  // It reaches the square roots of 1,825 and 1,300 from its center, which is at (50, 70).
+  arc = "A50 25 36.869897646"
+  (start, end) =
+    each(("90 100", "35 90"), ("35 90", "10 40"), ("10 40", "65 50"), ("65 50", "90 100"))
+  path =
+    each("M{start} {arc} 1 0 {end} {arc} 0 0 {start}", "M{end} {arc} 1 1 {start} {arc} 0 1 {end}")
+  expect box(path) == Rect { left: 7280, top: 33_944, right: 92_720, bottom: 106_056 }
+}
+
 test "a tilted arc keeps to its ellipse" {
   // It's centered at (50, 70), with radii of 50 and 25 along (0.8, 0.6) and (-0.6, 0.8).
   points = parse("M90 100 A50 25 36.869897646 1 0 35 90")[0]
