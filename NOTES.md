@@ -21,8 +21,8 @@
   mirror image, and corner motifs are turned too. Nothing is ever mirrored.
 - A border's motif takes the largest whole percentage that fits the band and all four sides. The gaps
   then take up the slack, starting from the middle of their range, before the motif is stretched.
-- A motif's width and height are rounded up to a tenth of a millimeter before it's resized, and gaps
-  are measured from that box. So a vine joins exactly only if it's drawn a whole number of tenths long.
+- A motif is measured by the box around its lines, to a micrometer, and gaps are measured from that
+  box. So a vine joins up if its ends are level with each other, and nothing sticks out past them.
 - Each end of a side has half a gap. A border with no `corner` has plain corner squares.
 - Where two railed borders meet, there's one line, in the outer border's thread.
 - Lines that the designer's motifs put on top of each other, as touching squares do, each count.

@@ -75,8 +75,8 @@ that finishes.
 Proved:
 - **Borders.** Each of the design's borders is on the quilt, just inside the one before. Each side
   is divided into a whole number of equal slots, which fill it to within a micrometer a repeat. Each
-  slot is a motif's length and a gap within the limits, and has one whole motif in its middle,
-  facing outward unless it's upright. Each corner motif is in the middle of its square. They all
+  slot has one whole motif in its middle, facing outward unless it's upright, and its lines leave
+  just a gap that's within the limits. Each corner motif is in the middle of its square. They all
   keep the clearance, and no other motif is in the border. The repeats have the largest scale that
   suits it.
 - **Opposite sides match,** point for point. One is the other turned half around the quilt's center,

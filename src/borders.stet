@@ -7,7 +7,10 @@ import ./border_rules {
 import ./cloth { Cloth, keeps }
 import ./design { Border }
 import ./geometry { Extent, Length, Point, Rect, in_mm }
-import ./motif { Figure, Motif, Percent, allows, stays_within_its_size, stretch_is_allowed }
+import ./motif {
+  Figure, Motif, Percent, allows, allows_at, is_scaled, is_stretched, lines_fill_the_size,
+  scale_within, scaled,
+}
 import ./rotation { Degrees }
 import ./spacing { Leeway, Run, fills, fit_run }
 
@@ -85,30 +88,28 @@ proof fn repeats_are_few(run: Run, side: Int) {
 // stacked up the left and right sides, and any other lies along them.
 pub spec fn suits(fit: Fit, border: Border, width: Int, height: Int, room: Int) -> Bool {
   motif = border.motif
-  (wide, tall) = (motif.width_step * fit.scale, motif.height_step * fit.scale)
   (across, down) = (fit.horizontal_size, fit.vertical_size)
   motif.scale.min <= fit.scale <= motif.scale.max
-    and fills_side(fit.horizontal, border, wide, width)
+    and fills_side(fit.horizontal, border, motif.width, fit.scale, width)
     and across.width == fit.horizontal.length
-    and across.height == tall
-    and tall <= room
+    and is_scaled(across.height, motif.height, fit.scale)
+    and across.height <= room
     and if motif.is_upright {
-      fills_side(fit.vertical, border, tall, height)
+      fills_side(fit.vertical, border, motif.height, fit.scale, height)
         and down.height == fit.vertical.length
-        and down.width == wide
-        and wide <= room
+        and is_scaled(down.width, motif.width, fit.scale)
+        and down.width <= room
     } else {
-      fills_side(fit.vertical, border, wide, height)
+      fills_side(fit.vertical, border, motif.width, fit.scale, height)
         and down.width == fit.vertical.length
-        and down.height == tall
+        and down.height == across.height
     }
 }
 
-// `unstretched` is the motif's length along the side, at the border's scale.
-pub spec fn fills_side(run: Run, border: Border, unstretched: Int, side: Int) -> Bool {
-  stretch = border.motif.stretch
+// `drawn` is the motif's length along the side, before it's resized.
+pub spec fn fills_side(run: Run, border: Border, drawn: Int, scale: Int, side: Int) -> Bool {
   run.count >= 1
-    and unstretched * stretch.min <= 100 * run.length <= unstretched * stretch.max
+    and is_stretched(run.length, drawn, scale, border.motif.stretch)
     and border.gap.least <= run.gap <= border.gap.most
     and 0 <= side - run.count * (run.length + run.gap) < run.count
 }
@@ -122,14 +123,14 @@ fn fit_sides(border: Border, width: Length, height: Length, room: Int) -> Fit {
   }
 
   motif = border.motif
-  (along_step, across_step) = vertical_steps(motif)
-  thickest_step = max(motif.height_step, across_step)
-  largest = min(room / thickest_step, motif.scale.max)
-  if largest < motif.scale.min { fail too_wide(motif, thickest_step, room) }
+  (along, across) = vertical_lengths(motif)
+  thickest = max(motif.height, across)
+  largest = min(scale_within(thickest, room), motif.scale.max)
+  if largest < motif.scale.min { fail too_wide(motif, thickest, room) }
 
   for scale in reverse motif.scale.min..largest + 1 {
-    horizontal = fit_side(border, motif.width_step * scale, width) else continue
-    vertical = fit_side(border, along_step * scale, height) else continue
+    horizontal = fit_side(border, motif.width, scale, width) else continue
+    vertical = fit_side(border, along, scale, height) else continue
     size = motif.size_at(scale)
     horizontal_size = Extent { ..size, width: horizontal.length }
     vertical_size = if motif.is_upright {
@@ -139,8 +140,8 @@ fn fit_sides(border: Border, width: Length, height: Length, room: Int) -> Fit {
     }
 
     fit = Fit { scale, horizontal, vertical, horizontal_size, vertical_size }
-    prove motif.height_step * scale <= room
-    prove across_step * scale <= room
+    prove motif.height * scale <= 100 * room
+    prove across * scale <= 100 * room
     return fit
   }
 
@@ -151,25 +152,24 @@ fn fit_sides(border: Border, width: Length, height: Length, room: Int) -> Fit {
   }
 }
 
-fn fit_side(border: Border, unstretched: Size, side: Length) -> Run? {
-  claim if result is some(run) { fills_side(run, border, unstretched, side) }
+fn fit_side(border: Border, drawn: Size, scale: Percent, side: Length) -> Run? {
+  claim if result is some(run) { fills_side(run, border, drawn, scale, side) }
   claim if result is none {
-    every run: Run { not fills_side(run, border, unstretched, side) }
+    every run: Run { not fills_side(run, border, drawn, scale, side) }
   }
 
-  // Both ends are rounded inward.
   stretch = border.motif.stretch
   length = Leeway {
-    least: (unstretched * stretch.min).ceil_div(100),
-    ideal: unstretched,
-    most: unstretched * stretch.max / 100,
+    least: (drawn * scale * stretch.min).ceil_div(10_000),
+    ideal: scaled(drawn, scale),
+    most: (drawn * scale * stretch.max).ceil_div(10_000),
   }
 
   fit_run(side, length, border.gap)
 }
 
-fn too_wide(motif: Motif, across_step: Int, room: Int) -> Misfit {
-  needed = in_mm(across_step * motif.scale.min - room)
+fn too_wide(motif: Motif, drawn: Size, room: Int) -> Misfit {
+  needed = in_mm(scaled(drawn, motif.scale.min) - room)
   Misfit { message: "it has to be {needed} mm wider to hold \"{motif.name}\"" }
 }
 
@@ -180,14 +180,10 @@ pub fn too_fine(repeat: Str, least: Int) -> Misfit {
   }
 }
 
-// Returns the motif's steps along and across the left and right sides, where an upright one is
-// stacked.
-fn vertical_steps(motif: Motif) -> (Int, Int) {
-  if motif.is_upright {
-    (motif.height_step, motif.width_step)
-  } else {
-    (motif.width_step, motif.height_step)
-  }
+// Returns the motif's drawn lengths along and across the left and right sides, where an upright one
+// is stacked.
+fn vertical_lengths(motif: Motif) -> (Size, Size) {
+  if motif.is_upright { (motif.height, motif.width) } else { (motif.width, motif.height) }
 }
 
 fn place_side(edit cloth: Cloth, band: Band, edge: Edge) {
@@ -208,7 +204,7 @@ fn place_side(edit cloth: Cloth, band: Band, edge: Edge) {
 
   proof suited_sizes_are_allowed(band)
   figure = Figure(band.border.motif, size, edge.turn)
-  proof stays_within_its_size(figure)
+  proof lines_fill_the_size(figure)
   number = cloth.add_figure(figure)
   spec figures = cloth.figures
   strip = edge.strip(band.outer, band.border.width)
@@ -243,15 +239,8 @@ proof fn suited_sizes_are_allowed(band: Band) {
   claim allows(band.border.motif, band.fit.horizontal_size)
   claim allows(band.border.motif, band.fit.vertical_size)
 
-  (motif, fit) = (band.border.motif, band.fit)
-  stretch_is_allowed(motif, fit.scale, fit.horizontal.length, motif.width_step, motif.height_step)
-  if motif.is_upright {
-    // On the left and right, it's stretched along its height.
-    stretch_is_allowed(motif, fit.scale, fit.vertical.length, motif.height_step, motif.width_step)
-  } else {
-    // Any other motif is stretched along its width on every side.
-    stretch_is_allowed(motif, fit.scale, fit.vertical.length, motif.width_step, motif.height_step)
-  }
+  prove allows_at(band.border.motif, band.fit.scale, band.fit.horizontal_size)
+  prove allows_at(band.border.motif, band.fit.scale, band.fit.vertical_size)
 }
 
 fn place_corners(edit cloth: Cloth, band: Band, motif: Motif) {
@@ -268,9 +257,7 @@ fn place_corners(edit cloth: Cloth, band: Band, motif: Motif) {
   width = band.border.width
   room = width - 2 * band.clearance
   largest = motif.scale_to_fit(Extent { width: room, height: room })
-  if largest < motif.scale.min {
-    fail too_wide(motif, max(motif.width_step, motif.height_step), room)
-  }
+  if largest < motif.scale.min { fail too_wide(motif, max(motif.width, motif.height), room) }
 
   size = motif.size_at(motif.nearest_scale(largest))
   prove size.width <= room and size.height <= room
@@ -279,7 +266,7 @@ fn place_corners(edit cloth: Cloth, band: Band, motif: Motif) {
     invariant every done in 0..at { holds_corner(cloth, band, done) }
 
     figure = Figure(motif, size, corner.turn)
-    proof stays_within_its_size(figure)
+    proof lines_fill_the_size(figure)
     spec before = cloth
     cloth.place_centered(
       cloth.add_figure(figure),

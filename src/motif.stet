@@ -6,7 +6,9 @@ import ./geometry { Extent, Point, Rect }
 import ./outline { Polyline }
 import ./rotation { Degrees, turned, turns_to }
 
-pub type Percent = Int where 1 <= it <= 1000
+const max_percent = 1000
+
+pub type Percent = Int where 1 <= it <= max_percent
 
 pub data Limits { min: Percent = 100, max: Percent = 100 }
   where min <= max, "has a min that's above its max"
@@ -18,24 +20,16 @@ pub data Stroke { thread: Size, points: Polyline }
 
 pub type Strokes = List<Stroke> where not it.is_empty()
 
-// 1% of a motif's drawn width or height. The drawing's box is rounded up to a tenth of a
-// millimeter, so that every whole percentage of it is an exact length.
-type Hundredth = Int where it >= 1
-
 pub type Motif {
   pub readonly name: Text,
   pub readonly scale: Limits,     // its size, as a percentage of the drawing
   pub readonly stretch: Stretch,  // its length along a border, as a percentage of that size
   pub readonly is_upright: Bool,
-  pub readonly width_step: Hundredth,
-  pub readonly height_step: Hundredth,
+  pub readonly width: Size,  // as it's drawn, which is 0 for a plumb line
+  pub readonly height: Size,
   pub readonly strokes: Strokes,
 }
-  claim every stroke in @strokes {
-    every point in stroke.points {
-      0 <= point.x <= 100 * @width_step and 0 <= point.y <= 100 * @height_step
-    }
-  }
+  claim is_box_of(Rect { left: 0, top: 0, right: @width, bottom: @height }, @strokes)
 
 pub fn Motif.new(
   name: Str,
@@ -48,53 +42,48 @@ pub fn Motif.new(
   claim result.scale == scale and result.stretch == stretch and result.is_upright == is_upright
   claim is_moved(old strokes, result.strokes, box_of(old strokes).top_left())
 
-  // Its box is no more than a tenth of a millimeter larger than its lines, so that a vine joins up.
-  claim 100 * (result.width_step - 1) <= box_of(old strokes).extent().width
-  claim 100 * (result.height_step - 1) <= box_of(old strokes).extent().height
-
-  drawn = move_to_origin(edit strokes).extent()
-  width_step = max(1, drawn.width.ceil_div(100))
-  height_step = max(1, drawn.height.ceil_div(100))
-  Motif { name, scale, stretch, is_upright, width_step, height_step, strokes }
+  Extent { width, height } = move_to_origin(edit strokes).extent()
+  Motif { name, scale, stretch, is_upright, width, height, strokes }
 }
 
-// One dimension is within the limits of scale, and the other is in proportion to it, or within the
-// limits of stretch.
+// At some scale within the limits, one dimension has just that scale, and the other may also be
+// stretched.
 pub spec fn allows(motif: Motif, size: Extent) -> Bool {
-  within_limits(motif, size.width, motif.width_step, size.height, motif.height_step)
-    or within_limits(motif, size.height, motif.height_step, size.width, motif.width_step)
+  any scale in motif.scale.min..=motif.scale.max { allows_at(motif, scale, size) }
 }
 
-pub spec fn within_limits(
-  motif: Motif,
-  along: Int,
-  along_step: Int,
-  across: Int,
-  across_step: Int,
-) -> Bool {
-  motif.scale.min * across_step <= across <= motif.scale.max * across_step
-    and motif.stretch.min * along_step * across <= 100 * along * across_step
-    and 100 * along * across_step <= motif.stretch.max * along_step * across
+pub spec fn allows_at(motif: Motif, scale: Int, size: Extent) -> Bool {
+  (is_stretched(size.width, motif.width, scale, motif.stretch)
+      and is_scaled(size.height, motif.height, scale))
+    or (is_stretched(size.height, motif.height, scale, motif.stretch)
+      and is_scaled(size.width, motif.width, scale))
 }
 
-pub proof fn stretch_is_allowed(
-  motif: Motif,
-  scale: Int,
-  along: Int,
-  along_step: Int,
-  across_step: Int,
-) {
-  require motif.scale.min <= scale <= motif.scale.max, across_step >= 1
-  require along_step * scale * motif.stretch.min
-    <= 100 * along
-    <= along_step * scale * motif.stretch.max
-  claim within_limits(motif, along, along_step, across_step * scale, across_step)
+// Both of these let a length be rounded up to a whole micrometer.
+pub spec fn is_scaled(length: Int, drawn: Int, scale: Int) -> Bool {
+  drawn * scale <= 100 * length < drawn * scale + 100
+}
+
+pub spec fn is_stretched(length: Int, drawn: Int, scale: Int, stretch: Limits) -> Bool {
+  drawn * scale * stretch.min <= 10_000 * length < drawn * scale * stretch.max + 10_000
+}
+
+pub fn scaled(drawn: Size, scale: Percent) -> Size { (drawn * scale).ceil_div(100) }
+
+// Returns the largest scale at which a drawn length fits in the room, or 0 if there's none.
+pub fn scale_within(drawn: Size, room: Int) -> Int {
+  claim every scale: Percent { (scale <= result) == (drawn * scale <= 100 * room) }
+
+  if room < 0 { return 0 }
+  if drawn == 0 { max_percent } else { 100 * room / drawn }
 }
 
 pub fn Motif.size_at(self, scale: Percent) -> Extent {
   claim if @scale.min <= scale <= @scale.max { allows(self, result) }
 
-  Extent { width: @width_step * scale, height: @height_step * scale }
+  size = Extent { width: scaled(@width, scale), height: scaled(@height, scale) }
+  prove allows_at(self, scale, size)
+  size
 }
 
 // Returns the allowed scale that's nearest to the one that's wanted.
@@ -102,7 +91,7 @@ pub fn Motif.nearest_scale(self, wanted: Int) -> Percent { wanted.clamp(@scale.m
 
 // Returns the largest scale at which the motif fits in the room, whatever its limits are.
 pub fn Motif.scale_to_fit(self, room: Extent) -> Int {
-  min(room.width / @width_step, room.height / @height_step)
+  min(scale_within(@width, room.width), scale_within(@height, room.height))
 }
 
 // A motif at one size and angle, with the top left of its box at the origin. Only a figure can be
@@ -155,8 +144,8 @@ pub spec fn is_drawn(
   have_same_outline(motif.strokes, strokes) and every i in 0..strokes.size {
     every j in 0..strokes[i].points.size {
       turns_to(
-        resized(motif.strokes[i].points[j].x, size.width, motif.width_step),
-        resized(motif.strokes[i].points[j].y, size.height, motif.height_step),
+        resized(motif.strokes[i].points[j].x, size.width, motif.width),
+        resized(motif.strokes[i].points[j].y, size.height, motif.height),
         turn,
         strokes[i].points[j].x + shift.x,
         strokes[i].points[j].y + shift.y,
@@ -165,8 +154,8 @@ pub spec fn is_drawn(
   }
 }
 
-pub spec fn resized(position: Int, length: Int, step: Hundredth) -> Int {
-  position * length / (100 * step)
+pub spec fn resized(position: Int, length: Int, drawn: Size) -> Int {
+  position * length / max(1, drawn)
 }
 
 // Each line has a partner, in the same thread and with as many points.
@@ -194,8 +183,8 @@ pub fn Figure.new(motif: Motif, size: Extent, wanted_turn: Degrees) -> Figure {
   turn = if motif.is_upright { 0 } else { wanted_turn }
   var strokes = motif.strokes
   change_points(edit strokes, point => {
-    x = point.x * size.width / (100 * motif.width_step)
-    y = point.y * size.height / (100 * motif.height_step)
+    x = point.x * size.width / max(1, motif.width)
+    y = point.y * size.height / max(1, motif.height)
     turned(Point { x, y }, turn)
   })
 

@@ -19,14 +19,14 @@ pub spec fn fills(run: Run, side: Int, length: Leeway, gap: Leeway) -> Bool {
 
 // Returns the run that's closest to the ideal, or none if no whole number of motifs fills the side.
 pub fn fit_run(side: Length, length: Leeway, gap: Leeway) -> Run? {
-  require length.least > 0
   claim if result is some(run) { fills(run, side, length, gap) }
   claim if result is none {
     every run: Run { not fills(run, side, length, gap) }
   }
 
-  // If any count works, then so does one of the two on either side of the ideal.
-  ideal = length.ideal + gap.ideal
+  // If any count works, then so does one of the two on either side of the ideal. A plumb line with
+  // no gap has no length at all.
+  ideal = max(1, length.ideal + gap.ideal)
   fewer = run_of(side / ideal, side, length, gap)
   more = run_of(side / ideal + 1, side, length, gap)
   loose = fewer else return more

@@ -27,27 +27,56 @@ pub proof fn upright_lines_stay_upright(figure: Figure, a: PointAt, b: PointAt) 
     point_at(figure.strokes, a).y <= point_at(figure.strokes, b).y
   }
 
-  resizing_keeps_order(drawn_a.x, drawn_b.x, figure.size.width, figure.motif.width_step)
-  resizing_keeps_order(drawn_a.y, drawn_b.y, figure.size.height, figure.motif.height_step)
+  resizing_keeps_order(drawn_a.x, drawn_b.x, figure.size.width, figure.motif.width)
+  resizing_keeps_order(drawn_a.y, drawn_b.y, figure.size.height, figure.motif.height)
 }
 
-proof fn resizing_keeps_order(a: Int, b: Int, length: Int, step: Hundredth) {
+proof fn resizing_keeps_order(a: Int, b: Int, length: Int, drawn: Size) {
   require length >= 0
-  claim if a <= b { resized(a, length, step) <= resized(b, length, step) }
+  claim if a <= b { resized(a, length, drawn) <= resized(b, length, drawn) }
 }
 
 // Resizing takes no distance across or down the drawing beyond what the limits on scale and stretch
-// allow together, to within a micrometer.
+// allow together, to within 2 micrometers.
 pub proof fn distances_keep_the_limits(motif: Motif, size: Extent, from: Size, to: Size) {
   require allows(motif, size), from <= to
 
   spec least = motif.scale.min * motif.stretch.min
   spec most = motif.scale.max * motif.stretch.max
-  claim is_resized_within(from, to, size.width, motif.width_step, least, most)
-  claim is_resized_within(from, to, size.height, motif.height_step, least, most)
+  claim if to <= motif.width {
+    is_resized_within(from, to, size.width, motif.width, least, most)
+  }
 
-  resized_distance(from, to, size.width, motif.width_step, least, most)
-  resized_distance(from, to, size.height, motif.height_step, least, most)
+  claim if to <= motif.height {
+    is_resized_within(from, to, size.height, motif.height, least, most)
+  }
+
+  prove every scale in motif.scale.min..=motif.scale.max {
+    if allows_at(motif, scale, size) {
+      motif.width * least <= 10_000 * size.width < motif.width * most + 10_000
+        and motif.height * least <= 10_000 * size.height < motif.height * most + 10_000
+    }
+  } by {
+    length_keeps_the_limits(motif, scale, size.width, motif.width)
+    length_keeps_the_limits(motif, scale, size.height, motif.height)
+  }
+
+  if to <= motif.width {
+    resized_distance(from, to, size.width, motif.width, least, most)
+  }
+
+  if to <= motif.height {
+    resized_distance(from, to, size.height, motif.height, least, most)
+  }
+}
+
+proof fn length_keeps_the_limits(motif: Motif, scale: Int, length: Int, drawn: Size) {
+  require motif.scale.min <= scale <= motif.scale.max
+  claim if is_scaled(length, drawn, scale) or is_stretched(length, drawn, scale, motif.stretch) {
+    drawn * (motif.scale.min * motif.stretch.min)
+      <= 10_000 * length
+      < drawn * (motif.scale.max * motif.stretch.max) + 10_000
+  }
 }
 
 // `least` and `most` are in hundredths of a percent.
@@ -55,50 +84,44 @@ pub spec fn is_resized_within(
   from: Int,
   to: Int,
   length: Int,
-  step: Hundredth,
+  drawn: Size,
   least: Int,
   most: Int,
 ) -> Bool {
-  distance = resized(to, length, step) - resized(from, length, step)
-  (to - from) * least < 10_000 * (distance + 1) and 10_000 * (distance - 1) < (to - from) * most
+  distance = resized(to, length, drawn) - resized(from, length, drawn)
+  (to - from) * least < 10_000 * (distance + 1) and 10_000 * (distance - 2) < (to - from) * most
 }
 
-proof fn resized_distance(
-  from: Size,
-  to: Size,
-  length: Int,
-  step: Hundredth,
-  least: Int,
-  most: Int,
-) {
-  require from <= to, 0 <= least, least * step <= 100 * length <= most * step
-  claim is_resized_within(from, to, length, step, least, most)
+proof fn resized_distance(from: Size, to: Size, length: Int, drawn: Size, least: Int, most: Int) {
+  require from <= to <= drawn, 0 <= least, drawn * least <= 10_000 * length < drawn * most + 10_000
+  claim is_resized_within(from, to, length, drawn, least, most)
 
-  prove (to - from) * least * step <= 100 * (to - from) * length <= (to - from) * most * step
+  prove (to - from) * least * drawn
+    <= 10_000 * (to - from) * length
+    <= (to - from) * most * drawn + 10_000 * drawn
 }
 
-// A figure that's level or on its side takes up no more than its size.
-pub spec fn is_within_size(figure: Figure) -> Bool {
+// A figure that's level or on its side takes up exactly its size.
+pub spec fn has_its_size(figure: Figure) -> Bool {
   (width, height) = (figure.footprint.x.high, figure.footprint.y.high)
   match figure.turn {
-    0 | 180 => width <= figure.size.width and height <= figure.size.height
-    90 | 270 => width <= figure.size.height and height <= figure.size.width
+    0 | 180 => width == figure.size.width and height == figure.size.height
+    90 | 270 => width == figure.size.height and height == figure.size.width
     else => true
   }
 }
 
-pub proof fn stays_within_its_size(figure: Figure) {
-  claim is_within_size(figure)
+pub proof fn lines_fill_the_size(figure: Figure) {
+  claim has_its_size(figure)
 
-  motif = figure.motif
+  (motif, size) = (figure.motif, figure.size)
+  prove size.width >= 0 and size.height >= 0
+  prove resized(motif.width, size.width, motif.width) == size.width
+  prove resized(motif.height, size.height, motif.height) == size.height
   prove every i in 0..motif.strokes.size {
     every j in 0..motif.strokes[i].points.size {
-      0
-          <= resized(motif.strokes[i].points[j].x, figure.size.width, motif.width_step)
-          <= figure.size.width
-        and 0
-          <= resized(motif.strokes[i].points[j].y, figure.size.height, motif.height_step)
-          <= figure.size.height
+      0 <= resized(motif.strokes[i].points[j].x, size.width, motif.width) <= size.width
+        and 0 <= resized(motif.strokes[i].points[j].y, size.height, motif.height) <= size.height
     }
   }
 }
