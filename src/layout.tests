@@ -203,3 +203,10 @@ test "a scatter may be as fine as 2 mm, unless it would have millions of motifs"
     message: "the scatter would have millions of motifs. Widen its spacing",
   }
 }
+
+test "a thin motif may lie close to the next, but not be packed solid" {
+  hairs = `"scatter": {"motifs": ["tile"], "spacing": 0.001}`
+  size = Extent { width: 60 * mm, height: 60 * mm }
+  expect lay_out(with_tile("M0 0 h10", hairs.replace("0.001", "1")), size).scattered[0].count > 10
+  expect lay_out(with_tile(each("M0 0 h2", "M0 0 l2 2"), hairs), size) fails Misfit { .. }
+}
