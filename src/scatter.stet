@@ -4,7 +4,7 @@ import ./borders { Misfit, too_fine }
 import ./cloth { Cloth, are_within, keeps }
 import ./design { Scatter }
 import ./footprint { apart_by }
-import ./geometry { Rect, mm }
+import ./geometry { Extent, Rect, mm }
 import ./motif { Figure, Motif, Percent }
 
 pub data Scattered { motif: Text, scale: Percent, count: Int }
@@ -41,6 +41,9 @@ pub fn scatter_motifs(edit cloth: Cloth, scatter: Scatter, ground: Rect) -> List
   spec first = (old cloth).pieces.size
   claim keeps(old cloth, cloth) and are_within(cloth, first, ground)
   claim are_spaced(cloth, first, scatter.spacing)
+
+  // Whatever their shapes, the motifs are never packed more closely than could be stitched.
+  claim if succeeds { cloth.pieces.size - first <= capacity(ground) }
 
   var rng = random.new(scatter.seed), kinds = List<Kind>()
   for motif in scatter.motifs { kinds.push(add_kind(edit cloth, motif)) }
@@ -92,6 +95,12 @@ fn divide(ground: Rect, scatter: Scatter) -> Squares {
   }
 
   Squares { side, columns, rows }
+}
+
+// Returns how many specks the ground would hold, in rows that are the least pitch apart.
+fn capacity(ground: Rect) -> Int {
+  Extent { width, height } = ground.extent()
+  (max(0, width) / least_pitch + 1) * (max(0, height) / least_pitch + 1)
 }
 
 fn add_kind(edit cloth: Cloth, motif: Motif) -> Kind {
