@@ -35,7 +35,7 @@
 - The pages show threads by color alone, with pale ones darkened. They leave out any name that isn't
   ASCII, such as a Bengali one, so the key numbers the threads as the printed summary does.
 - A design that's too fine to trace is refused: a border's motif and gap have to come to 0.5 mm, and
-  the smallest scattered motif and its spacing to 2 mm. So is a field with room for over 5 million
-  squares of that motif and its spacing.
+  the smallest scattered motif and its spacing to 2 mm. So is a scatter of more than one motif to
+  each 2 mm square, or a field with room for over 5 million squares of that motif and its spacing.
 - No length may be over 100 m, which keeps the arithmetic exact.
 - An output replaces an existing file, but never the design or the other output.

@@ -51,6 +51,7 @@ pub fn scatter_motifs(edit cloth: Cloth, scatter: Scatter, ground: Rect) -> List
   Squares { side, columns, rows } = divide(ground, scatter)
   var squares = List.filled_by(columns * rows, i => i)
   rng.shuffle(edit squares)
+  most_pieces = cloth.pieces.size + capacity(ground)
 
   // The first pass offers only the rarest motif, or the smallest would crowd out the rest. The
   // second fills what's left with any that fits.
@@ -64,6 +65,10 @@ pub fn scatter_motifs(edit cloth: Cloth, scatter: Scatter, ground: Rect) -> List
         figure = rng.choice(kind.figures) else panic("a motif has an unturned figure")
         box = Rect { left: x, top: y, right: x, bottom: y }.centered(cloth.figures[figure].extent())
         if ground.encloses(box) and cloth.try_place(figure, box.top_left(), scatter.spacing) {
+          if cloth.pieces.size > most_pieces {
+            fail Misfit { message: "the scatter would be too dense to trace. Widen its spacing" }
+          }
+
           kind.scattered.count += 1
           rarest_first.sort_by(each => kinds[each].scattered.count)
           break
