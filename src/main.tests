@@ -133,6 +133,15 @@ test "an output never replaces the design" with scenarios {
   })
 }
 
+test "naming one file for both outputs leaves that file alone" with scenarios {
+  with_tool(() => {
+    write_file("quilt.svg", "approved")
+    expect run_command("design.json -s 40x60cm --pages quilt.svg --preview quilt.svg").exit_code
+      == 2
+    expect read_file("quilt.svg") == "approved"
+  })
+}
+
 test "the paper and the overlap change the pages, and never the estimate" with scenarios {
   options = "--paper {each(Paper.all).name} --overlap {each(1, 100)} --pages out.pdf"
   with_tool(() => {
