@@ -142,6 +142,22 @@ test "naming one file for both outputs leaves that file alone" with scenarios {
   })
 }
 
+test "a run that's refused changes no file that was there" with scenarios {
+  pages = each("design.json", "./old", "other", "new")
+  preview = each("./design.json", "old", "new")
+  size = each("40x60cm", "8x60cm", "40x60")
+  is_sound =
+    size == "40x60cm" and (pages, preview) is ("./old" | "other", "new") | ("other" | "new", "old")
+  with_tool(() => {
+    write_file("old", "kept")
+    write_file("other", "kept")
+    result = run_command("design.json -s {size} --pages {pages} --preview {preview}")
+    expect (result.exit_code == 0) == is_sound
+    expect is_sound or (read_file("old") == "kept" and read_file("other") == "kept")
+    expect read_file("design.json") == design_file(members)
+  })
+}
+
 test "the paper and the overlap change the pages, and never the estimate" with scenarios {
   options = "--paper {each(Paper.all).name} --overlap {each(1, 100)} --pages out.pdf"
   with_tool(() => {
