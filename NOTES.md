@@ -38,4 +38,5 @@
   the smallest scattered motif and its spacing to 2 mm. So is a scatter of more than one motif to
   each 2 mm square, or a field with room for over 5 million squares of that motif and its spacing.
 - No length may be over 100 m, which keeps the arithmetic exact.
-- An output replaces an existing file, but never the design or the other output.
+- An output replaces an existing file, but never the design or the other output. A run that's
+  refused for that leaves every existing file as it was.

@@ -36,14 +36,14 @@ fn run(options: Options, size: Extent) {
   chosen = design.parse(io.read(options.design.path()))
   fitted = layout.lay_out(chosen, size)
   grid = Grid(size, options.paper, options.overlap)
+  refuse_clashes(options)
   if options.pages is some(file) {
-    refuse_to_replace(options.design.path(), file.path())
     io.save(file.path(), sheets.tracing_pdf(chosen, fitted, grid))
   }
 
   if options.preview is some(file) {
-    refuse_to_replace(options.design.path(), file.path())
-    if options.pages is some(pages) { refuse_to_replace(pages.path(), file.path()) }
+    // Two names for a new file can't be told apart until it exists.
+    refuse_clashes(options)
     io.save(file.path(), preview.svg(chosen, fitted))
   }
 
@@ -51,6 +51,14 @@ fn run(options: Options, size: Extent) {
 }
 
 type SameFile {}
+
+fn refuse_clashes(options: Options) {
+  if options.pages is some(pages) { refuse_to_replace(options.design.path(), pages.path()) }
+  if options.preview is some(picture) {
+    refuse_to_replace(options.design.path(), picture.path())
+    if options.pages is some(pages) { refuse_to_replace(pages.path(), picture.path()) }
+  }
+}
 
 fn refuse_to_replace(kept: Path, output: Path) {
   if io.is_same_file(kept, output) { fail SameFile {} }
