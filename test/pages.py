@@ -284,6 +284,14 @@ def check_long_key():
     assert read_key(printed)[2:] == [((0, 1, 0), f"{number} spare{number} #00ff00") for number in range(3, 81)]
 
 
+def check_rail_on_edge():
+    """With no margin, the outer rail is where the quilt's gray outline is, and has to be on top."""
+    _, printed = run({**DESIGN, "margin": 0}, "-s 61x83cm --paper a0")
+    [sheet] = tracing_sheets(printed).values()
+    [edge] = [line for line in sheet.lines if line.clip and line.color == GRAY]
+    assert [line.color for line in sheet.lines if line.points == edge.points] == [GRAY, (1, 0, 0)]
+
+
 def check(size, paper, overlap):
     summary, printed = run(DESIGN, f"-s {size[0]}x{size[1]}mm --paper {paper} --overlap {overlap}")
     assert all(is_near(sheet.size, PAPERS[paper]) for sheet in printed)
@@ -303,6 +311,7 @@ def check(size, paper, overlap):
 
 if __name__ == "__main__":
     check_long_key()
+    check_rail_on_edge()
     for paper, overlap in [("a4", 15), ("a4", 100), ("a3", 1), ("letter", 25), ("tabloid", 7), ("a2", 40)]:
         check((610, 830), paper, overlap)
 
