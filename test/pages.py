@@ -257,6 +257,21 @@ def check_labels(printed):
             assert label.at[1] < sheet.size[1] - 5 and 0.5 < label.size < 6
 
 
+def check_nothing_hidden(sheet):
+    """No guide that's as wide as a thread's line runs along it, on top."""
+    stitched = []
+    for line in sheet.lines:
+        boxes = [box_around(ends) for ends in zip(line.points, line.points[1:])]
+        if line.color != GRAY:
+            stitched += [(line, box) for box in boxes if box[0] == box[2] or box[1] == box[3]]
+        elif not line.is_dashed:
+            for guide in boxes:
+                for below, box in stitched:
+                    is_covered = below.clip == line.clip and below.width <= line.width
+                    shared = [min(box[axis + 2], guide[axis + 2]) - max(box[axis], guide[axis]) for axis in (0, 1)]
+                    assert not (is_covered and min(shared) > -0.0001 and max(shared) > 0), box
+
+
 def check_footer(sheet, size):
     """It names the quilt, and is below the frame, so that it survives the cut and hides no line."""
     [footer] = [label for label in sheet.labels if label.text.startswith("Row ")]
@@ -274,6 +289,8 @@ def run(design, options):
     summary = subprocess.check_output([os.environ["PROGRAM"], *arguments], text=True)
     printed = read_sheets("out.pdf")
     check_labels(printed)
+    for sheet in printed:
+        check_nothing_hidden(sheet)
     return summary, printed
 
 
