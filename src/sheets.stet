@@ -47,17 +47,16 @@ pub fn tracing_pdf(design: Design, layout: Layout, grid: Grid) -> Text {
   var document = Document(Extent { width: grid.paper.width, height: grid.paper.height })
   var stamps = List<Stamp>()
   for figure in layout.cloth.figures {
-    stamps.push(
-      document.add_stamp(
-        draw_strokes(design, figure.strokes),
-        figure.footprint.box().inset(-pen_width),
-      )
-    )
+    var drawing = Drawing()
+    draw_strokes(edit drawing, design, figure.strokes)
+    stamps.push(document.add_stamp(drawing, figure.footprint.box().inset(-pen_width)))
   }
 
-  var edges = draw_strokes(design, layout.rails)
+  // The quilt's outline comes first, so that it can't hide a rail.
+  var edges = Drawing()
   edges.set_color(gray)
   edges.frame(layout.cloth.bounds)
+  draw_strokes(edit edges, design, layout.rails)
 
   var whole = copy edges
   for piece in layout.cloth.pieces { whole.stamp(stamps[piece.figure], piece.at) }
@@ -250,14 +249,11 @@ fn title(design: Design, layout: Layout) -> Text {
   if pdf.can_print(design.name) { "{size}, {design.name}" } else { size }
 }
 
-fn draw_strokes(design: Design, strokes: [Stroke]) -> Drawing {
-  var drawing = Drawing()
+fn draw_strokes(edit drawing: Drawing, design: Design, strokes: [Stroke]) {
   for stroke in strokes {
     drawing.set_color(ink(design.threads[stroke.thread].color))
     drawing.line(stroke.points)
   }
-
-  drawing
 }
 
 // A pale thread is printed darker, or its lines couldn't be seen on the paper.
