@@ -35,6 +35,10 @@ fn Paper.window(self) -> Rect {
 }
 
 pub fn Grid.new(quilt: Extent, paper: Paper, overlap: Overlap) -> Grid {
+  // The pages divide this quilt, and share the overlap that was asked for.
+  claim result.rows.length == quilt.height and result.columns.length == quilt.width
+  claim result.rows.overlap == overlap * mm and result.columns.overlap == overlap * mm
+
   window = paper.window().extent()
   Grid {
     paper,
