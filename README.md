@@ -81,6 +81,8 @@ Proved:
   suits it.
 - **Opposite sides match,** point for point. One is the other turned half around the quilt's center,
   to within 2 micrometers, or for an upright motif is the other moved straight across.
+- **The field.** The design's center and its four corners are on the quilt, and any other motif that
+  isn't in a border is one of the scatter's.
 - **Limits and upright motifs.** Every motif's lines are the designer's, resized within the limits of
   scale and stretch, and then turned and moved, with each step rounded to micrometers. None is
   mirrored, and an upright one isn't turned.
@@ -107,7 +109,7 @@ Only tested:
 - **The summary's text,** its hours, and measuring a line's length.
 - **Reading** designs, outlines and sizes, and flattening curves.
 - **That a design which fits isn't refused,** and that the two outputs aren't the same file.
-- **The rails, and the rest of the field:** that the center, corners and scatter are placed at all,
-  their sizes and angles, and the scatter's evenness.
+- **The rails, and the rest of the field:** the places, sizes and angles of its motifs, that they
+  aren't stretched, and that the scatter fills it evenly.
 
 With the example design, a bed quilt takes under 0.1 s, and one of 50 m a side takes about a minute.

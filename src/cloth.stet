@@ -2,7 +2,7 @@
 // overlap another or leave the quilt, so the code that chooses positions can't cause either.
 import ./footprint { Footprint, Span, apart, apart_by, covers }
 import ./geometry { Extent, Point, Rect, is_centered, mm }
-import ./motif { Figure, PointAt, is_in, point_at }
+import ./motif { Figure, Motif, PointAt, is_in, point_at }
 
 // One copy of a figure. `figure` is a position in the cloth's list, and `at` is its box's top left.
 pub data Piece { figure: Size, at: Point, footprint: Footprint }
@@ -66,6 +66,10 @@ pub spec fn keeps(before: Cloth, after: Cloth) -> Bool {
 // The pieces from `first` on are all within the area.
 pub spec fn are_within(cloth: Cloth, first: Size, area: Rect) -> Bool {
   every i in first..cloth.pieces.size { area.encloses(cloth.pieces[i].footprint.box()) }
+}
+
+pub spec fn motif_at(cloth: Cloth, piece: Size) -> Motif {
+  cloth.figures[cloth.pieces[piece].figure].motif
 }
 
 // Returns the number by which the figure can be placed.

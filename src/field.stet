@@ -1,6 +1,6 @@
 // Places the center motif and the four corner motifs in the field that the borders enclose.
 import ./borders { Corner, Misfit }
-import ./cloth { Cloth, are_within, keeps }
+import ./cloth { Cloth, are_within, keeps, motif_at }
 import ./design { Design, Feature }
 import ./footprint { Footprint }
 import ./geometry { Extent, Rect }
@@ -12,10 +12,28 @@ pub data FieldFit { center: Percent?, corners: Percent? }
 
 data Proposal { figure: Figure, box: Rect }
 
+pub spec fn feature_count(design: Design) -> Size {
+  (if design.center is none { 0 } else { 1 }) + (if design.corners is none { 0 } else { 4 })
+}
+
+// The design's center comes at `first`, and then its four corners.
+pub spec fn holds_features(cloth: Cloth, design: Design, first: Size) -> Bool {
+  end = first + feature_count(design)
+  end <= cloth.pieces.size
+    and (if design.center is some(center) { motif_at(cloth, first) == center.motif })
+    and if design.corners is some(corners) {
+      every i in end - 4..end { motif_at(cloth, i) == corners.motif }
+    }
+}
+
 // Starts with the shares that the designer asked for. If the motifs then crowd each other or the
 // field, they shrink together, each as far as its own limit.
 pub fn place_features(edit cloth: Cloth, design: Design, field: Rect) -> FieldFit {
-  claim keeps(old cloth, cloth) and are_within(cloth, (old cloth).pieces.size, field)
+  spec first = (old cloth).pieces.size
+  claim keeps(old cloth, cloth) and are_within(cloth, first, field)
+  claim if succeeds {
+    cloth.pieces.size == first + feature_count(design) and holds_features(cloth, design, first)
+  }
 
   for percent in reverse 0..=100 {
     var proposals = List<Proposal>()
@@ -33,7 +51,10 @@ pub fn place_features(edit cloth: Cloth, design: Design, field: Rect) -> FieldFi
 
     if not have_room(proposals, field, design.clearance) { continue }
     prove every proposal in proposals { proposal.box.extent() == proposal.figure.extent() }
-    for proposal in proposals {
+    for at, proposal in proposals {
+      invariant cloth.pieces.size == first + at
+      invariant every i in 0..at { motif_at(cloth, first + i) == proposals[i].figure.motif }
+
       cloth.place_centered(cloth.add_figure(proposal.figure), proposal.box)
     }
 
@@ -54,6 +75,8 @@ fn shrunk_scale(feature: Feature, field: Rect, percent: Int) -> Percent {
 }
 
 fn shrunk_figure(feature: Feature, field: Rect, percent: Int, turn: Degrees) -> Figure {
+  claim result.motif == feature.motif
+
   Figure(feature.motif, feature.motif.size_at(shrunk_scale(feature, field, percent)), turn)
 }
 

@@ -6,10 +6,10 @@ import ./border_rules {
 import ./borders { Band, Misfit, place_border }
 import ./cloth { Cloth }
 import ./design { Design }
-import ./field { FieldFit, place_features }
+import ./field { FieldFit, feature_count, holds_features, place_features }
 import ./geometry { Extent, Point, Rect }
 import ./motif { Stroke }
-import ./scatter { Scattered, scatter_motifs }
+import ./scatter { Scattered, are_among, are_spaced, scatter_motifs }
 
 pub data Layout {
   cloth: Cloth,
@@ -49,6 +49,21 @@ spec fn surrounds(band: Band, area: Rect) -> Bool {
     and area.bottom <= outer.bottom - width
 }
 
+spec fn end_of_all(bands: [Band]) -> Size {
+  if bands.is_empty() { 0 } else { end_of(bands[bands.size - 1]) }
+}
+
+// The pieces from `first` on are the design's center and corners, and then just its scatter.
+spec fn holds_field(cloth: Cloth, design: Design, first: Size) -> Bool {
+  rest = first + feature_count(design)
+  holds_features(cloth, design, first)
+    and if design.scatter is some(scatter) {
+      are_among(cloth, rest, scatter.motifs) and are_spaced(cloth, rest, scatter.spacing)
+    } else {
+      cloth.pieces.size == rest
+    }
+}
+
 pub fn lay_out(design: Design, size: Extent) -> Layout {
   claim if succeeds {
     result.cloth.bounds == Rect { left: 0, top: 0, right: size.width, bottom: size.height }
@@ -64,6 +79,9 @@ pub fn lay_out(design: Design, size: Extent) -> Layout {
         and sides_match(result.cloth, band)
     }
   }
+
+  // Nothing else is on the quilt but the design's field, whose scatter keeps its spacing.
+  claim if succeeds { holds_field(result.cloth, design, end_of_all(result.bands)) }
 
   var cloth = Cloth(size), rails = List<Stroke>(), bands = List<Band>()
   var outer = cloth.bounds.inset(design.margin)

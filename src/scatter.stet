@@ -1,7 +1,7 @@
 // Scatters small motifs through the ground that the center and corners leave open.
 import random
 import ./borders { Misfit, too_fine }
-import ./cloth { Cloth, are_within, keeps }
+import ./cloth { Cloth, are_within, keeps, motif_at }
 import ./design { Scatter }
 import ./footprint { apart_by }
 import ./geometry { Extent, Rect, mm }
@@ -36,17 +36,27 @@ pub spec fn are_spaced(cloth: Cloth, first: Size, spacing: Int) -> Bool {
   }
 }
 
+// Each piece from `first` on is one of these motifs.
+pub spec fn are_among(cloth: Cloth, first: Size, motifs: [Motif]) -> Bool {
+  every i in first..cloth.pieces.size { motifs.has(motif_at(cloth, i)) }
+}
+
 // The same seed always gives the same pattern, so that a lost page can be printed again.
 pub fn scatter_motifs(edit cloth: Cloth, scatter: Scatter, ground: Rect) -> List<Scattered> {
   spec first = (old cloth).pieces.size
   claim keeps(old cloth, cloth) and are_within(cloth, first, ground)
+  claim are_among(cloth, first, scatter.motifs)
   claim are_spaced(cloth, first, scatter.spacing)
 
   // Whatever their shapes, the motifs are never packed more closely than could be stitched.
   claim if succeeds { cloth.pieces.size - first <= capacity(ground) }
 
   var rng = random.new(scatter.seed), kinds = List<Kind>()
-  for motif in scatter.motifs { kinds.push(add_kind(edit cloth, motif)) }
+  for at, motif in scatter.motifs {
+    invariant kinds.size == at and are_kinds_of(kinds, scatter.motifs, cloth.figures)
+
+    kinds.push(add_kind(edit cloth, motif))
+  }
 
   Squares { side, columns, rows } = divide(ground, scatter)
   var squares = List.filled_by(columns * rows, i => i)
@@ -57,10 +67,19 @@ pub fn scatter_motifs(edit cloth: Cloth, scatter: Scatter, ground: Rect) -> List
   // second fills what's left with any that fits.
   var rarest_first = List.filled_by(kinds.size, i => i)
   for choices in [1, kinds.size] {
+    invariant are_kinds_of(kinds, scatter.motifs, cloth.figures)
+    invariant are_among(cloth, first, scatter.motifs)
+
     for number in squares {
+      invariant are_kinds_of(kinds, scatter.motifs, cloth.figures)
+      invariant are_among(cloth, first, scatter.motifs)
+
       x = ground.left + number % columns * side + rng.below(side)
       y = ground.top + number / columns * side + rng.below(side)
       for rank in 0..choices {
+        invariant are_kinds_of(kinds, scatter.motifs, cloth.figures)
+        invariant are_among(cloth, first, scatter.motifs)
+
         edit kind = kinds[rarest_first[rank]]
         figure = rng.choice(kind.figures) else panic("a motif has an unturned figure")
         box = Rect { left: x, top: y, right: x, bottom: y }.centered(cloth.figures[figure].extent())
@@ -108,8 +127,18 @@ fn capacity(ground: Rect) -> Int {
   (max(0, width) / least_pitch + 1) * (max(0, height) / least_pitch + 1)
 }
 
+spec fn are_kinds_of(kinds: [Kind], motifs: [Motif], figures: [Figure]) -> Bool {
+  kinds.size <= motifs.size
+    and every at, kind in kinds { are_figures_of(kind.figures, motifs[at], figures) }
+}
+
+spec fn are_figures_of(numbers: [Size], motif: Motif, figures: [Figure]) -> Bool {
+  every number in numbers { number < figures.size and figures[number].motif == motif }
+}
+
 fn add_kind(edit cloth: Cloth, motif: Motif) -> Kind {
   claim keeps(old cloth, cloth) and cloth.pieces == (old cloth).pieces
+  claim are_figures_of(result.figures, motif, cloth.figures)
 
   scale = scatter_scale(motif)
   var figures = List<Size>()
