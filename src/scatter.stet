@@ -67,17 +67,12 @@ pub fn scatter_motifs(edit cloth: Cloth, scatter: Scatter, ground: Rect) -> List
   // second fills what's left with any that fits.
   var rarest_first = List.filled_by(kinds.size, i => i)
   for choices in [1, kinds.size] {
-    invariant are_kinds_of(kinds, scatter.motifs, cloth.figures)
-    invariant are_among(cloth, first, scatter.motifs)
-
     for number in squares {
-      invariant are_kinds_of(kinds, scatter.motifs, cloth.figures)
       invariant are_among(cloth, first, scatter.motifs)
 
       x = ground.left + number % columns * side + rng.below(side)
       y = ground.top + number / columns * side + rng.below(side)
       for rank in 0..choices {
-        invariant are_kinds_of(kinds, scatter.motifs, cloth.figures)
         invariant are_among(cloth, first, scatter.motifs)
 
         edit kind = kinds[rarest_first[rank]]

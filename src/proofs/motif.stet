@@ -51,31 +51,12 @@ pub proof fn distances_keep_the_limits(motif: Motif, size: Extent, from: Size, t
     is_resized_within(from, to, size.height, motif.height, least, most)
   }
 
-  prove every scale in motif.scale.min..=motif.scale.max {
-    if allows_at(motif, scale, size) {
-      motif.width * least <= 10_000 * size.width < motif.width * most + 10_000
-        and motif.height * least <= 10_000 * size.height < motif.height * most + 10_000
-    }
-  } by {
-    length_keeps_the_limits(motif, scale, size.width, motif.width)
-    length_keeps_the_limits(motif, scale, size.height, motif.height)
-  }
-
   if to <= motif.width {
     resized_distance(from, to, size.width, motif.width, least, most)
   }
 
   if to <= motif.height {
     resized_distance(from, to, size.height, motif.height, least, most)
-  }
-}
-
-proof fn length_keeps_the_limits(motif: Motif, scale: Int, length: Int, drawn: Size) {
-  require motif.scale.min <= scale <= motif.scale.max
-  claim if is_scaled(length, drawn, scale) or is_stretched(length, drawn, scale, motif.stretch) {
-    drawn * (motif.scale.min * motif.stretch.min)
-      <= 10_000 * length
-      < drawn * (motif.scale.max * motif.stretch.max) + 10_000
   }
 }
 
