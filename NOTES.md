@@ -7,6 +7,20 @@
   touch. Nothing else touches.
 - **What if a design can't fit a size within the designer's limits?** The size is refused, with the
   reason. No border or motif is dropped to make room.
+- **Does a vine have to join up around a corner?** The spec says "turning corners cleanly". Each side
+  ends on a whole repeat, but a corner motif has its own scale and keeps the clearance, so it never
+  meets the vine. The alternative is a corner that's drawn at the vine's scale, and touches it.
+- **Do designs have dots, such as French knots?** A line with no length, such as `M5 5 h0`, is left
+  out of the pages and the estimate without a word. It could be refused, or marked and counted.
+- **Is color enough to tell threads apart on the pages?** White, cream and pale gray all print as
+  about the same gray, as does everything on a black-and-white printer. Lines could be numbered.
+- **Do the pages need Bengali names?** They're left off, so two such designs of one size have the
+  same label on their sheets. Printing them would take an embedded font.
+- **Is a line that two motifs share stitched twice?** Lines that the designer's motifs put on top of
+  each other, as touching squares do, each count. They could be merged.
+- **Is one tail to a line right?** Each repeat of a vine counts as a line, with its own tail, while a
+  rail of several meters has just one. The alternative is a tail for each needleful of thread.
+- **How fine may a design be?** The spec sets no limit. The ones below bound a run's time.
 
 ## Rules that must always hold
 1. Every border holds a whole number of motifs, and its opposite sides match.
@@ -25,7 +39,6 @@
   box. So a vine joins up if its ends are level with each other, and nothing sticks out past them.
 - Each end of a side has half a gap. A border with no `corner` has plain corner squares.
 - Where two railed borders meet, there's one line, in the outer border's thread.
-- Lines that the designer's motifs put on top of each other, as touching squares do, each count.
 - If the center and corners would crowd each other, they shrink together, each to its own limit.
 - A motif takes up the smallest octagon around it, so nothing is scattered in its hollows.
 - Scattered motifs are as near their drawn size as their limits allow, and turn in steps of 15

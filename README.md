@@ -16,8 +16,8 @@ writes full-size tracing pages, and prints the thread to buy and the stitches to
 | `--preview FILE` | Writes a picture of the whole quilt as SVG |
 
 With only a size, it just prints the estimate, which is enough for a quote. It exits with 1 if the
-design can't fit that size, 2 for a mistake in the design or the options, and 3 if a file can't be
-read or written.
+design can't fit that size or is too fine to trace, 2 for a mistake in the design or the options,
+and 3 if a file can't be read or written.
 
 ## Writing a design
 A design is a JSON file, and all of its lengths are in millimeters.
@@ -78,7 +78,7 @@ Proved:
   slot has one whole motif in its middle, facing outward unless it's upright, and its lines leave
   just a gap that's within the limits. Each corner motif is in the middle of its square. They all
   keep the clearance, and no other motif is in the border. The repeats have the largest scale that
-  suits it.
+  suits it, and there's at most one to each 0.5 mm.
 - **Opposite sides match,** point for point. One is the other turned half around the quilt's center,
   to within 2 micrometers, or for an upright motif is the other moved straight across.
 - **The field.** The design's center and its four corners are on the quilt, and any other motif that
@@ -98,7 +98,8 @@ Proved:
 Checked when the program is built: the sines and cosines that turn a motif change no length.
 
 Checked on every run: a border, center or corner motif really has the space that was set aside for
-it. If it didn't, the program would stop rather than write a bad pattern.
+it. If it didn't, the program would stop rather than write a bad pattern. A scatter's motifs are
+counted as they're placed, and it's refused if there's more than one to each 2 mm square.
 
 Only tested:
 - **The PDF.** test/pages.py reads it for every paper, and measures the sheets and their rulers. It
@@ -108,7 +109,8 @@ Only tested:
 - **The preview,** which src/preview.tests reads back and compares with the layout.
 - **The summary's text,** its hours, and measuring a line's length.
 - **Reading** designs, outlines and sizes, and flattening curves.
-- **That a design which fits isn't refused,** and that the two outputs aren't the same file.
+- **That a design which fits isn't refused,** that the two outputs aren't the same file, and that a
+  refused run changes no existing file.
 - **The rails, and the rest of the field:** the places, sizes and angles of its motifs, that they
   aren't stretched, and that the scatter fills it evenly.
 
