@@ -1,26 +1,7 @@
 # Notes
 
 ## Open questions about the spec
-- **Does the estimate include the background quilting?** The spec speaks only of motifs and borders,
-  so the estimate covers the traced lines. Rows of running stitch that fill the ground are extra.
-- **May motifs touch?** A vine has to join end to end, so a border whose gap may be 0 lets its motifs
-  touch. Nothing else touches.
-- **What if a design can't fit a size within the designer's limits?** The size is refused, with the
-  reason. No border or motif is dropped to make room.
-- **Does a vine have to join up around a corner?** The spec says "turning corners cleanly". Each side
-  ends on a whole repeat, but a corner motif has its own scale and keeps the clearance, so it never
-  meets the vine. The alternative is a corner that's drawn at the vine's scale, and touches it.
-- **Do designs have dots, such as French knots?** A line with no length, such as `M5 5 h0`, is left
-  out of the pages and the estimate without a word. It could be refused, or marked and counted.
-- **Is color enough to tell threads apart on the pages?** White, cream and pale gray all print as
-  about the same gray, as does everything on a black-and-white printer. Lines could be numbered.
-- **Do the pages need Bengali names?** They're left off, so two such designs of one size have the
-  same label on their sheets. Printing them would take an embedded font.
-- **Is a line that two motifs share stitched twice?** Lines that the designer's motifs put on top of
-  each other, as touching squares do, each count. They could be merged.
-- **Is one tail to a line right?** Each repeat of a vine counts as a line, with its own tail, while a
-  rail of several meters has just one. The alternative is a tail for each needleful of thread.
-- **How fine may a design be?** The spec sets no limit. The ones below bound a run's time.
+None.
 
 ## Rules that must always hold
 1. Every border holds a whole number of motifs, and its opposite sides match.
@@ -31,6 +12,9 @@
 6. A line that's repeated on overlapping pages counts only once in the estimates.
 
 ## Other rules
+- A size that a design can't fit is refused, with the reason. No border or motif is dropped.
+- Motifs may touch where a border's gap may be 0, and a line that they share counts twice.
+- A vine needn't join around a corner. A corner motif has its own scale, and keeps the clearance.
 - Opposite sides match in count, size and position. One is the other turned half around, not its
   mirror image, and corner motifs are turned too. Nothing is ever mirrored.
 - A border's motif takes the largest whole percentage that fits the band and all four sides. The gaps
@@ -44,6 +28,8 @@
 - Scattered motifs are as near their drawn size as their limits allow, and turn in steps of 15
   degrees. They're placed in equal numbers at first, and then whichever fits fills the gaps.
 - The same design and size always give the same pattern, whatever the paper.
+- The estimate covers the traced lines. Background quilting is extra.
+- A line has one tail, however long it is. Each repeat of a vine is a line, and so is a whole rail.
 - A line takes the nearest whole number of stitches, and at least one. Thread is rounded up to meters.
 - The pages show threads by color alone, with pale ones darkened. They leave out any name that isn't
   ASCII, such as a Bengali one, so the key numbers the threads as the printed summary does.

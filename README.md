@@ -19,6 +19,8 @@ With only a size, it just prints the estimate, which is enough for a quote. It e
 design can't fit that size or is too fine to trace, 2 for a mistake in the design or the options,
 and 3 if a file can't be read or written.
 
+The estimate covers the traced lines. Background quilting is extra, so add it to the price.
+
 ## Writing a design
 A design is a JSON file, and all of its lengths are in millimeters.
 
