@@ -128,6 +128,46 @@ test "every command draws the same whether it's relative or absolute" (commands:
   expect parse(path_of(commands, is_relative: true)) == parse(path_of(commands, is_relative: false))
 }
 
+// Each kind of step that can stay where it is. Only an arc that ends where it starts isn't one.
+table Pause        | path: Str {
+  line             | "l0 0"
+  horizontal       | "h0"
+  vertical         | "v0"
+  tremor           | "l0.0004 -0.0004 -0.0004 0.0004"
+  cubic            | "c0 0 0 0 0 0"
+  smooth_cubic     | "s0 0 0 0"
+  quadratic        | "q0 0 0 0"
+  smooth_quadratic | "t0 0"
+}
+
+// What follows a move.
+type Mark = nothing | empty_arc | closed_dot | dot(Pause) | dash | closed_dash
+
+test "a path has just the dots and lines that were drawn" (
+  marks: List<(Spread, Mark, List<Pause>)>,
+) {
+  var path = "M0 0 h1"
+  var drawn: List<List<(Int, Int)>> = [[(0, 0), (mm, 0)]]
+  for (start, mark, pauses) in marks {
+    still = pauses.map(pause => pause.path).join(" ")
+    (here, there): ((Int, Int), (Int, Int)) =
+      ((start.x * mm, start.y * mm), (start.x * mm + 1, start.y * mm))
+    (steps, points): (Text, List<(Int, Int)>) = match mark {
+      :nothing => ("", [])
+      :empty_arc => ("a2 2 0 1 1 0 0", [])
+      :closed_dot => ("{still} z {still} z", [here])
+      :dot(pause) => ("{pause.path} {still}", [here])
+      :dash => ("{still} h0.001 {still}", [here, there])
+      :closed_dash => ("h0.001 {still} z {still} z", [here, there, here])
+    }
+
+    path.add(" M{start.x} {start.y} {steps}")
+    if not points.is_empty() { drawn.push(points) }
+  }
+
+  expect corners(path) == drawn
+}
+
 test "a flattened curve is as wide and as high as the true one" (
   a: Spread,
   b: Spread,

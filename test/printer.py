@@ -23,6 +23,7 @@ class Pen:
     color: tuple = (0, 0, 0)
     width: float = 1
     is_dashed: bool = False
+    is_round: bool = False
     clip: tuple = None  # left, top, right and bottom
 
 
@@ -36,6 +37,15 @@ class Line:
 
 
 @dataclass
+class Spot:
+    at: tuple
+    color: tuple
+    width: float
+    clip: tuple
+    lines_below: int  # how many of the sheet's lines were drawn before it
+
+
+@dataclass
 class Label:
     text: str
     at: tuple  # the left end of its baseline
@@ -46,6 +56,7 @@ class Label:
 class Sheet:
     size: tuple
     lines: list
+    spots: list
     labels: list
 
 
@@ -82,7 +93,7 @@ def read_objects(pdf):
 def read_sheet(objects, number):
     page = re.fullmatch(PAGE, objects[number][0])
     width, height = (float(page[side]) * MM_PER_POINT for side in ("width", "height"))
-    sheet = Sheet((width, height), [], [])
+    sheet = Sheet((width, height), [], [], [])
     pen = Pen(matrix=(MM_PER_POINT, 0, 0, -MM_PER_POINT, 0, height))
     draw(sheet, objects, page["stamps"], objects[int(page["contents"])][1], pen)
     return sheet
@@ -107,6 +118,8 @@ def draw(sheet, objects, stamps, stream, pen):
         elif word == "d":
             assert values[0] in ("[]", "[2 2]")
             pen = replace(pen, is_dashed=values[0] != "[]")
+        elif word == "J":
+            pen = replace(pen, is_round=values[0] == 1)
         elif word == "m":
             paths.append([place(pen.matrix, *values)])
         elif word == "l":
@@ -121,8 +134,8 @@ def draw(sheet, objects, stamps, stream, pen):
         elif word == "n":
             paths = []
         elif word == "S":
-            width = pen.width * math.hypot(*pen.matrix[:2])
-            sheet.lines += [Line(path, pen.color, width, pen.is_dashed, pen.clip) for path in paths]
+            for path in paths:
+                stroke(sheet, path, pen)
             paths = []
         elif word == "Tf":
             font_size = values[1]
@@ -135,9 +148,20 @@ def draw(sheet, objects, stamps, stream, pen):
         elif word == "Do":
             draw_stamp(sheet, objects, int(re.search(values[0] + r" (\d+) 0 R", stamps)[1]), pen)
         else:
-            assert word in ("J", "j", "BT", "ET"), word
+            assert word in ("j", "BT", "ET"), word
         values = []
     assert not saved and not paths
+
+
+def stroke(sheet, path, pen):
+    """A path that stays at one point is a solid circle, if the pen is round (ISO 32000, 8.5.3.2)."""
+    assert len(path) > 1, "a lone move draws nothing"
+    width = pen.width * math.hypot(*pen.matrix[:2])
+    if len(set(path)) > 1:
+        sheet.lines.append(Line(path, pen.color, width, pen.is_dashed, pen.clip))
+    else:
+        assert pen.is_round and not pen.is_dashed
+        sheet.spots.append(Spot(path[0], pen.color, width, pen.clip, len(sheet.lines)))
 
 
 def draw_stamp(sheet, objects, number, pen):
@@ -145,10 +169,12 @@ def draw_stamp(sheet, objects, number, pen):
     form = re.fullmatch(FORM, head)
     x0, y0, x1, y1 = map(float, form["box"].split())
     left, top, right, bottom = box_around([place(pen.matrix, x0, y0), place(pen.matrix, x1, y1)])
-    first = len(sheet.lines)
+    first_line, first_spot = len(sheet.lines), len(sheet.spots)
     draw(sheet, objects, form["stamps"], stream, pen)
-    for line in sheet.lines[first:]:
+    for line in sheet.lines[first_line:]:
         assert all(left < x < right and top < y < bottom for x, y in line.points), "it's cut off"
+    for spot in sheet.spots[first_spot:]:
+        assert depth(spot.at, (left, top, right, bottom)) >= spot.width / 2, "it's cut off"
 
 
 def place(matrix, x, y):
@@ -165,3 +191,8 @@ def combine(outer, inner):
 def box_around(points):
     xs, ys = zip(*points)
     return (min(xs), min(ys), max(xs), max(ys))
+
+
+def depth(point, box):
+    """Returns how far inside the box the point is, which is negative if it's outside."""
+    return min(point[0] - box[0], point[1] - box[1], box[2] - point[0], box[3] - point[1])

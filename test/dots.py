@@ -1,0 +1,126 @@
+#!/usr/bin/env python3
+"""Works out by hand where a design's dots belong, and looks for them in each of the outputs."""
+import math
+import random
+import re
+from xml.etree import ElementTree
+
+from pages import DESIGN, GRAY, INKS, PAPERS, assemble, guides, in_micrometers, run, tracing_sheets
+from printer import box_around, depth
+
+COLORS = {name: color for color, name in INKS.items()}
+CLEARANCE = 0.001
+
+
+def motif(side, dots, scale):
+    """Returns a red square with these dots, each of which is a thread and a point."""
+    lines = {name: "".join(f"M{x:.3f} {y:.3f} h0 " for thread, (x, y) in dots if thread == name) for name in COLORS}
+    lines["red"] += f"M0 0 H{side} V{side} H0 Z"
+    return {"lines": lines, "scale": {"min": scale, "max": scale}}
+
+
+def dotted_quilt(rng, paper, overlap):
+    """Returns a design, a size that takes four sheets, and the dots on that quilt.
+
+    The corners are resized and turned, and have dots on the quilt's very edge. The center has them
+    on each side of each frame where the four sheets meet.
+    """
+    window = (PAPERS[paper][0] - 20, PAPERS[paper][1] - 32)
+    size = width, height = [round(2 * length - overlap, 3) for length in window]
+    seams = [60 + side * overlap / 2 + off for side in (-1, 1) for off in (-0.95, -0.4, 0, 0.3, 0.85)]
+    seams += [60]
+    center = [(rng.choice(list(COLORS)), (x, y)) for x in seams for y in seams]
+    corner = [("blue", (0, 0))] + [(rng.choice(list(COLORS)), (x, rng.randint(0, 10))) for x in range(1, 11)]
+    scale = rng.choice([10, 100, 730])
+
+    dots = [(thread, (width / 2 - 60 + x, height / 2 - 60 + y)) for thread, (x, y) in center]
+    for thread, point in corner:
+        x, y = (CLEARANCE + length * scale / 100 for length in point)
+        dots += [(thread, at) for at in [(x, y), (width - y, x), (width - x, height - y), (y, height - x)]]
+
+    design = {
+        "name": "Dots",
+        "threads": DESIGN["threads"],
+        "motifs": {"center": motif(120, center, 100), "corner": motif(10, corner, scale)},
+        "margin": 0,
+        "clearance": CLEARANCE,
+        "center": {"motif": "center", "share": 50},
+        "corners": {"motif": "corner", "share": 10},
+    }
+    return design, size, sorted((COLORS[thread], *in_micrometers([at])) for thread, at in dots)
+
+
+def check_sheet(sheet, corner, dots):
+    """It has each dot in its frame whole, any other that reaches into it, and no line over them."""
+    frame, _, _ = guides(sheet)
+    shift = (corner[0] - frame[0], corner[1] - frame[1])
+    found = [(spot.color, *in_micrometers([spot.at], shift)) for spot in sheet.spots]
+    [width] = {spot.width for spot in sheet.spots}
+    shown = box_around(in_micrometers([frame[:2], frame[2:]], shift))
+    reaching = {dot for dot in dots if depth(dot[1], shown) > -1000 * width / 2}
+    assert 1 <= width <= 2
+    assert len(set(found)) == len(found) and reaching <= set(found) <= set(dots)
+    for spot in sheet.spots:
+        assert spot.lines_below == len(sheet.lines)
+        if depth(spot.at, frame) > -0.001:
+            assert depth(spot.at, spot.clip) > width / 2 - 0.001
+    return found
+
+
+def check_map(sheet, size, dots):
+    [edge] = [box_around(line.points) for line in sheet.lines if line.clip and line.color == GRAY]
+    scale = (edge[2] - edge[0]) / size[0]
+    places = in_micrometers([(spot.at[0] - edge[0]) / scale, (spot.at[1] - edge[1]) / scale] for spot in sheet.spots)
+    assert sorted(zip((spot.color for spot in sheet.spots), places)) == dots
+
+
+def check_preview(dots):
+    picture = ElementTree.parse("out.svg").getroot()
+    left, top, width, height = map(float, picture.get("viewBox").split())
+    view = box_around(in_micrometers([(left, top), (left + width, top + height)]))
+    groups = {"#" + group.get("id"): group for group in picture.find("{*}defs")}
+    found = []
+    for use in picture.iterfind("{*}g/{*}use"):
+        for circle in groups[use.get("href")].iterfind("{*}circle"):
+            x, y, radius = (float(circle.get(name)) for name in ("cx", "cy", "r"))
+            [at] = in_micrometers([(x, y)], (float(use.get("x")), float(use.get("y"))))
+            assert 1 <= 2 * radius <= 2 and depth(at, view) >= 1000 * radius
+            found.append((tuple(byte / 255 for byte in bytes.fromhex(circle.get("fill")[1:])), at))
+    assert sorted(found) == dots
+
+
+def check(rng, paper, overlap):
+    design, size, dots = dotted_quilt(rng, paper, overlap)
+
+    # With such a long stitch, each of the five red squares takes just one.
+    options = f"-s {size[0]}x{size[1]}mm --paper {paper} --overlap {overlap}"
+    summary, printed = run({**design, "stitching": {"stitch": 1000}}, options)
+    for name, squares in [("red", 5), ("blue", 0)]:
+        stitches = int(re.search(name + r" +#\w+ +[\d.]+ m +(\d+)", summary)[1])
+        assert stitches == squares + sum(color == COLORS[name] for color, _ in dots)
+
+    sheets = tracing_sheets(printed)
+    corners = assemble(sheets, overlap)
+    traced = {dot for place, sheet in sheets.items() for dot in check_sheet(sheet, corners[place], dots)}
+    assert len(sheets) == 4 and sorted(traced) == dots
+    check_map(printed[0], size, dots)
+    check_preview(dots)
+
+
+def check_lone_knot():
+    """A sheet shows the edge of a spot, even if its motif's box is wholly outside the frame."""
+    design = {**DESIGN, "motifs": {"knot": {"lines": {"red": "M5 5 z"}}}, "center": {"motif": "knot", "share": 9}}
+    design.update(borders=[], corners=None, scatter=None)
+    for x, y in [(174.6, 265.4), (190.4, 249.6)]:
+        _, printed = run(design, f"-s {2 * x}x{2 * y}mm")
+        sheets = tracing_sheets(printed)
+        for place, corner in assemble(sheets, 15).items():
+            assert check_sheet(sheets[place], corner, [(COLORS["red"], *in_micrometers([(x, y)]))])
+
+
+if __name__ == "__main__":
+    rng = random.Random(1)
+    for paper in PAPERS:
+        for overlap in (1, 15, 100):
+            check(rng, paper, overlap)
+    check_lone_knot()
