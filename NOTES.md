@@ -21,6 +21,11 @@ None.
   then take up the slack, starting from the middle of their range, before the motif is stretched.
 - A motif is measured by the box around its lines, to a micrometer, and gaps are measured from that
   box. So a vine joins up if its ends are level with each other, and nothing sticks out past them.
+- A dot is a move and then steps that never leave its point, to the nearest micrometer, up to the next
+  move or close. So `M5 5 z h1` is a dot and a line. A lone move draws nothing, nor does an arc that
+  ends where it starts. A step of no length within a longer line, or after a close, adds no dot.
+- A dot is part of its motif. It counts in the box and the footprint, and is resized, turned and moved
+  with the rest. A motif may be a single dot.
 - Each end of a side has half a gap. A border with no `corner` has plain corner squares.
 - Where two railed borders meet, there's one line, in the outer border's thread.
 - If the center and corners would crowd each other, they shrink together, each to its own limit.
@@ -30,6 +35,7 @@ None.
 - The same design and size always give the same pattern, whatever the paper.
 - The estimate covers the traced lines. Background quilting is extra.
 - A line has one tail, however long it is. Each repeat of a vine is a line, and so is a whole rail.
+- In the estimate, a dot is a line of no length: one stitch, two thicknesses and one tail.
 - A line takes the nearest whole number of stitches, and at least one. Thread is rounded up to meters.
 - The pages show threads by color alone, with pale ones darkened. They leave out any name that isn't
   ASCII, such as a Bengali one, so the key numbers the threads as the printed summary does.

@@ -54,6 +54,8 @@ Only `name`, `threads` and `motifs` are required at the top.
   far it may be resized in proportion, as a percentage of the drawing. `stretch` is how far it may
   then be lengthened or shortened along a border. Both are from 1 to 1000, and stay at 100 unless
   you say otherwise. An `upright` motif is never turned.
+- **A dot,** as for a French knot, is a move and then steps that stay at its point, such as `M5 5 h0`
+  or `M5 5 z`. A motif may be a single dot. In the estimate it's a line of no length, and one stitch.
 - **`borders`** go from the outside in. Draw a border's `motif` as it appears along the top, and its
   optional `corner` as it appears at the top left. `gap` is the space between repeats, so use 0 for
   a vine that has to join up. `rail` names a thread for a line along both of the border's edges.

@@ -210,3 +210,10 @@ test "a thin motif may lie close to the next, but not be packed solid" {
   expect lay_out(with_tile("M0 0 h10", hairs.replace("0.001", "1")), size).scattered[0].count > 10
   expect lay_out(with_tile(each("M0 0 h2", "M0 0 l2 2"), hairs), size) fails Misfit { .. }
 }
+
+test "single dots may be scattered 2 mm apart, and no closer" {
+  knots = `"scatter": {"motifs": ["tile"], "spacing": 2}`
+  size = Extent { width: 60 * mm, height: 60 * mm }
+  expect lay_out(with_tile("M5 5 z", knots), size).scattered[0].count > 100
+  expect lay_out(with_tile("M5 5 z", knots.replace("2", "1.999")), size) fails Misfit { .. }
+}

@@ -4,8 +4,8 @@ import scan { Scanner }
 import vectors { Vec2, vec2 }
 import ./geometry { Point, max_length, mm, rounded }
 
-// The points of one unbroken line of stitching.
-pub type Polyline = List<Point> where it.size >= 2
+// The points of one unbroken line of stitching. A dot is a line with just one.
+pub type Polyline = List<Point> where it.size >= 1
 
 type Spot = Vec2<F64>
 
@@ -27,6 +27,7 @@ type Pen {
   at: Spot = vec2(0.0, 0.0),
   start: Spot = vec2(0.0, 0.0),
   handle: Handle? = none,
+  is_after_close: Bool = false,
   line: List<Point> = [],
   finished: List<Polyline> = [],
 }
@@ -72,6 +73,7 @@ fn Pen.follow(edit self, command: u8, edit input: Scanner) {
       @lift()
       @at = spot(edit input, origin)
       @start = @at
+      @is_after_close = false
     }
     'l' => @line_to(spot(edit input, origin))
     'h' => @line_to(vec2(origin.x + number(edit input), @at.y))
@@ -103,13 +105,16 @@ fn Pen.follow(edit self, command: u8, edit input: Scanner) {
     'z' => {
       @line_to(@start)
       @lift()
+      @is_after_close = true
     }
     else => fail input.error_at(input.offset() - 1, "{Char(command)} isn't a path command")
   }
 }
 
+// A line may follow a close, but only a move can start a dot.
 fn Pen.lift(edit self) {
-  if Polyline.of(replace(edit @line, [])) is some(line) { @finished.push(line) }
+  line = Polyline.of(replace(edit @line, [])) else return
+  if line.size > 1 or not @is_after_close { @finished.push(line) }
 }
 
 fn Pen.line_to(edit self, end: Spot) {

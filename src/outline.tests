@@ -25,6 +25,11 @@ test "a move or a close starts a new line, and a lone move draws nothing" {
   expect corners("M5 5 h1 v1 z l-1 0")[1] == corners("M5 5 H4")[0]
 }
 
+test "a close ends a dot, as it does a line" {
+  expect parse(each("M5 5 h0", "M5 5 z", "M5 5 L5 5")) == [[Point { x: 5000, y: 5000 }]]
+  expect parse("M5 5 z h1") == parse("M5 5 z M5 5 h1")
+}
+
 test "curves have their true length and height" {
   // This cubic is exactly 20 mm long. The parabola is 14.789 mm long.
   expect is_near(line_length(parse("M0 0 C0 10 10 10 10 0")[0]), 20_000)
@@ -128,7 +133,7 @@ test "every command draws the same whether it's relative or absolute" (commands:
   expect parse(path_of(commands, is_relative: true)) == parse(path_of(commands, is_relative: false))
 }
 
-// Each kind of step that can stay where it is. Only an arc that ends where it starts isn't one.
+// The steps that stay where they are, to the nearest micrometer.
 table Pause        | path: Str {
   line             | "l0 0"
   horizontal       | "h0"
@@ -206,7 +211,7 @@ test "a tilted arc keeps to its ellipse" {
 
 test "a mistake is reported with its place" {
   expect mistake("") == "1: a path has to start with M"
-  expect mistake("M1 1 L1 1") == "10: the path draws nothing"
+  expect mistake("M1 1 M1 1") == "10: the path draws nothing"
   expect mistake("M0 0 X1") == "6: X isn't a path command"
   expect mistake("M0 0 L1") == "8: expected a number"
   expect mistake("M0 0 h1 z 4") == "11: expected a command"

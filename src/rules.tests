@@ -150,11 +150,11 @@ test "a design with some leeway fits every size, and keeps the rules" (width: Si
   })
 }
 
-// Any number of micrometers, so that a motif may be a speck, a straight line or an odd size.
+// Any number of micrometers, so that a motif may be a dot, a speck, a straight line or an odd size.
 type Reach = Int where 0 <= it <= 20_000
 
 data Scribble { x: Reach, y: Reach, more: List<(Reach, Reach)>, is_upright: Bool }
-  where x + y > 0 and more.size <= 4
+  where more.size <= 4
 
 fn scribble_json(scribble: Scribble) -> Text {
   more = scribble.more.map(((x, y)) => " {in_mm(x)} {in_mm(y)}").join("")
