@@ -18,6 +18,12 @@ pub type Stretch = Limits where it.min <= 100 <= it.max, "has to include 100"
 // `thread` is a position in the design's list of threads.
 pub data Stroke { thread: Size, points: Polyline }
 
+// Resizing keeps every point, so a line that shrinks to nothing doesn't become a dot.
+pub fn Stroke.is_dot(self) -> Bool { @points.size == 1 }
+
+// A dot is shown as a spot of this radius, whatever its motif's scale.
+pub const spot_radius = 900
+
 pub type Strokes = List<Stroke> where not it.is_empty()
 
 pub type Motif {
@@ -196,6 +202,11 @@ pub fn Figure.new(motif: Motif, size: Extent, wanted_turn: Degrees) -> Figure {
 }
 
 pub fn Figure.extent(self) -> Extent { @footprint.box().extent() }
+
+// Returns how far outside its box the figure's spots might reach.
+pub fn Figure.overhang(self) -> Size {
+  if @strokes.any(stroke => stroke.is_dot()) { spot_radius } else { 0 }
+}
 
 fn all_points(strokes: [Stroke]) -> List<Point> { strokes.flat_map(stroke => stroke.points) }
 

@@ -23,8 +23,8 @@ pub fn Tiling.count(self) -> Int {
 }
 
 // Returns the first and the last of the pages that show something from `low` to `high`.
-pub fn Tiling.pages_showing(self, low: Length, high: Length) -> (Int, Int) {
-  require low <= high <= @length
+pub fn Tiling.pages_showing(self, low: Int, high: Size) -> (Int, Int) {
+  require low <= high and low <= @length
   claim 0 <= result.0 <= result.1 < @count()
   claim every page in 0..@count(), position in low..=high {
     if shows(self, page, position) { result.0 <= page <= result.1 }
@@ -56,4 +56,5 @@ test "what lies in an overlap is on both pages" {
   expect tiling.pages_showing(0, 89) == (0, 0)
   expect tiling.pages_showing(95, 96) == (0, 1)
   expect tiling.pages_showing(101, 280) == (1, 2)
+  expect tiling.pages_showing(-1, 281) == (0, 2)
 }

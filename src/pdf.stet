@@ -18,6 +18,8 @@ pub type Drawing { commands: Text = "", stamps: Set<Stamp> = Set() }
 
 pub fn Drawing.new() -> Drawing { Drawing {} }
 
+pub fn Drawing.is_empty(self) -> Bool { @commands.is_empty() }
+
 pub fn Drawing.set_color(edit self, color: Rgb) {
   @commands.add("{color.red.to_fixed(3)} {color.green.to_fixed(3)} {color.blue.to_fixed(3)} RG\n")
 }
@@ -26,11 +28,13 @@ pub fn Drawing.set_pen(edit self, width: Int, is_dashed: Bool = false) {
   @commands.add("{in_mm(width)} w [{if is_dashed { "2 2" } else { "" }}] 0 d\n")
 }
 
+// The pen is round, so a single point makes a solid spot.
 pub fn Drawing.line(edit self, points: [Point]) {
   for at, point in points {
     @commands.add("{pair(point)} {if at == 0 { "m" } else { "l" }}\n")
   }
 
+  if points is [point] { @commands.add("{pair(point)} l\n") }
   @commands.add("S\n")
 }
 

@@ -3,7 +3,7 @@ import ./cloth { Piece }
 import ./design { Color, Design }
 import ./geometry { Extent, Point, Rect, mm, rounded }
 import ./layout { Layout }
-import ./motif { Stroke }
+import ./motif { Figure, Stroke, spot_radius }
 import ./pages { Tiling, shows }
 import ./pdf { Document, Drawing, Rgb, Stamp }
 
@@ -47,14 +47,30 @@ pub fn Grid.new(quilt: Extent, paper: Paper, overlap: Overlap) -> Grid {
   }
 }
 
+// Dots are kept apart from lines, since they take a wider pen and go on top of everything else.
+data Layers { lines: Drawing, dots: Drawing }
+data Stamps { lines: Stamp, dots: Stamp? }
+
+fn Layers.stamp(edit self, stamps: Stamps, at: Point) {
+  @lines.stamp(stamps.lines, at)
+  if stamps.dots is some(dots) { @dots.stamp(dots, at) }
+}
+
+fn add_stamps(edit document: Document, design: Design, figure: Figure) -> Stamps {
+  var lines = Drawing(), dots = Drawing()
+  draw_strokes(edit lines, design, figure.strokes.filter(stroke => not stroke.is_dot()))
+  draw_strokes(edit dots, design, figure.strokes.filter(stroke => stroke.is_dot()))
+  box = figure.footprint.box().inset(-pen_width - figure.overhang())
+  Stamps {
+    lines: document.add_stamp(lines, box),
+    dots: if dots.is_empty() { none } else { document.add_stamp(dots, box) },
+  }
+}
+
 pub fn tracing_pdf(design: Design, layout: Layout, grid: Grid) -> Text {
   var document = Document(Extent { width: grid.paper.width, height: grid.paper.height })
-  var stamps = List<Stamp>()
-  for figure in layout.cloth.figures {
-    var drawing = Drawing()
-    draw_strokes(edit drawing, design, figure.strokes)
-    stamps.push(document.add_stamp(drawing, figure.footprint.box().inset(-pen_width)))
-  }
+  var stamps = List<Stamps>()
+  for figure in layout.cloth.figures { stamps.push(add_stamps(edit document, design, figure)) }
 
   // The quilt's outline comes first, so that it can't hide a rail.
   var edges = Drawing()
@@ -62,7 +78,7 @@ pub fn tracing_pdf(design: Design, layout: Layout, grid: Grid) -> Text {
   edges.frame(layout.cloth.bounds)
   draw_strokes(edit edges, design, layout.rails)
 
-  var whole = copy edges
+  var whole = Layers { lines: edges, dots: Drawing() }
   for piece in layout.cloth.pieces { whole.stamp(stamps[piece.figure], piece.at) }
   document.add_page(map_page(title(design, layout), whole, grid))
   for first in 0..design.threads.size by threads_per_page {
@@ -71,7 +87,7 @@ pub fn tracing_pdf(design: Design, layout: Layout, grid: Grid) -> Text {
 
   for row, pages in pieces_by_page(layout, grid) {
     for column, pieces in pages {
-      var quilt = copy edges
+      var quilt = Layers { lines: edges, dots: Drawing() }
       for at in pieces {
         piece = layout.cloth.pieces[at]
         quilt.stamp(stamps[piece.figure], piece.at)
@@ -91,7 +107,7 @@ const instructions = [
   "The map gives each page's row and column. Its gray outline is the edge of the quilt.",
 ]
 
-fn map_page(heading: Str, quilt: Drawing, grid: Grid) -> Drawing {
+fn map_page(heading: Str, quilt: Layers, grid: Grid) -> Drawing {
   var page = Drawing(), room = grid.paper.window()
   page.label(room.top_left(), 5 * mm, heading)
   for sentence in instructions {
@@ -107,7 +123,12 @@ fn map_page(heading: Str, quilt: Drawing, grid: Grid) -> Drawing {
   )
 
   page.set_pen(rounded(F64(guide_width) / scale))
-  page.show(quilt, room.inset(-mm), room.top_left(), scale)
+  page.show(quilt.lines, room.inset(-mm), room.top_left(), scale)
+  if not quilt.dots.is_empty() {
+    page.set_pen(rounded(F64(3 * guide_width) / scale))
+    page.show(quilt.dots, room.inset(-mm), room.top_left(), scale)
+  }
+
   page.set_pen(guide_width, is_dashed: true)
   page.set_color(gray)
   for row in 0..rows {
@@ -170,8 +191,9 @@ fn pieces_by_page(layout: Layout, grid: Grid) -> List<List<List<Size>>> {
   }
 
   var pages = List.filled(grid.rows.count(), List.filled(grid.columns.count(), List<Size>()))
+  overhangs = layout.cloth.figures.map(figure => figure.overhang())
   for at, piece in layout.cloth.pieces {
-    box = piece.footprint.box()
+    box = piece.footprint.box().inset(-overhangs[piece.figure])
     (first_row, last_row) = grid.rows.pages_showing(box.top, box.bottom)
     (first_column, last_column) = grid.columns.pages_showing(box.left, box.right)
     for row in first_row..last_row + 1 {
@@ -182,7 +204,7 @@ fn pieces_by_page(layout: Layout, grid: Grid) -> List<List<List<Size>>> {
   pages
 }
 
-fn tracing_page(heading: Str, quilt: Drawing, grid: Grid, row: Int, column: Int) -> Drawing {
+fn tracing_page(heading: Str, quilt: Layers, grid: Grid, row: Int, column: Int) -> Drawing {
   window = grid.paper.window()
   shift = Point {
     x: window.left - grid.columns.start(column),
@@ -191,8 +213,14 @@ fn tracing_page(heading: Str, quilt: Drawing, grid: Grid, row: Int, column: Int)
 
   var page = Drawing()
   page.set_pen(pen_width)
-  page.show(quilt, window, shift)
+  page.show(quilt.lines, window, shift)
   draw_guides(edit page, grid, row, column)
+  draw_ruler(edit page, Point { x: window.left, y: window.top - 4 * mm })
+  if not quilt.dots.is_empty() {
+    // A spot may stick out of the frame, so that it's whole even in a narrow overlap.
+    page.set_pen(2 * spot_radius)
+    page.show(quilt.dots, window.inset(-spot_radius), shift)
+  }
 
   place = "Row {row + 1} of {grid.rows.count()}, column {column + 1} of {grid.columns.count()}"
 
@@ -202,7 +230,6 @@ fn tracing_page(heading: Str, quilt: Drawing, grid: Grid, row: Int, column: Int)
     text_size,
     "{place}     {heading}",
   )
-  draw_ruler(edit page, Point { x: window.left, y: window.top - 4 * mm })
   page
 }
 
