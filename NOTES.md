@@ -8,8 +8,8 @@ None.
 2. No motif overlaps another, or leaves the quilt.
 3. No motif is resized or stretched beyond the designer's limits.
 4. A motif that's marked upright is never turned.
-5. Every line is on the tracing pages at full size, and neighboring pages overlap.
-6. A line that's repeated on overlapping pages counts only once in the estimates.
+5. Every line and dot is on the tracing pages at full size, and neighboring pages overlap.
+6. A line or a dot that's repeated on overlapping pages counts only once in the estimates.
 
 ## Other rules
 - A size that a design can't fit is refused, with the reason. No border or motif is dropped.
@@ -37,6 +37,8 @@ None.
 - A line has one tail, however long it is. Each repeat of a vine is a line, and so is a whole rail.
 - In the estimate, a dot is a line of no length: one stitch, two thicknesses and one tail.
 - A line takes the nearest whole number of stitches, and at least one. Thread is rounded up to meters.
+- The pages and the preview show a dot as a solid spot, 1.8 mm across at any scale, on top of every
+  line. To be whole, a spot may stick out of a page's frame, or past the quilt's edge.
 - The pages show threads by color alone, with pale ones darkened. They leave out any name that isn't
   ASCII, such as a Bengali one, so the key numbers the threads as the printed summary does.
 - A design that's too fine to trace is refused: a border's motif and gap have to come to 0.5 mm, and

@@ -81,6 +81,7 @@ def check_preview(dots):
     groups = {"#" + group.get("id"): group for group in picture.find("{*}defs")}
     found = []
     for use in picture.iterfind("{*}g/{*}use"):
+        assert not found or groups[use.get("href")].find("{*}polyline") is None, "a line is over a dot"
         for circle in groups[use.get("href")].iterfind("{*}circle"):
             x, y, radius = (float(circle.get(name)) for name in ("cx", "cy", "r"))
             [at] = in_micrometers([(x, y)], (float(use.get("x")), float(use.get("y"))))
@@ -114,8 +115,11 @@ def check_lone_knot():
     for x, y in [(174.6, 265.4), (190.4, 249.6)]:
         _, printed = run(design, f"-s {2 * x}x{2 * y}mm")
         sheets = tracing_sheets(printed)
-        for place, corner in assemble(sheets, 15).items():
-            assert check_sheet(sheets[place], corner, [(COLORS["red"], *in_micrometers([(x, y)]))])
+        corners = assemble(sheets, 15)
+        spotted = [place for place, sheet in sheets.items() if sheet.spots]
+        assert spotted == [(0, 0), (0, 1), (1, 0), (1, 1)]
+        for place in spotted:
+            check_sheet(sheets[place], corners[place], [(COLORS["red"], *in_micrometers([(x, y)]))])
 
 
 if __name__ == "__main__":
