@@ -188,6 +188,51 @@ test "Bengali names are in the summary, and the key gives their numbers" with sc
   })
 }
 
+const pale_tile = `
+  {
+    "name": "পদ্ম",
+    "threads": {"white": {"color": "#ffffff"}, "cream": {"color": "#fffdf0"}},
+    "motifs": {"tile": {"lines": {"white": "M0 0 H40 V40 H0 Z", "cream": "M10 10 H30 V30 H10 Z"}}},
+    "center": {"motif": "tile", "share": 50}
+  }
+  `
+
+test "two Bengali designs of one size label their pages differently" with scenarios {
+  with_tool(() => {
+    labels: List<Text> = [pale_tile.replace("V30", "V29"), pale_tile].map(source => {
+      write_file("design.json", source)
+      expect run_command("design.json -s 300x300mm --pages out.pdf").exit_code == 0
+      file = read_file("out.pdf") else panic("it was written")
+      copy (file.lines().first_where(line => line.contains("(Row 1")) else panic("it has a page"))
+    })
+
+    expect labels[0] != labels[1]
+  })
+}
+
+test "the summary doesn't show the pattern code" with scenarios {
+  summary = """
+    পদ্ম, 300 x 300 mm
+
+    Field   Motif  Scale  Count
+    center  tile    100%      1
+
+    Thread   Color      Line  Stitches  To buy
+    1 white  #ffffff  0.16 m        32     1 m
+    2 cream  #fffdf0  0.08 m        16     1 m
+
+    Work: 48 stitches, or 0.1 hours at 600 an hour
+    Tracing pages: 4 of a4, 2 across and 2 down
+
+    """
+
+  with_tool(() => {
+    write_file("design.json", pale_tile)
+    expect run_command("design.json -s 300x300mm --pages out.pdf")
+      == CommandResult { stdout: summary }
+  })
+}
+
 test "a design that's far too fine to trace is refused at once" with scenarios {
   specks = `"scatter": {"motifs": ["tile"], "spacing": 0.001}`
   with_tool(() => {
