@@ -51,6 +51,11 @@ class Label:
     at: tuple  # the left end of its baseline
     size: float
 
+    def box(self, count=None):
+        """Returns a box that's sure to hold the first `count` characters, if all are Helvetica's widest."""
+        x, y = self.at
+        return (x, y - 0.8 * self.size, x + 1.015 * self.size * len(self.text[:count]), y + 0.25 * self.size)
+
 
 @dataclass
 class Sheet:
