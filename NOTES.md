@@ -41,6 +41,9 @@ None.
   line. To be whole, a spot may stick out of a page's frame, or past the quilt's edge.
 - The pages show threads by color alone, with pale ones darkened. They leave out any name that isn't
   ASCII, such as a Bengali one, so the key numbers the threads as the printed summary does.
+- Every sheet has the pattern's code at its foot. It follows from the lines and dots on the quilt, the
+  threads (their order, names, colors and strands), the design's name, and the size, paper and
+  overlap. Nothing else changes it, such as a file's name, `cloth` or `stitching`.
 - A design that's too fine to trace is refused: a border's motif and gap have to come to 0.5 mm, and
   the smallest scattered motif and its spacing to 2 mm. So is a scatter of more than one motif to
   each 2 mm square, or a field with room for over 5 million squares of that motif and its spacing.

@@ -5,6 +5,7 @@ import ./geometry { Extent, Point, Rect, mm, rounded }
 import ./layout { Layout }
 import ./motif { Figure, Stroke, spot_radius }
 import ./pages { Tiling, shows }
+import ./pattern_code
 import ./pdf { Document, Drawing, Rgb, Stamp }
 
 pub table Paper | width: Int | height: Int {
@@ -80,11 +81,19 @@ pub fn tracing_pdf(design: Design, layout: Layout, grid: Grid) -> Text {
 
   var whole = Layers { lines: edges, dots: Drawing() }
   for piece in layout.cloth.pieces { whole.stamp(stamps[piece.figure], piece.at) }
-  document.add_page(map_page(title(design, layout), whole, grid))
+  var front: List<Drawing> = [map_page(title(design, layout), whole, grid)]
   for first in 0..design.threads.size by threads_per_page {
-    document.add_page(key_page(design, first, grid.paper))
+    front.push(key_page(design, first, grid.paper))
   }
 
+  code = "Pattern {pattern_code.of(design, layout, grid)}"
+  for edit page in front {
+    draw_footer(edit page, grid.paper, code)
+    document.add_page(page)
+  }
+
+  // The design's name comes last, since a long one runs off the paper.
+  heading = "{code}     {title(design, layout)}"
   for row, pages in pieces_by_page(layout, grid) {
     for column, pieces in pages {
       var quilt = Layers { lines: edges, dots: Drawing() }
@@ -93,7 +102,7 @@ pub fn tracing_pdf(design: Design, layout: Layout, grid: Grid) -> Text {
         quilt.stamp(stamps[piece.figure], piece.at)
       }
 
-      document.add_page(tracing_page(title(design, layout), quilt, grid, row, column))
+      document.add_page(tracing_page(heading, quilt, grid, row, column))
     }
   }
 
@@ -223,14 +232,14 @@ fn tracing_page(heading: Str, quilt: Layers, grid: Grid, row: Int, column: Int) 
   }
 
   place = "Row {row + 1} of {grid.rows.count()}, column {column + 1} of {grid.columns.count()}"
-
-  // The page's place is at its foot, since the head is cut off when the pages are joined.
-  page.label(
-    Point { x: window.left, y: window.bottom + 6 * mm },
-    text_size,
-    "{place}     {heading}",
-  )
+  draw_footer(edit page, grid.paper, "{place}     {heading}")
   page
+}
+
+// A page is labeled at its foot, since the head is cut off when the pages are joined.
+fn draw_footer(edit page: Drawing, paper: Paper, text: Str) {
+  window = paper.window()
+  page.label(Point { x: window.left, y: window.bottom + 6 * mm }, text_size, text)
 }
 
 // A dashed line shows where each neighbor's frame goes, and the crosses in the overlap are on both.
