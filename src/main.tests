@@ -210,6 +210,17 @@ test "two Bengali designs of one size label their pages differently" with scenar
   })
 }
 
+test "the key shows which square is white, and which is cream" with scenarios {
+  with_tool(() => {
+    write_file("design.json", pale_tile)
+    expect run_command("design.json -s 300x300mm --pages out.pdf").exit_code == 0
+    file = read_file("out.pdf") else panic("it was written")
+    (white, some(cream)) = file.cut_text("(2 cream #fffdf0)") else panic("it has a key")
+    black = "0.000 0.000 0.000 RG"
+    expect white.count(black) == 1 and cream.count(black) == 1
+  })
+}
+
 test "the summary doesn't show the pattern code" with scenarios {
   summary = """
     পদ্ম, 300 x 300 mm
