@@ -1,0 +1,156 @@
+#!/usr/bin/env python3
+"""Makes up designs, and reads the thread of each line and dot from the key, without using color."""
+import itertools
+import math
+import random
+import re
+from dataclasses import dataclass
+
+from pages import PAPERS, run
+from printer import Label, box_around, depth
+
+BLACK = (0, 0, 0)
+
+
+@dataclass
+class Picture:
+    box: tuple  # around its ink
+    marks: list  # the color and the points of each line and dot
+
+
+def are_apart(a, b):
+    return a[2] < b[0] or b[2] < a[0] or a[3] < b[1] or b[3] < a[1]
+
+
+def ink_box(points, width):
+    left, top, right, bottom = box_around(points)
+    return (left - width / 2, top - width / 2, right + width / 2, bottom + width / 2)
+
+
+def read_pictures(sheet):
+    """Gathers the lines and dots whose boxes touch, and checks that no gray is drawn over black."""
+    marks = [((at, 1), line.color, line.points, line.width) for at, line in enumerate(sheet.lines) if line.width < 0.9]
+    marks += [((spot.lines_below, 0), spot.color, [spot.at], spot.width) for spot in sheet.spots]
+    pictures = []
+    for _, color, points, width in sorted(marks, key=lambda mark: mark[0]):
+        assert color == BLACK or (len(set(color)) == 1 and 0.65 < color[0] < 0.9)
+        whole = Picture(ink_box(points, width), [(color, points)])
+        for other in [other for other in pictures if not are_apart(whole.box, other.box)]:
+            assert color == BLACK or all(below != BLACK for below, _ in other.marks)
+            pictures.remove(other)
+            corners = [whole.box[:2], whole.box[2:], other.box[:2], other.box[2:]]
+            whole = Picture(box_around(corners), whole.marks + other.marks)
+        pictures.append(whole)
+    return pictures
+
+
+def read_key(printed):
+    """Returns the words and the pictures that are under each thread's number."""
+    key = {}
+    for sheet in printed:
+        if sheet.labels[0].text != "Threads":
+            continue
+        assert not any(mark.clip for mark in sheet.lines + sheet.spots)
+        samples = [ink_box(line.points, line.width) for line in sheet.lines if line.width > 0.9]
+        items = [(label.box(), label) for label in sheet.labels] + [(each.box, each) for each in read_pictures(sheet)]
+        boxes = samples + [box for box, _ in items]
+        assert all(depth(corner, (0, 0, *sheet.size)) > 5 for box in boxes for corner in (box[:2], box[2:]))
+        assert all(are_apart(a, b) for a, b in itertools.combinations(boxes, 2))
+
+        # Each sheet has to say for itself whose pictures it has. The last item is its footer.
+        entry = None
+        for box, item in sorted(items, key=lambda item: item[0][1])[:-1]:
+            if not isinstance(item, Label):
+                entry[1].append(item)
+            elif any(box[1] < sample[1] < box[3] for sample in samples):
+                entry = key.setdefault(int(re.match(r"\d+", item.text)[0]), ([item.text], []))
+            elif entry:
+                entry[0].append(item.text)
+    return key
+
+
+def shows(picture, strokes, thread):
+    """The picture is of this motif, unturned and in proportion, with just this thread in black."""
+    left, top, right, bottom = box_around([point for _, points in picture.marks for point in points])
+    side, drawn = max(right - left, bottom - top), max(strokes[0][1][-1])
+    scale = side / (drawn or 1)
+    marks = list(picture.marks)
+    for owner, points in strokes:
+        places = [(left + x * scale, top + y * scale) for x, y in points]
+        matches = [
+            (color, seen) for color, seen in marks
+            if (color == BLACK) == (owner == thread)
+            and len(seen) == len(places) and max(map(math.dist, seen, places)) < 0.005
+        ]
+        if not matches:
+            return False
+        marks.remove(matches[0])
+    return not marks and (side >= 30 or drawn == 0)
+
+
+def make_strokes(rng, threads):
+    """Returns a dot, or a motif of any proportions whose first line crosses its whole box."""
+    width, height = rng.choice([(0, 0), (9, 0), (0, 7)] + [(rng.randint(1, 9), rng.randint(1, 9))] * 5)
+    lines = [sorted({(0, 0), (width, height)})]
+    for _ in range(rng.randint(0, 4) if width + height else 0):
+        points = [(rng.randint(0, width), rng.randint(0, height)) for _ in range(rng.randint(1, 3))]
+        lines.append(list(dict.fromkeys(points)))
+    return [(rng.choice(threads), points) for points in lines]
+
+
+def motif_json(rng, strokes):
+    unit, scale = rng.choice([(0.001, 1000), (1, 100), (100, 1)])
+    lines = {}
+    for thread, points in strokes:
+        lines[thread] = lines.get(thread, "") + "M" + " ".join(f"{x * unit} {y * unit}" for x, y in points) + " h0 "
+    return {"lines": lines, "scale": {"min": scale, "max": scale}, "stretch": {"min": 50, "max": 200}}
+
+
+def check(rng, paper, thread_count, border_count):
+    threads = [rng.choice(["silk ", "সাদা", "@" * 130, "raw silk " * 9]) + str(at) for at in range(thread_count)]
+    motifs = {f"motif {at}": make_strokes(rng, threads) for at in range(border_count + 4)}
+    borders = [
+        {"width": 10, "motif": rng.choice(list(motifs)), "gap": {"min": 50, "max": 200},
+         "corner": rng.choice([None, *motifs]), "rail": rng.choice([None, *threads])}
+        for _ in range(border_count)
+    ]
+    center, corners, scattered = (rng.choice(list(motifs)) for _ in range(3))
+    design = {
+        "name": "Key " * 99,
+        "threads": {name: {"color": "#ffffff"} for name in threads},
+        "motifs": {name: motif_json(rng, strokes) for name, strokes in motifs.items()},
+        "clearance": 0.5,
+        "borders": borders,
+        "center": {"motif": center, "share": 9},
+        "corners": {"motif": corners, "share": 9},
+        "scatter": {"motifs": [scattered, scattered], "spacing": rng.choice([40, 900])},
+    }
+    side = 300 + 20 * border_count
+    _, printed = run(design, f"-s {side}x{side}mm --paper {paper}")
+
+    # A scatter with such a wide spacing has no room, and so its motif isn't on the quilt.
+    placed = {center, corners, scattered if design["scatter"]["spacing"] == 40 else None}
+    placed |= {border[part] for border in borders for part in ("motif", "corner")}
+    key = read_key(printed)
+    assert list(key) == list(range(1, thread_count + 1))
+    for (number, (words, pictures)), thread in zip(key.items(), threads):
+        heading, _, rails = " ".join(words).partition("#ffffff")
+        assert heading.replace(" ", "") == str(number) + (thread.replace(" ", "") if thread.isascii() else "")
+        assert re.findall(r"\d+", rails) == [str(at + 1) for at, each in enumerate(borders) if each["rail"] == thread]
+        for name, strokes in motifs.items():
+            if name in placed and any(owner == thread for owner, _ in strokes):
+                matches = [picture for picture in pictures if shows(picture, strokes, thread)]
+                assert matches, f"thread {number} has no picture of {strokes}"
+                pictures.remove(matches[0])
+        assert not pictures
+
+
+if __name__ == "__main__":
+    rng = random.Random(1)
+    for paper in PAPERS:
+        for thread_count, border_count in [(3, 0), (2, 2), (9, 6), (40, 12)]:
+            check(rng, paper, thread_count, border_count)
+
+    # Here one thread's pictures take more than a sheet, and its rails more than a row.
+    for paper in ["a4", "letter"]:
+        check(rng, paper, 1, 40)
