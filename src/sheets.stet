@@ -57,21 +57,27 @@ fn Layers.stamp(edit self, stamps: Stamps, at: Point) {
   if stamps.dots is some(dots) { @dots.stamp(dots, at) }
 }
 
-fn add_stamps(edit document: Document, design: Design, figure: Figure) -> Stamps {
+fn add_stamps(edit document: Document, design: Design, figure: Figure, grid: Grid) -> Stamps {
   var lines = Drawing(), dots = Drawing()
   draw_strokes(edit lines, design, figure.strokes.filter(stroke => not stroke.is_dot()))
   draw_strokes(edit dots, design, figure.strokes.filter(stroke => stroke.is_dot()))
-  box = figure.footprint.box().inset(-pen_width - figure.overhang())
+  box = figure.footprint.box()
   Stamps {
-    lines: document.add_stamp(lines, box),
-    dots: if dots.is_empty() { none } else { document.add_stamp(dots, box) },
+    lines: document.add_stamp(lines, box.inset(-pen_width)),
+    dots: if dots.is_empty() {
+      none
+    } else {
+      document.add_stamp(dots, box.inset(-map_spot_width(grid)))
+    },
   }
 }
 
 pub fn tracing_pdf(design: Design, layout: Layout, grid: Grid) -> Text {
   var document = Document(Extent { width: grid.paper.width, height: grid.paper.height })
   var stamps = List<Stamps>()
-  for figure in layout.cloth.figures { stamps.push(add_stamps(edit document, design, figure)) }
+  for figure in layout.cloth.figures {
+    stamps.push(add_stamps(edit document, design, figure, grid))
+  }
 
   // The quilt's outline comes first, so that it can't hide a rail.
   var edges = Drawing()
@@ -134,7 +140,7 @@ fn map_page(heading: Str, quilt: Layers, grid: Grid) -> Drawing {
   page.set_pen(rounded(F64(guide_width) / scale))
   page.show(quilt.lines, room.inset(-mm), room.top_left(), scale)
   if not quilt.dots.is_empty() {
-    page.set_pen(rounded(F64(3 * guide_width) / scale))
+    page.set_pen(map_spot_width(grid))
     page.show(quilt.dots, room.inset(-mm), room.top_left(), scale)
   }
 
@@ -152,6 +158,11 @@ fn map_page(heading: Str, quilt: Layers, grid: Grid) -> Drawing {
   }
 
   page
+}
+
+// On a large quilt's map, spots that were to scale would be too small to see.
+fn map_spot_width(grid: Grid) -> Int {
+  max(2 * spot_radius, max(grid.rows.length, grid.columns.length) / 500)
 }
 
 // Where a page starts and ends on the map, which leaves out what the next page covers.
