@@ -39,8 +39,13 @@ None.
 - A line takes the nearest whole number of stitches, and at least one. Thread is rounded up to meters.
 - The pages and the preview show a dot as a solid spot, 1.8 mm across at any scale, on top of every
   line. To be whole, a spot may stick out of a page's frame, or past the quilt's edge.
-- The pages show threads by color alone, with pale ones darkened. They leave out any name that isn't
-  ASCII, such as a Bengali one, so the key numbers the threads as the printed summary does.
+- Traced lines and dots have no numbers, just their thread's color, darkened if it's pale. The sheets
+  leave out any name that isn't ASCII, such as a Bengali one, so the key numbers the threads as the
+  printed summary does.
+- Under each thread, the key lists the borders whose rails it stitches. It then shows once each motif
+  on the quilt that uses it, unturned, in its drawn proportions and 40 mm along its longer side, with
+  that thread black and the rest light gray. Nothing on it is cut off or overlaps, so a long name
+  wraps, and a thread that runs on to another sheet has its number there too.
 - Every sheet has the pattern's code at its foot. It follows from the lines and dots on the quilt, the
   threads (their order, names, colors and strands), the design's name, and the size, paper and
   overlap. Nothing else changes it, such as a file's name, `cloth` or `stitching`.

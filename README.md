@@ -19,6 +19,9 @@ With only a size, it just prints the estimate, which is enough for a quote. It e
 design can't fit that size or is too fine to trace, 2 for a mistake in the design or the options,
 and 3 if a file can't be read or written.
 
+The key says which thread each line takes, even in black and white. Under each thread's number, it
+lists the borders whose rails it stitches, and shows each motif that uses it, with its part in black.
+
 Every sheet has a code at its foot, such as `Pattern K7QD2MXA`. Only join sheets that have the same
 code. It changes with any line, dot or thread, and with the design's name, the size, the paper or the
 overlap. Printing the same pattern again gives the same code.

@@ -43,6 +43,9 @@ pub fn Drawing.frame(edit self, box: Rect) { @commands.add("{rectangle(box)} S\n
 // The built-in font has no Bengali, so anything but ASCII has to be left out.
 pub fn can_print(text: Str) -> Bool { text.bytes.all(byte => byte is ' '..='~') }
 
+// Returns how many characters are sure to fit. The font's widest, @, is 1.015 times its size.
+pub fn characters_within(width: Int, size: Int) -> Size { 1000 * width / (1015 * size) }
+
 // `at` is the left end of the baseline. Text that fails `can_print` comes out garbled.
 pub fn Drawing.label(edit self, at: Point, size: Int, text: Str) {
   escaped = text.replace("\\", "\\\\").replace("(", "\\(").replace(")", "\\)")

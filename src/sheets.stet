@@ -1,4 +1,6 @@
 // Draws the full-size tracing pages, after a map of how they join and a key to the threads.
+part key
+
 import ./cloth { Piece }
 import ./design { Color, Design }
 import ./geometry { Extent, Point, Rect, mm, rounded }
@@ -27,7 +29,6 @@ const pen_width = 350
 const guide_width = 150
 const text_size = 3 * mm
 const line_height = 6 * mm
-const threads_per_page = 36
 const gray = Rgb { red: 0.5, green: 0.5, blue: 0.5 }
 
 // The part of a page that shows the quilt. The rest is for labels, and the printer's margins.
@@ -88,10 +89,7 @@ pub fn tracing_pdf(design: Design, layout: Layout, grid: Grid) -> Text {
   var whole = Layers { lines: edges, dots: Drawing() }
   for piece in layout.cloth.pieces { whole.stamp(stamps[piece.figure], piece.at) }
   var front: List<Drawing> = [map_page(title(design, layout), whole, grid)]
-  for first in 0..design.threads.size by threads_per_page {
-    front.push(key_page(design, first, grid.paper))
-  }
-
+  front.append(key_pages(design, layout, grid.paper))
   code = "Pattern {pattern_code.of(design, layout, grid)}"
   for edit page in front {
     draw_footer(edit page, grid.paper, code)
@@ -170,26 +168,6 @@ fn shrunk_span(tiling: Tiling, page: Int, scale: F64) -> (Int, Int) {
   start = tiling.start(page)
   end = start + if page + 1 == tiling.count() { tiling.window } else { tiling.step() }
   (rounded(F64(start) * scale), rounded(F64(end) * scale))
-}
-
-// Threads are numbered as in the summary, which also has the names that can't be printed here.
-fn key_page(design: Design, first: Size, paper: Paper) -> Drawing {
-  var page = Drawing(), at = paper.window().top_left()
-  page.label(at, 5 * mm, "Threads")
-  page.set_pen(mm)
-  for offset, thread in design.threads[first..].first_items(threads_per_page) {
-    at.y += line_height
-    page.set_color(ink(thread.color))
-    page.line(level(at.y - mm, at.x, at.x + 20 * mm))
-    name = if pdf.can_print(thread.name) { thread.name[..] } else { "" }
-    page.label(
-      Point { ..at, x: at.x + 25 * mm },
-      text_size,
-      "{first + offset + 1} {name} {thread.color}",
-    )
-  }
-
-  page
 }
 
 // The page in this row and column shows some of the piece's box.

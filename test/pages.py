@@ -239,11 +239,11 @@ def check_map(sheet, corners, size, expected):
 
 
 def read_key(sheets):
-    """Returns each sample line's color, and the label that's beside it."""
+    """Returns each sample line's color, and the label that's beside it. test/key.py reads the rest."""
     key = []
     for sheet in sheets:
         if sheet.labels[0].text == "Threads":
-            for line in sheet.lines:
+            for line in (line for line in sheet.lines if line.width > 0.9):
                 beside = min(sheet.labels, key=lambda label: abs(label.at[1] - line.points[0][1]))
                 key.append((line.color, beside.text))
     return key
