@@ -81,7 +81,7 @@ Only `name`, `threads` and `motifs` are required at the top.
 ## What's proved, and what's tested
 The proofs are about the layout, which is each line's place on the quilt, in micrometers. They start
 from a design that has been read, and stop before anything is written out. They hold for every run
-that finishes.
+that finishes. A dot is a line of one point, so what they say of lines holds of dots too.
 
 Proved:
 - **Borders.** Each of the design's borders is on the quilt, just inside the one before. Each side
@@ -100,10 +100,12 @@ Proved:
 - **Overlap.** Any two motifs are on opposite sides of a straight line, which both may touch, and no
   motif leaves the quilt. Scattered motifs keep their spacing from every other.
 - **Pages.** The rows and the columns each cover the whole quilt, and neighbors share exactly the
-  overlap. The list of motifs for a page leaves out none that it shows.
+  overlap. The list of motifs for a page leaves out none that it shows, even if that's only the edge
+  of a dot's spot.
 - **The estimate.** Each rail and each line of each placed motif counts exactly once, in its own
-  thread, for the nearest whole number of stitches and at least one. Given those totals and a
-  thread's strands, the meters to buy are the formula above, rounded up.
+  thread, for the nearest whole number of stitches and at least one. A dot has no length, and takes
+  one stitch. Given those totals and a thread's strands, the meters to buy are the formula above,
+  rounded up.
 - **The design file.** No output is saved until it has been checked not to be the design.
 
 Checked when the program is built: the sines and cosines that turn a motif change no length.

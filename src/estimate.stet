@@ -38,6 +38,13 @@ spec fn line_work(stroke: Stroke, entry: Entry, stitching: Stitching) -> Int {
   }
 }
 
+pub proof fn a_dot_takes_one_stitch(dot: Stroke, stitching: Stitching) {
+  require dot.points.size == 1, line_length(dot.points) returns _
+  claim line_work(dot, Entry { thread: dot.thread, measure: :lines }, stitching) == 1
+  claim line_work(dot, Entry { thread: dot.thread, measure: :length }, stitching) == 0
+  claim line_work(dot, Entry { thread: dot.thread, measure: :stitches }, stitching) == 1
+}
+
 // Returns a tally for each of the design's threads.
 pub fn tally_threads(design: Design, layout: Layout) -> List<Tally> {
   // Each rail, and each line of each motif on the quilt, counts exactly once, in its own thread.

@@ -77,6 +77,8 @@ pub fn Rect.encloses(self, other: Rect) -> Bool {
 
 // Returns the length of the line that joins the points in order.
 pub fn line_length(points: [Point]) -> Size {
+  claim if points.size == 1 { result == 0 }
+
   var length = 0.0
   for i in 1..points.size {
     length += F64(points[i].x - points[i - 1].x).hypot(F64(points[i].y - points[i - 1].y))

@@ -170,10 +170,11 @@ fn shrunk_span(tiling: Tiling, page: Int, scale: F64) -> (Int, Int) {
   (rounded(F64(start) * scale), rounded(F64(end) * scale))
 }
 
-// The page in this row and column shows some of the piece's box.
-spec fn is_on_page(piece: Piece, grid: Grid, row: Int, column: Int) -> Bool {
-  any x in piece.footprint.x.low..=piece.footprint.x.high { shows(grid.columns, column, x) }
-    and any y in piece.footprint.y.low..=piece.footprint.y.high { shows(grid.rows, row, y) }
+// The page in this row and column shows some of the piece's box, or of the overhang around it.
+spec fn is_on_page(piece: Piece, overhang: Size, grid: Grid, row: Int, column: Int) -> Bool {
+  (across, down) = (piece.footprint.x, piece.footprint.y)
+  any x in across.low - overhang..=across.high + overhang { shows(grid.columns, column, x) }
+    and any y in down.low - overhang..=down.high + overhang { shows(grid.rows, row, y) }
 }
 
 // Returns the pieces for each page, by its row and then its column.
@@ -184,7 +185,8 @@ fn pieces_by_page(layout: Layout, grid: Grid) -> List<List<List<Size>>> {
   // No motif is missing from a page that shows any of it.
   claim every at, piece in layout.cloth.pieces {
     every row in 0..result.size, column in 0..result[row].size {
-      if is_on_page(piece, grid, row, column) { result[row][column].has(at) }
+      overhang = layout.cloth.figures[piece.figure].overhang()
+      if is_on_page(piece, overhang, grid, row, column) { result[row][column].has(at) }
     }
   }
 

@@ -12,6 +12,16 @@ pub spec fn point_at(strokes: [Stroke], at: PointAt) -> Point {
   strokes[at.stroke].points[at.point]
 }
 
+// So a page that shows just the edge of a dot's spot is given that dot's figure.
+pub proof fn spots_stay_in_the_overhang(figure: Figure, dot: PointAt) {
+  require is_in(dot, figure.strokes), figure.strokes[dot.stroke].points.size == 1
+
+  spec at = point_at(figure.strokes, dot)
+  claim -figure.overhang() <= min(at.x, at.y) - spot_radius
+  claim at.x + spot_radius <= figure.footprint.x.high + figure.overhang()
+  claim at.y + spot_radius <= figure.footprint.y.high + figure.overhang()
+}
+
 // In an upright motif, nothing that's drawn above or left of something else ends up below or right
 // of it.
 pub proof fn upright_lines_stay_upright(figure: Figure, a: PointAt, b: PointAt) {
