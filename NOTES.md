@@ -1,7 +1,8 @@
 # Notes
 
 ## Open questions about the spec
-None.
+- **Is `M5 5 z h1` a dot and then a line?** A close ends a line, so it's taken to end a dot too,
+  though a later step leaves the point. The alternative is just the line.
 
 ## Rules that must always hold
 1. Every border holds a whole number of motifs, and its opposite sides match.
@@ -22,8 +23,8 @@ None.
 - A motif is measured by the box around its lines, to a micrometer, and gaps are measured from that
   box. So a vine joins up if its ends are level with each other, and nothing sticks out past them.
 - A dot is a move and then steps that never leave its point, to the nearest micrometer, up to the next
-  move or close. So `M5 5 z h1` is a dot and a line. A lone move draws nothing, nor does an arc that
-  ends where it starts. A step of no length within a longer line, or after a close, adds no dot.
+  move or close. A lone move draws nothing, nor does an arc that ends where it starts. A step of no
+  length within a longer line, or after a close, adds no dot.
 - A dot is part of its motif. It counts in the box and the footprint, and is resized, turned and moved
   with the rest. A motif may be a single dot.
 - Each end of a side has half a gap. A border with no `corner` has plain corner squares.

@@ -117,14 +117,19 @@ counted as they're placed, and it's refused if there's more than one to each 2 m
 Only tested:
 - **The PDF.** test/pages.py reads it for every paper, and measures the sheets and their rulers. It
   joins them by their dashed lines and crosses, and compares each line with the preview's, point for
-  point. It also trims off the overlaps and compares the ink with the estimate, and checks the map,
-  the key and the labels. It uses a reader of our own, and not a real viewer or printer.
+  point. It also trims off the overlaps and compares the ink with the estimate, and checks the map
+  and the labels. It uses a reader of our own, and not a real viewer or printer.
+- **The spots.** test/dots.py finds each dot whole on the pages and in the preview, even on the
+  quilt's edge or where sheets join.
+- **The pattern code.** test/codes.py reads it from every sheet, after each of many small changes.
+- **The key.** test/key.py makes up designs, and reads each line's thread from their keys.
 - **The preview,** which src/preview.tests reads back and compares with the layout.
 - **The summary's text,** its hours, and measuring a line's length.
-- **Reading** designs, outlines and sizes, and flattening curves.
+- **Reading** designs, sizes and outlines, including what's a dot, and flattening curves.
 - **That a design which fits isn't refused,** that the two outputs aren't the same file, and that a
   refused run changes no existing file.
 - **The rails, and the rest of the field:** the places, sizes and angles of its motifs, that they
   aren't stretched, and that the scatter fills it evenly.
 
 With the example design, a bed quilt takes under 0.1 s, and one of 50 m a side takes about a minute.
+The finest scatter of single dots takes a little over a minute on a double bed's.
