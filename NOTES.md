@@ -1,8 +1,7 @@
 # Notes
 
 ## Open questions about the spec
-- **Is `M5 5 z h1` a dot and then a line?** A close ends a line, so it's taken to end a dot too,
-  though a later step leaves the point. The alternative is just the line.
+None.
 
 ## Rules that must always hold
 1. Every border holds a whole number of motifs, and its opposite sides match.
@@ -11,6 +10,9 @@
 4. A motif that's marked upright is never turned.
 5. Every line and dot is on the tracing pages at full size, and neighboring pages overlap.
 6. A line or a dot that's repeated on overlapping pages counts only once in the estimates.
+7. No run of the ground is inside a motif, or nearer than the gap to any motif or rail.
+8. Every run is on the tracing pages, and counts just once, however many pages show it.
+9. Adding a ground moves no motif or rail, and nothing of the ground shows in a design without one.
 
 ## Other rules
 - A size that a design can't fit is refused, with the reason. No border or motif is dropped.
@@ -24,7 +26,7 @@
   box. So a vine joins up if its ends are level with each other, and nothing sticks out past them.
 - A dot is a move and then steps that never leave its point, to the nearest micrometer, up to the next
   move or close. A lone move draws nothing, nor does an arc that ends where it starts. A step of no
-  length within a longer line, or after a close, adds no dot.
+  length within a longer line, or after a close, adds no dot. `M5 5 z h1` is a dot and then a line.
 - A dot is part of its motif. It counts in the box and the footprint, and is resized, turned and moved
   with the rest. A motif may be a single dot.
 - Each end of a side has half a gap. A border with no `corner` has plain corner squares.
@@ -34,7 +36,20 @@
 - Scattered motifs are as near their drawn size as their limits allow, and turn in steps of 15
   degrees. They're placed in equal numbers at first, and then whichever fits fills the gaps.
 - The same design and size always give the same pattern, whatever the paper.
-- The estimate covers the traced lines. Background quilting is extra.
+- The ground's rows fill the area inside the last border, or the margin, less the gap. They're the
+  fewest that are at most `spacing` apart, equally spaced to the nearest micrometer, from edge to edge.
+- A row skips what's nearer than the gap to a motif's lines or dots, and exactly the gap is allowed.
+  It also skips a point if paths up, down, left and right would all come that near to one placed motif.
+- Each stretch that's left is a run, unless it's shorter than the ground's stitch. Its ends may fall
+  up to 0.01 mm short, and never long.
+- A size is refused if the ground's area is under `spacing` either way, or has over a million runs.
+  Stretches that are too short to be runs don't count toward that.
+- A ground's `gap`, `stitch` and `stitches_per_hour` may be left out, but can't be `null`.
+- A run is a line in the estimate, at the ground's stitch length, and each thread is rounded up once.
+  "Work:" covers the motifs and rails, "Ground:" the runs, and "Total:" adds their unrounded hours.
+  The summary counts every row, and has the ground's table and lines even if there's no run.
+- The pages and the preview show runs half as wide as a motif's lines, and under them. The map
+  leaves them out. The key says "Ground quilting" under their thread, if there's any run.
 - A line has one tail, however long it is. Each repeat of a vine is a line, and so is a whole rail.
 - In the estimate, a dot is a line of no length: one stitch, two thicknesses and one tail.
 - A line takes the nearest whole number of stitches, and at least one. Thread is rounded up to meters.
@@ -47,9 +62,10 @@
   on the quilt that uses it, unturned, in its drawn proportions and 40 mm along its longer side, with
   that thread black and the rest light gray. Nothing on it is cut off or overlaps, so a long name
   wraps, and a thread that runs on to another sheet has its number there too.
-- Every sheet has the pattern's code at its foot. It follows from the lines and dots on the quilt, the
-  threads (their order, names, colors and strands), the design's name, and the size, paper and
-  overlap. Nothing else changes it, such as a file's name, `cloth` or `stitching`.
+- Every sheet has the pattern's code at its foot. It follows from the lines, dots and runs on the
+  quilt, the threads (their order, names, colors and strands), the design's name, and the size, paper
+  and overlap. Nothing else changes it, such as a file's name, `cloth` or a ground with no runs. A
+  stitch length changes it only by leaving out a run.
 - A design that's too fine to trace is refused: a border's motif and gap have to come to 0.5 mm, and
   the smallest scattered motif and its spacing to 2 mm. So is a scatter of more than one motif to
   each 2 mm square, or a field with room for over 5 million squares of that motif and its spacing.
