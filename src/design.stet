@@ -15,6 +15,7 @@ pub data Design {
   center: Feature?,
   corners: Feature?,
   scatter: Scatter?,
+  ground: Ground?,
   stitching: Stitching,
 }
 
@@ -29,6 +30,17 @@ type Share = Int where 1 <= it <= 100
 
 // `spacing` is the least distance from a scattered motif to any other.
 pub data Scatter { motifs: List<Motif>, spacing: Length, seed: Int } where not motifs.is_empty()
+
+// Rows of running stitch between the motifs.
+pub data Ground {
+  thread: Size,
+  spacing: Length,  // the most that the rows may be apart
+  direction: Direction,
+  gap: Length,           // how far they stay from motifs and rails
+  stitching: Stitching,  // the design's, with the ground's own stitch and rate
+} where spacing > 0 and gap > 0
+
+pub type Direction = across | down
 
 // How the workshop sews. README.md explains each figure.
 pub data Stitching {
@@ -65,6 +77,7 @@ data DesignFile is Json {
   center: FeatureEntry?,
   corners: FeatureEntry?,
   scatter: ScatterEntry?,
+  ground: GroundEntry?,
   stitching: Stitching = Stitching {},
 }
 
@@ -84,6 +97,21 @@ data FeatureEntry { motif: Text, share: Share }
 data ScatterEntry { motifs: Names, spacing: PositiveDistance, seed: Int = 1 }
 
 type Names = List<Text> where not it.is_empty(), "has to name a motif"
+
+data GroundEntry {
+  thread: Text,
+  spacing: RowSpacing,
+  direction: Direction = :across,
+  gap: PositiveDistance?,
+  stitch: PositiveDistance?,
+  stitches_per_hour: Positive?,
+}
+
+// A null is a mistake here, as it is in the members that these default to.
+GroundEntry is Json { null_is_none = false }
+
+type RowSpacing = Millimeters
+  where 2 * mm <= it.units <= max_length, "has to be from 2 to 100000 mm"
 
 data GapEntry { min: Distance, max: Distance } where min <= max, "has a min that's above its max"
 
@@ -109,6 +137,7 @@ pub fn parse(source: [u8]) -> Design fails Mistake {
     center: read_feature("center", file.center, motifs),
     corners: read_feature("corners", file.corners, motifs),
     scatter: read_scatter(file.scatter, motifs),
+    ground: read_ground(file, threads),
     stitching: file.stitching,
   }
 }
@@ -155,6 +184,21 @@ fn read_scatter(entry: ScatterEntry?, motifs: Map<Text, Motif>) -> Scatter? {
   var chosen = List<Motif>()
   for name in given.motifs { chosen.push(find_motif("scatter", name, motifs)) }
   Scatter { motifs: chosen, spacing: given.spacing.units, seed: given.seed }
+}
+
+fn read_ground(file: DesignFile, threads: [Thread]) -> Ground? {
+  given = try file.ground
+  Ground {
+    thread: find_thread("ground", given.thread, threads),
+    spacing: given.spacing.units,
+    direction: given.direction,
+    gap: (given.gap else file.clearance).units,
+    stitching: Stitching {
+      ..file.stitching,
+      stitch: given.stitch else file.stitching.stitch,
+      stitches_per_hour: given.stitches_per_hour else file.stitching.stitches_per_hour,
+    },
+  }
 }
 
 fn find_thread(place: Str, name: Str, threads: [Thread]) -> Size {

@@ -69,3 +69,52 @@ test "a misspelled limit is refused, and so is one that makes no sense" {
   expect mistake("30.5", "0") == `"borders[0].width": has to be over 0, up to 100000 mm`
   expect mistake("#b22222", "red") == `"threads.*.color, line 2": has to be a color such as #b22222`
 }
+
+const own_ground = `
+  "ground": {
+    "thread": "blue", "spacing": 6, "direction": "down", "gap": 3, "stitch": 8,
+    "stitches_per_hour": 900
+  }
+  `
+
+test "a ground may have its own gap, stitch and rate" {
+  design = parse(design_file(own_ground + `, "stitching": {"tail": 70}`))
+  stitching = Stitching { stitch: 8, tail: 70, stitches_per_hour: 900 }
+  expect design.ground
+    == Ground { thread: 1, spacing: 6000, direction: :down, gap: 3000, stitching }
+  expect design.stitching == Stitching { tail: 70 }
+}
+
+test "a ground otherwise goes across, with the design's clearance and stitching" {
+  members = `
+    "ground": {"thread": "red", "spacing": 2}, "stitching": {"stitch": 3, "stitches_per_hour": 500}
+    `
+
+  stitching = Stitching { stitch: 3, stitches_per_hour: 500 }
+  expect parse(design_file(members)).ground
+    == Ground { thread: 0, spacing: 2000, direction: :across, gap: 5000, stitching }
+}
+
+test "a ground's bad value is a mistake that names it" {
+  (from, to, named) = each(
+    (`"blue"`, `"tan"`, `ground: there's no thread named "tan"`),
+    (`"thread": "blue",`, "", "thread"),
+    (`"spacing": 6,`, "", "spacing"),
+    (": 6", ": 1.999", "ground.spacing"),
+    (": 6", ": 100000.001", "ground.spacing"),
+    ("down", "up", "ground.direction"),
+    (": 3", ": 0", "ground.gap"),
+    (": 3", ": null", "ground.gap"),
+    (": 8", ": 0", "ground.stitch"),
+    (": 900", ": 0", "ground.stitches_per_hour"),
+    (": 900", ": 1.5", "ground.stitches_per_hour"),
+    ("gap", "gab", "line 11: the name at column 56 isn't allowed here"),
+  )
+
+  _ = parse(design_file(own_ground.replace(from, to))) catch e {
+    expect e.message.contains("ground") and e.message.contains(named)
+    return
+  }
+
+  panic("it's refused")
+}
