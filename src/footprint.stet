@@ -130,7 +130,9 @@ fn Span.include(edit self, value: Int) {
   self = Span { low: min(@low, value), high: max(@high, value) }
 }
 
-fn Span.moved(self, by: Int) -> Span { Span { low: @low + by, high: @high + by } }
+pub fn Span.length(self) -> Int { @high - @low }
+
+pub fn Span.moved(self, by: Int) -> Span { Span { low: @low + by, high: @high + by } }
 
 fn Span.grown(self, by: Int) -> Span { Span { low: @low - by, high: @high + by } }
 

@@ -53,6 +53,8 @@ pub fn Rect.extent(self) -> Extent { Extent { width: @right - @left, height: @bo
 
 pub fn Rect.top_left(self) -> Point { Point { x: @left, y: @top } }
 
+pub fn Rect.bottom_right(self) -> Point { Point { x: @right, y: @bottom } }
+
 // The box is inside the space, with the same room on opposite sides, but for an odd micrometer.
 pub spec fn is_centered(box: Rect, space: Rect) -> Bool {
   (left, right) = (box.left - space.left, space.right - box.right)

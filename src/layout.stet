@@ -9,6 +9,7 @@ import ./design { Design }
 import ./field { FieldFit, feature_count, holds_features, place_features }
 import ./geometry { Extent, Point, Rect }
 import ./motif { Stroke }
+import ./quilting { Rows, quilt_ground }
 import ./scatter { Scattered, are_among, are_spaced, scatter_motifs }
 
 pub data Layout {
@@ -17,6 +18,8 @@ pub data Layout {
   bands: List<Band>,    // one for each border
   field: FieldFit,
   scattered: List<Scattered>,
+  rows: Rows?,         // of the ground
+  runs: List<Stroke>,  // the stretches of those rows that are stitched
 }
 
 // These are the design's borders. The first is just inside the margin, and each of the others is
@@ -123,13 +126,17 @@ pub fn lay_out(design: Design, size: Extent) -> Layout {
   }
 
   spec bordered = cloth
-  ground = outer.inset(design.clearance)
-  field = place_features(edit cloth, design, ground)
+  open = outer.inset(design.clearance)
+  field = place_features(edit cloth, design, open)
   var scattered = List<Scattered>()
-  if design.scatter is some(scatter) { scattered = scatter_motifs(edit cloth, scatter, ground) }
+  if design.scatter is some(scatter) { scattered = scatter_motifs(edit cloth, scatter, open) }
   prove every band in bands { holds_band(cloth, band) } by { band_is_kept(bordered, cloth, band) }
   prove every band in bands { sides_match(cloth, band) } by { opposite_sides_match(cloth, band) }
-  Layout { cloth, rails, bands, field, scattered }
+
+  // The ground comes last, and goes around what's there.
+  var rows: Rows? = none, runs = List<Stroke>()
+  if design.ground is some(ground) { (rows, runs) = quilt_ground(cloth, ground, outer) }
+  Layout { cloth, rails, bands, field, scattered, rows, runs }
 }
 
 fn rail(edge: Rect, thread: Size) -> Stroke {
