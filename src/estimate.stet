@@ -47,22 +47,26 @@ pub proof fn a_dot_takes_one_stitch(dot: Stroke, stitching: Stitching) {
 
 // Returns a tally for each of the design's threads.
 pub fn tally_threads(design: Design, layout: Layout) -> List<Tally> {
-  // Each rail, and each line of each motif on the quilt, counts exactly once, in its own thread.
+  // Each rail, each run, and each line of each motif on the quilt counts exactly once, in its own
+  // thread.
   claim every entry: Entry {
     amount(result, entry)
-      == work(layout.rails, entry, design.stitching) + layout.cloth.pieces.sum(piece => {
-        work(layout.cloth.figures[piece.figure].strokes, entry, design.stitching)
-      })
+      == ground_work(design, layout, entry)
+        + work(layout.rails, entry, design.stitching)
+        + layout.cloth.pieces.sum(piece => {
+          work(layout.cloth.figures[piece.figure].strokes, entry, design.stitching)
+        })
   }
 
   (cloth, stitching) = (layout.cloth, design.stitching)
   copies = count_copies(cloth)
-  var tallies = List.filled(design.threads.size, Tally {})
+  var tallies = tally_ground(design, layout)
   add_strokes(edit tallies, layout.rails, 1, stitching)
   for number, figure in cloth.figures {
     invariant every entry: Entry {
       amount(tallies, entry)
-        == work(layout.rails, entry, stitching)
+        == ground_work(design, layout, entry)
+          + work(layout.rails, entry, stitching)
           + work_before(cloth.pieces, cloth.figures, number, entry, stitching)
     }
 
@@ -76,6 +80,20 @@ pub fn tally_threads(design: Design, layout: Layout) -> List<Tally> {
     }
   }
 
+  tallies
+}
+
+// Runs have the ground's stitch, and not the design's.
+spec fn ground_work(design: Design, layout: Layout, entry: Entry) -> Int {
+  if design.ground is some(ground) { work(layout.runs, entry, ground.stitching) } else { 0 }
+}
+
+// Returns the part of each thread's tally that's in the ground.
+pub fn tally_ground(design: Design, layout: Layout) -> List<Tally> {
+  claim every entry: Entry { amount(result, entry) == ground_work(design, layout, entry) }
+
+  var tallies = List.filled(design.threads.size, Tally {})
+  if design.ground is some(ground) { add_strokes(edit tallies, layout.runs, 1, ground.stitching) }
   tallies
 }
 

@@ -1,7 +1,7 @@
 // The summary that's printed for the workshop.
 import unicode
-import ./design { Design }
-import ./estimate { Tally, hours, tally_threads }
+import ./design { Design, Stitching }
+import ./estimate { Tally, hours, tally_ground, tally_threads }
 import ./geometry { mm }
 import ./layout { Layout }
 import ./sheets { Grid }
@@ -13,9 +13,10 @@ pub fn summary(design: Design, layout: Layout, grid: Grid) -> Text {
   ]
   if not design.borders.is_empty() { sections.push(border_table(layout)) }
   sections.push(field_table(design, layout))
-  tallies = tally_threads(design, layout)
+  (tallies, in_ground) = (tally_threads(design, layout), tally_ground(design, layout))
+  sections.push(ground_table(design, layout, in_ground))
   sections.push(thread_table(design, tallies))
-  sections.push(work(design, tallies) + page_count(grid))
+  sections.push(work(design, tallies, in_ground) + page_count(grid))
   sections.filter(section => not section.is_empty()).join("\n")
 }
 
@@ -49,6 +50,24 @@ fn field_table(design: Design, layout: Layout) -> Text {
   if rows.size == 1 { "" } else { unicode.format_table(rows, [:left, :left, :right, :right]) }
 }
 
+fn ground_table(design: Design, layout: Layout, in_ground: [Tally]) -> Text {
+  (some(ground), some(rows)) = (design.ground, layout.rows) else return ""
+  tally = in_ground[ground.thread]
+  cells: List<List<Text>> = [
+    ["Ground", "Thread", "Rows", "Apart", "Runs", "Line"],
+    [
+      ground.direction.name,
+      design.threads[ground.thread].name,
+      rows.count.with_commas(),
+      to_tenths(rows.apart()),
+      tally.lines.with_commas(),
+      "{tally.line_meters().to_fixed(2)} m",
+    ],
+  ]
+
+  unicode.format_table(cells, [:left, :left, :right, :right, :right, :right])
+}
+
 fn thread_table(design: Design, tallies: [Tally]) -> Text {
   var rows: List<List<Text>> = [["Thread", "Color", "Line", "Stitches", "To buy"]]
   for at, thread in design.threads {
@@ -67,10 +86,21 @@ fn thread_table(design: Design, tallies: [Tally]) -> Text {
   unicode.format_table(rows, [:left, :left, :right, :right, :right])
 }
 
-fn work(design: Design, tallies: [Tally]) -> Text {
-  stitches = tallies.sum(tally => tally.stitches)
-  time = hours(stitches, design.stitching).to_fixed(1)
-  "Work: {stitches.with_commas()} stitches, or {time} hours at {design.stitching.stitches_per_hour} an hour\n"
+// The ground is paid for at its own rate, so it's left out of the work.
+fn work(design: Design, tallies: [Tally], in_ground: [Tally]) -> Text {
+  total = tallies.sum(tally => tally.stitches)
+  quilted = in_ground.sum(tally => tally.stitches)
+  outlines = work_line("Work", total - quilted, design.stitching)
+  ground = design.ground else return outlines
+  time = hours(total - quilted, design.stitching) + hours(quilted, ground.stitching)
+  outlines
+    + work_line("Ground", quilted, ground.stitching)
+    + "Total: {total.with_commas()} stitches, or {time.to_fixed(1)} hours\n"
+}
+
+fn work_line(label: Str, stitches: Int, stitching: Stitching) -> Text {
+  time = hours(stitches, stitching).to_fixed(1)
+  "{label}: {stitches.with_commas()} stitches, or {time} hours at {stitching.stitches_per_hour} an hour\n"
 }
 
 fn page_count(grid: Grid) -> Text {
@@ -79,7 +109,7 @@ fn page_count(grid: Grid) -> Text {
 }
 
 fn run_cells(sides: Str, run: Run) -> List<Text> {
-  [sides, "{run.count}", to_tenths(run.length), to_tenths(run.gap)]
+  [sides, "{run.count}", to_tenths(F64(run.length)), to_tenths(F64(run.gap))]
 }
 
-fn to_tenths(length: Int) -> Text { "{(F64(length) / F64(mm)).to_fixed(1)} mm" }
+fn to_tenths(length: F64) -> Text { "{(length / F64(mm)).to_fixed(1)} mm" }
