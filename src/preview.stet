@@ -33,6 +33,7 @@ pub fn svg(design: Design, layout: Layout) -> Text {
   is_inside = dotted.all(piece => inner.encloses(piece.footprint.box()))
   view = if is_inside { cloth.bounds } else { cloth.bounds.inset(-spot_radius) }
 
+  runs = layout.runs.map(run => thin_polyline(design, run))
   rails = layout.rails.map(rail => polyline(design, rail))
   (width, height) = (in_mm(cloth.bounds.right), in_mm(cloth.bounds.bottom))
   picture: Html = """
@@ -42,7 +43,7 @@ pub fn svg(design: Design, layout: Layout) -> Text {
     {figures}</defs>
     <rect width='{width}' height='{height}' fill='{design.cloth}'/>
     <g fill='none' stroke-width='1.2' stroke-linecap='round' stroke-linejoin='round'>
-    {rails}{pieces}</g>
+    {runs}{rails}{pieces}</g>
     </svg>
 
     """
@@ -51,8 +52,16 @@ pub fn svg(design: Design, layout: Layout) -> Text {
 }
 
 fn polyline(design: Design, stroke: Stroke) -> Html {
-  points = stroke.points.map(point => "{in_mm(point.x)},{in_mm(point.y)}").join(" ")
-  "<polyline stroke='{design.threads[stroke.thread].color}' points='{points}'/>\n"
+  "<polyline stroke='{design.threads[stroke.thread].color}' points='{points_of(stroke)}'/>\n"
+}
+
+fn thin_polyline(design: Design, stroke: Stroke) -> Html {
+  color = design.threads[stroke.thread].color
+  "<polyline stroke='{color}' stroke-width='0.6' points='{points_of(stroke)}'/>\n"
+}
+
+fn points_of(stroke: Stroke) -> Text {
+  stroke.points.map(point => "{in_mm(point.x)},{in_mm(point.y)}").join(" ")
 }
 
 fn circle(design: Design, dot: Stroke) -> Html {

@@ -59,13 +59,28 @@ test "a small quilt's whole picture" {
   expect svg(chosen, lay_out(chosen, Extent { width: 130 * mm, height: 200_500 })) == picture
 }
 
+test "runs are half as wide as a motif's lines, and under them" {
+  members = `"center": {"motif": "tile", "share": 50}, "ground": {"thread": "blue", "spacing": 40}`
+  body = """
+    <g fill='none' stroke-width='1.2' stroke-linecap='round' stroke-linejoin='round'>
+    <polyline stroke='#1f3a93' stroke-width='0.6' points='15,15 55,15'/>
+    <polyline stroke='#1f3a93' stroke-width='0.6' points='15,55 55,55'/>
+    <use href='#f0' x='25' y='25'/>
+    </g>
+    """
+
+  chosen = sample(members)
+  expect svg(chosen, lay_out(chosen, Extent { width: 70 * mm, height: 70 * mm })).contains(body)
+}
+
 const everything = `
   "borders": [
     {"width": 30, "motif": "flag", "gap": {"min": 0, "max": 9}, "corner": "tree", "rail": "blue"}
   ],
   "center": {"motif": "gem", "share": 30},
   "corners": {"motif": "flag", "share": 15},
-  "scatter": {"motifs": ["tree", "flag"], "spacing": 8}
+  "scatter": {"motifs": ["tree", "flag"], "spacing": 8},
+  "ground": {"thread": "red", "spacing": 20, "gap": 2}
   `
 
 type Side = Int where 250_000 <= it <= 400_000
@@ -74,7 +89,11 @@ test "the picture has each line where the layout put it, in its color" (width: S
   chosen = sample(everything)
   layout = lay_out(chosen, Extent { width, height })
   colors: List<Text> = ["#b22222", "#1f3a93"]
-  var placed = layout.rails.map(rail => Seen { color: colors[rail.thread], points: rail.points })
+  var placed = (layout.runs + layout.rails).map(line => Seen {
+    color: colors[line.thread],
+    points: line.points,
+  })
+
   for piece in layout.cloth.pieces {
     for stroke in layout.cloth.figures[piece.figure].strokes {
       points = stroke.points.map(point => point.plus(piece.at))
