@@ -26,6 +26,7 @@ pub type Overlap = Int where 1 <= it <= 100
 pub data Grid { paper: Paper, rows: Tiling, columns: Tiling }
 
 const pen_width = 350
+const run_width = pen_width / 2
 const guide_width = 150
 const text_size = 3 * mm
 const line_height = 6 * mm
@@ -80,13 +81,7 @@ pub fn tracing_pdf(design: Design, layout: Layout, grid: Grid) -> Text {
     stamps.push(add_stamps(edit document, design, figure, grid))
   }
 
-  // The quilt's outline comes first, so that it can't hide a rail.
-  var edges = Drawing()
-  edges.set_color(gray)
-  edges.frame(layout.cloth.bounds)
-  draw_strokes(edit edges, design, layout.rails)
-
-  var whole = Layers { lines: edges, dots: Drawing() }
+  var whole = Layers { lines: backdrop(design, layout, []), dots: Drawing() }
   for piece in layout.cloth.pieces { whole.stamp(stamps[piece.figure], piece.at) }
   var front: List<Drawing> = [map_page(title(design, layout), whole, grid)]
   front.append(key_pages(design, layout, grid.paper))
@@ -98,9 +93,10 @@ pub fn tracing_pdf(design: Design, layout: Layout, grid: Grid) -> Text {
 
   // The design's name comes last, since a long one runs off the paper.
   heading = "{code}     {title(design, layout)}"
+  runs = runs_by_page(layout, grid)
   for row, pages in pieces_by_page(layout, grid) {
     for column, pieces in pages {
-      var quilt = Layers { lines: edges, dots: Drawing() }
+      var quilt = Layers { lines: backdrop(design, layout, runs[row][column]), dots: Drawing() }
       for at in pieces {
         piece = layout.cloth.pieces[at]
         quilt.stamp(stamps[piece.figure], piece.at)
@@ -111,6 +107,23 @@ pub fn tracing_pdf(design: Design, layout: Layout, grid: Grid) -> Text {
   }
 
   document.finish()
+}
+
+// Draws what goes under the motifs, with these of the runs. The quilt's outline comes first, so
+// that it can't hide a run or a rail.
+fn backdrop(design: Design, layout: Layout, runs: [Size]) -> Drawing {
+  var drawing = Drawing()
+  drawing.set_color(gray)
+  drawing.frame(layout.cloth.bounds)
+  if design.ground is some(ground) and not runs.is_empty() {
+    drawing.set_color(ink(design.threads[ground.thread].color))
+    drawing.set_pen(run_width)
+    for at in runs { drawing.line(layout.runs[at].points) }
+    drawing.set_pen(pen_width)
+  }
+
+  draw_strokes(edit drawing, design, layout.rails)
+  drawing
 }
 
 const instructions = [
@@ -190,10 +203,18 @@ fn pieces_by_page(layout: Layout, grid: Grid) -> List<List<List<Size>>> {
     }
   }
 
-  var pages = List.filled(grid.rows.count(), List.filled(grid.columns.count(), List<Size>()))
   overhangs = layout.cloth.figures.map(figure => figure.overhang())
-  for at, piece in layout.cloth.pieces {
-    box = piece.footprint.box().inset(-overhangs[piece.figure])
+  boxes = layout.cloth.pieces.map(piece => piece.footprint.box().inset(-overhangs[piece.figure]))
+  boxes_by_page(boxes, grid)
+}
+
+fn runs_by_page(layout: Layout, grid: Grid) -> List<List<List<Size>>> {
+  boxes_by_page(layout.runs.map(run => Rect.around(run.points)), grid)
+}
+
+fn boxes_by_page(boxes: [Rect], grid: Grid) -> List<List<List<Size>>> {
+  var pages = List.filled(grid.rows.count(), List.filled(grid.columns.count(), List<Size>()))
+  for at, box in boxes {
     (first_row, last_row) = grid.rows.pages_showing(box.top, box.bottom)
     (first_column, last_column) = grid.columns.pages_showing(box.left, box.right)
     for row in first_row..last_row + 1 {

@@ -1,0 +1,63 @@
+#!/usr/bin/env python3
+"""Looks for the ground's runs on the printed sheets, and compares them with the summary's."""
+import math
+import re
+
+from pages import DESIGN, GRAY, assemble, guides, in_micrometers, read_preview, run, tracing_sheets
+from printer import box_around
+
+PALE = (1, 1, 0.8)
+THREADS = DESIGN["threads"] | {"cream": {"color": "#ffffcc"}}
+
+
+def is_run(line):
+    return line.clip and line.width < 0.3
+
+
+def check_sheet(sheet, corner, runs):
+    """It has just the runs that reach its frame, thin and darkened, and under every other line."""
+    frame, _, _ = guides(sheet)
+    shift = (corner[0] - frame[0], corner[1] - frame[1])
+    left, top, right, bottom = box_around(in_micrometers([frame[:2], frame[2:]], shift))
+    edge, *lines = [line for line in sheet.lines if line.clip]
+    found = [line for line in lines if is_run(line)]
+    assert edge.color == GRAY and lines[:len(found)] == found
+    assert all(line.width == edge.width for line in lines[len(found):])
+    for line in found:
+        assert 0.15 < line.width <= edge.width / 2 and line.clip == edge.clip and not line.is_dashed
+        assert math.dist(line.color, [0.6135 * part for part in PALE]) < 0.001
+
+    reaching = [(a, b) for a, b in runs if a[0] <= right and left <= b[0] and a[1] <= bottom and top <= b[1]]
+    assert [in_micrometers(line.points, shift) for line in found] == reaching
+    return reaching
+
+
+def check(size, paper, overlap, direction, **changes):
+    design = {**DESIGN, "threads": THREADS, **changes}
+    options = f"-s {size[0]}x{size[1]}mm --paper {paper} --overlap {overlap}"
+    _, plain = run(design, options)
+    ground = {"thread": "cream", "spacing": 5, "direction": direction}
+    summary, printed = run({**design, "ground": ground}, options)
+    runs = [points for color, points in read_preview("out.svg") if color == PALE]
+    count, meters = re.search(direction + r" +cream .* mm +([\d,]+) +([\d.]+) m", summary).groups()
+    assert count == f"{len(set(runs)):,}" and len(set(runs)) == len(runs) > 100
+    assert abs(sum(math.dist(*ends) for ends in runs) / 1e6 - float(meters)) <= 0.005
+
+    sheets = tracing_sheets(printed)
+    corners = assemble(sheets, overlap)
+    traced = {ends for place, sheet in sheets.items() for ends in check_sheet(sheet, corners[place], runs)}
+    assert traced == set(runs)
+
+    # The map has no runs, and nothing else on a tracing page has changed.
+    assert printed[0].lines == plain[0].lines
+    for place, sheet in tracing_sheets(plain).items():
+        assert [line for line in sheets[place].lines if not is_run(line)] == sheet.lines
+
+
+if __name__ == "__main__":
+    for direction in ("across", "down"):
+        for paper, overlap in [("a4", 15), ("letter", 100), ("a3", 1), ("a0", 15)]:
+            check((610, 830), paper, overlap, direction)
+
+        # Here rows lie exactly on the sheets' frames.
+        check((540, 765), "a4", 15, direction, margin=10, clearance=5, borders=[])
