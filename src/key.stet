@@ -24,7 +24,7 @@ fn key_pages(design: Design, layout: Layout, paper: Paper) -> List<Drawing> {
   motifs = motifs_on(layout.cloth)
   var key = ThreadKey { window, y: window.bottom }
   for at, thread in design.threads {
-    words = describe_thread(design, at).flat_map(text => wrapped(text, row_length))
+    words = describe_thread(design, layout, at).flat_map(text => wrapped(text, row_length))
     own = motifs.filter(motif => motif.strokes.any(stroke => stroke.thread == at))
 
     // A thread's heading stays with its first pictures.
@@ -57,16 +57,18 @@ fn motifs_on(cloth: Cloth) -> List<Motif> {
 }
 
 // Threads are numbered as in the summary, which also has the names that can't be printed here.
-fn describe_thread(design: Design, thread: Size) -> List<Text> {
+fn describe_thread(design: Design, layout: Layout, thread: Size) -> List<Text> {
   Thread { name, color, .. } = design.threads[thread]
-  heading = "{thread + 1} {if pdf.can_print(name) { name[..] } else { "" }} {color}"
+  var words: List<Text> = ["{thread + 1} {if pdf.can_print(name) { name[..] } else { "" }} {color}"]
   var railed = List<Text>()
   for at, border in design.borders {
     if border.rail == thread { railed.push("{at + 1}") }
   }
 
-  if railed.is_empty() { return [heading] }
-  [heading, "Rails of {if railed.size == 1 { "border" } else { "borders" }} {railed.join(", ")}"]
+  noun = if railed.size == 1 { "border" } else { "borders" }
+  if not railed.is_empty() { words.push("Rails of {noun} {railed.join(", ")}") }
+  if layout.runs.first()?.thread == thread { words.push("Ground quilting") }
+  words
 }
 
 // Breaks ASCII text into rows, at a space where there is one.

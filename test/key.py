@@ -125,6 +125,11 @@ def check(rng, paper, thread_count, border_count):
         "corners": {"motif": corners, "share": 9},
         "scatter": {"motifs": [scattered, scattered], "spacing": rng.choice([40, 900])},
     }
+
+    # A ground with such a long stitch has no runs.
+    quilted, stitch = rng.choice(threads), rng.choice([None, 5, 5, 9000])
+    if stitch:
+        design["ground"] = {"thread": quilted, "spacing": 30, "stitch": stitch}
     side = 300 + 20 * border_count
     _, printed = run(design, f"-s {side}x{side}mm --paper {paper}")
 
@@ -137,6 +142,7 @@ def check(rng, paper, thread_count, border_count):
         heading, _, rails = " ".join(words).partition("#ffffff")
         assert heading.replace(" ", "") == str(number) + (thread.replace(" ", "") if thread.isascii() else "")
         assert re.findall(r"\d+", rails) == [str(at + 1) for at, each in enumerate(borders) if each["rail"] == thread]
+        assert words.count("Ground quilting") == (thread == quilted and stitch == 5)
         for name, strokes in motifs.items():
             if name in placed and any(owner == thread for owner, _ in strokes):
                 matches = [picture for picture in pictures if shows(picture, strokes, thread)]
