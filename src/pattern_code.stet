@@ -28,6 +28,8 @@ pub fn of(design: Design, layout: Layout, grid: Grid) -> Text {
     add_numbers(edit hash, [piece.at.x, piece.at.y])
   }
 
+  // A quilt with no runs keeps the code that its sheets have always had.
+  if not layout.runs.is_empty() { hash.add(digest_strokes(layout.runs)) }
   codec.base32(hash.digest()[..5])
 }
 

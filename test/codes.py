@@ -66,8 +66,14 @@ def edits():
         yield '"seed": 1', f'"seed": {seed}'
 
 
+def with_ground(**changes):
+    return json.dumps({**json.loads(SOURCE), "ground": {"thread": "cream", "spacing": 10, **changes}})
+
+
 def check_changes():
     variants = [(SOURCE, OPTIONS)] + [(SOURCE.replace(*edit), OPTIONS) for edit in edits()]
+    grounds = [{}, {"thread": "white"}, {"spacing": 9}, {"direction": "down"}, {"gap": 4.001}, {"stitch": 30}]
+    variants += [(with_ground(**ground), OPTIONS) for ground in grounds]
     changes = [("200", "200.001"), ("300", "300.001"), ("15", "16")]
     changes += [("a4", paper) for paper in PAPERS if paper != "a4"]
 
@@ -87,6 +93,13 @@ def check_repeats():
     for motif in design["motifs"].values():
         motif["lines"] = dict(reversed(motif["lines"].items()))
     assert read_code(json.dumps(design, indent=2), "-s 20x30cm --preview a.svg", "other") == read_code(SOURCE)
+
+    # Nor does it depend on what a ground costs, or on one that has no runs.
+    assert read_code(with_ground(stitches_per_hour=1)) == read_code(with_ground())
+    assert read_code(with_ground(stitch=1000)) == read_code(SOURCE)
+
+    # Sheets that were printed before there were grounds still join with new ones.
+    assert read_code(SOURCE) == "CJWMYGNI"
 
 
 if __name__ == "__main__":
