@@ -1,7 +1,11 @@
 #!/usr/bin/env python3
 """Looks for the ground's runs on the printed sheets, and compares them with the summary's."""
+import json
 import math
+import os
 import re
+import resource
+import subprocess
 
 from pages import DESIGN, GRAY, assemble, guides, in_micrometers, read_preview, run, tracing_sheets
 from printer import box_around
@@ -54,7 +58,22 @@ def check(size, paper, overlap, direction, **changes):
         assert [line for line in sheets[place].lines if not is_run(line)] == sheet.lines
 
 
+def check_speed():
+    """The example takes at most two seconds on a double bed's quilt, with rows 5 mm apart."""
+    with open(os.path.join(os.path.dirname(__file__), "../examples/lotus-pond.json")) as file:
+        design = json.load(file)
+    with open("design.json", "w") as file:
+        json.dump({**design, "ground": {"thread": "leaf", "spacing": 5}}, file)
+
+    # Processor time doesn't depend on what else the machine is doing.
+    before = sum(resource.getrusage(resource.RUSAGE_CHILDREN)[:2])
+    arguments = "design.json -s 230x250cm --pages out.pdf --preview out.svg".split()
+    subprocess.check_output([os.environ["PROGRAM"], *arguments])
+    assert sum(resource.getrusage(resource.RUSAGE_CHILDREN)[:2]) - before < 2
+
+
 if __name__ == "__main__":
+    check_speed()
     for direction in ("across", "down"):
         for paper, overlap in [("a4", 15), ("letter", 100), ("a3", 1), ("a0", 15)]:
             check((610, 830), paper, overlap, direction)

@@ -34,3 +34,27 @@ END
 "$PROGRAM" design.json --size 1000x1000cm --pages pages.pdf --preview preview.svg > out
 grep -q 'Work: 79,600 stitches' out
 test "$(grep -c "<use href='#d" preview.svg)" = 79600
+
+# A ground may have a million runs. Here a fence of 999 posts cuts each of 1,000 rows into 1,000.
+posts=$(seq 0 4 3992 | awk '{ printf "M%d 0 v1998 ", $1 }')
+cat > design.json <<END
+{
+  "name": "Fence",
+  "threads": {"red": {"color": "#b22222"}},
+  "motifs": {"fence": {"lines": {"red": "$posts"}}},
+  "margin": 0,
+  "clearance": 0.5,
+  "center": {"motif": "fence", "share": 100},
+  "ground": {"thread": "red", "spacing": 2, "stitch": 3}
+}
+END
+
+"$PROGRAM" design.json --size 4000x1999mm --pages pages.pdf --preview preview.svg > out
+grep -q 'across  red  *1,000  2.0 mm  1,000,000  3000.00 m' out
+test "$(grep -c "stroke-width='0.6'" preview.svg)" = 1000000
+
+# One more row is too many.
+code=0
+"$PROGRAM" design.json --size 4000x1999.001mm 2> err || code=$?
+test "$code" = 1
+grep -q 'the ground would have over a million runs' err
