@@ -2,7 +2,8 @@
 
 Fits an embroiderer's motifs and borders to a quilt of any size. It chooses each border's repeats
 and spacing, places the center and corners, and scatters small motifs through the open ground. It
-writes full-size tracing pages, and prints the thread to buy and the stitches to pay for.
+can fill what's left with rows of running stitch. It writes full-size tracing pages, and prints the
+thread to buy and the stitches to pay for.
 
     stet build    # writes tmp/main
     tmp/main examples/lotus-pond.json --size 150x200cm --pages pages.pdf --preview quilt.svg
@@ -21,12 +22,14 @@ and 3 if a file can't be read or written.
 
 The key says which thread each line takes, even in black and white. Under each thread's number, it
 lists the borders whose rails it stitches, and shows each motif that uses it, with its part in black.
+It also says "Ground quilting" under the ground's thread.
 
 Every sheet has a code at its foot, such as `Pattern K7QD2MXA`. Only join sheets that have the same
-code. It changes with any line, dot or thread, and with the design's name, the size, the paper or the
-overlap. Printing the same pattern again gives the same code.
+code. It changes with any line, dot, run or thread, and with the design's name, the size, the paper or
+the overlap. Printing the same pattern again gives the same code.
 
-The estimate covers the traced lines. Background quilting is extra, so add it to the price.
+The estimate covers what's traced. That includes the background quilting if the design has a
+[ground](#quilting-the-ground).
 
 ## Writing a design
 A design is a JSON file, and all of its lengths are in millimeters.
@@ -77,6 +80,36 @@ Only `name`, `threads` and `motifs` are required at the top.
   `waste` as a percentage (10); and `stitches_per_hour` (600). Thread is the line's length, plus two
   thicknesses for each stitch and a tail for each line, times the thread's `strands`, plus waste.
   These defaults are guesses, so measure a sample before you set a price.
+
+## Quilting the ground
+To cover the cloth between the motifs in running stitch, add a `ground`, as
+examples/quilted-river.json does.
+
+```json
+"ground": {"thread": "cream", "spacing": 6, "direction": "down", "gap": 3, "stitch": 8, "stitches_per_hour": 900}
+```
+
+| Member | Meaning |
+|-|-|
+| `thread` | One of the design's threads. Required |
+| `spacing` | The most that the rows may be apart, which is at least 2. Required |
+| `direction` | `across` (the default) or `down` |
+| `gap` | How far the rows stay from motifs and rails, which is over 0. The `clearance` by default |
+| `stitch`, `stitches_per_hour` | As in `stitching`, whose values are the defaults |
+
+The rows fill the area inside the last border, or inside the margin if there's none, less the gap.
+They're equally spaced from one edge of it to the other. A row skips whatever is nearer than the gap
+to a motif's lines or dots, or is inside a motif. A point is inside if straight paths up, down, left
+and right would all come nearer than the gap to that one motif. So rows enter the bays between
+petals, but not a closed or nearly closed shape.
+
+Each stretch that's left is a *run*, unless it's shorter than one stitch. A size is refused if the
+area is under `spacing` either way, or would have over a million runs. A ground moves no motif.
+
+Each run is priced as a line, with one tail, and is in the table of threads. The summary also has a
+table for the ground. "Work:" covers the motifs and rails, "Ground:" has the runs at their own rate,
+and "Total:" adds the two. The tracing pages and the preview show runs as thin lines, and the map
+leaves them out.
 
 ## What's proved, and what's tested
 The proofs are about the layout, which is each line's place on the quilt, in micrometers. They start

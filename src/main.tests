@@ -659,3 +659,14 @@ test "the example fits quilts from a baby's to a double bed's" with scenarios {
     expect run_command("lotus.json -s {size}").exit_code == 0
   })
 }
+
+const quilted_example: [u8] = embed "../examples/quilted-river.json"
+
+test "so does the example with a ground" with scenarios {
+  size = each("60x80cm", "45x60in", "230x250cm")
+  with_tool(() => {
+    write_file("river.json", quilted_example)
+    result = run_command("river.json -s {size}")
+    expect result.exit_code == 0 and result.stdout.contains("\ndown    cream ")
+  })
+}
