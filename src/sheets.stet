@@ -209,10 +209,34 @@ fn pieces_by_page(layout: Layout, grid: Grid) -> List<List<List<Size>>> {
 }
 
 fn runs_by_page(layout: Layout, grid: Grid) -> List<List<List<Size>>> {
+  claim result.size == grid.rows.count()
+    and every row in result { row.size == grid.columns.count() }
+
+  // No run is missing from a page that shows any of it.
+  claim every at, run in layout.runs {
+    every row in 0..result.size, column in 0..result[row].size {
+      if is_box_on_page(Rect.around(run.points), grid, row, column) { result[row][column].has(at) }
+    }
+  }
+
   boxes_by_page(layout.runs.map(run => Rect.around(run.points)), grid)
 }
 
+spec fn is_box_on_page(box: Rect, grid: Grid, row: Int, column: Int) -> Bool {
+  any x in box.left..=box.right { shows(grid.columns, column, x) }
+    and any y in box.top..=box.bottom { shows(grid.rows, row, y) }
+}
+
 fn boxes_by_page(boxes: [Rect], grid: Grid) -> List<List<List<Size>>> {
+  claim result.size == grid.rows.count()
+    and every row in result { row.size == grid.columns.count() }
+
+  claim every at, box in boxes {
+    every row in 0..result.size, column in 0..result[row].size {
+      if is_box_on_page(box, grid, row, column) { result[row][column].has(at) }
+    }
+  }
+
   var pages = List.filled(grid.rows.count(), List.filled(grid.columns.count(), List<Size>()))
   for at, box in boxes {
     (first_row, last_row) = grid.rows.pages_showing(box.top, box.bottom)
