@@ -8,8 +8,9 @@ import ./cloth { Cloth }
 import ./design { Design }
 import ./field { FieldFit, feature_count, holds_features, place_features }
 import ./geometry { Extent, Point, Rect }
+import ./ground_rules { is_run, keeps_off, keeps_off_rails, stays_outside }
 import ./motif { Stroke }
-import ./quilting { Rows, quilt_ground }
+import ./quilting { Rows, quilt_ground, runs_keep_off_rails }
 import ./scatter { Scattered, are_among, are_spaced, scatter_motifs }
 
 pub data Layout {
@@ -67,6 +68,29 @@ spec fn holds_field(cloth: Cloth, design: Design, first: Size) -> Bool {
     }
 }
 
+// It's what the last border surrounds, or else the margin.
+spec fn is_field(field: Rect, layout: Layout, design: Design) -> Bool {
+  if layout.bands.last() is some(band) {
+    is_inset(field, band.outer, band.border.width)
+  } else {
+    is_inset(field, layout.cloth.bounds, design.margin)
+  }
+}
+
+spec fn holds_ground(layout: Layout, design: Design) -> Bool {
+  ground = design.ground else return layout.runs.is_empty()
+  cloth = layout.cloth
+  every run in layout.runs {
+    keeps_off_rails(run, layout.rails, ground.gap)
+      and every piece in cloth.pieces {
+        keeps_off(run, piece, cloth.figures[piece.figure], ground.gap)
+      }
+      and every field: Rect {
+        if is_field(field, layout, design) { is_run(run, ground, field) }
+      }
+  }
+}
+
 pub fn lay_out(design: Design, size: Extent) -> Layout {
   claim if succeeds {
     result.cloth.bounds == Rect { left: 0, top: 0, right: size.width, bottom: size.height }
@@ -86,6 +110,9 @@ pub fn lay_out(design: Design, size: Extent) -> Layout {
   // Nothing else is on the quilt but the design's field, whose scatter keeps its spacing.
   claim if succeeds { holds_field(result.cloth, design, end_of_all(result.bands)) }
 
+  // The runs are in the field. None is inside a motif, or nearer than the gap to a motif or a rail.
+  claim if succeeds { holds_ground(result, design) }
+
   var cloth = Cloth(size), rails = List<Stroke>(), bands = List<Band>()
   var outer = cloth.bounds.inset(design.margin)
   if min(size.width, size.height) <= 2 * design.margin {
@@ -103,6 +130,7 @@ pub fn lay_out(design: Design, size: Extent) -> Layout {
 
     invariant every band in bands { holds_band(cloth, band) and is_left_clear(cloth, band) }
     invariant every band in bands { surrounds(band, outer) }
+    invariant every line in rails { stays_outside(line, outer) }
 
     spec before = cloth
     band = place_border(edit cloth, border, outer, design.clearance) catch e {
@@ -135,11 +163,19 @@ pub fn lay_out(design: Design, size: Extent) -> Layout {
 
   // The ground comes last, and goes around what's there.
   var rows: Rows? = none, runs = List<Stroke>()
-  if design.ground is some(ground) { (rows, runs) = quilt_ground(cloth, ground, outer) }
+  if design.ground is some(ground) {
+    (rows, runs) = quilt_ground(cloth, ground, outer)
+    prove every run in runs { keeps_off_rails(run, rails, ground.gap) } by {
+      runs_keep_off_rails(run, rails, ground, outer)
+    }
+  }
+
   Layout { cloth, rails, bands, field, scattered, rows, runs }
 }
 
 fn rail(edge: Rect, thread: Size) -> Stroke {
+  claim stays_outside(result, edge)
+
   Rect { left, top, right, bottom } = edge
   corners = [(left, top), (right, top), (right, bottom), (left, bottom), (left, top)]
   Stroke { thread, points: corners.map(((x, y)) => Point { x, y }) }

@@ -10,6 +10,12 @@ import ./ground_rules { is_near_line, is_near_part, squared }
 pub data Segment { top: Point, bottom: Point } where top.y <= bottom.y
 
 pub fn Segment.between(a: Point, b: Point) -> Segment {
+  claim every x: Int, y: Int, gap: Int {
+    if is_near_line(x, y, a, b, gap) { is_near_line(x, y, result.top, result.bottom, gap) }
+  } by {
+    near_either_way(x, y, a, b, gap)
+  }
+
   if a.y <= b.y { Segment { top: a, bottom: b } } else { Segment { top: b, bottom: a } }
 }
 

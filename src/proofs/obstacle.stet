@@ -178,7 +178,7 @@ proof fn within_shift(across: Int, down: Int, rise: Int, shift: Int, part: Int, 
 }
 
 // A line is the same from either end.
-pub proof fn near_either_way(x: Int, y: Int, a: Point, b: Point, gap: Int) {
+proof fn near_either_way(x: Int, y: Int, a: Point, b: Point, gap: Int) {
   require is_near_line(x, y, a, b, gap)
   claim is_near_line(x, y, b, a, gap)
 
