@@ -130,6 +130,8 @@ pub fn lay_out(design: Design, size: Extent) -> Layout {
 
     invariant every band in bands { holds_band(cloth, band) and is_left_clear(cloth, band) }
     invariant every band in bands { surrounds(band, outer) }
+
+    // This is why the ground needn't look at the rails.
     invariant every line in rails { stays_outside(line, outer) }
 
     spec before = cloth

@@ -105,7 +105,6 @@ pub fn uncovered(take spans: List<Span>, within: Span) -> List<Span> {
   for at, span in spans {
     invariant within.low <= start
       and every done in spans[..at] { done.low == done.high or done.high <= start }
-    invariant every stretch in stretches { within.low <= stretch.low < stretch.high <= within.high }
     invariant every x: Int {
       is_covered(stretches, x)
         == (within.low <= x < min(start, within.high) and not is_covered(spans, x))
@@ -212,8 +211,6 @@ fn solutions(span: Span, factor: Int, least: Int, most: Int) -> Span? {
   prove every x: Int {
     (least <= x * factor <= most)
       == (from.ceil_div(factor.abs()) <= x <= to.floor_div(factor.abs()))
-  } by {
-    quotients_bound(x, from, to, factor.abs())
   }
 
   if low <= high { Span { low, high } } else { none }

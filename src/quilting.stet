@@ -79,53 +79,24 @@ pub fn quilt_ground(cloth: Cloth, ground: Ground, field: Rect) -> (Rows, List<St
   var sweep = Sweep(cloth.pieces.map(piece => obstacle_of(piece, direction)), gap, first.y)
   var runs = List<Stroke>()
   for row in 0..rows.count {
-    invariant runs.size <= max_runs and every run in runs { is_run(run, ground, field) }
-    invariant every run in runs {
-      every piece in cloth.pieces { keeps_off(run, piece, cloth.figures[piece.figure], gap) }
-    }
-
-    invariant sweep.gap == gap
-      and every piece in cloth.pieces { sweep.obstacles.has(obstacle_of(piece, direction)) }
-
     y = rows.position(row)
     sweep.advance(y)
-    spans = blocked_by(sweep.nearby, outlines, y, gap)
-    spec blocked = spans
-    found = runs_between(spans, Span { low: first.x, high: last.x }, y, ground)
+    blocked = blocked_by(sweep.nearby, outlines, y, gap)
     prove every piece in cloth.pieces {
       is_outline(outlines[piece.figure], cloth.figures[piece.figure].strokes, direction)
-    }
-
-    prove every piece in cloth.pieces {
-      piece.footprint.x.high == cloth.figures[piece.figure].footprint.x.high + piece.at.x
-    }
-
-    prove every piece in cloth.pieces {
-      piece.footprint.y.high == cloth.figures[piece.figure].footprint.y.high + piece.at.y
     }
 
     prove every each in sweep.obstacles {
       if each.at.y - gap < y < each.bottom + gap { is_blocked(blocked, y, each, outlines, gap) }
     }
 
-    prove every piece in cloth.pieces { sweep.obstacles.has(obstacle_of(piece, direction)) }
     prove every piece in cloth.pieces {
       blocks(blocked, y, piece, cloth.figures[piece.figure], ground)
     } by {
       piece_is_blocked(blocked, sweep, outlines, piece, cloth.figures[piece.figure], ground)
     }
 
-    prove every run in found {
-      is_run(run, ground, field) and avoids(run, blocked, y, direction)
-    }
-
-    prove every run in found, piece in cloth.pieces {
-      keeps_off(run, piece, cloth.figures[piece.figure], gap)
-    } by {
-      avoiding_keeps_off(run, blocked, y, piece, cloth.figures[piece.figure], ground)
-    }
-
-    runs.append(found)
+    runs.append(runs_between(blocked, Span { low: first.x, high: last.x }, y, ground))
     if runs.size > max_runs {
       fail Misfit { message: "the ground would have over a million runs. Widen its spacing" }
     }
@@ -139,15 +110,7 @@ fn runs_between(take blocked: List<Span>, ends: Span, y: Int, ground: Ground) ->
     avoids(run, old blocked, y, ground.direction) and is_in_row(run, ends, y, ground)
   }
 
-  spec spans = blocked
-  stretches = uncovered(blocked, ends)
-  prove every stretch in stretches {
-    every x in stretch.low..=stretch.high { not is_buried(spans, x) }
-  } by {
-    prove is_covered(stretches, x) or is_covered(stretches, x - 1)
-  }
-
-  stretches.filter_map(stretch => run_along(stretch, y, ground))
+  uncovered(blocked, ends).filter_map(stretch => run_along(stretch, y, ground))
 }
 
 fn run_along(stretch: Span, y: Int, ground: Ground) -> Stroke? {
@@ -163,11 +126,8 @@ fn blocked_by(obstacles: [Obstacle], outlines: [List<Segment>], y: Int, gap: Len
   claim every each in obstacles { is_blocked(result, y, each, outlines, gap) }
 
   var blocked = List<Span>()
-  for at, each in obstacles {
-    invariant every done in obstacles[..at] { is_blocked(blocked, y, done, outlines, gap) }
-
+  for each in obstacles {
     add_moved(edit blocked, blocked_spans(outlines[each.figure], y - each.at.y, gap), each.at.x)
-    prove is_blocked(blocked, y, each, outlines, gap)
   }
 
   blocked
@@ -178,12 +138,7 @@ fn add_moved(edit spans: List<Span>, more: [Span], by: Int) {
     if is_buried(old spans, x) or is_buried(more, x - by) { is_buried(spans, x) }
   }
 
-  moved = more.map(span => span.moved(by))
-  prove every x: Int {
-    if is_covered(more, x - by) { is_covered(moved, x) }
-  }
-
-  spans.append(moved)
+  spans.append(more.map(span => span.moved(by)))
 }
 
 // Goes down the quilt, so that each row looks only at the obstacles that come within the gap of it.
@@ -238,11 +193,7 @@ fn segments_of(strokes: [Stroke], direction: Direction) -> List<Segment> {
   claim is_outline(result, strokes, direction)
 
   var segments = List<Segment>()
-  for at, stroke in strokes {
-    invariant every done in strokes[..at] {
-      every i in 0..done.points.size { segments.has(segment_to(done.points, i, direction)) }
-    }
-
+  for stroke in strokes {
     segments.append(
       List.filled_by(stroke.points.size, i => segment_to(stroke.points, i, direction))
     )

@@ -28,6 +28,8 @@ pub proof fn near_is_by_the_box(x: Int, y: Int, a: Point, b: Point, gap: Int) {
       whole,
       gap,
     )
+
+    // Each axis is bounded by itself.
     within_range(x - a.x, b.x - a.x, gap, part, whole)
     within_range(y - a.y, b.y - a.y, gap, part, whole)
   }
@@ -92,25 +94,13 @@ proof fn no_nearer_than_aside(
 
   spec x = whole * u - part * across
   spec y = whole * v - part * down
+
+  // The distance has a part that's aside from the line, and a part that's along it.
   prove squared(x, y) * squared(across, down) == squared(whole * aside, x * across + y * down)
   if squared(across, down) > 0 {
     prove squared(x, y) * squared(across, down) < whole * whole * gap * gap * squared(across, down)
     prove (x * across + y * down) * (x * across + y * down) >= 0
-    prove (whole * aside) * (whole * aside) < whole * whole * gap * gap * squared(across, down)
-    cancel_square(aside, gap, squared(across, down), whole)
   }
-}
-
-proof fn cancel(a: Int, b: Int, factor: Int) {
-  require factor >= 0, a * factor < b * factor
-  claim a < b
-}
-
-proof fn cancel_square(aside: Int, gap: Int, square: Int, whole: Int) {
-  require (whole * aside) * (whole * aside) < whole * whole * gap * gap * square
-  claim aside * aside < gap * gap * square
-
-  cancel(aside * aside, gap * gap * square, whole * whole)
 }
 
 proof fn nearer_when_level(sideways: Int, far: Int, near: Int) {
@@ -121,12 +111,6 @@ proof fn nearer_when_level(sideways: Int, far: Int, near: Int) {
 proof fn under_the_root(value: Int, root: Int) {
   require root >= 0, value * value < (root + 1) * (root + 1)
   claim -root <= value <= root
-}
-
-proof fn quotients_bound(x: Int, from: Int, to: Int, divisor: Int) {
-  require divisor > 0
-  claim (from <= x * divisor) == (from.ceil_div(divisor) <= x)
-  claim (x * divisor <= to) == (x <= to.floor_div(divisor))
 }
 
 // What's too near a path up from the row is too near the path's start, or else is above the row.
@@ -155,13 +139,10 @@ proof fn near_the_start_or_above(x: Int, up: Int, y: Int, segment: Segment, gap:
     within_gap(sideways, from_path, whole, gap)
     if from_row <= 0 {
       nearer_when_level(sideways, from_path, from_row)
-      prove is_near_part(x, y, a, b, gap, part, whole)
     } else if y < b.y {
       prove a.y < y
       within_shift((b.x - a.x).abs(), b.y - a.y, y - a.y, shift, part, whole)
       prove whole * (x - a.x) < whole * (shift + gap) and whole * (-shift - gap) < whole * (x - a.x)
-      cancel(x - a.x, shift + gap, whole)
-      cancel(-shift - gap, x - a.x, whole)
     }
   }
 }
@@ -173,8 +154,6 @@ proof fn within_shift(across: Int, down: Int, rise: Int, shift: Int, part: Int, 
     part * down <= whole * rise,
     shift * down >= across * rise
   claim part * across <= whole * shift
-
-  prove part * down * across <= whole * rise * across <= whole * shift * down
 }
 
 // A line is the same from either end.

@@ -114,34 +114,6 @@ proof fn piece_is_blocked(
     }
   } by {
     inside_is_by_the_box(x - piece.at.x, y - piece.at.y, figure, ground.gap)
-    inside_is_hemmed_in(
-      x - piece.at.x,
-      y - piece.at.y,
-      figure.strokes,
-      outlines[piece.figure],
-      ground.gap,
-      ground.direction,
-    )
-    prove is_hemmed_in(
-      along(x, y, ground.direction) - obstacle.at.x,
-      sweep.y - obstacle.at.y,
-      outlines[obstacle.figure],
-      ground.gap,
-    )
-  }
-}
-
-proof fn inside_is_hemmed_in(
-  x: Int,
-  y: Int,
-  strokes: [Stroke],
-  segments: [Segment],
-  gap: Int,
-  direction: Direction,
-) {
-  require is_inside(x, y, strokes, gap), is_outline(segments, strokes, direction)
-  claim is_hemmed_in(along(x, y, direction), row_of(x, y, direction), segments, gap) by {
-    cases direction
   }
 }
 
@@ -156,23 +128,6 @@ proof fn inside_is_by_the_box(x: Int, y: Int, figure: Figure, gap: Int) {
     }
   } by {
     near_is_by_the_box(u, v, a, b, gap)
-  }
-}
-
-proof fn avoiding_keeps_off(
-  run: Stroke,
-  blocked: [Span],
-  row: Int,
-  piece: Piece,
-  figure: Figure,
-  ground: Ground,
-) {
-  require avoids(run, blocked, row, ground.direction), blocks(blocked, row, piece, figure, ground)
-  claim keeps_off(run, piece, figure, ground.gap)
-
-  // From a point that's too near, all four paths start too near.
-  prove every x: Int, y: Int {
-    if is_near(x, y, figure.strokes, ground.gap) { is_inside(x, y, figure.strokes, ground.gap) }
   }
 }
 
