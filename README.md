@@ -132,13 +132,17 @@ Proved:
   mirrored, and an upright one isn't turned.
 - **Overlap.** Any two motifs are on opposite sides of a straight line, which both may touch, and no
   motif leaves the quilt. Scattered motifs keep their spacing from every other.
+- **The ground.** Each run is straight, in the ground's thread and direction, and at least a stitch
+  long. It's at least the gap inside the last border or the margin. At no micrometer along it is it
+  inside a motif, or nearer than the gap to any part of a motif or a rail. There are at most a million
+  runs, and a design with no ground has none. That the rest of the ground is quilted is only tested.
 - **Pages.** The rows and the columns each cover the whole quilt, and neighbors share exactly the
   overlap. The list of motifs for a page leaves out none that it shows, even if that's only the edge
-  of a dot's spot.
-- **The estimate.** Each rail and each line of each placed motif counts exactly once, in its own
-  thread, for the nearest whole number of stitches and at least one. A dot has no length, and takes
-  one stitch. Given those totals and a thread's strands, the meters to buy are the formula above,
-  rounded up.
+  of a dot's spot. Nor does its list of runs.
+- **The estimate.** Each rail, each run and each line of each placed motif counts exactly once, in
+  its own thread, for the nearest whole number of stitches and at least one. A run has the ground's
+  stitch. A dot has no length, and takes one stitch. Given those totals and a thread's strands, the
+  meters to buy are the formula above, rounded up.
 - **The design file.** No output is saved until it has been checked not to be the design.
 
 Checked when the program is built: the sines and cosines that turn a motif change no length.
@@ -154,6 +158,9 @@ Only tested:
   and the labels. It uses a reader of our own, and not a real viewer or printer.
 - **The spots.** test/dots.py finds each dot whole on the pages and in the preview, even on the
   quilt's edge or where sheets join.
+- **The rest of the ground.** src/quilting.tests compares it with a slow model on made-up quilts: the
+  rows are in their places, no run is missing, short or repeated, and no motif or rail has moved.
+  test/ground.py finds each run on the pages, and sees that nothing else on them has changed.
 - **The pattern code.** test/codes.py reads it from every sheet, after each of many small changes.
 - **The key.** test/key.py makes up designs, and reads each line's thread from their keys.
 - **The preview,** which src/preview.tests reads back and compares with the layout.
@@ -166,3 +173,5 @@ Only tested:
 
 With the example design, a bed quilt takes under 0.1 s, and one of 50 m a side takes about a minute.
 The finest scatter of single dots takes a little over a minute on a double bed's.
+A ground of rows 5 mm apart brings the example to about 0.2 s on that quilt, with both files. A wide
+gap is slower, since each motif then reaches more rows.
