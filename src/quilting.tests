@@ -77,7 +77,7 @@ fn Quilt.size(self) -> Extent { Extent { width: @width, height: @height } }
 test "adding a ground moves no motif or rail" (quilt: Quilt) {
   with_ground = lay_out(quilt.design(), quilt.size())
   without = lay_out(Design { ..quilt.design(), ground: none }, quilt.size())
-  expect not with_ground.runs.is_empty()
+  expect with_ground.rows is not none
   expect without == Layout { ..with_ground, rows: none, runs: [] }
 }
 
@@ -126,7 +126,7 @@ fn Quilt.point(self, along: Int, row: Int) -> Point {
   if @is_down { Point { x: row, y: along } } else { Point { x: along, y: row } }
 }
 
-test "the runs are just the stretches that the ticket describes" (quilt: Quilt) {
+fn expect_runs_as_described(quilt: Quilt) {
   layout = lay_out(quilt.design(), quilt.size())
   (cloth, gap, low) = (layout.cloth, quilt.gap, 40 * mm + quilt.gap)
   motifs = cloth.pieces.map(piece => lines_of(cloth.figures[piece.figure].strokes, piece.at))
@@ -168,4 +168,22 @@ test "the runs are just the stretches that the ticket describes" (quilt: Quilt) 
 
   expect found == layout.runs.size and layout.rows?.count == steps + 1
   expect layout.runs.all(run => run.thread == 1 and run.points.size == 2)
+}
+
+test "the runs are just the stretches that the ticket describes" (quilt: Quilt) {
+  expect_runs_as_described(quilt)
+}
+
+test "a wide gap among close motifs may leave no run" {
+  quilt = Quilt {
+    width: 255_751,
+    height: 200_501,
+    spacing: 9000,
+    gap: 11_503,
+    is_down: false,
+    tile: [(0, 0)],
+  }
+
+  expect lay_out(quilt.design(), quilt.size()).runs.is_empty()
+  expect_runs_as_described(quilt)
 }
