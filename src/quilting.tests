@@ -160,8 +160,10 @@ fn expect_runs_as_described(quilt: Quilt) {
       expect is_open or not is_stitched
       bare = if is_open and not is_stitched { bare + 1 } else { 0 }
       if bare >= 7 {
-        (a, b) = (spot(quilt.point(along - 6 * mm, row)), spot(quilt.point(along, row)))
-        expect comes_near(Line { a, b }, all_lines, gap)
+        // Something has to break it between the points that were tried.
+        spots = List.filled_by(6 * mm + 1, back => spot(quilt.point(along - back, row)))
+        expect comes_near(Line { a: spots[0], b: spots[6 * mm] }, all_lines, gap)
+          or spots.any(p => is_skipped(p, motifs, gap))
       }
     }
   }
@@ -186,4 +188,16 @@ test "a wide gap among close motifs may leave no run" {
 
   expect lay_out(quilt.design(), quilt.size()).runs.is_empty()
   expect_runs_as_described(quilt)
+}
+
+test "a sliver that's inside a motif breaks a run" {
+  // One tile is turned into a V with its dot just over the point, which hems in 2 micrometers.
+  expect_runs_as_described(Quilt {
+    width: 213_751,
+    height: 244_155,
+    spacing: 9000,
+    gap: 1,
+    is_down: false,
+    tile: [(0, 19_345), (0, 0), (24_997, 0)],
+  })
 }
