@@ -1,25 +1,31 @@
 # Notes
 
 ## Open questions about the spec
-None.
+- **What should `mirror` do with an `upright` corner motif?** The ticket flips the bottom two corners
+  top to bottom. That would stand an upright motif on its head, and the bottom right one would be
+  turned half around, which rule 4 forbids. So for now it's only flipped left to right: both pairs
+  face each other, and all four stand upright. Should such a design be refused instead?
 
 ## Rules that must always hold
 1. Every border holds a whole number of motifs, and its opposite sides match.
 2. No motif overlaps another, or leaves the quilt.
 3. No motif is resized or stretched beyond the designer's limits.
-4. A motif that's marked upright is never turned.
+4. A motif that's marked upright is never turned, or flipped top to bottom.
 5. Every line and dot is on the tracing pages at full size, and neighboring pages overlap.
 6. A line or a dot that's repeated on overlapping pages counts only once in the estimates.
 7. No run of the ground is inside a motif, or nearer than the gap to any motif or rail.
 8. Every run is on the tracing pages, and counts just once, however many pages show it.
 9. Adding a ground moves no motif or rail, and nothing of the ground shows in a design without one.
+10. A mirrored corner has every line and dot of the top left one, at the same size, and takes the same
+    thread and stitches.
+11. Nothing is mirrored but the field's corners, and those only if `mirror` is true.
 
 ## Other rules
 - A size that a design can't fit is refused, with the reason. No border or motif is dropped.
 - Motifs may touch where a border's gap may be 0, and a line that they share counts twice.
 - A vine needn't join around a corner. A corner motif has its own scale, and keeps the clearance.
 - Opposite sides match in count, size and position. One is the other turned half around, not its
-  mirror image, and corner motifs are turned too. Nothing is ever mirrored.
+  mirror image, and corner motifs are turned too, whatever `mirror` is.
 - A border's motif takes the largest whole percentage that fits the band and all four sides. The gaps
   then take up the slack, starting from the middle of their range, before the motif is stretched.
 - A motif is measured by the box around its lines, to a micrometer, and gaps are measured from that
@@ -32,6 +38,8 @@ None.
 - Each end of a side has half a gap. A border with no `corner` has plain corner squares.
 - Where two railed borders meet, there's one line, in the outer border's thread.
 - If the center and corners would crowd each other, they shrink together, each to its own limit.
+  Mirrored corners are judged as they lie once they're mirrored.
+- `mirror` may be left out, but can't be `null`. In `center` it's a mistake even if it's false.
 - A motif takes up the smallest octagon around it, so nothing is scattered in its hollows.
 - Scattered motifs are as near their drawn size as their limits allow, and turn in steps of 15
   degrees. They're placed in equal numbers at first, and then whichever fits fills the gaps.
