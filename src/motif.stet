@@ -1,4 +1,4 @@
-// A designer's motif, and the figures that are made from it by resizing and turning it.
+// A designer's motif, and the figures that are made from it by resizing, mirroring and turning it.
 part proofs/motif
 
 import ./footprint { Footprint, covers }
@@ -104,15 +104,16 @@ pub fn Motif.scale_to_fit(self, room: Extent) -> Int {
 // put on the quilt.
 pub type Figure {
   pub readonly motif: Motif,
-  pub readonly size: Extent,   // before it's turned
+  pub readonly size: Extent,  // before it's turned
+  pub readonly is_mirrored: Bool,  // left to right, before it's turned
   pub readonly turn: Degrees,  // clockwise
-  pub readonly shift: Point,   // what's taken off each turned point, to bring the box to the origin
+  pub readonly shift: Point,  // what's taken off each turned point, to bring the box to the origin
   pub readonly strokes: Strokes,
   pub readonly footprint: Footprint,
 }
   claim allows(@motif, @size)
   claim if @motif.is_upright { @turn == 0 }
-  claim is_drawn(@motif, @size, @turn, @shift, @strokes)
+  claim is_drawn(@motif, @size, @is_mirrored, @turn, @shift, @strokes)
   claim every stroke in @strokes {
     every point in stroke.points { covers(@footprint, point) }
   }
@@ -139,18 +140,21 @@ pub spec fn is_box_of(box: Rect, strokes: [Stroke]) -> Bool {
     }
 }
 
-// These are the motif's lines, point for point, resized to this size and then turned.
+// These are the motif's lines, point for point, resized to this size, perhaps mirrored, and then
+// turned.
 pub spec fn is_drawn(
   motif: Motif,
   size: Extent,
+  is_mirrored: Bool,
   turn: Degrees,
   shift: Point,
   strokes: [Stroke],
 ) -> Bool {
   have_same_outline(motif.strokes, strokes) and every i in 0..strokes.size {
     every j in 0..strokes[i].points.size {
+      x = resized(motif.strokes[i].points[j].x, size.width, motif.width)
       turns_to(
-        resized(motif.strokes[i].points[j].x, size.width, motif.width),
+        if is_mirrored { -x } else { x },
         resized(motif.strokes[i].points[j].y, size.height, motif.height),
         turn,
         strokes[i].points[j].x + shift.x,
@@ -180,10 +184,16 @@ spec fn is_moved(from: [Stroke], to: [Stroke], shift: Point) -> Bool {
   }
 }
 
-// An upright motif ignores `wanted_turn`.
-pub fn Figure.new(motif: Motif, size: Extent, wanted_turn: Degrees) -> Figure {
+// An upright motif ignores `wanted_turn`. Mirroring comes after resizing, so that a figure and its
+// mirror image are rounded alike.
+pub fn Figure.new(
+  motif: Motif,
+  size: Extent,
+  wanted_turn: Degrees,
+  is_mirrored: Bool = false,
+) -> Figure {
   proved require allows(motif, size)
-  claim result.motif == motif and result.size == size
+  claim result.motif == motif and result.size == size and result.is_mirrored == is_mirrored
   claim result.turn == if motif.is_upright { 0 } else { wanted_turn }
 
   turn = if motif.is_upright { 0 } else { wanted_turn }
@@ -191,14 +201,14 @@ pub fn Figure.new(motif: Motif, size: Extent, wanted_turn: Degrees) -> Figure {
   change_points(edit strokes, point => {
     x = point.x * size.width / max(1, motif.width)
     y = point.y * size.height / max(1, motif.height)
-    turned(Point { x, y }, turn)
+    turned(Point { x: if is_mirrored { -x } else { x }, y }, turn)
   })
 
-  prove is_drawn(motif, size, turn, Point { x: 0, y: 0 }, strokes)
+  prove is_drawn(motif, size, is_mirrored, turn, Point { x: 0, y: 0 }, strokes)
   shift = move_to_origin(edit strokes).top_left()
   footprint = Footprint.around(all_points(strokes))
   prove is_box_of(footprint.box(), strokes)
-  Figure { motif, size, turn, shift, strokes, footprint }
+  Figure { motif, size, is_mirrored, turn, shift, strokes, footprint }
 }
 
 pub fn Figure.extent(self) -> Extent { @footprint.box().extent() }

@@ -22,6 +22,13 @@ test "an upright motif's lines are the same whatever turn is asked for" (turn: D
   expect shape(Figure(motif, motif.size_at(200), turn)) == "0,0 0,20 40,20"
 }
 
+test "a figure is mirrored left to right before it's turned, even if it's upright" {
+  size = ell(false).size_at(100)
+  expect shape(Figure(ell(false), size, 0, is_mirrored: true)) == "20,0 20,10 0,10"
+  expect shape(Figure(ell(false), size, 180, is_mirrored: true)) == "0,10 0,0 20,0"
+  expect shape(Figure(ell(true), size, 180, is_mirrored: true)) == "20,0 20,10 0,10"
+}
+
 test "turning doesn't change a line's length" (turn: Degrees) {
   motif = ell(false)
   length = geometry.line_length(Figure(motif, motif.size_at(100), turn).strokes[0].points)
