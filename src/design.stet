@@ -13,7 +13,7 @@ pub data Design {
   clearance: Length,      // the least room between a motif and the edges of its band or field
   borders: List<Border>,  // from the outside in
   center: Feature?,
-  corners: Feature?,
+  corners: Corners?,
   scatter: Scatter?,
   ground: Ground?,
   stitching: Stitching,
@@ -25,6 +25,9 @@ pub data Border { width: Length, motif: Motif, gap: Leeway, corner: Motif?, rail
 
 // `share` is the size that's wanted, as a percentage of the field's shorter side.
 pub data Feature { motif: Motif, share: Share }
+
+// Mirrored corners face each other in pairs, and others are each turned a quarter from the last.
+pub data Corners { feature: Feature, is_mirrored: Bool }
 
 type Share = Int where 1 <= it <= 100
 
@@ -74,8 +77,8 @@ data DesignFile is Json {
   margin: Distance = 15,
   clearance: PositiveDistance = 4,
   borders: List<BorderEntry> = [],
-  center: FeatureEntry?,
-  corners: FeatureEntry?,
+  center: CenterEntry?,
+  corners: CornersEntry?,
   scatter: ScatterEntry?,
   ground: GroundEntry?,
   stitching: Stitching = Stitching {},
@@ -92,7 +95,9 @@ data MotifEntry {
 
 data BorderEntry { width: PositiveDistance, motif: Text, gap: GapEntry, corner: Text?, rail: Text? }
 
-data FeatureEntry { motif: Text, share: Share }
+data CenterEntry { motif: Text, share: Share }
+
+data CornersEntry { motif: Text, share: Share, mirror: Bool = false }
 
 data ScatterEntry { motifs: Names, spacing: PositiveDistance, seed: Int = 1 }
 
@@ -134,8 +139,8 @@ pub fn parse(source: [u8]) -> Design fails Mistake {
     margin: file.margin.units,
     clearance: file.clearance.units,
     borders,
-    center: read_feature("center", file.center, motifs),
-    corners: read_feature("corners", file.corners, motifs),
+    center: read_center(file.center, motifs),
+    corners: read_corners(file.corners, motifs),
     scatter: read_scatter(file.scatter, motifs),
     ground: read_ground(file, threads),
     stitching: file.stitching,
@@ -174,9 +179,15 @@ fn read_border(
   }
 }
 
-fn read_feature(place: Str, entry: FeatureEntry?, motifs: Map<Text, Motif>) -> Feature? {
+fn read_center(entry: CenterEntry?, motifs: Map<Text, Motif>) -> Feature? {
   given = try entry
-  Feature { motif: find_motif(place, given.motif, motifs), share: given.share }
+  Feature { motif: find_motif("center", given.motif, motifs), share: given.share }
+}
+
+fn read_corners(entry: CornersEntry?, motifs: Map<Text, Motif>) -> Corners? {
+  given = try entry
+  feature = Feature { motif: find_motif("corners", given.motif, motifs), share: given.share }
+  Corners { feature, is_mirrored: given.mirror }
 }
 
 fn read_scatter(entry: ScatterEntry?, motifs: Map<Text, Motif>) -> Scatter? {

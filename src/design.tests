@@ -118,3 +118,30 @@ test "a ground's bad value is a mistake that names it" {
 
   panic("it's refused")
 }
+
+fn with_mirror(place: Str, value: Str) -> Text {
+  design_file("\"{place}\": \{\"motif\": \"flag\", \"share\": 20, \"mirror\": {value}}")
+}
+
+test "the corners are mirrored only if the design says so" {
+  unsaid = parse(design_file(`"corners": {"motif": "flag", "share": 20}`))
+  expect unsaid.corners?.is_mirrored == false and unsaid == parse(with_mirror("corners", "false"))
+  expect parse(with_mirror("corners", "true")).corners?.is_mirrored == true
+}
+
+test "any other mirror is a mistake that names it, and so is one in the center" {
+  (source, named) = each(
+    (
+      with_mirror("corners", each(`"yes"`, `"true"`, "1", "0", "null", "[]", "\{}")),
+      "corners.mirror",
+    ),
+    (with_mirror("center", each("true", "false")), "center"),
+  )
+
+  _ = parse(source) catch e {
+    expect e.message.contains(named)
+    return
+  }
+
+  panic("it's refused")
+}

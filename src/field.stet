@@ -1,11 +1,10 @@
 // Places the center motif and the four corner motifs in the field that the borders enclose.
 import ./borders { Corner, Misfit }
 import ./cloth { Cloth, are_within, keeps, motif_at }
-import ./design { Design, Feature }
+import ./design { Corners, Design, Feature }
 import ./footprint { Footprint }
 import ./geometry { Extent, Rect }
-import ./motif { Figure, Percent }
-import ./rotation { Degrees }
+import ./motif { Figure, Percent, allows }
 
 // The scales that were chosen.
 pub data FieldFit { center: Percent?, corners: Percent? }
@@ -22,7 +21,7 @@ pub spec fn holds_features(cloth: Cloth, design: Design, first: Size) -> Bool {
   end <= cloth.pieces.size
     and (if design.center is some(center) { motif_at(cloth, first) == center.motif })
     and if design.corners is some(corners) {
-      every i in end - 4..end { motif_at(cloth, i) == corners.motif }
+      every i in end - 4..end { motif_at(cloth, i) == corners.feature.motif }
     }
 }
 
@@ -38,13 +37,14 @@ pub fn place_features(edit cloth: Cloth, design: Design, field: Rect) -> FieldFi
   for percent in reverse 0..=100 {
     var proposals = List<Proposal>()
     if design.center is some(center) {
-      figure = shrunk_figure(center, field, percent, 0)
+      figure = Figure(center.motif, shrunk_size(center, field, percent), 0)
       proposals.push(Proposal { box: field.centered(figure.extent()), figure })
     }
 
     if design.corners is some(corners) {
+      size = shrunk_size(corners.feature, field, percent)
       for corner in Corner.all {
-        figure = shrunk_figure(corners, field, percent, corner.turn)
+        figure = corner_figure(corners, size, corner)
         proposals.push(Proposal { box: corner.of(field, figure.extent()), figure })
       }
     }
@@ -60,7 +60,7 @@ pub fn place_features(edit cloth: Cloth, design: Design, field: Rect) -> FieldFi
 
     return FieldFit {
       center: design.center.map(center => shrunk_scale(center, field, percent)),
-      corners: design.corners.map(corners => shrunk_scale(corners, field, percent)),
+      corners: design.corners.map(corners => shrunk_scale(corners.feature, field, percent)),
     }
   }
 
@@ -74,10 +74,26 @@ fn shrunk_scale(feature: Feature, field: Rect, percent: Int) -> Percent {
   motif.nearest_scale(wanted * percent / 100)
 }
 
-fn shrunk_figure(feature: Feature, field: Rect, percent: Int, turn: Degrees) -> Figure {
-  claim result.motif == feature.motif
+fn shrunk_size(feature: Feature, field: Rect, percent: Int) -> Extent {
+  claim allows(feature.motif, result)
 
-  Figure(feature.motif, feature.motif.size_at(shrunk_scale(feature, field, percent)), turn)
+  feature.motif.size_at(shrunk_scale(feature, field, percent))
+}
+
+fn corner_figure(corners: Corners, size: Extent, corner: Corner) -> Figure {
+  proved require allows(corners.feature.motif, size)
+  claim result.motif == corners.feature.motif
+
+  motif = corners.feature.motif
+  if not corners.is_mirrored { return Figure(motif, size, corner.turn) }
+
+  // An upright motif is only flipped left to right, so that it never stands on its head.
+  if corner.is_top or motif.is_upright {
+    Figure(motif, size, 0, is_mirrored: not corner.is_left)
+  } else {
+    // To mirror a motif and turn it half around is to flip it top to bottom.
+    Figure(motif, size, 180, is_mirrored: corner.is_left)
+  }
 }
 
 fn have_room(proposals: [Proposal], field: Rect, clearance: Size) -> Bool {

@@ -122,6 +122,48 @@ test "a center and corners that would collide shrink together" {
     == "the field is too small for the center and corners at their least scale"
 }
 
+// Gives each piece's points on the quilt, in millimeters.
+fn traced(layout: Layout) -> List<Text> {
+  layout.cloth.pieces.map(piece => {
+    layout.cloth.figures[piece.figure].strokes
+      .flat_map(stroke => stroke.points)
+      .map(point => point.plus(piece.at))
+      .map(point => "{geometry.in_mm(point.x)},{geometry.in_mm(point.y)}")
+      .join(" ")
+  })
+}
+
+fn mirrored(motif: Str, share: Int) -> Text {
+  "\"corners\": \{\"motif\": \"{motif}\", \"share\": {share}, \"mirror\": true}"
+}
+
+test "mirrored corners are flipped left to right, and then top to bottom" {
+  expect traced(laid_out(mirrored("flag", 15), 430, 630)) == [
+    "15,55 15,15 15,15 75,15 75,35",
+    "415,55 415,15 415,15 355,15 355,35",
+    "415,575 415,615 415,615 355,615 355,595",
+    "15,575 15,615 15,615 75,615 75,595",
+  ]
+}
+
+test "upright corners face each other too, but none stands on its head" {
+  expect traced(laid_out(mirrored("tree", 10), 430, 630)) == [
+    "25,55 25,15 35,25 15,25",
+    "405,55 405,15 395,25 415,25",
+    "405,615 405,575 395,585 415,585",
+    "25,615 25,575 35,585 15,585",
+  ]
+}
+
+test "mirrored corners that would crowd each other shrink, and the center with them" {
+  members = `"center": {"motif": "gem", "share": 20}, ` + mirrored("flag", 50)
+  expect laid_out(members.replace("true", "false"), 230, 630).field
+    == FieldFit { center: 100, corners: 333 }
+
+  // Side by side, two flags and the clearance have to fit in 200 mm.
+  expect laid_out(members, 230, 630).field == FieldFit { center: 97, corners: 323 }
+}
+
 fn scatter(motifs: Str, seed: Int) -> Text {
   "\"scatter\": \{\"motifs\": {motifs}, \"spacing\": 10, \"seed\": {seed}}"
 }

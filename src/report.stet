@@ -40,7 +40,7 @@ fn field_table(design: Design, layout: Layout) -> Text {
   }
 
   if design.corners is some(corners) and layout.field.corners is some(scale) {
-    rows.push(["corners", corners.motif.name, "{scale}%", "4"])
+    rows.push(["corners", corners.feature.motif.name, "{scale}%", "4"])
   }
 
   for kind in layout.scattered {
