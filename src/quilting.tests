@@ -62,13 +62,22 @@ type Gap = Int where 1 <= it <= 12_000
 type Place = Int where 0 <= it <= 25_000
 type Scribble = List<(Place, Place)> where 1 <= it.size <= 7
 
-data Quilt { width: Side, height: Side, spacing: Spacing, gap: Gap, is_down: Bool, tile: Scribble }
+data Quilt {
+  width: Side,
+  height: Side,
+  spacing: Spacing,
+  gap: Gap,
+  is_down: Bool,
+  tile: Scribble,
+  mirror: Bool = false,
+}
 
 // The tile is the scribble and a dot.
 fn Quilt.design(self) -> Design {
   more = ", \"gap\": {in_mm(@gap)}, \"direction\": \"{if @is_down { "down" } else { "across" }}\""
   path = "M" + @tile.map(((x, y)) => "{in_mm(x)} {in_mm(y)}").join(" ") + " h0 M9 9 z"
-  source = design_file("{everything}, {ground_json(@spacing, more)}")
+  members = everything.replace(`"share": 15`, "\"share\": 15, \"mirror\": {@mirror}")
+  source = design_file("{members}, {ground_json(@spacing, more)}")
   design.parse(source.replace("M0 0 h20 v20 h-20 z", path))
 }
 

@@ -1,7 +1,8 @@
 // Checks the rules in NOTES.md on generated designs and sizes. It measures the lines that would be
 // traced, and doesn't rely on the footprints, sizes or turns that the layout records.
 import ./borders { Misfit }
-import ./design
+import ./design { Design }
+import ./estimate { Tally, tally_threads }
 import ./geometry { Extent, Point, Rect, in_mm, mm }
 import ./layout { Layout, lay_out }
 import ./samples { sample }
@@ -56,8 +57,19 @@ fn keeps_limits(motif: Drawn) -> Bool {
   })
 }
 
-// The tree's first line is its trunk, which is drawn straight up, and its crown is level.
-fn stands_upright(p: [Point]) -> Bool { p[0].x == p[1].x and p[0].y > p[1].y and p[2].x > p[3].x }
+// The tree's first line is its trunk, which is drawn straight up. Its crown's last line goes left,
+// or right if it's mirrored.
+fn stands_upright(p: [Point], is_mirrored: Bool) -> Bool {
+  p[0].x == p[1].x
+    and p[0].y > p[1].y
+    and if is_mirrored { p[2].x < p[3].x } else { p[2].x > p[3].x }
+}
+
+// As they're drawn, all of the shapes bend clockwise at their second point.
+fn is_mirror_image(motif: Drawn) -> Bool {
+  (p, next) = (motif.points, motif.points[if motif.shape is :flag { 3 } else { 2 }])
+  (p[1].x - p[0].x) * (next.y - p[1].y) < (p[1].y - p[0].y) * (next.x - p[1].x)
+}
 
 // Looks for a direction in which all of one motif comes before all of the other.
 fn are_separated(a: [Point], b: [Point]) -> Bool {
@@ -87,11 +99,11 @@ fn expect_whole_and_matching(
   for i in 1..one.size { expect least <= one[i].0 - one[i - 1].1 <= most }
 }
 
-fn check(bands: [Band], center: Shape, corners: Shape, size: Extent) -> Bool {
+fn check(bands: [Band], center: Shape, corners: Shape, mirror: Bool, size: Extent) -> Bool {
   design = sample("""
     "borders": [{bands.map(band_json).join(", ")}],
     "center": \{"motif": "{center.name}", "share": 60},
-    "corners": \{"motif": "{corners.name}", "share": 25},
+    "corners": \{"motif": "{corners.name}", "share": 25, "mirror": {mirror}},
     "scatter": \{"motifs": ["tree", "flag", "tile"], "spacing": 8}
     """)
 
@@ -99,9 +111,20 @@ fn check(bands: [Band], center: Shape, corners: Shape, size: Extent) -> Bool {
   motifs = drawn(layout)
   boxes = motifs.map(motif => Rect.around(motif.points))
   var outer = Rect.at(Point { x: 0, y: 0 }, size).inset(10 * mm)
+
+  // The corners follow the borders and the center, clockwise from the top left. Two flips undo each
+  // other, and a tree is only flipped once.
+  top_left = 1 + layout.bands.sum(band => {
+    2 * (band.fit.horizontal.count + band.fit.vertical.count)
+      + if band.border.corner is none { 0 } else { 4 }
+  })
+
+  flipped = [top_left + 1, top_left + if corners is :tree { 2 } else { 3 }]
   for at, motif in motifs {
+    is_mirrored = mirror and flipped.has(at)
+    expect is_mirror_image(motif) == is_mirrored
     expect outer.encloses(boxes[at]) and keeps_limits(motif)
-    expect motif.shape != :tree or stands_upright(motif.points)
+    expect motif.shape != :tree or stands_upright(motif.points, is_mirrored)
     expect motifs[..at].all(other => are_separated(motif.points, other.points))
   }
 
@@ -133,18 +156,22 @@ test "whatever is laid out keeps the rules" (
   inner: Band?,
   center: Shape,
   corners: Shape,
+  mirror: Bool,
   width: Side,
   height: Side,
 ) {
   var bands: List<Band> = [outer]
   if inner is some(band) { bands.push(band) }
-  _ = check(bands, center, corners, Extent { width: 200 * mm + width, height: 200 * mm + height })
+  _ = check(bands, center, corners, mirror, Extent {
+    width: 200 * mm + width,
+    height: 200 * mm + height,
+  })
 }
 
 test "a design with some leeway fits every size, and keeps the rules" (width: Side, height: Side) {
   vine = Band { motif: :flag, corner: :gem, extra_width: 5, least_gap: 0, gap_range: 0 }
   grove = Band { motif: :tree, corner: :tree, extra_width: 10, least_gap: 4, gap_range: 8 }
-  expect check([vine, grove], :gem, :flag, Extent {
+  expect check([vine, grove], :gem, :flag, each(false, true), Extent {
     width: 300 * mm + width,
     height: 300 * mm + height,
   })
@@ -180,6 +207,7 @@ fn gap_json(scribble: Scribble, most: Int) -> Text {
 test "motifs of any shape get their spaces, with no room to spare" (
   repeat: Scribble,
   corner: Scribble,
+  mirror: Bool,
   width: Reach,
   height: Reach,
 ) {
@@ -193,7 +221,7 @@ test "motifs of any shape get their spaces, with no room to spare" (
         \{"width": 10, "motif": "corner", "gap": {gap_json(corner, 1)}, "corner": "repeat"}
       ],
       "center": \{"motif": "repeat", "share": 100},
-      "corners": \{"motif": "corner", "share": 100}
+      "corners": \{"motif": "corner", "share": 100, "mirror": {mirror}}
     }
     """)
 
@@ -201,6 +229,55 @@ test "motifs of any shape get their spaces, with no room to spare" (
   layout = lay_out(chosen, size)
   repeats = layout.bands.sum(band => band.fit.horizontal.count + band.fit.vertical.count)
   expect layout.cloth.pieces.size == 2 * repeats + 4 + 4 + 1 + 4
+}
+
+// The scale is odd, so that most points are rounded.
+fn scribbled_corners(corner: Scribble, member: Str) -> Design {
+  motif = scribble_json(corner).replace(`"min": 40, "max": 1000`, `"min": 137, "max": 137`)
+  design.parse("""
+    \{
+      "name": "Scribbles", "threads": \{"red": \{"color": "#b22222"}}, "motifs": \{"it": {motif}},
+      {member}
+    }
+    """)
+}
+
+fn points_by_piece(layout: Layout) -> List<List<Point>> {
+  layout.cloth.pieces.map(piece => {
+    strokes = layout.cloth.figures[piece.figure].strokes
+    strokes.flat_map(stroke => stroke.points).map(point => point.plus(piece.at))
+  })
+}
+
+test "a mirrored corner is the top left one to the micrometer, and costs the same" (
+  corner: Scribble,
+  width: Reach,
+  height: Reach,
+) {
+  size = Extent { width: 100 * mm + width, height: 100 * mm + height }
+  chasing = scribbled_corners(corner, `"corners": {"motif": "it", "share": 20}`)
+  facing = scribbled_corners(corner, `"corners": {"motif": "it", "share": 20, "mirror": true}`)
+  top_left = points_by_piece(lay_out(chasing, size))[0]
+  top_right = top_left.map(p => Point { ..p, x: size.width - p.x })
+  box = Rect.around(top_left)
+  below = [top_right, top_left].map(points => points.map(p => {
+    Point {
+      ..p,
+      y: if corner.is_upright {
+        p.y + size.height - box.top - box.bottom
+      } else {
+        size.height - p.y
+      },
+    }
+  }))
+
+  layout = lay_out(facing, size)
+  expect points_by_piece(layout) == [top_left, top_right, below[0], below[1]]
+
+  single = scribbled_corners(corner, `"center": {"motif": "it", "share": 20}`)
+  one = tally_threads(single, lay_out(single, size))[0]
+  expect tally_threads(facing, layout)
+    == [Tally { lines: 4 * one.lines, length: 4 * one.length, stitches: 4 * one.stitches }]
 }
 
 type Half = Int where 250 <= it <= 20_000
