@@ -1,0 +1,66 @@
+#!/usr/bin/env python3
+"""Works out by hand where mirrored corners belong, and looks for them in each of the outputs."""
+import dots
+from pages import DESIGN, GRAY, assemble, check_map, check_pattern, in_micrometers, read_preview, run, tracing_sheets
+
+RED, BLUE = (1, 0, 0), (0, 0, 1)
+SIZE = WIDTH, HEIGHT = (300, 400)
+OPTIONS = f"-s {WIDTH}x{HEIGHT}mm"
+INSET = 15 + 4  # the margin and the clearance
+
+# It's 80 by 44, counting the eye that is above its line.
+HOOK = {"red": "M0 44 V3 H80 L60 21", "blue": "M9 0 z"}
+LINE, EYE = [(0, 44), (0, 3), (80, 3), (60, 21)], (9, 0)
+
+
+def hooks(is_upright, **more):
+    return {
+        "name": "Hooks",
+        "threads": DESIGN["threads"],
+        "motifs": {"hook": {"lines": HOOK, "upright": is_upright}},
+        "corners": {"motif": "hook", "share": 30, **more},
+    }
+
+
+def in_each_corner(point, is_upright):
+    x, y = INSET + point[0], INSET + point[1]
+    below = HEIGHT - INSET - 44 + point[1] if is_upright else HEIGHT - y
+    return [(x, y), (WIDTH - x, y), (WIDTH - x, below), (x, below)]
+
+
+def key_of(printed):
+    [key] = [sheet for sheet in printed if sheet.labels[0].text == "Threads"]
+    return key.lines, key.spots
+
+
+def code_of(printed):
+    [code] = [label.text for label in printed[0].labels if label.text.startswith("Pattern ")]
+    return code
+
+
+def check(is_upright):
+    lines = [(RED, in_micrometers(line)) for line in zip(*(in_each_corner(point, is_upright) for point in LINE))]
+    eyes = sorted((BLUE, at) for at in in_micrometers(in_each_corner(EYE, is_upright)))
+    summary, printed = run(hooks(is_upright, mirror=True), OPTIONS)
+    assert read_preview("out.svg", has_dots=True) == lines
+    dots.check_preview(eyes)
+
+    lines.append((GRAY, in_micrometers([(0, 0), (WIDTH, 0), SIZE, (0, HEIGHT), (0, 0)])))
+    sheets = tracing_sheets(printed)
+    corners = assemble(sheets, 15)
+    assert check_pattern(sheets, corners, SIZE, lines) == set(lines)
+    assert sorted(eye for place in sheets for eye in dots.check_sheet(sheets[place], corners[place], eyes)) == eyes
+    check_map(printed[0], corners, SIZE, lines)
+    dots.check_map(printed[0], SIZE, eyes)
+
+    # The code changes, but the key and the summary don't.
+    plain_summary, plain = run(hooks(is_upright), OPTIONS)
+    assert code_of(printed) != code_of(plain)
+    assert key_of(printed) == key_of(plain) and summary == plain_summary
+    assert run(hooks(is_upright, mirror=False), OPTIONS) == (plain_summary, plain)
+    return code_of(plain)
+
+
+if __name__ == "__main__":
+    # Sheets that were printed before corners could be mirrored still join with new ones.
+    assert [check(is_upright) for is_upright in (False, True)] == ["Pattern 7U7EVHIR", "Pattern GHX6GLXX"]
