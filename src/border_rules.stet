@@ -133,7 +133,9 @@ pub spec fn holds_corner(cloth: Cloth, band: Band, corner: Int) -> Bool {
 }
 
 pub spec fn is_turned(figure: Figure, motif: Motif, turn: Int) -> Bool {
-  figure.motif == motif and figure.turn == if motif.is_upright { 0 } else { turn }
+  figure.motif == motif
+    and not figure.is_mirrored
+    and figure.turn == if motif.is_upright { 0 } else { turn }
 }
 
 // At least `spare` is left over, and is shared between the two ends but for an odd micrometer.

@@ -68,9 +68,11 @@ pub spec fn are_within(cloth: Cloth, first: Size, area: Rect) -> Bool {
   every i in first..cloth.pieces.size { area.encloses(cloth.pieces[i].footprint.box()) }
 }
 
-pub spec fn motif_at(cloth: Cloth, piece: Size) -> Motif {
-  cloth.figures[cloth.pieces[piece].figure].motif
+pub spec fn figure_at(cloth: Cloth, piece: Size) -> Figure {
+  cloth.figures[cloth.pieces[piece].figure]
 }
+
+pub spec fn motif_at(cloth: Cloth, piece: Size) -> Motif { figure_at(cloth, piece).motif }
 
 // Returns the number by which the figure can be placed.
 pub fn Cloth.add_figure(edit self, take figure: Figure) -> Size {

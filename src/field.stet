@@ -1,6 +1,6 @@
 // Places the center motif and the four corner motifs in the field that the borders enclose.
 import ./borders { Corner, Misfit }
-import ./cloth { Cloth, are_within, keeps, motif_at }
+import ./cloth { Cloth, are_within, figure_at, keeps, motif_at }
 import ./design { Corners, Design, Feature }
 import ./footprint { Footprint }
 import ./geometry { Extent, Rect }
@@ -15,13 +15,19 @@ pub spec fn feature_count(design: Design) -> Size {
   (if design.center is none { 0 } else { 1 }) + (if design.corners is none { 0 } else { 4 })
 }
 
-// The design's center comes at `first`, and then its four corners.
+// The design's center comes at `first`, and then its four corners. None is mirrored unless the
+// design says so.
 pub spec fn holds_features(cloth: Cloth, design: Design, first: Size) -> Bool {
   end = first + feature_count(design)
   end <= cloth.pieces.size
-    and (if design.center is some(center) { motif_at(cloth, first) == center.motif })
+    and (if design.center is some(center) {
+      motif_at(cloth, first) == center.motif and not figure_at(cloth, first).is_mirrored
+    })
     and if design.corners is some(corners) {
-      every i in end - 4..end { motif_at(cloth, i) == corners.feature.motif }
+      every i in end - 4..end {
+        motif_at(cloth, i) == corners.feature.motif
+          and (corners.is_mirrored or not figure_at(cloth, i).is_mirrored)
+      }
     }
 }
 
@@ -53,7 +59,7 @@ pub fn place_features(edit cloth: Cloth, design: Design, field: Rect) -> FieldFi
     prove every proposal in proposals { proposal.box.extent() == proposal.figure.extent() }
     for at, proposal in proposals {
       invariant cloth.pieces.size == first + at
-      invariant every i in 0..at { motif_at(cloth, first + i) == proposals[i].figure.motif }
+      invariant every i in 0..at { figure_at(cloth, first + i) == proposals[i].figure }
 
       cloth.place_centered(cloth.add_figure(proposal.figure), proposal.box)
     }
@@ -82,7 +88,7 @@ fn shrunk_size(feature: Feature, field: Rect, percent: Int) -> Extent {
 
 fn corner_figure(corners: Corners, size: Extent, corner: Corner) -> Figure {
   proved require allows(corners.feature.motif, size)
-  claim result.motif == corners.feature.motif
+  claim result.motif == corners.feature.motif and (corners.is_mirrored or not result.is_mirrored)
 
   motif = corners.feature.motif
   if not corners.is_mirrored { return Figure(motif, size, corner.turn) }

@@ -1,7 +1,7 @@
 // Scatters small motifs through the ground that the center and corners leave open.
 import random
 import ./borders { Misfit, too_fine }
-import ./cloth { Cloth, are_within, keeps, motif_at }
+import ./cloth { Cloth, are_within, figure_at, keeps, motif_at }
 import ./design { Scatter }
 import ./footprint { apart_by }
 import ./geometry { Extent, Rect, mm }
@@ -36,9 +36,11 @@ pub spec fn are_spaced(cloth: Cloth, first: Size, spacing: Int) -> Bool {
   }
 }
 
-// Each piece from `first` on is one of these motifs.
+// Each piece from `first` on is one of these motifs, and isn't mirrored.
 pub spec fn are_among(cloth: Cloth, first: Size, motifs: [Motif]) -> Bool {
-  every i in first..cloth.pieces.size { motifs.has(motif_at(cloth, i)) }
+  every i in first..cloth.pieces.size {
+    motifs.has(motif_at(cloth, i)) and not figure_at(cloth, i).is_mirrored
+  }
 }
 
 // The same seed always gives the same pattern, so that a lost page can be printed again.
@@ -128,7 +130,9 @@ spec fn are_kinds_of(kinds: [Kind], motifs: [Motif], figures: [Figure]) -> Bool 
 }
 
 spec fn are_figures_of(numbers: [Size], motif: Motif, figures: [Figure]) -> Bool {
-  every number in numbers { number < figures.size and figures[number].motif == motif }
+  every number in numbers {
+    number < figures.size and figures[number].motif == motif and not figures[number].is_mirrored
+  }
 }
 
 fn add_kind(edit cloth: Cloth, motif: Motif) -> Kind {

@@ -22,15 +22,16 @@ pub proof fn spots_stay_in_the_overhang(figure: Figure, dot: PointAt) {
   claim at.y + spot_radius <= figure.footprint.y.high + figure.overhang()
 }
 
-// In an upright motif, nothing that's drawn above or left of something else ends up below or right
-// of it.
+// In an upright motif, nothing that's drawn above something else ends up below it. Left and right
+// stay as they're drawn too, or trade places if it's mirrored.
 pub proof fn upright_lines_stay_upright(figure: Figure, a: PointAt, b: PointAt) {
   require figure.motif.is_upright, is_in(a, figure.strokes), is_in(b, figure.strokes)
 
   spec drawn_a = point_at(figure.motif.strokes, a)
   spec drawn_b = point_at(figure.motif.strokes, b)
   claim if drawn_a.x <= drawn_b.x {
-    point_at(figure.strokes, a).x <= point_at(figure.strokes, b).x
+    (left, right) = if figure.is_mirrored { (b, a) } else { (a, b) }
+    point_at(figure.strokes, left).x <= point_at(figure.strokes, right).x
   }
 
   claim if drawn_a.y <= drawn_b.y {
@@ -132,7 +133,7 @@ pub spec fn are_twins(a: Figure, b: Figure, is_turned: Bool) -> Bool {
 }
 
 pub proof fn opposite_figures_are_twins(a: Figure, b: Figure) {
-  require a.motif == b.motif, a.size == b.size
+  require a.motif == b.motif, a.size == b.size, not a.is_mirrored, not b.is_mirrored
   require a.motif.is_upright or (a.turn == 0 and b.turn == 180) or (a.turn == 270 and b.turn == 90)
   claim are_twins(a, b, not a.motif.is_upright)
 
