@@ -1,10 +1,13 @@
 // Places the center motif and the four corner motifs in the field that the borders enclose.
+part proofs/field
+
 import ./borders { Corner, Misfit }
 import ./cloth { Cloth, are_within, figure_at, keeps, motif_at }
+import ./corner_rules { corners_face_each_other, is_image }
 import ./design { Corners, Design, Feature }
 import ./footprint { Footprint }
-import ./geometry { Extent, Rect }
-import ./motif { Figure, Percent, allows }
+import ./geometry { Extent, Point, Rect }
+import ./motif { Figure, Percent, allows, mirroring_and_turning_flip }
 
 // The scales that were chosen.
 pub data FieldFit { center: Percent?, corners: Percent? }
@@ -40,6 +43,10 @@ pub fn place_features(edit cloth: Cloth, design: Design, field: Rect) -> FieldFi
     cloth.pieces.size == first + feature_count(design) and holds_features(cloth, design, first)
   }
 
+  claim if succeeds {
+    corners_face_each_other(cloth, design, cloth.pieces.size, field)
+  }
+
   for percent in reverse 0..=100 {
     var proposals = List<Proposal>()
     if design.center is some(center) {
@@ -49,7 +56,20 @@ pub fn place_features(edit cloth: Cloth, design: Design, field: Rect) -> FieldFi
 
     if design.corners is some(corners) {
       size = shrunk_size(corners.feature, field, percent)
-      for corner in Corner.all {
+      spec start = proposals
+      for at, corner in Corner.all {
+        invariant start.is_prefix_of(proposals) and proposals.size == start.size + at
+        invariant every done in 0..at {
+          is_corner(
+            proposals[start.size + done].figure,
+            proposals[start.size + done].box.top_left(),
+            corners,
+            size,
+            done,
+            field,
+          )
+        }
+
         figure = corner_figure(corners, size, corner)
         proposals.push(Proposal { box: corner.of(field, figure.extent()), figure })
       }
@@ -59,9 +79,22 @@ pub fn place_features(edit cloth: Cloth, design: Design, field: Rect) -> FieldFi
     prove every proposal in proposals { proposal.box.extent() == proposal.figure.extent() }
     for at, proposal in proposals {
       invariant cloth.pieces.size == first + at
-      invariant every i in 0..at { figure_at(cloth, first + i) == proposals[i].figure }
+      invariant every i in 0..at {
+        figure_at(cloth, first + i) == proposals[i].figure
+          and cloth.pieces[first + i].at == proposals[i].box.top_left()
+      }
 
       cloth.place_centered(cloth.add_figure(proposal.figure), proposal.box)
+    }
+
+    if design.corners is some(corners) and corners.is_mirrored {
+      proof placed_corners_face_each_other(
+        cloth,
+        design,
+        corners,
+        shrunk_size(corners.feature, field, percent),
+        field,
+      )
     }
 
     return FieldFit {

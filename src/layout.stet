@@ -5,6 +5,7 @@ import ./border_rules {
 }
 import ./borders { Band, Misfit, place_border }
 import ./cloth { Cloth }
+import ./corner_rules { corners_face_each_other }
 import ./design { Design }
 import ./field { FieldFit, feature_count, holds_features, place_features }
 import ./geometry { Extent, Point, Rect }
@@ -109,6 +110,16 @@ pub fn lay_out(design: Design, size: Extent) -> Layout {
 
   // Nothing else is on the quilt but the design's field, whose scatter keeps its spacing.
   claim if succeeds { holds_field(result.cloth, design, end_of_all(result.bands)) }
+
+  // Mirrored corners face each other across the field, at the clearance from its edges.
+  claim if succeeds {
+    end = end_of_all(result.bands) + feature_count(design)
+    every field: Rect, open: Rect {
+      if is_field(field, result, design) and is_inset(open, field, design.clearance) {
+        corners_face_each_other(result.cloth, design, end, open)
+      }
+    }
+  }
 
   // The runs are in the field. None is inside a motif, or nearer than the gap to a motif or a rail.
   claim if succeeds { holds_ground(result, design) }

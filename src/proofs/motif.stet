@@ -158,3 +158,39 @@ pub proof fn opposite_figures_are_twins(a: Figure, b: Figure) {
     prove a.shift.y + b.shift.y + a.footprint.y.high == 0
   }
 }
+
+// `b` has all of `a`'s lines in a box of the same size, flipped in just these ways.
+pub spec fn is_flipped(a: Figure, b: Figure, left_to_right: Bool, top_to_bottom: Bool) -> Bool {
+  (width, height) = (a.footprint.x.high, a.footprint.y.high)
+  b.footprint.x.high == width
+    and b.footprint.y.high == height
+    and have_same_outline(a.strokes, b.strokes)
+    and every i in 0..a.strokes.size {
+      every j in 0..a.strokes[i].points.size {
+        (p, q) = (a.strokes[i].points[j], b.strokes[i].points[j])
+        q.x == (if left_to_right { width - p.x } else { p.x })
+          and q.y == if top_to_bottom { height - p.y } else { p.y }
+      }
+    }
+}
+
+pub proof fn mirroring_and_turning_flip(a: Figure, b: Figure) {
+  require a.motif == b.motif, a.size == b.size, a.turn == 0, not a.is_mirrored, b.turn is 0 | 180
+
+  spec left_to_right = b.is_mirrored != (b.turn == 180)
+  spec top_to_bottom = b.turn == 180
+  claim is_flipped(a, b, left_to_right, top_to_bottom)
+
+  lines_fill_the_size(a)
+  lines_fill_the_size(b)
+  prove every i in 0..a.strokes.size {
+    every j in 0..a.strokes[i].points.size {
+      (p, q) = (a.strokes[i].points[j], b.strokes[i].points[j])
+      q.x + b.shift.x == (if left_to_right { -p.x - a.shift.x } else { p.x + a.shift.x })
+        and q.y + b.shift.y == if top_to_bottom { -p.y - a.shift.y } else { p.y + a.shift.y }
+    }
+  }
+
+  prove b.shift.x == if left_to_right { -a.shift.x - a.footprint.x.high } else { a.shift.x }
+  prove b.shift.y == if top_to_bottom { -a.shift.y - a.footprint.y.high } else { a.shift.y }
+}
