@@ -171,6 +171,8 @@ pub fn lay_out(design: Design, size: Extent) -> Layout {
   field = place_features(edit cloth, design, open)
   var scattered = List<Scattered>()
   if design.scatter is some(scatter) { scattered = scatter_motifs(edit cloth, scatter, open) }
+
+  // Filling the field disturbs no border.
   prove every band in bands { holds_band(cloth, band) } by { band_is_kept(bordered, cloth, band) }
   prove every band in bands { sides_match(cloth, band) } by { opposite_sides_match(cloth, band) }
 

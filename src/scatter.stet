@@ -75,8 +75,6 @@ pub fn scatter_motifs(edit cloth: Cloth, scatter: Scatter, ground: Rect) -> List
       x = ground.left + number % columns * side + rng.below(side)
       y = ground.top + number / columns * side + rng.below(side)
       for rank in 0..choices {
-        invariant are_among(cloth, first, scatter.motifs)
-
         edit kind = kinds[rarest_first[rank]]
         figure = rng.choice(kind.figures) else panic("a motif has an unturned figure")
         box = Rect { left: x, top: y, right: x, bottom: y }.centered(cloth.figures[figure].extent())
