@@ -55,24 +55,9 @@ pub fn place_features(edit cloth: Cloth, design: Design, field: Rect) -> FieldFi
     }
 
     if design.corners is some(corners) {
-      size = shrunk_size(corners.feature, field, percent)
-      spec start = proposals
-      for at, corner in Corner.all {
-        invariant start.is_prefix_of(proposals) and proposals.size == start.size + at
-        invariant every done in 0..at {
-          is_corner(
-            proposals[start.size + done].figure,
-            proposals[start.size + done].box.top_left(),
-            corners,
-            size,
-            done,
-            field,
-          )
-        }
-
-        figure = corner_figure(corners, size, corner)
-        proposals.push(Proposal { box: corner.of(field, figure.extent()), figure })
-      }
+      proposals.append(
+        propose_corners(corners, shrunk_size(corners.feature, field, percent), field)
+      )
     }
 
     if not have_room(proposals, field, design.clearance) { continue }
@@ -119,9 +104,21 @@ fn shrunk_size(feature: Feature, field: Rect, percent: Int) -> Extent {
   feature.motif.size_at(shrunk_scale(feature, field, percent))
 }
 
+fn propose_corners(corners: Corners, size: Extent, field: Rect) -> List<Proposal> {
+  proved require allows(corners.feature.motif, size)
+  claim result.size == 4 and every corner, proposal in result {
+    proposal.box.extent() == proposal.figure.extent()
+      and is_corner(proposal.figure, proposal.box.top_left(), corners, size, corner, field)
+  }
+
+  Corner.all.map(corner => {
+    figure = corner_figure(corners, size, corner)
+    Proposal { box: corner.of(field, figure.extent()), figure }
+  })
+}
+
 fn corner_figure(corners: Corners, size: Extent, corner: Corner) -> Figure {
   proved require allows(corners.feature.motif, size)
-  claim result.motif == corners.feature.motif and (corners.is_mirrored or not result.is_mirrored)
 
   motif = corners.feature.motif
   if not corners.is_mirrored { return Figure(motif, size, corner.turn) }

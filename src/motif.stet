@@ -205,10 +205,22 @@ pub fn Figure.new(
   })
 
   prove is_drawn(motif, size, is_mirrored, turn, Point { x: 0, y: 0 }, strokes)
+  (shift, footprint) = settle(edit strokes)
+  Figure { motif, size, is_mirrored, turn, shift, strokes, footprint }
+}
+
+// Moves the strokes to the origin. Returns where their top left was, and their new footprint.
+fn settle(edit strokes: [Stroke]) -> (Point, Footprint) {
+  claim is_moved(old strokes, strokes, result.0)
+  claim result.1.x.low == 0 and result.1.y.low == 0 and is_box_of(result.1.box(), strokes)
+  claim every stroke in strokes {
+    every point in stroke.points { covers(result.1, point) }
+  }
+
   shift = move_to_origin(edit strokes).top_left()
   footprint = Footprint.around(all_points(strokes))
   prove is_box_of(footprint.box(), strokes)
-  Figure { motif, size, is_mirrored, turn, shift, strokes, footprint }
+  (shift, footprint)
 }
 
 pub fn Figure.extent(self) -> Extent { @footprint.box().extent() }
