@@ -204,6 +204,7 @@ pub fn Figure.new(
     turned(Point { x: if is_mirrored { -x } else { x }, y }, turn)
   })
 
+  // So far the lines are as they should be, but for the move to the origin.
   prove is_drawn(motif, size, is_mirrored, turn, Point { x: 0, y: 0 }, strokes)
   (shift, footprint) = settle(edit strokes)
   Figure { motif, size, is_mirrored, turn, shift, strokes, footprint }
