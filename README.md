@@ -70,7 +70,15 @@ Only `name`, `threads` and `motifs` are required at the top.
   optional `corner` as it appears at the top left. `gap` is the space between repeats, so use 0 for
   a vine that has to join up. `rail` names a thread for a line along both of the border's edges.
 - **`center` and `corners`** sit in the field inside the borders. `share` is the size to aim for, as
-  a percentage of the field's shorter side. Draw the corner motif for the top left.
+  a percentage of the field's shorter side. Draw the corner motif for the top left. It's turned a
+  quarter from each corner to the next, like a pinwheel.
+- **`mirror`** makes the field's corners face each other instead, as in
+  `"corners": {"motif": "kalka", "share": 22, "mirror": true}`. The top left is as drawn, and the top
+  right is its mirror image, flipped left to right. The bottom two are the top two, flipped top to
+  bottom. An `upright` motif is only flipped left to right, so all four stay the right way up.
+  Mirrored corners all lie the same way, so a long, low motif may suit a table runner, but shrink or
+  be refused on a narrow quilt. `mirror` is `true` or `false` (the default), and only `corners` takes
+  it. A border's corner motifs are still turned, and the key still shows the motif as drawn.
 - **`scatter`** keeps its motifs at least `spacing` from every other. Change its `seed`, a whole
   number, for another arrangement.
 - **`margin`** is the plain edge (15). **`clearance`** keeps motifs off the edges of their border or
@@ -127,9 +135,13 @@ Proved:
   to within 2 micrometers, or for an upright motif is the other moved straight across.
 - **The field.** The design's center and its four corners are on the quilt, and any other motif that
   isn't in a border is one of the scatter's.
+- **Mirrored corners.** The top left is as drawn, in its corner of the field, at the clearance. The
+  other three have each of its lines, in the same thread, and are its mirror images across the field,
+  exactly. If it's upright, the bottom two are the top two moved straight down to their corners.
+  Nothing else is mirrored, and without `mirror` nothing is.
 - **Limits and upright motifs.** Every motif's lines are the designer's, resized within the limits of
-  scale and stretch, and then turned and moved, with each step rounded to micrometers. None is
-  mirrored, and an upright one isn't turned.
+  scale and stretch, and then perhaps mirrored, turned and moved, with each step rounded to
+  micrometers. An upright one isn't turned, or flipped top to bottom.
 - **Overlap.** Any two motifs are on opposite sides of a straight line, which both may touch, and no
   motif leaves the quilt. Scattered motifs keep their spacing from every other.
 - **The ground.** Each run is straight, in the ground's thread and direction, and at least a stitch
@@ -161,6 +173,9 @@ Only tested:
 - **The rest of the ground.** src/quilting.tests compares it with a slow model on made-up quilts: the
   rows are in their places, no run is missing, short or repeated, and no motif or rail has moved.
   test/ground.py finds each run on the pages, and sees that nothing else on them has changed.
+- **The rest of mirroring.** src/rules.tests sees that each mirrored corner measures the same, and so
+  takes the same thread and stitches. test/mirror.py finds them on the pages, the map and the preview,
+  and sees that the code changes and the key doesn't.
 - **The pattern code.** test/codes.py reads it from every sheet, after each of many small changes.
 - **The key.** test/key.py makes up designs, and reads each line's thread from their keys.
 - **The preview,** which src/preview.tests reads back and compares with the layout.
@@ -168,8 +183,8 @@ Only tested:
 - **Reading** designs, sizes and outlines, including what's a dot, and flattening curves.
 - **That a design which fits isn't refused,** that the two outputs aren't the same file, and that a
   refused run changes no existing file.
-- **The rails, and the rest of the field:** the places, sizes and angles of its motifs, that they
-  aren't stretched, and that the scatter fills it evenly.
+- **The rails, and the rest of the field:** the sizes of its motifs, their places and angles unless
+  they're mirrored corners, that they aren't stretched, and that the scatter fills it evenly.
 
 With the example design, a bed quilt takes under 0.1 s, and one of 50 m a side takes about a minute.
 The finest scatter of single dots takes a little over a minute on a double bed's.
