@@ -121,20 +121,22 @@ leaves them out.
 
 ## What's proved, and what's tested
 The proofs are about the layout, which is each line's place on the quilt, in micrometers. They start
-from a design that has been read, and stop before anything is written out. They hold for every run
-that finishes. A dot is a line of one point, so what they say of lines holds of dots too.
+from a design that has been read, and stop before anything is written out. They hold whenever the
+program makes a pattern. What they say of lines holds of dots too. But they give a line no width and
+a dot no size, so the printed spots of close dots can still run together.
 
 Proved:
-- **Borders.** Each of the design's borders is on the quilt, just inside the one before. Each side
-  is divided into a whole number of equal slots, which fill it to within a micrometer a repeat. Each
-  slot has one whole motif in its middle, facing outward unless it's upright, and its lines leave
-  just a gap that's within the limits. Each corner motif is in the middle of its square. They all
-  keep the clearance, and no other motif is in the border. The repeats have the largest scale that
-  suits it, and there's at most one to each 0.5 mm.
+- **Borders.** Each of the design's borders is on the quilt, just inside the one before. A whole
+  number of evenly spaced repeats fills each side, to within a micrometer a repeat, with gaps that
+  are within the limits. They face outward unless they're upright, have the largest scale that fits,
+  and are at most one to each 0.5 mm. Each corner motif is in the middle of its square. They all keep
+  the clearance from the border's inner and outer edges, and no other motif is in the border.
 - **Opposite sides match,** point for point. One is the other turned half around the quilt's center,
   to within 2 micrometers, or for an upright motif is the other moved straight across.
 - **The field.** The design's center and its four corners are on the quilt, and any other motif that
-  isn't in a border is one of the scatter's.
+  isn't in a border is one of the scatter's. It isn't proved that the scatter places anything. In a
+  small or narrow field it can leave out a motif, even one that would fit. So look for a count of 0
+  in the summary.
 - **Mirrored corners.** The top left is as drawn, in its corner of the field, at the clearance. The
   other three have each of its lines, in the same thread, and are its mirror images across the field,
   exactly. If it's upright, the bottom two are the top two moved straight down to their corners.
@@ -142,26 +144,26 @@ Proved:
 - **Limits and upright motifs.** Every motif's lines are the designer's, resized within the limits of
   scale and stretch, and then perhaps mirrored, turned and moved, with each step rounded to
   micrometers. An upright one isn't turned, or flipped top to bottom.
-- **Overlap.** Any two motifs are on opposite sides of a straight line, which both may touch, and no
-  motif leaves the quilt. Scattered motifs keep their spacing from every other.
+- **Overlap.** No two motifs overlap, though they may touch: a straight line can be drawn between
+  them. No motif leaves the quilt. Scattered motifs keep their spacing from every other.
 - **The ground.** Each run is straight, in the ground's thread and direction, and at least a stitch
-  long. It's at least the gap inside the last border or the margin. At no micrometer along it is it
-  inside a motif, or nearer than the gap to any part of a motif or a rail. There are at most a million
-  runs, and a design with no ground has none. That the rest of the ground is quilted is only tested.
-- **Pages.** The rows and the columns each cover the whole quilt, and neighbors share exactly the
-  overlap. The list of motifs for a page leaves out none that it shows, even if that's only the edge
-  of a dot's spot. Nor does its list of runs.
+  long. It's at least the gap inside the last border or the margin. No part of it is inside a motif,
+  or nearer than the gap to a motif or a rail. There are at most a million runs, and a design with no
+  ground has none. That the rest of the ground is quilted is only tested.
+- **Pages.** The pages cover the whole quilt, and neighbors share exactly the overlap. Each page is
+  given every motif and run that reaches it, even by just the edge of a dot's spot. That it then
+  draws them, at full size, is only tested.
 - **The estimate.** Each rail, each run and each line of each placed motif counts exactly once, in
   its own thread, for the nearest whole number of stitches and at least one. A run has the ground's
   stitch. A dot has no length, and takes one stitch. Given those totals and a thread's strands, the
-  meters to buy are the formula above, rounded up.
-- **The design file.** No output is saved until it has been checked not to be the design.
+  meters to buy follow the formula under `stitching`, rounded up. Measuring each line is only tested.
+- **The design file.** An output is never saved without first checking that it isn't the design.
 
 Checked when the program is built: the sines and cosines that turn a motif change no length.
 
-Checked on every run: a border, center or corner motif really has the space that was set aside for
-it. If it didn't, the program would stop rather than write a bad pattern. A scatter's motifs are
-counted as they're placed, and it's refused if there's more than one to each 2 mm square.
+Checked as each pattern is made: a border, center or corner motif really has the space that was set
+aside for it. If it didn't, the program would stop rather than write a bad pattern. A scatter's
+motifs are counted as they're placed, and it's refused if there's more than one to each 2 mm square.
 
 Only tested:
 - **The PDF.** test/pages.py reads it for every paper, and measures the sheets and their rulers. It
@@ -179,12 +181,14 @@ Only tested:
 - **The pattern code.** test/codes.py reads it from every sheet, after each of many small changes.
 - **The key.** test/key.py makes up designs, and reads each line's thread from their keys.
 - **The preview,** which src/preview.tests reads back and compares with the layout.
-- **The summary's text,** its hours, and measuring a line's length.
+- **The summary's text,** and its hours.
 - **Reading** designs, sizes and outlines, including what's a dot, and flattening curves.
-- **That a design which fits isn't refused,** that the two outputs aren't the same file, and that a
-  refused run changes no existing file.
+- **That a design which fits isn't refused.**
+- **That a refusal changes no existing file,** as when both outputs name the same one. But the pages
+  are saved first, so they're replaced even if the preview then can't be written.
 - **The rails, and the rest of the field:** the sizes of its motifs, their places and angles unless
-  they're mirrored corners, that they aren't stretched, and that the scatter fills it evenly.
+  they're mirrored corners, that they aren't stretched, and that the scatter fills a roomy field
+  evenly. A narrow one can be left nearly bare.
 
 With the example design, a bed quilt takes under 0.1 s, and one of 50 m a side takes about a minute.
 The finest scatter of single dots takes a little over a minute on a double bed's.
