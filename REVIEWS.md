@@ -48,3 +48,60 @@ In a tight field neither holds. The program exits with 0, and the only sign is t
 4. **Is the finest scatter too slow?** Single dots 2 mm apart at `230x250cm` took 117 s, just for the
    estimate (849,401 knots). README.md says a little over a minute. The lotus example with such
    dots 5 mm apart took 3.5 s.
+
+## 2027-01-09, at 841864b
+
+### Tried
+- 4,000 random paths, with every command and terse spellings, against a separate reader of SVG paths.
+  All agreed in their lines' lengths, boxes and ends.
+- 4,000 random borders, against a search of every scale and count. None that fits was refused. 32
+  differed, by one repeat or by taking up the micrometer a repeat that README.md allows.
+- 3,000 crowded fields. None of the 765 that were refused would fit at 25 other pairs of scales.
+  Both examples at 2,800 sizes each: neither panicked, or was refused with both sides over 60 cm.
+- Reading the key as a tracer would, the code after redrawing a motif, and scatters of thin motifs.
+  There's no PDF viewer here, so the sheets were again read by test/printer.py.
+- Outputs that are pipes, folders or links, a full disk for the summary, and six runs that write one
+  file at once. Nulls, fractions and misspelled members in a design, and odd options.
+- Seed stitch, finely traced outlines and grounds on a double bed's quilt. None took over 2 s.
+
+### Bug: the sheets don't always say which thread a line takes
+README.md says "The key says which thread each line takes, even in black and white." In these two
+cases it doesn't, and there's no warning, so a quilt can be stitched in the wrong thread.
+
+**Motifs of one shape.** Run this with `--size 60x80cm --pages a.pdf`. Then swap the two motifs'
+threads, and run it again.
+
+```json
+{"name": "Diamonds", "threads": {"white": {"color": "#ffffff"}, "silver": {"color": "#c0c0c0"}},
+ "motifs": {"big": {"lines": {"white": "M0 20 L20 0 40 20 20 40 Z"}},
+            "small": {"lines": {"silver": "M0 10 L10 0 20 10 10 20 Z"}}},
+ "scatter": {"motifs": ["big", "small"], "spacing": 20}}
+```
+
+- Right: the sheets show whether the big diamonds are white or silver.
+- Seen: **the two PDFs are the same, byte for byte, but for the pattern code.** The key has the same
+  picture under both threads, and all 143 diamonds are in one gray, even on a color printer.
+
+**A rail between two borders.** Run `tmp/main examples/lotus-pond.json --size 150x200cm --pages a.pdf`.
+- Right: the key gives the line between borders 2 and 3 to indigo, as NOTES.md and the estimate do.
+- Seen: it says "Rails of border 3" under madder, and "Rails of borders 1, 2" under indigo, so
+  **both threads have that 6.2 m line.** No sheet says that the outer border's thread wins, or that
+  borders are numbered from the outside. Only the ink's color tells, and two pale threads print alike.
+
+### Bug: a scatter of thin motifs is patchy, even in a roomy field
+This may be more of the last review's bug, but README.md says that a roomy field is filled evenly.
+Run this with `--size 150x200cm`.
+
+```json
+{"name": "Rain", "threads": {"blue": {"color": "#24357a"}},
+ "motifs": {"streak": {"lines": {"blue": "M0 0 H200"}, "upright": true}},
+ "scatter": {"motifs": ["streak"], "spacing": 5}}
+```
+
+- Right: little room is left for more. With a 40 by 56 mm box and a spacing of 24, it's 3% more.
+- Seen: 791 streaks, with **room between them for 934 more,** and bare patches 41 mm tall.
+
+### For the owner to decide
+1. **Should the code stay the same if a motif's lines are only written another way?** A center of
+   `M0 0 H40 M0 9 H40` and one of `M0 9 H40 M0 0 H40` trace alike, but have different codes, though
+   NOTES.md says that nothing else changes it. At worst, someone reprints sheets that would have joined.
