@@ -1,10 +1,7 @@
 # Notes
 
 ## Open questions about the spec
-- **What should `mirror` do with an `upright` corner motif?** The ticket flips the bottom two corners
-  top to bottom. That would stand an upright motif on its head, and the bottom right one would be
-  turned half around, which rule 4 forbids. So for now it's only flipped left to right: both pairs
-  face each other, and all four stand upright. Should such a design be refused instead?
+None.
 
 ## Rules that must always hold
 1. Every border holds a whole number of motifs, and its opposite sides match.
@@ -62,7 +59,8 @@
 - In the estimate, a dot is a line of no length: one stitch, two thicknesses and one tail.
 - A line takes the nearest whole number of stitches, and at least one. Thread is rounded up to meters.
 - The pages and the preview show a dot as a solid spot, 1.8 mm across at any scale, on top of every
-  line. To be whole, a spot may stick out of a page's frame, or past the quilt's edge.
+  line. To be whole, a spot may stick out of a page's frame, or past the quilt's edge. Knots may be
+  so close that their spots run together.
 - Traced lines and dots have no numbers, just their thread's color, darkened if it's pale. The sheets
   leave out any name that isn't ASCII, such as a Bengali one, so the key numbers the threads as the
   printed summary does.
@@ -73,7 +71,8 @@
 - Every sheet has the pattern's code at its foot. It follows from the lines, dots and runs on the
   quilt, the threads (their order, names, colors and strands), the design's name, and the size, paper
   and overlap. Nothing else changes it, such as a file's name, `cloth` or a ground with no runs. A
-  stitch length changes it only by leaving out a run.
+  stitch length changes it only by leaving out a run. Writing a motif's lines in another order may
+  change it, even though they trace alike.
 - A design that's too fine to trace is refused: a border's motif and gap have to come to 0.5 mm, and
   the smallest scattered motif and its spacing to 2 mm. So is a scatter of more than one motif to
   each 2 mm square, or a field with room for over 5 million squares of that motif and its spacing.

@@ -191,6 +191,6 @@ Only tested:
   evenly. A narrow one can be left nearly bare.
 
 With the example design, a bed quilt takes under 0.1 s, and one of 50 m a side takes about a minute.
-The finest scatter of single dots takes a little over a minute on a double bed's.
+The finest scatter of single dots takes up to two minutes on a double bed's.
 A ground of rows 5 mm apart brings the example to about 0.2 s on that quilt, with both files. A wide
 gap is slower, since each motif then reaches more rows.
