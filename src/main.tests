@@ -841,3 +841,13 @@ test "so does the example with a ground" with scenarios {
     expect result.exit_code == 0 and result.stdout.contains("\ndown    cream ")
   })
 }
+
+// Lost sheets are printed again, and have to join the old ones.
+test "the examples keep their codes" with scenarios {
+  (source, code) = each((example, "XIM37ODZ"), (quilted_example, "725VOQYP"))
+  with_tool(() => {
+    write_file("design.json", source)
+    expect run_command("design.json -s 150x200cm --pages out.pdf").exit_code == 0
+    expect (read_file("out.pdf") else panic("it was written")).contains("(Pattern {code})")
+  })
+}
