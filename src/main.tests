@@ -851,3 +851,43 @@ test "the examples keep their codes" with scenarios {
     expect (read_file("out.pdf") else panic("it was written")).contains("(Pattern {code})")
   })
 }
+
+const band = `
+  {
+    "name": "Band",
+    "threads": {"red": {"color": "#b3261e"}},
+    "motifs": {
+      "pond": {"lines": {"red": "M0 0 H300 V300 H0 Z"}, "scale": {"min": 10, "max": 100}},
+      "hut": {"lines": {"red": "M0 20 L20 0 L40 20 V56 H0 Z"}, "upright": true},
+      "pole": {"lines": {"red": "M0 0 V57"}, "upright": true},
+      "flag": {"lines": {"red": "M0 56 V0 H40 V30 H0"}, "upright": true},
+      "post": {"lines": {"red": "M0 0 H20 V56 H0 Z"}}
+    },
+    "scatter": {"motifs": ["hut"], "spacing": 24}
+  }
+  `
+
+fn band_with_post() -> Text {
+  band.replace(`"scatter"`, `"center": {"motif": "post", "share": 100}, "scatter"`)
+}
+
+test "a hut goes on each side of a post, with no height to spare" with scenarios {
+  summary = """
+    Band, 238 x 94 mm
+
+    Field      Motif  Scale  Count
+    center     post    100%      1
+    scattered  hut     100%      2
+
+    Thread  Color      Line  Stitches  To buy
+    1 red   #b3261e  0.49 m        98     2 m
+
+    Work: 98 stitches, or 0.2 hours at 600 an hour
+    Tracing pages: 2 of a4, 2 across and 1 down
+
+    """
+
+  with_tool(() => {
+    expect run_design(band_with_post(), "238x94mm") == CommandResult { stdout: summary }
+  })
+}
