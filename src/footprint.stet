@@ -48,6 +48,26 @@ pub spec fn apart_by(a: Footprint, b: Footprint, distance: Int) -> Bool {
     or 1000 * gap(a.difference, b.difference) >= 1415 * distance
 }
 
+// The shortest way from one to the other, in any direction, is under `distance`. It has to cross
+// the widest level or upright strip between them, and the widest slanting one.
+pub spec fn nearer_than(a: Footprint, b: Footprint, distance: Int) -> Bool {
+  can_cross(
+    max(gap(a.x, b.x), gap(a.y, b.y)),
+    max(gap(a.sum, b.sum), gap(a.difference, b.difference)),
+    distance,
+  )
+}
+
+// Some step that's shorter than `distance` crosses both strips. Its two legs are in half
+// micrometers.
+pub spec fn can_cross(straight: Int, slanting: Int, distance: Int) -> Bool {
+  any long: Int, short: Int {
+    long >= 2 * straight
+      and long + short >= 2 * slanting
+      and long * long + short * short < 4 * distance * distance
+  }
+}
+
 spec fn gap(a: Span, b: Span) -> Int { max(b.low - a.high, a.low - b.high) }
 
 // What `apart_by` is for: no point of one footprint is nearer than that to a point of the other.

@@ -12,7 +12,7 @@ import ./geometry { Extent, Point, Rect }
 import ./ground_rules { is_run, keeps_off, keeps_off_rails, stays_outside }
 import ./motif { Stroke }
 import ./quilting { Rows, quilt_ground, runs_keep_off_rails }
-import ./scatter { Scattered, are_among, are_spaced, scatter_motifs }
+import ./scatter { Scattered, are_among, are_spaced, is_filled, scatter_motifs }
 
 pub data Layout {
   cloth: Cloth,
@@ -117,6 +117,15 @@ pub fn lay_out(design: Design, size: Extent) -> Layout {
     every field: Rect, open: Rect {
       if is_field(field, result, design) and is_inset(open, field, design.clearance) {
         corners_face_each_other(result.cloth, design, end, open)
+      }
+    }
+  }
+
+  // The scatter leaves no cloth bare.
+  claim if succeeds and design.scatter is some(scatter) {
+    every field: Rect, open: Rect {
+      if is_field(field, result, design) and is_inset(open, field, design.clearance) {
+        is_filled(result.cloth, scatter, open)
       }
     }
   }

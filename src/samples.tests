@@ -1,5 +1,7 @@
 // Designs that several tests share. Their lines are straight, so that they can be measured by hand.
 import ./design { Design }
+import ./footprint { Footprint }
+import ./geometry { Point }
 
 const shared_members = `
   "name": "Sampler", "margin": 10, "clearance": 5,
@@ -18,3 +20,39 @@ const shared_members = `
 pub fn design_file(members: Str) -> Text { "\{{shared_members}, {members}}" }
 
 pub fn sample(members: Str) -> Design { design.parse(design_file(members)) }
+
+// Measures from each corner of one octagon to each side of the other, as with a ruler.
+pub fn distance_between(a: Footprint, b: Footprint) -> F64 {
+  if a.overlaps(b) { return 0.0 }
+  var least = F64.infinity()
+  for (from, to) in [(corners(a), corners(b)), (corners(b), corners(a))] {
+    for point in from {
+      for i in 0..8 {
+        least = min(least, distance_to_side(point, to[i], to[(i + 1) % 8]))
+      }
+    }
+  }
+
+  least
+}
+
+fn corners(octagon: Footprint) -> [Point; 8] {
+  Footprint { x, y, sum, difference } = octagon
+  [
+    Point { x: x.high, y: x.high - difference.high },
+    Point { x: x.high, y: sum.high - x.high },
+    Point { x: sum.high - y.high, y: y.high },
+    Point { x: difference.low + y.high, y: y.high },
+    Point { x: x.low, y: x.low - difference.low },
+    Point { x: x.low, y: sum.low - x.low },
+    Point { x: sum.low - y.low, y: y.low },
+    Point { x: difference.high + y.low, y: y.low },
+  ]
+}
+
+fn distance_to_side(point: Point, start: Point, end: Point) -> F64 {
+  (x, y) = (F64(point.x - start.x), F64(point.y - start.y))
+  (dx, dy) = (F64(end.x - start.x), F64(end.y - start.y))
+  along = ((x * dx + y * dy) / max(1.0, dx * dx + dy * dy)).clamp(0.0, 1.0)
+  (x - along * dx).hypot(y - along * dy)
+}

@@ -3,8 +3,8 @@ import random
 import ./borders { Misfit, too_fine }
 import ./cloth { Cloth, are_within, figure_at, keeps, motif_at }
 import ./design { Scatter }
-import ./footprint { apart_by }
-import ./geometry { Extent, Rect, mm }
+import ./footprint { apart_by, nearer_than }
+import ./geometry { Extent, Point, Rect, mm }
 import ./motif { Figure, Motif, Percent }
 
 pub data Scattered { motif: Text, scale: Percent, count: Int }
@@ -43,12 +43,41 @@ pub spec fn are_among(cloth: Cloth, first: Size, motifs: [Motif]) -> Bool {
   }
 }
 
+// No place is left in the ground where one of the scatter's motifs would fit unturned, with one and
+// a half times the spacing and 1 mm to spare.
+pub spec fn is_filled(cloth: Cloth, scatter: Scatter, ground: Rect) -> Bool {
+  every motif in scatter.motifs {
+    any figure in cloth.figures {
+      is_unturned(figure, motif)
+        and has_no_room(cloth, figure, ground, scatter.spacing * 3 / 2 + mm)
+    }
+  }
+}
+
+spec fn is_unturned(figure: Figure, motif: Motif) -> Bool {
+  figure.motif == motif
+    and figure.size == motif.size_at(scatter_scale(motif))
+    and figure.turn == 0
+    and not figure.is_mirrored
+}
+
+spec fn has_no_room(cloth: Cloth, figure: Figure, ground: Rect, distance: Int) -> Bool {
+  every x in ground.left..=ground.right - figure.footprint.x.high {
+    every y in ground.top..=ground.bottom - figure.footprint.y.high {
+      any piece in cloth.pieces {
+        nearer_than(figure.footprint.moved(Point { x, y }), piece.footprint, distance)
+      }
+    }
+  }
+}
+
 // The same seed always gives the same pattern, so that a lost page can be printed again.
 pub fn scatter_motifs(edit cloth: Cloth, scatter: Scatter, ground: Rect) -> List<Scattered> {
   spec first = (old cloth).pieces.size
   claim keeps(old cloth, cloth) and are_within(cloth, first, ground)
   claim are_among(cloth, first, scatter.motifs)
   claim are_spaced(cloth, first, scatter.spacing)
+  claim if succeeds { is_filled(cloth, scatter, ground) }
 
   // Whatever their shapes, the motifs are never packed more closely than could be stitched.
   claim if succeeds { cloth.pieces.size - first <= capacity(ground) }

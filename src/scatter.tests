@@ -1,5 +1,7 @@
 import ./design { Design }
+import ./footprint { Footprint }
 import ./layout { Layout, lay_out }
+import ./samples { distance_between }
 
 // Returns a design that scatters a motif for each of these paths. They're named 0, 1 and so on.
 fn scattering(paths: [Text], is_upright: Bool, spacing: Int, more: Str = "") -> Design {
@@ -46,5 +48,53 @@ test "thin streaks leave no tall bare patch" {
     beside = cloth.pieces.filter(piece => (piece.at.x - left).abs() < 208_500)
     rows = beside.map(piece => piece.at.y).sorted()
     for i in 1..rows.size { expect rows[i] - rows[i - 1] < 17 * mm }
+  }
+}
+
+type Reach = Int where 0 <= it <= 40
+type Scribble = List<(Reach, Reach)> where 1 <= it.size <= 4
+type Side = Int where 0 <= it <= 100_000
+type Spacing = Int where 2000 <= it <= 20_000
+
+data Field {
+  scribbles: List<Scribble>,
+  is_upright: Bool,
+  spacing: Spacing,
+  has_center: Bool,
+  width: Side,
+  height: Side,
+} where 1 <= scribbles.size <= 3
+
+fn Field.design(self) -> Design {
+  paths = @scribbles.map(points => "M0 0" + points.map(((x, y)) => " {x} {y}").join(""))
+  center = if @has_center and min(@width, @height) >= 40 * mm {
+    `, "center": {"motif": "0", "share": 50}`
+  } else {
+    ""
+  }
+
+  scattering(paths, @is_upright, @spacing, center)
+}
+
+// Spreads 21 positions over the ground, from one edge of it to the other.
+fn positions(slack: Int) -> List<Int> {
+  if slack < 0 { [] } else { List.filled_by(21, i => edge + slack * i / 20) }
+}
+
+test "no motif would fit with half as much again as its spacing, and 1 mm" (field: Field) {
+  chosen = field.design()
+  cloth = in_field(chosen, field.width, field.height).cloth
+  wanted = 1.5 * F64(field.spacing) + 1000.0
+  for motif in (chosen.scatter else panic("it has one")).motifs {
+    shape = Footprint.around(motif.strokes.flat_map(stroke => stroke.points))
+    for x in positions(field.width - motif.width) {
+      for y in positions(field.height - motif.height) {
+        there = shape.moved(Point { x, y })
+        reach = there.grown(2 * field.spacing + mm)
+        expect cloth.pieces.any(piece => {
+          reach.overlaps(piece.footprint) and distance_between(there, piece.footprint) < wanted
+        })
+      }
+    }
   }
 }
