@@ -22,7 +22,9 @@ pub spec fn is_too_near(a: Footprint, b: Footprint, gap: Gap) -> Bool {
 
 pub spec fn has_no_place(newcomer: Newcomer, places: Rect, others: [Footprint]) -> Bool {
   every x in places.left..=places.right, y in places.top..=places.bottom {
-    any other in others { is_too_near(newcomer.shape.moved(Point { x, y }), other, newcomer.gap) }
+    any other in others {
+      is_too_near(newcomer.shape.moved(Point { x, y }), other, newcomer.gap)
+    }
   }
 }
 

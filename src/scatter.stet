@@ -6,6 +6,7 @@ import ./design { Scatter }
 import ./footprint { apart_by, nearer_than }
 import ./geometry { Extent, Point, Rect, mm }
 import ./motif { Figure, Motif, Percent }
+import ./room
 
 pub data Scattered { motif: Text, scale: Percent, count: Int }
 
@@ -82,45 +83,81 @@ pub fn scatter_motifs(edit cloth: Cloth, scatter: Scatter, ground: Rect) -> List
   // Whatever their shapes, the motifs are never packed more closely than could be stitched.
   claim if succeeds { cloth.pieces.size - first <= capacity(ground) }
 
-  var rng = random.new(scatter.seed), kinds = List<Kind>()
+  var sowing = Sowing(cloth, scatter, ground)
+  sowing.sprinkle()
+  cloth = take sowing.cloth
+  sowing.kinds.map(kind => kind.scattered)
+}
+
+// A scatter in the making. `bare` is the cloth that it started from.
+type Sowing {
+  bare: Cloth,
+  cloth: Cloth,
+  scatter: Scatter,
+  ground: Rect,
+  kinds: List<Kind>,
+  rarest_first: List<Size>,
+  rng: random.Rng,
+}
+  claim keeps(@bare, @cloth) and are_within(@cloth, @bare.pieces.size, @ground)
+  claim are_among(@cloth, @bare.pieces.size, @scatter.motifs)
+  claim are_spaced(@cloth, @bare.pieces.size, @scatter.spacing)
+  claim @kinds.size == @scatter.motifs.size and are_kinds_of(@kinds, @scatter.motifs, @bare.figures)
+
+fn Sowing.new(take cloth: Cloth, scatter: Scatter, ground: Rect) -> Sowing {
+  var kinds = List<Kind>()
   for at, motif in scatter.motifs {
     invariant kinds.size == at and are_kinds_of(kinds, scatter.motifs, cloth.figures)
 
     kinds.push(add_kind(edit cloth, motif))
   }
 
-  Squares { side, columns, rows } = divide(ground, scatter)
+  rarest_first = List.filled_by(kinds.size, i => Size(i))
+  Sowing { bare: cloth, cloth, scatter, ground, kinds, rarest_first, rng: random.new(scatter.seed) }
+}
+
+// The first pass offers only the rarest motif, or the smallest would crowd out the rest. The second
+// fills what's left with any that fits.
+fn Sowing.sprinkle(edit self) {
+  Squares { side, columns, rows } = divide(@ground, @scatter)
   var squares = List.filled_by(columns * rows, i => i)
-  rng.shuffle(edit squares)
-  most_pieces = cloth.pieces.size + capacity(ground)
-
-  // The first pass offers only the rarest motif, or the smallest would crowd out the rest. The
-  // second fills what's left with any that fits.
-  var rarest_first = List.filled_by(kinds.size, i => i)
-  for choices in [1, kinds.size] {
+  @rng.shuffle(edit squares)
+  for choices in [1, @kinds.size] {
     for number in squares {
-      invariant are_among(cloth, first, scatter.motifs)
-
-      x = ground.left + number % columns * side + rng.below(side)
-      y = ground.top + number / columns * side + rng.below(side)
-      for rank in 0..choices {
-        edit kind = kinds[rarest_first[rank]]
-        figure = rng.choice(kind.figures) else panic("a motif has an unturned figure")
-        box = Rect { left: x, top: y, right: x, bottom: y }.centered(cloth.figures[figure].extent())
-        if ground.encloses(box) and cloth.try_place(figure, box.top_left(), scatter.spacing) {
-          if cloth.pieces.size > most_pieces {
-            fail Misfit { message: "the scatter would be too dense to trace. Widen its spacing" }
-          }
-
-          kind.scattered.count += 1
-          rarest_first.sort_by(each => kinds[each].scattered.count)
-          break
-        }
-      }
+      x = @ground.left + number % columns * side + @rng.below(side)
+      y = @ground.top + number / columns * side + @rng.below(side)
+      _ = @offer(Point { x, y }, choices)
     }
   }
+}
 
-  kinds.map(kind => kind.scattered)
+// Offers a spot to this many of the rarest motifs, each at a random angle, until one takes it.
+fn Sowing.offer(edit self, spot: Point, choices: Size) -> Bool {
+  for rank in 0..choices {
+    kind = @rarest_first[rank]
+    figure = @rng.choice(@kinds[kind].figures) else panic("a motif has an unturned figure")
+    box = room.only(spot).centered(@cloth.figures[figure].extent())
+    if @try_place(kind, figure, box.top_left()) { return true }
+  }
+
+  false
+}
+
+fn Sowing.try_place(edit self, kind: Size, figure: Size, at: Point) -> Bool {
+  proved require kind < @kinds.size and @kinds[kind].figures.has(figure)
+
+  box = Rect.at(at, @cloth.figures[figure].extent())
+  if not @ground.encloses(box) or not @cloth.try_place(figure, at, @scatter.spacing) {
+    return false
+  }
+
+  if @cloth.pieces.size - @bare.pieces.size > capacity(@ground) {
+    fail Misfit { message: "the scatter would be too dense to trace. Widen its spacing" }
+  }
+
+  @kinds[kind].scattered.count += 1
+  @rarest_first.sort_by(each => @kinds[each].scattered.count)
+  true
 }
 
 fn divide(ground: Rect, scatter: Scatter) -> Squares {
