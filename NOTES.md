@@ -16,6 +16,8 @@ None.
 10. A mirrored corner has every line and dot of the top left one, at the same size, and takes the same
     thread and stitches.
 11. Nothing is mirrored but the field's corners, and those only if `mirror` is true.
+12. No place is left in the field where a scattered motif would fit unturned, with 1.5 times the
+    spacing plus 1 mm between its octagon and every other motif's.
 
 ## Other rules
 - A size that a design can't fit is refused, with the reason. No border or motif is dropped.
@@ -40,6 +42,8 @@ None.
 - A motif takes up the smallest octagon around it, so nothing is scattered in its hollows.
 - Scattered motifs are as near their drawn size as their limits allow, and turn in steps of 15
   degrees. They're placed in equal numbers at first, and then whichever fits fills the gaps.
+- Rule 12 measures the shortest way between two octagons, in any direction, and counts the borders'
+  motifs too. A bare place is offered to the rarest motifs first.
 - The same design and size always give the same pattern, whatever the paper.
 - The ground's rows fill the area inside the last border, or the margin, less the gap. They're the
   fewest that are at most `spacing` apart, equally spaced to the nearest micrometer, from edge to edge.

@@ -80,7 +80,9 @@ Only `name`, `threads` and `motifs` are required at the top.
   be refused on a narrow quilt. `mirror` is `true` or `false` (the default), and only `corners` takes
   it. A border's corner motifs are still turned, and the key still shows the motif as drawn.
 - **`scatter`** keeps its motifs at least `spacing` from every other. Change its `seed`, a whole
-  number, for another arrangement.
+  number, for another arrangement. It leaves no place where one of them would fit unturned, with 1.5
+  times the spacing plus 1 mm all around. Distances are measured between octagons: each motif takes
+  up the smallest one around it whose sides are level, upright or at 45 degrees.
 - **`margin`** is the plain edge (15). **`clearance`** keeps motifs off the edges of their border or
   field (4). **`cloth`** is the preview's background color.
 - **`stitching`** sets the estimate. It has `stitch`, from the start of one stitch to the next (5);
@@ -187,8 +189,7 @@ Only tested:
 - **That a refusal changes no existing file,** as when both outputs name the same one. But the pages
   are saved first, so they're replaced even if the preview then can't be written.
 - **The rails, and the rest of the field:** the sizes of its motifs, their places and angles unless
-  they're mirrored corners, that they aren't stretched, and that the scatter fills a roomy field
-  evenly. A narrow one can be left nearly bare.
+  they're mirrored corners, that they aren't stretched, and that the scatter mixes its motifs.
 
 With the example design, a bed quilt takes under 0.1 s, and one of 50 m a side takes about a minute.
 The finest scatter of single dots takes up to two minutes on a double bed's.

@@ -3,20 +3,21 @@ import random
 import ./borders { Misfit, too_fine }
 import ./cloth { Cloth, are_within, figure_at, keeps, motif_at }
 import ./design { Scatter }
-import ./footprint { apart_by, nearer_than }
+import ./footprint { Footprint, apart_by, nearer_than }
 import ./geometry { Extent, Point, Rect, mm }
 import ./motif { Figure, Motif, Percent }
-import ./room
+import ./room { Newcomer }
 
 pub data Scattered { motif: Text, scale: Percent, count: Int }
 
-// One of the scatter's motifs, with a figure for each angle at which it may be placed.
+// One of the scatter's motifs, with a figure for each angle at which it may be placed. The first is
+// unturned.
 type Kind { figures: List<Size>, scattered: Scattered }
 
 const turn_step = 15
 
 // The ground is divided into squares, and each pass tries a spot in each. This many squares span a
-// motif and its spacing, which is enough to leave no bald patches.
+// motif and its spacing, which leaves few bare places.
 const squares_per_motif = 4
 
 // Nothing finer than this could be stitched, and the time to place it grows with the fourth power
@@ -85,6 +86,7 @@ pub fn scatter_motifs(edit cloth: Cloth, scatter: Scatter, ground: Rect) -> List
 
   var sowing = Sowing(cloth, scatter, ground)
   sowing.sprinkle()
+  for kind in 0..sowing.kinds.size { sowing.fill_with(kind) }
   cloth = take sowing.cloth
   sowing.kinds.map(kind => kind.scattered)
 }
@@ -129,6 +131,36 @@ fn Sowing.sprinkle(edit self) {
       _ = @offer(Point { x, y }, choices)
     }
   }
+}
+
+// Random spots seldom hit a narrow place, so this looks at all of them. It draws no random number
+// and changes nothing unless it finds one, so that old patterns with no bare cloth stay the same.
+fn Sowing.fill_with(edit self, kind: Size) {
+  shape = @cloth.figures[@kinds[kind].figures[0]].footprint
+  newcomer = Newcomer { shape, gap: :direct(@scatter.spacing * 3 / 2 + mm) }
+  @fill(kind, newcomer, newcomer.places_in(@ground), @footprints_from(0))
+}
+
+// `others` has to include every piece that's near the places.
+fn Sowing.fill(edit self, kind: Size, newcomer: Newcomer, places: Rect, others: [Footprint]) {
+  near = newcomer.near(places, others)
+  at = newcomer.find_place(places, near, places.top_left()) else return
+  known = @cloth.pieces.size
+
+  // The rarest motifs are offered the place first, or one kind would fill a whole band.
+  box = newcomer.shape.moved(at).box()
+  middle = Point { x: (box.left + box.right) / 2, y: (box.top + box.bottom) / 2 }
+  if not @offer(middle, @kinds.size) and not @try_place(kind, @kinds[kind].figures[0], at) {
+    panic("a bare place has room for the spacing")
+  }
+
+  (first, second) = room.halves(places)
+  @fill(kind, newcomer, first, near + @footprints_from(known))
+  @fill(kind, newcomer, second, near + @footprints_from(known))
+}
+
+fn Sowing.footprints_from(self, first: Size) -> List<Footprint> {
+  @cloth.pieces[first..].map(piece => piece.footprint)
 }
 
 // Offers a spot to this many of the rarest motifs, each at a random angle, until one takes it.
