@@ -891,3 +891,112 @@ test "a hut goes on each side of a post, with no height to spare" with scenarios
     expect run_design(band_with_post(), "238x94mm") == CommandResult { stdout: summary }
   })
 }
+
+// Returns the summary's count of each scattered motif.
+fn scattered_counts(summary: Str) -> List<Int> {
+  rows = summary.lines().filter(line => line.starts_with("scattered"))
+  rows.map(row => row.cut_last(' ').1?.to_int() else panic("a row ends with its count"))
+}
+
+test "a small lotus has all four of its scattered motifs" with scenarios {
+  size = each("50x65cm", "45x75cm")
+  with_tool(() => {
+    write_file("lotus.json", example)
+    summary = run_command("lotus.json -s {size}").stdout
+    expect scattered_counts(summary).count(count => count > 0) == 4
+    expect not summary.contains("Left out")
+  })
+}
+
+test "a lotus with no room for its scatter names all four" with scenarios {
+  with_tool(() => {
+    write_file("lotus.json", example)
+    result = run_command("lotus.json -s 50x50cm")
+    expect result.exit_code == 0
+    expect result.stdout.ends_with(" down\nLeft out of the scatter: bird, tree, flower, star\n")
+  })
+}
+
+test "a motif that's a millimeter too tall is left out, and named" with scenarios {
+  summary = """
+    Band, 1500 x 93 mm
+
+    Field      Motif  Scale  Count
+    scattered  hut     100%      0
+
+    Thread  Color      Line  Stitches  To buy
+    1 red   #b3261e  0.00 m         0     0 m
+
+    Work: 0 stitches, or 0.0 hours at 600 an hour
+    Tracing pages: 9 of a4, 9 across and 1 down
+    Left out of the scatter: hut
+
+    """
+
+  with_tool(() => {
+    expect run_design(band, "1500x93mm") == CommandResult { stdout: summary }
+  })
+}
+
+test "a motif that fits exactly is scattered, and one that doesn't isn't shrunk" with scenarios {
+  summary = """
+    Band, 78 x 94 mm
+
+    Field      Motif  Scale  Count
+    scattered  pond    100%      0
+    scattered  hut     100%      1
+    scattered  pole    100%      0
+
+    Thread  Color      Line  Stitches  To buy
+    1 red   #b3261e  0.17 m        34     1 m
+
+    Work: 34 stitches, or 0.1 hours at 600 an hour
+    Tracing pages: 1 of a4, 1 across and 1 down
+    Left out of the scatter: pond, pole
+
+    """
+
+  with_tool(() => {
+    expect run_design(band.replace(`["hut"]`, `["pond", "hut", "pole"]`), "78x94mm")
+      == CommandResult { stdout: summary }
+  })
+}
+
+test "two motifs share the only two places" with scenarios {
+  summary = """
+    Band, 238 x 94 mm
+
+    Field      Motif  Scale  Count
+    center     post    100%      1
+    scattered  hut     100%      1
+    scattered  flag    100%      1
+
+    Thread  Color      Line  Stitches  To buy
+    1 red   #b3261e  0.49 m        97     2 m
+
+    Work: 97 stitches, or 0.2 hours at 600 an hour
+    Tracing pages: 2 of a4, 2 across and 1 down
+
+    """
+
+  with_tool(() => {
+    expect run_design(band_with_post().replace(`["hut"]`, `["hut", "flag"]`), "238x94mm")
+      == CommandResult { stdout: summary }
+  })
+}
+
+test "a motif that's listed twice is named once, and only if it's nowhere" with scenarios {
+  source = band.replace(`["hut"]`, `["pole", "hut", "pond", "pole", "hut"]`)
+  with_tool(() => {
+    summary = run_design(source, "78x94mm").stdout
+    expect scattered_counts(summary).sum() == 1
+    expect summary.ends_with(" down\nLeft out of the scatter: pole, pond\n")
+  })
+}
+
+test "a name that's left out can't break its line" with scenarios {
+  with_tool(() => {
+    expect run_design(band.replace("hut", `h\nut`), "1500x93mm").stdout
+      .ends_with(" down\nLeft out of the scatter: h\u{fffd}ut\n")
+  })
+}
