@@ -1,7 +1,10 @@
 import ./design { Design }
 import ./footprint { Footprint }
 import ./layout { Layout, lay_out }
+import ./motif { Figure }
+import ./report
 import ./samples { distance_between }
+import ./sheets { Grid }
 
 // Returns a design that scatters a motif for each of these paths. They're named 0, 1 and so on.
 fn scattering(paths: [Text], is_upright: Bool, spacing: Int, more: Str = "") -> Design {
@@ -102,4 +105,57 @@ test "no motif would fit with half as much again as its spacing, and 1 mm" (fiel
 test "a band's motifs take turns to fill it" {
   chosen = scattering([hut, "M0 56 V0 H40 V30 H0"], true, 24 * mm)
   expect in_field(chosen, 1462 * mm, 56 * mm).scattered.map(kind => kind.count).sorted() == [9, 10]
+}
+
+test "a motif is scattered, or is named and has no place beside one each of the rest" (
+  field: Field,
+) {
+  chosen = field.design()
+  layout = in_field(chosen, field.width, field.height)
+  cloth = layout.cloth
+  var others = List<Footprint>(), scattered = Set<Text>()
+  for at, piece in cloth.pieces {
+    name = cloth.figures[piece.figure].motif.name
+    if not scattered.has(name) { others.push(piece.footprint) }
+    if at > 0 or chosen.center is none { scattered.add(name) }
+  }
+
+  missing =
+    (chosen.scatter else panic("it has one")).motifs.filter(it => not scattered.has(it.name))
+  summary = report.summary(chosen, layout, Grid(cloth.bounds.extent(), :a4, 15))
+  names = missing.map(motif => motif.name).join(", ")
+  expect summary.cut_text(" down\n").1
+    == if missing.is_empty() { "" } else { "Left out of the scatter: {names}\n" }
+
+  for motif in missing {
+    for turn in 0..360 by 15 {
+      shape = Figure(motif, motif.size_at(100), turn).footprint
+      for x in positions(field.width - shape.x.high) {
+        for y in positions(field.height - shape.y.high) {
+          reach = shape.moved(Point { x, y }).grown(field.spacing)
+          expect others.any(other => reach.overlaps(other))
+        }
+      }
+    }
+  }
+}
+
+type Edge = Int where 5 <= it <= 60
+type Edges = List<Edge> where 1 <= it.size <= 4
+
+// Each column has a box in each row, and the field has not a micrometer to spare.
+test "boxes that are cut from the field all go back into it" (
+  columns: Edges,
+  top: Edge,
+  bottom: Edge?,
+  is_upright: Bool,
+  spacing: Spacing,
+) {
+  // Six are few enough that the search should always succeed.
+  rows: List<Edge> = if bottom is some(height) and columns.size < 4 { [top, height] } else { [top] }
+  paths = rows.flat_map(height => columns.map(width => "M0 0 H{width} V{height} H0 Z"))
+  [width, height] = [columns, rows].map(edges => edges.sum(it => it * mm + spacing) - spacing)
+    else panic("there are two")
+  layout = in_field(scattering(paths, is_upright, spacing), width, height)
+  expect layout.scattered.all(kind => kind.count > 0)
 }
