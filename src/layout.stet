@@ -12,7 +12,9 @@ import ./geometry { Extent, Point, Rect }
 import ./ground_rules { is_run, keeps_off, keeps_off_rails, stays_outside }
 import ./motif { Stroke }
 import ./quilting { Rows, quilt_ground, runs_keep_off_rails }
-import ./scatter { Scattered, are_among, are_spaced, is_filled, scatter_motifs }
+import ./scatter {
+  Scattered, are_among, are_spaced, is_filled, missing_names, names_the_missing, scatter_motifs,
+}
 
 pub data Layout {
   cloth: Cloth,
@@ -20,8 +22,9 @@ pub data Layout {
   bands: List<Band>,    // one for each border
   field: FieldFit,
   scattered: List<Scattered>,
-  rows: Rows?,         // of the ground
-  runs: List<Stroke>,  // the stretches of those rows that are stitched
+  left_out: List<Text>,  // the scatter's motifs that have no place
+  rows: Rows?,           // of the ground
+  runs: List<Stroke>,    // the stretches of those rows that are stitched
 }
 
 // These are the design's borders. The first is just inside the margin, and each of the others is
@@ -121,6 +124,12 @@ pub fn lay_out(design: Design, size: Extent) -> Layout {
     }
   }
 
+  // Each of the scatter's motifs is scattered, or else is listed as left out.
+  claim if succeeds and design.scatter is some(scatter) {
+    first = end_of_all(result.bands) + feature_count(design)
+    names_the_missing(result.left_out, result.cloth, first, scatter.motifs)
+  }
+
   // The scatter leaves no cloth bare.
   claim if succeeds and design.scatter is some(scatter) {
     every field: Rect, open: Rect {
@@ -178,8 +187,12 @@ pub fn lay_out(design: Design, size: Extent) -> Layout {
   spec bordered = cloth
   open = outer.inset(design.clearance)
   field = place_features(edit cloth, design, open)
-  var scattered = List<Scattered>()
-  if design.scatter is some(scatter) { scattered = scatter_motifs(edit cloth, scatter, open) }
+  var scattered = List<Scattered>(), left_out = List<Text>()
+  if design.scatter is some(scatter) {
+    first = cloth.pieces.size
+    scattered = scatter_motifs(edit cloth, scatter, open)
+    left_out = missing_names(cloth, first, scatter.motifs)
+  }
 
   // Filling the field disturbs no border.
   prove every band in bands { holds_band(cloth, band) } by { band_is_kept(bordered, cloth, band) }
@@ -194,7 +207,7 @@ pub fn lay_out(design: Design, size: Extent) -> Layout {
     }
   }
 
-  Layout { cloth, rails, bands, field, scattered, rows, runs }
+  Layout { cloth, rails, bands, field, scattered, left_out, rows, runs }
 }
 
 fn rail(edge: Rect, thread: Size) -> Stroke {

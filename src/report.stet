@@ -16,7 +16,7 @@ pub fn summary(design: Design, layout: Layout, grid: Grid) -> Text {
   (tallies, in_ground) = (tally_threads(design, layout), tally_ground(design, layout))
   sections.push(ground_table(design, layout, in_ground))
   sections.push(thread_table(design, tallies))
-  sections.push(work(design, tallies, in_ground) + page_count(grid))
+  sections.push(work(design, tallies, in_ground) + page_count(grid) + left_out_line(layout))
   sections.filter(section => not section.is_empty()).join("\n")
 }
 
@@ -106,6 +106,12 @@ fn work_line(label: Str, stitches: Int, stitching: Stitching) -> Text {
 fn page_count(grid: Grid) -> Text {
   (rows, columns) = (grid.rows.count(), grid.columns.count())
   "Tracing pages: {rows * columns} of {grid.paper.name}, {columns} across and {rows} down\n"
+}
+
+// It's printed as a table, so that no name can break the line.
+fn left_out_line(layout: Layout) -> Text {
+  if layout.left_out.is_empty() { return "" }
+  unicode.format_table([["Left out of the scatter: " + layout.left_out.join(", ")]], [])
 }
 
 fn run_cells(sides: Str, run: Run) -> List<Text> {

@@ -91,6 +91,27 @@ pub fn scatter_motifs(edit cloth: Cloth, scatter: Scatter, ground: Rect) -> List
   sowing.kinds.map(kind => kind.scattered)
 }
 
+// Each motif is named just if no piece from `first` on is a copy of it.
+pub spec fn names_the_missing(names: [Text], cloth: Cloth, first: Size, motifs: [Motif]) -> Bool {
+  every motif in motifs {
+    names.has(motif.name)
+      == every i in first..cloth.pieces.size { motif_at(cloth, i).name != motif.name }
+  }
+}
+
+// Returns the names of the motifs that weren't scattered, in the scatter's order.
+pub fn missing_names(cloth: Cloth, first: Size, motifs: [Motif]) -> List<Text> {
+  claim names_the_missing(result, cloth, first, motifs)
+
+  var placed = Set<Text>(), names = List<Text>()
+  for i in first..cloth.pieces.size { placed.add(cloth.figures[cloth.pieces[i].figure].motif.name) }
+  for motif in motifs {
+    if not placed.has(motif.name) { names.push_unique(motif.name) }
+  }
+
+  names
+}
+
 // A scatter in the making. `bare` is the cloth that it started from.
 type Sowing {
   bare: Cloth,
