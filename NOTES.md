@@ -18,9 +18,13 @@ None.
 11. Nothing is mirrored but the field's corners, and those only if `mirror` is true.
 12. No place is left in the field where a scattered motif would fit unturned, with 1.5 times the
     spacing plus 1 mm between its octagon and every other motif's.
+13. Each of the scatter's motifs is scattered at least once, or the summary names it as left out.
 
 ## Other rules
-- A size that a design can't fit is refused, with the reason. No border or motif is dropped.
+- A size that a design can't fit is refused, with the reason. No border, center or corner is dropped.
+  A scattered motif with no place is left out, and is never shrunk to fit.
+- A motif counts as scattered only if the scatter placed it, and not for being a center, a corner or
+  in a border. If the scatter lists it twice, one copy is enough.
 - Motifs may touch where a border's gap may be 0, and a line that they share counts twice.
 - A vine needn't join around a corner. A corner motif has its own scale, and keeps the clearance.
 - Opposite sides match in count, size and position. One is the other turned half around, not its
@@ -44,7 +48,8 @@ None.
   degrees. They're placed in equal numbers at first, and then whichever fits fills the gaps.
 - Rule 12 measures the shortest way between two octagons, in any direction, and counts the borders'
   motifs too. A bare place is offered to the rarest motifs first.
-- The same design and size always give the same pattern, whatever the paper.
+- The same design and size always give the same pattern, whatever the paper. A scatter's random spots
+  are only drawn again to let in a missing motif, so a pattern with no fault keeps its code.
 - The ground's rows fill the area inside the last border, or the margin, less the gap. They're the
   fewest that are at most `spacing` apart, equally spaced to the nearest micrometer, from edge to edge.
 - A row skips what's nearer than the gap to a motif's lines or dots, and exactly the gap is allowed.

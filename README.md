@@ -91,6 +91,22 @@ Only `name`, `threads` and `motifs` are required at the top.
   thicknesses for each stitch and a tail for each line, times the thread's `strands`, plus waste.
   These defaults are guesses, so measure a sample before you set a price.
 
+## When a scattered motif has no room
+A motif is left out only if no place is found for it beside the center, the corners and one each of
+the scatter's other motifs. It isn't shrunk, and the size isn't refused. The command exits with 0,
+and the summary ends with a line such as `Left out of the scatter: bird, tree`.
+
+If the random spots miss a motif, one copy of each of the others is kept, and every place beside them
+is tried, to the micrometer. Then the program tries other arrangements of those copies. That search
+has limits:
+- It tries arrangements of 10,000 motifs in all, such as 2,500 of four, which can take a few seconds.
+  So it can miss one that's as tight as a jigsaw, above all with more than six motifs. Another `seed`
+  may find it.
+- A motif is only turned in steps of 15 degrees, and never goes in another's octagon. Its spacing has
+  to be a straight strip that's level, upright or at 45 degrees.
+- It never drops a motif that has a place to make room for others, and never moves or shrinks the
+  center or corners.
+
 ## Quilting the ground
 To cover the cloth between the motifs in running stitch, add a `ground`, as
 examples/quilted-river.json does.

@@ -7,6 +7,7 @@ import ./footprint { Footprint, apart_by, nearer_than }
 import ./geometry { Extent, Point, Rect, mm }
 import ./motif { Figure, Motif, Percent }
 import ./room { Newcomer }
+import ./seating { Seat, Seating }
 
 pub data Scattered { motif: Text, scale: Percent, count: Int }
 
@@ -86,6 +87,14 @@ pub fn scatter_motifs(edit cloth: Cloth, scatter: Scatter, ground: Rect) -> List
 
   var sowing = Sowing(cloth, scatter, ground)
   sowing.sprinkle()
+
+  // If a motif was crowded out, start again with one of each already in place.
+  if sowing.better_seats() is some(seats) {
+    sowing = Sowing(cloth, scatter, ground)
+    for seat in seats { sowing.place(seat.kind, seat.turn, seat.at) }
+    sowing.sprinkle()
+  }
+
   for kind in 0..sowing.kinds.size { sowing.fill_with(kind) }
   cloth = take sowing.cloth
   sowing.kinds.map(kind => kind.scattered)
@@ -154,6 +163,46 @@ fn Sowing.sprinkle(edit self) {
   }
 }
 
+// Returns a seat for each motif that's been scattered and for some that haven't, or none if there's
+// no more to be seated.
+fn Sowing.better_seats(self) -> List<Seat>? {
+  names = missing_names(@cloth, @bare.pieces.size, @scatter.motifs)
+  if names.is_empty() { return none }
+
+  // A motif that's listed twice needs only one seat.
+  var seats = List<Seat>(), missing = List<Size>(), seen = Set<Text>()
+  for kind, motif in @scatter.motifs {
+    if seen.has(motif.name) { continue }
+    if @first_seat(kind) is some(seat) {
+      seats.push(seat)
+      seen.add(motif.name)
+    } else if names.has(motif.name) {
+      missing.push(kind)
+      seen.add(motif.name)
+    }
+  }
+
+  seating = Seating {
+    shapes: @kinds.map(kind => kind.figures.map(figure => @cloth.figures[figure].footprint)),
+    fixed: @bare.pieces.map(piece => piece.footprint),
+    ground: @ground,
+    spacing: @scatter.spacing,
+  }
+
+  more = seating.add_missing(seats, missing, @scatter.seed)
+  if more.size > seats.size { more } else { none }
+}
+
+fn Sowing.first_seat(self, kind: Size) -> Seat? {
+  for piece in @cloth.pieces {
+    if @kinds[kind].figures.find(piece.figure) is some(turn) {
+      return Seat { kind, turn, at: piece.at }
+    }
+  }
+
+  none
+}
+
 // Random spots seldom hit a narrow place, so this looks at all of them. It draws no random number
 // and changes nothing unless it finds one, so that old patterns with no bare cloth stay the same.
 fn Sowing.fill_with(edit self, kind: Size) {
@@ -171,9 +220,7 @@ fn Sowing.fill(edit self, kind: Size, newcomer: Newcomer, places: Rect, others: 
   // The rarest motifs are offered the place first, or one kind would fill a whole band.
   box = newcomer.shape.moved(at).box()
   middle = Point { x: (box.left + box.right) / 2, y: (box.top + box.bottom) / 2 }
-  if not @offer(middle, @kinds.size) and not @try_place(kind, @kinds[kind].figures[0], at) {
-    panic("a bare place has room for the spacing")
-  }
+  if not @offer(middle, @kinds.size) { @place(kind, 0, at) }
 
   (first, second) = room.halves(places)
   @fill(kind, newcomer, first, near + @footprints_from(known))
@@ -194,6 +241,12 @@ fn Sowing.offer(edit self, spot: Point, choices: Size) -> Bool {
   }
 
   false
+}
+
+fn Sowing.place(edit self, kind: Size, turn: Size, at: Point) {
+  if not @try_place(kind, @kinds[kind].figures[turn], at) {
+    panic("a place that was found is free")
+  }
 }
 
 fn Sowing.try_place(edit self, kind: Size, figure: Size, at: Point) -> Bool {

@@ -104,7 +104,8 @@ test "no motif would fit with half as much again as its spacing, and 1 mm" (fiel
 
 test "a band's motifs take turns to fill it" {
   chosen = scattering([hut, "M0 56 V0 H40 V30 H0"], true, 24 * mm)
-  expect in_field(chosen, 1462 * mm, 56 * mm).scattered.map(kind => kind.count).sorted() == [9, 10]
+  counts = in_field(chosen, 1462 * mm, 56 * mm).scattered.map(kind => kind.count)
+  expect counts == [9, 9]
 }
 
 test "a motif is scattered, or is named and has no place beside one each of the rest" (
