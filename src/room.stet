@@ -143,7 +143,7 @@ fn Newcomer.divide(self, places: Rect, others: [Footprint]) -> (Rect, Rect) {
 }
 
 // Each place is in one of the two.
-spec fn are_parts(first: Rect, second: Rect, places: Rect) -> Bool {
+pub spec fn are_parts(first: Rect, second: Rect, places: Rect) -> Bool {
   first.top_left() == places.top_left()
     and second.bottom_right() == places.bottom_right()
     and ((first.bottom == places.bottom

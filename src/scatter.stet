@@ -1,4 +1,6 @@
 // Scatters small motifs through the ground that the center and corners leave open.
+part proofs/scatter
+
 import random
 import ./borders { Misfit, too_fine }
 import ./cloth { Cloth, are_within, figure_at, keeps, motif_at }
@@ -6,14 +8,14 @@ import ./design { Scatter }
 import ./footprint { Footprint, apart_by, nearer_than }
 import ./geometry { Extent, Point, Rect, mm }
 import ./motif { Figure, Motif, Percent }
-import ./room { Newcomer }
+import ./room { Newcomer, are_parts, has_no_place }
 import ./seating { Seat, Seating }
 
 pub data Scattered { motif: Text, scale: Percent, count: Int }
 
 // One of the scatter's motifs, with a figure for each angle at which it may be placed. The first is
 // unturned.
-type Kind { figures: List<Size>, scattered: Scattered }
+type Kind { figures: List<Size> }
 
 const turn_step = 15
 
@@ -95,9 +97,9 @@ pub fn scatter_motifs(edit cloth: Cloth, scatter: Scatter, ground: Rect) -> List
     sowing.sprinkle()
   }
 
-  for kind in 0..sowing.kinds.size { sowing.fill_with(kind) }
+  sowing.fill_all()
   cloth = take sowing.cloth
-  sowing.kinds.map(kind => kind.scattered)
+  take sowing.scattered
 }
 
 // Each motif is named just if no piece from `first` on is a copy of it.
@@ -110,11 +112,22 @@ pub spec fn names_the_missing(names: [Text], cloth: Cloth, first: Size, motifs: 
 
 // Returns the names of the motifs that weren't scattered, in the scatter's order.
 pub fn missing_names(cloth: Cloth, first: Size, motifs: [Motif]) -> List<Text> {
+  proved require first <= cloth.pieces.size
   claim names_the_missing(result, cloth, first, motifs)
 
   var placed = Set<Text>(), names = List<Text>()
-  for i in first..cloth.pieces.size { placed.add(cloth.figures[cloth.pieces[i].figure].motif.name) }
-  for motif in motifs {
+  for i in first..cloth.pieces.size {
+    invariant every name: Text {
+      placed.has(name) == any j in first..i { motif_at(cloth, j).name == name }
+    }
+
+    placed.add(cloth.figures[cloth.pieces[i].figure].motif.name)
+  }
+
+  for at, motif in motifs {
+    invariant every name in names { not placed.has(name) }
+    invariant every done in motifs[..at] { placed.has(done.name) or names.has(done.name) }
+
     if not placed.has(motif.name) { names.push_unique(motif.name) }
   }
 
@@ -128,6 +141,7 @@ type Sowing {
   scatter: Scatter,
   ground: Rect,
   kinds: List<Kind>,
+  scattered: List<Scattered>,  // one for each kind
   rarest_first: List<Size>,
   rng: random.Rng,
 }
@@ -137,6 +151,9 @@ type Sowing {
   claim @kinds.size == @scatter.motifs.size and are_kinds_of(@kinds, @scatter.motifs, @bare.figures)
 
 fn Sowing.new(take cloth: Cloth, scatter: Scatter, ground: Rect) -> Sowing {
+  claim keeps(old cloth, result.bare) and result.bare.pieces == (old cloth).pieces
+  claim result.cloth == result.bare and result.scatter == scatter and result.ground == ground
+
   var kinds = List<Kind>()
   for at, motif in scatter.motifs {
     invariant kinds.size == at and are_kinds_of(kinds, scatter.motifs, cloth.figures)
@@ -144,13 +161,25 @@ fn Sowing.new(take cloth: Cloth, scatter: Scatter, ground: Rect) -> Sowing {
     kinds.push(add_kind(edit cloth, motif))
   }
 
-  rarest_first = List.filled_by(kinds.size, i => Size(i))
-  Sowing { bare: cloth, cloth, scatter, ground, kinds, rarest_first, rng: random.new(scatter.seed) }
+  Sowing {
+    bare: cloth,
+    cloth,
+    scatter,
+    ground,
+    kinds,
+    scattered: scatter.motifs.map(motif => {
+      Scattered { motif: motif.name, scale: scatter_scale(motif), count: 0 }
+    }),
+    rarest_first: List.filled_by(scatter.motifs.size, i => Size(i)),
+    rng: random.new(scatter.seed),
+  }
 }
 
 // The first pass offers only the rarest motif, or the smallest would crowd out the rest. The second
 // fills what's left with any that fits.
 fn Sowing.sprinkle(edit self) {
+  claim if succeeds { goes_on(old self, self) }
+
   Squares { side, columns, rows } = divide(@ground, @scatter)
   var squares = List.filled_by(columns * rows, i => i)
   @rng.shuffle(edit squares)
@@ -205,7 +234,21 @@ fn Sowing.first_seat(self, kind: Size) -> Seat? {
 
 // Random spots seldom hit a narrow place, so this looks at all of them. It draws no random number
 // and changes nothing unless it finds one, so that old patterns with no bare cloth stay the same.
+fn Sowing.fill_all(edit self) {
+  claim if succeeds { goes_on(old self, self) }
+  claim if succeeds { is_filled(@cloth, @scatter, @ground) }
+
+  for kind in 0..@kinds.size {
+    invariant goes_on(old self, self) and every done in 0..kind { is_filled_with(self, done) }
+
+    @fill_with(kind)
+  }
+}
+
 fn Sowing.fill_with(edit self, kind: Size) {
+  claim if succeeds { goes_on(old self, self) }
+  claim if succeeds { is_filled_with(self, kind) }
+
   shape = @cloth.figures[@kinds[kind].figures[0]].footprint
   newcomer = Newcomer { shape, gap: :direct(@scatter.spacing * 3 / 2 + mm) }
   @fill(kind, newcomer, newcomer.places_in(@ground), @footprints_from(0))
@@ -213,6 +256,10 @@ fn Sowing.fill_with(edit self, kind: Size) {
 
 // `others` has to include every piece that's near the places.
 fn Sowing.fill(edit self, kind: Size, newcomer: Newcomer, places: Rect, others: [Footprint]) {
+  proved require are_on(others, @cloth)
+  claim if succeeds { goes_on(old self, self) }
+  claim if succeeds { is_shut_out(newcomer, places, @cloth) }
+
   near = newcomer.near(places, others)
   at = newcomer.find_place(places, near, places.top_left()) else return
   known = @cloth.pieces.size
@@ -228,11 +275,15 @@ fn Sowing.fill(edit self, kind: Size, newcomer: Newcomer, places: Rect, others: 
 }
 
 fn Sowing.footprints_from(self, first: Size) -> List<Footprint> {
+  claim are_on(result, @cloth)
+
   @cloth.pieces[first..].map(piece => piece.footprint)
 }
 
 // Offers a spot to this many of the rarest motifs, each at a random angle, until one takes it.
 fn Sowing.offer(edit self, spot: Point, choices: Size) -> Bool {
+  claim if succeeds { goes_on(old self, self) }
+
   for rank in 0..choices {
     kind = @rarest_first[rank]
     figure = @rng.choice(@kinds[kind].figures) else panic("a motif has an unturned figure")
@@ -251,6 +302,7 @@ fn Sowing.place(edit self, kind: Size, turn: Size, at: Point) {
 
 fn Sowing.try_place(edit self, kind: Size, figure: Size, at: Point) -> Bool {
   proved require kind < @kinds.size and @kinds[kind].figures.has(figure)
+  claim if succeeds { goes_on(old self, self) }
 
   box = Rect.at(at, @cloth.figures[figure].extent())
   if not @ground.encloses(box) or not @cloth.try_place(figure, at, @scatter.spacing) {
@@ -261,8 +313,8 @@ fn Sowing.try_place(edit self, kind: Size, figure: Size, at: Point) -> Bool {
     fail Misfit { message: "the scatter would be too dense to trace. Widen its spacing" }
   }
 
-  @kinds[kind].scattered.count += 1
-  @rarest_first.sort_by(each => @kinds[each].scattered.count)
+  @scattered[kind].count += 1
+  @rarest_first.sort_by(each => @scattered[each].count)
   true
 }
 
@@ -295,8 +347,13 @@ fn capacity(ground: Rect) -> Int {
 }
 
 spec fn are_kinds_of(kinds: [Kind], motifs: [Motif], figures: [Figure]) -> Bool {
-  kinds.size <= motifs.size
-    and every at, kind in kinds { are_figures_of(kind.figures, motifs[at], figures) }
+  kinds.size <= motifs.size and every at, kind in kinds { is_kind_of(kind, motifs[at], figures) }
+}
+
+spec fn is_kind_of(kind: Kind, motif: Motif, figures: [Figure]) -> Bool {
+  are_figures_of(kind.figures, motif, figures)
+    and not kind.figures.is_empty()
+    and is_unturned(figures[kind.figures[0]], motif)
 }
 
 spec fn are_figures_of(numbers: [Size], motif: Motif, figures: [Figure]) -> Bool {
@@ -307,15 +364,17 @@ spec fn are_figures_of(numbers: [Size], motif: Motif, figures: [Figure]) -> Bool
 
 fn add_kind(edit cloth: Cloth, motif: Motif) -> Kind {
   claim keeps(old cloth, cloth) and cloth.pieces == (old cloth).pieces
-  claim are_figures_of(result.figures, motif, cloth.figures)
+  claim is_kind_of(result, motif, cloth.figures)
 
-  scale = scatter_scale(motif)
-  var figures = List<Size>()
-  for turn in 0..(if motif.is_upright { 1 } else { 360 }) by turn_step {
-    figures.push(cloth.add_figure(Figure(motif, motif.size_at(scale), turn)))
+  size = motif.size_at(scatter_scale(motif))
+  var figures: List<Size> = [cloth.add_figure(Figure(motif, size, 0))]
+  if not motif.is_upright {
+    for turn in turn_step..360 by turn_step {
+      figures.push(cloth.add_figure(Figure(motif, size, turn)))
+    }
   }
 
-  Kind { figures, scattered: Scattered { motif: motif.name, scale, count: 0 } }
+  Kind { figures }
 }
 
 // A scattered motif is as near to its drawn size as its limits allow.
