@@ -1000,3 +1000,30 @@ test "a name that's left out can't break its line" with scenarios {
       .ends_with(" down\nLeft out of the scatter: h\u{fffd}ut\n")
   })
 }
+
+const diamonds = `
+  {
+    "name": "Diamonds",
+    "threads": {"white": {"color": "#ffffff"}, "silver": {"color": "#c0c0c0"}},
+    "motifs": {
+      "big": {"lines": {"white": "M0 20 L20 0 40 20 20 40 Z"}},
+      "small": {"lines": {"silver": "M0 10 L10 0 20 10 10 20 Z"}}
+    },
+    "scatter": {"motifs": ["big", "small"], "spacing": 20}
+  }
+  `
+
+test "swapping two diamonds' threads changes more than the sheets' code" with scenarios {
+  swapped = diamonds
+    .replace(`"white": "M0 20`, `"silver": "M0 20`)
+    .replace(`"silver": "M0 10`, `"white": "M0 10`)
+  with_tool(() => {
+    sheets = [copy diamonds, swapped].map(source => {
+      expect run_design(source, "60x80cm").exit_code == 0
+      file = read_file("out.pdf") else panic("it was written")
+      file.lines().filter(line => not line.contains("Pattern ")).join("\n")
+    })
+
+    expect sheets[0] != sheets[1]
+  })
+}
