@@ -21,6 +21,7 @@ FORM = r"<< /Type /XObject /Subtype /Form /BBox \[(?P<box>.*?)\] " + RESOURCES +
 class Pen:
     matrix: tuple
     color: tuple = (0, 0, 0)
+    text_color: tuple = (0, 0, 0)
     width: float = 1
     is_dashed: bool = False
     is_round: bool = False
@@ -50,6 +51,8 @@ class Label:
     text: str
     at: tuple  # the left end of its baseline
     size: float
+    color: tuple
+    clip: tuple
 
     def box(self, count=None):
         """Returns a box that's sure to hold the first `count` characters, if all are Helvetica's widest."""
@@ -118,6 +121,8 @@ def draw(sheet, objects, stamps, stream, pen):
             pen = replace(pen, matrix=combine(pen.matrix, values))
         elif word == "RG":
             pen = replace(pen, color=tuple(values))
+        elif word == "rg":
+            pen = replace(pen, text_color=tuple(values))
         elif word == "w":
             pen = replace(pen, width=values[0])
         elif word == "d":
@@ -149,7 +154,7 @@ def draw(sheet, objects, stamps, stream, pen):
             assert a > 0 and d < 0 and b == c == 0, "a label is turned or mirrored"
         elif word == "Tj":
             text = re.sub(r"\\(.)", r"\1", values[0][1:-1])
-            sheet.labels.append(Label(text, tuple(baseline), font_size * a))
+            sheet.labels.append(Label(text, tuple(baseline), font_size * a, pen.text_color, pen.clip))
         elif word == "Do":
             draw_stamp(sheet, objects, int(re.search(values[0] + r" (\d+) 0 R", stamps)[1]), pen)
         else:

@@ -1,0 +1,222 @@
+#!/usr/bin/env python3
+"""Makes up quilts with look-alike motifs, and works out each copy's threads as a tracer would."""
+import math
+import random
+import re
+from xml.etree import ElementTree
+
+from key import read_pictures
+from pages import assemble, guides, length_inside, run, tracing_sheets
+from printer import box_around, depth
+
+ANGLES = [step * math.pi / 24 for step in range(49)]
+RING = [(5 + 5 * math.cos(angle), 5 + 5 * math.sin(angle)) for angle in ANGLES]
+
+# No two of these are alike, however they're turned or mirrored. Each is a list of lines.
+SHAPES = {
+    "knot": [[(0, 0)]],
+    "streak": [[(0, 0), (4, 0), (10, 0)]],
+    "ring": [RING],
+    "eye": [RING, [(5, 5)]],
+    "square": [[(0, 0), (10, 0), (10, 10), (0, 10), (0, 0)]],
+    "window": [[(0, 0), (10, 0), (10, 10), (0, 10), (0, 0)], [(5, 0), (5, 10)], [(0, 5), (10, 5)]],
+    "hook": [[(0, 10), (0, 0), (7, 0), (7, 3)]],
+    "flag": [[(0, 10), (0, 0)], [(0, 0), (6, 2), (0, 4)]],
+}
+
+
+def redrawn(rng, shape, threads):
+    """Returns the shape in another size, with its lines in another order, direction and number."""
+    scale, angle = rng.uniform(1.5, 3), math.radians(rng.choice([0, 0, 45, 90]))
+    cos, sin = scale * math.cos(angle), scale * math.sin(angle)
+    lines = []
+    for line in SHAPES[shape]:
+        line = [(x * cos - y * sin, x * sin + y * cos) for x, y in line][::rng.choice([1, -1])]
+        lines += [line[:2], line[1:]] if len(line) > 2 and rng.random() < 0.5 else [line]
+    rng.shuffle(lines)
+    paths = {}
+    for at, line in enumerate(lines):
+        thread = threads[at % len(threads)]
+        paths[thread] = paths.get(thread, "") + "M" + " ".join(f"{x:.3f} {y:.3f}" for x, y in line) + " h0 "
+    return {"lines": paths}
+
+
+def design_of(motifs, **members):
+    """Thread n has the color n, so that the preview says which thread a line really takes."""
+    used = max(int(thread) for motif in motifs.values() for thread in motif["lines"])
+    threads = {str(number): {"color": f"#{number:06x}"} for number in range(1, used + 1)}
+    return {"name": "Letters", "threads": threads, "motifs": motifs, **members}
+
+
+def read_copies():
+    """Returns the threads and the lines of each motif in the preview."""
+    picture = ElementTree.parse("out.svg").getroot()
+    groups = {group.get("id"): group for group in picture.find("{*}defs")}
+    copies = []
+    for use in picture.iterfind("{*}g/{*}use"):
+        if use.get("href").startswith("#f"):
+            left, top, number = float(use.get("x")), float(use.get("y")), use.get("href")[2:]
+            threads, lines = set(), []
+            for mark in [*groups["f" + number], *groups.get("d" + number, [])]:
+                threads.add(int((mark.get("stroke") or mark.get("fill"))[1:], 16))
+                pairs = (mark.get("points") or f"{mark.get('cx')},{mark.get('cy')}").split()
+                lines.append([(left + float(x), top + float(y)) for x, y in (pair.split(",") for pair in pairs)])
+            copies.append((threads, lines))
+    return copies
+
+
+def is_letter(label):
+    return re.fullmatch("[A-Z]+", label.text)
+
+
+def ink_of(label):
+    """Helvetica's capitals are about 0.7 of their size, both ways."""
+    x, y = label.at
+    return (x, y - 0.7 * label.size, x + 0.7 * label.size * len(label.text), y)
+
+
+def gap_between(a, b):
+    return math.hypot(max(0, a[0] - b[2], b[0] - a[2]), max(0, a[1] - b[3], b[1] - a[3]))
+
+
+def read_key_letters(printed):
+    """Returns the numbers of the threads that have a picture with each letter."""
+    key = {}
+    for sheet in (sheet for sheet in printed if sheet.labels[0].text == "Threads"):
+        headings = [label for label in sheet.labels if re.match(r"\d+ .*#", label.text)]
+        pictures, taken = read_pictures(sheet), []
+        for label in filter(is_letter, sheet.labels):
+            assert any("aren't traced" in other.text for other in sheet.labels)
+            picture = min(pictures, key=lambda picture: gap_between(picture.box, ink_of(label)))
+            assert gap_between(picture.box, ink_of(label)) < 3 and picture not in taken
+            taken.append(picture)
+            heading = [heading for heading in headings if heading.at[1] < picture.box[1]][-1]
+            key.setdefault(label.text, set()).add(int(heading.text.split()[0]))
+    return key
+
+
+def read_page_letters(printed, overlap):
+    """Returns each letter and its ink's box on the quilt. It's whole on every sheet that it reaches."""
+    sheets = tracing_sheets(printed)
+    found, frames = {}, {}
+    for place, corner in assemble(sheets, overlap).items():
+        frame, _, _ = guides(sheets[place])
+        shift = 2 * (corner[0] - frame[0], corner[1] - frame[1])
+        frames[place] = [side + by for side, by in zip(frame, shift)]
+        for label in sheets[place].labels:
+            assert label.color == ((0.5, 0.5, 0.5) if is_letter(label) else (0, 0, 0))
+            if is_letter(label):
+                assert 2 <= label.size <= 3 and label.clip is None and gap_between(ink_of(label), frame) < 3
+                box = tuple(round(side + by, 4) for side, by in zip(ink_of(label), shift))
+                found.setdefault((label.text, tuple(round(side * 1000 + 0.25) for side in box)), (box, []))[1].append(place)
+    for box, places in found.values():
+        assert all(place in places for place, frame in frames.items() if gap_between(box, frame) == 0)
+    return [(text, box) for (text, _), (box, _) in found.items()]
+
+
+def lettered_threads(design, options, overlap=15):
+    """Checks that each copy's letter leads to its threads, and returns those of the lettered ones."""
+    _, printed = run(design, f"{options} --overlap {overlap}")
+    key, copies, letters = read_key_letters(printed), read_copies(), {}
+    boxes = [box_around([point for line in lines for point in line]) for _, lines in copies]
+    for text, box in read_page_letters(printed, overlap):
+        middle = ((box[0] + box[2]) / 2, (box[1] + box[3]) / 2)
+        owner = min(range(len(copies)), key=lambda at: gap_between(boxes[at], box) + 0.01 * off_center(boxes[at], middle))
+        threads, lines = copies[owner]
+        assert gap_between(boxes[owner], box) < 2 and owner not in letters and key[text] == threads
+        for line in lines:
+            assert not any(length_inside(start, end, box) for start, end in zip(line, line[1:]))
+            assert len(line) > 1 or depth(line[0], box) < -0.9
+        letters[owner] = text
+
+    lettered = {thread for at in letters for thread in copies[at][0]}
+    assert set(letters.values()) == set(key) and not any(map(is_letter, printed[0].labels))
+    assert all((at in letters) == bool(threads & lettered) for at, (threads, _) in enumerate(copies))
+    assert bool(key) == any("aren't traced" in label.text for sheet in printed for label in sheet.labels)
+    return lettered
+
+
+def off_center(box, point):
+    return math.dist(((box[0] + box[2]) / 2, (box[1] + box[3]) / 2), point)
+
+
+def check_made_up(rng):
+    """Each motif has threads of its own, so it needs a letter just if another has its shape."""
+    shapes = [rng.choice(list(SHAPES)) for _ in range(rng.randint(2, 7))]
+    motifs = {
+        f"{shape} {at}": redrawn(rng, shape, [str(2 * at + 1), str(2 * at + 2)][:rng.randint(1, 2)])
+        for at, shape in enumerate(shapes)
+    }
+    first, *rest = motifs
+    design = design_of(motifs, scatter={"motifs": rest, "spacing": 25})
+    design.update(rng.choice([
+        {"center": {"motif": first, "share": 20}},
+        {"corners": {"motif": first, "share": 20, "mirror": rng.random() < 0.5}},
+        {"borders": [{"width": 55, "motif": first, "gap": {"min": 20, "max": 90}, "corner": first}]},
+    ]))
+    alike = [motif for motif, shape in zip(motifs.values(), shapes) if shapes.count(shape) > 1]
+    found = lettered_threads(design, "-s 50x60cm", rng.choice([1, 15]))
+    assert found == {int(thread) for motif in alike for thread in motif["lines"]}, design
+
+
+def check_pair(one, other, are_alike, is_upright=True, **members):
+    motifs = {name: {"lines": lines, "upright": is_upright} for name, lines in [("one", one), ("other", other)]}
+    design = design_of(motifs, **{"scatter": {"motifs": ["one", "other"], "spacing": 20}, **members})
+    assert bool(lettered_threads(design, "-s 30x40cm")) == are_alike, (one, other)
+
+
+def check_pairs():
+    square, diamond, circle = "M0 0 H40 V40 H0 Z", "M0 10 L10 0 20 10 10 20 Z", "M0 0 a{0} {0} 0 1 1 0 0.001"
+    check_pair({"1": "M0 20 L20 0 40 20 20 40 Z"}, {"2": diamond}, True)
+    check_pair({"1": circle.format(3)}, {"2": circle.format(30)}, True)
+    check_pair({"1": square, "2": "M10 10 L30 30"}, {"2": square, "1": "M10 10 L30 30"}, True)
+
+    # README.md says how near is the same.
+    check_pair({"1": square}, {"2": "M0 0 H40 V39.2 H0 Z"}, True)
+    check_pair({"1": square}, {"2": "M0 0 H40 V37 H0 Z"}, False)
+    check_pair({"1": square}, {"2": square + " M20 0 h0"}, False)
+
+    # These can't be given the wrong thread.
+    check_pair({"1": square}, {"1": "M0 0 H20 V20 H0 Z"}, False)
+    check_pair({"1": square, "2": diamond}, {"1": square, "2": diamond}, False)
+    check_pair({"1": square}, {"2": "M0 0 H400 V400 H0 Z"}, False)
+
+    # These are only alike once the quilt has turned or mirrored one of them.
+    check_pair({"1": square}, {"2": diamond}, False)
+    check_pair({"1": square}, {"2": diamond}, True, is_upright=False)
+    for mirror in (False, True):
+        corners, center = {"motif": "one", "share": 20, "mirror": mirror}, {"motif": "other", "share": 20}
+        check_pair({"1": "M0 30 V0 H20"}, {"2": "M20 30 V0 H0"}, mirror, scatter=None, corners=corners, center=center)
+
+
+def check_stretched():
+    motifs = {"tile": {"lines": {"1": "M0 0 H20 V20 H0 Z"}, "stretch": {"min": 100, "max": 200}}}
+    motifs["brick"] = {"lines": {"2": "M0 0 H30 V20 H0 Z"}}
+    border = {"width": 30, "motif": "tile", "gap": {"min": 10, "max": 10}}
+    design = design_of(motifs, borders=[border], center={"motif": "brick", "share": 20})
+    assert lettered_threads(design, "-s 130x130mm") == {1, 2}
+    assert lettered_threads(design, "-s 150x150mm") == set()
+
+
+def check_many():
+    """The letters go on past Z."""
+    motifs = {str(number): {"lines": {str(number): "M0 0 h0"}} for number in range(1, 61)}
+    design = design_of(motifs, scatter={"motifs": list(motifs), "spacing": 20})
+    assert lettered_threads(design, "-s 30x40cm") == set(range(1, 61))
+
+
+def check_edge():
+    """A knot on the quilt's very edge has its letter too."""
+    motifs = {name: {"lines": {name: "M0 0 h0"}} for name in "12"}
+    features = {"center": {"motif": "1", "share": 9}, "corners": {"motif": "2", "share": 9}}
+    assert lettered_threads(design_of(motifs, margin=0, clearance=0.001, **features), "-s 190x265mm") == {1, 2}
+
+
+if __name__ == "__main__":
+    rng = random.Random(1)
+    for _ in range(40):
+        check_made_up(rng)
+    check_pairs()
+    check_stretched()
+    check_many()
+    check_edge()
