@@ -117,6 +117,23 @@ pub fn Cloth.place_centered(edit self, figure: Size, space: Rect) {
   if not @try_place(figure, box.top_left(), 0) { panic("a space that was set aside is free") }
 }
 
+// A scattered motif that found no room has figures, but no pieces.
+pub fn Cloth.placed_figures(self) -> List<Figure> {
+  var is_placed = List.filled(@figures.size, false), placed = List<Figure>()
+  for piece in @pieces { is_placed[piece.figure] = true }
+  for number, figure in @figures {
+    if is_placed[number] { placed.push(figure) }
+  }
+
+  placed
+}
+
+pub fn Cloth.placed_motifs(self) -> List<Motif> {
+  var motifs = List<Motif>()
+  for figure in @placed_figures() { motifs.push_unique(figure.motif) }
+  motifs
+}
+
 fn Cloth.is_free(self, footprint: Footprint) -> Bool {
   claim result == every piece in @pieces { apart(footprint, piece.footprint) }
 

@@ -89,6 +89,21 @@ pub fn line_length(points: [Point]) -> Size {
   rounded(length)
 }
 
+// Visits points all along the line that joins these, which are at most about `step` apart.
+pub fn walk_line(points: [Point], step: Size, visit: fn(Point)) {
+  visit(points[0])
+  for i in 1..points.size {
+    (from, to) = (points[i - 1], points[i])
+    count = line_length([from, to]).ceil_div(step)
+    for done in 1..=count {
+      visit(Point {
+        x: from.x + (to.x - from.x) * done / count,
+        y: from.y + (to.y - from.y) * done / count,
+      })
+    }
+  }
+}
+
 pub fn rounded(length: F64) -> Int { length.round().to_int() else panic("a length is finite") }
 
 // Returns a length in millimeters, with no unit and no trailing zeros.

@@ -2,7 +2,6 @@
 // many colors print alike.
 part of sheets
 
-import ./cloth { Cloth }
 import ./design { Thread }
 import ./motif { Motif }
 
@@ -21,7 +20,7 @@ type ThreadKey { window: Rect, y: Int, pages: List<Drawing> = [] }
 fn key_pages(design: Design, layout: Layout, paper: Paper) -> List<Drawing> {
   window = paper.window()
   row_length = pdf.characters_within(window.extent().width - words_indent, text_size)
-  motifs = motifs_on(layout.cloth)
+  motifs = layout.cloth.placed_motifs()
   var key = ThreadKey { window, y: window.bottom }
   for at, thread in design.threads {
     words = describe_thread(design, layout, at).flat_map(text => wrapped(text, row_length))
@@ -43,17 +42,6 @@ fn key_pages(design: Design, layout: Layout, paper: Paper) -> List<Drawing> {
   }
 
   take key.pages
-}
-
-// A scattered motif that found no room has figures, but no pieces.
-fn motifs_on(cloth: Cloth) -> List<Motif> {
-  var is_placed = List.filled(cloth.figures.size, false), motifs = List<Motif>()
-  for piece in cloth.pieces { is_placed[piece.figure] = true }
-  for number, figure in cloth.figures {
-    if is_placed[number] and not motifs.has(figure.motif) { motifs.push(figure.motif) }
-  }
-
-  motifs
 }
 
 // Threads are numbered as in the summary, which also has the names that can't be printed here.

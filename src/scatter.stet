@@ -17,7 +17,7 @@ pub data Scattered { motif: Text, scale: Percent, count: Int }
 // unturned.
 type Kind { figures: List<Size> }
 
-const turn_step = 15
+pub const turn_step = 15
 
 // The ground is divided into squares, and each pass tries a spot in each. This many squares span a
 // motif and its spacing, which leaves few bare places.
