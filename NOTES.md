@@ -1,7 +1,14 @@
 # Notes
 
 ## Open questions about the spec
-None.
+- **Should a turned copy show which way it lies?** If a motif's shape is symmetrical but its threads
+  aren't, as with petals in alternate colors, the black and white sheets can't say which petal is
+  which. That falls short of rule 14. A letter wouldn't help, and the ticket gives other motifs none,
+  so for now README.md warns of it. A small mark at each such copy's top would settle it.
+- **Are letters right for motifs that are only alike as they lie?** A white square and a silver diamond
+  have different pictures, so the ticket gives them no letters. But once they're turned, nothing else
+  tells them apart, which rule 14 forbids. So for now they get letters.
+- **Should look-alikes in the same thread get letters?** For now they don't, since nothing can go wrong.
 
 ## Rules that must always hold
 1. Every border holds a whole number of motifs, and its opposite sides match.
@@ -19,6 +26,7 @@ None.
 12. No place is left in the field where a scattered motif would fit unturned, with 1.5 times the
     spacing plus 1 mm between its octagon and every other motif's.
 13. Each of the scatter's motifs is scattered at least once, or the summary names it as left out.
+14. The sheets give each line just one thread, even in black and white.
 
 ## Other rules
 - A size that a design can't fit is refused, with the reason. No border, center or corner is dropped.
@@ -77,6 +85,8 @@ None.
   on the quilt that uses it, unturned, in its drawn proportions and 40 mm along its longer side, with
   that thread black and the rest light gray. Nothing on it is cut off or overlaps, so a long name
   wraps, and a thread that runs on to another sheet has its number there too.
+- Letters go from A to Z and on to AA, from the outer border inward. A copy has one, however many pages
+  it spans, by the line that's nearest to its middle. It's whole on each page that shows any of it.
 - Every sheet has the pattern's code at its foot. It follows from the lines, dots and runs on the
   quilt, the threads (their order, names, colors and strands), the design's name, and the size, paper
   and overlap. Nothing else changes it, such as a file's name, `cloth` or a ground with no runs. A

@@ -22,7 +22,8 @@ and 3 if a file can't be read or written.
 
 The key says which thread each line takes, even in black and white. Under each thread's number, it
 lists the borders whose rails it stitches, and shows each motif that uses it, with its part in black.
-It also says "Ground quilting" under the ground's thread.
+It also says "Ground quilting" under the ground's thread. [Look-alike motifs](#motifs-that-look-alike)
+have letters.
 
 Every sheet has a code at its foot, such as `Pattern K7QD2MXA`. Only join sheets that have the same
 code. It changes with any line, dot, run or thread, and with the design's name, the size, the paper or
@@ -106,6 +107,25 @@ has limits:
   to be a straight strip that's level, upright or at 45 degrees.
 - It never drops a motif that has a place to make room for others, and never moves or shrinks the
   center or corners.
+
+## Motifs that look alike
+If motifs on the quilt have the same picture in the key but for their threads, each gets its own
+letter. It's under that motif's pictures, and in small gray type beside a line of each copy on the
+tracing pages. Letters aren't traced, and they change no code, estimate, map or preview.
+
+- **How alike.** Pictures are compared at their size in the key, 40 mm, line with line and dot with
+  dot. They're the same if all of each is within 0.4 mm of the other, and differ if any part is 1.5 mm
+  from it. In between, it may go either way. A motif's size doesn't matter, nor how its lines are
+  ordered, directed or divided.
+- **As they lie.** A copy that the quilt stretches, mirrors or turns is compared that way too, and a
+  turned one at every step of 15 degrees. So a square and a diamond get letters if either is turned.
+- **No need.** Two motifs don't count as a pair if both are all in the same one thread, or have the
+  very same lines in the same threads.
+
+A letter says which motif a copy is, and not which way it's turned. So if a motif's shape is
+symmetrical but its threads aren't, only the ink's color tells its parts apart. Mark it `upright`, or
+give it a line that breaks the symmetry. Where motifs are under about 5 mm apart, a letter may be as
+near to a neighbor as to its own.
 
 ## Quilting the ground
 To cover the cloth between the motifs in running stitch, add a `ground`, as

@@ -14,6 +14,8 @@ pub data Rect { left: Int, top: Int, right: Int, bottom: Int }
 
 pub fn Point.plus(self, other: Point) -> Point { Point { x: @x + other.x, y: @y + other.y } }
 
+pub fn Point.box(self) -> Rect { Rect { left: @x, top: @y, right: @x, bottom: @y } }
+
 pub fn Rect.at(corner: Point, extent: Extent) -> Rect {
   Rect {
     left: corner.x,
@@ -54,6 +56,8 @@ pub fn Rect.extent(self) -> Extent { Extent { width: @right - @left, height: @bo
 pub fn Rect.top_left(self) -> Point { Point { x: @left, y: @top } }
 
 pub fn Rect.bottom_right(self) -> Point { Point { x: @right, y: @bottom } }
+
+pub fn Rect.middle(self) -> Point { Point { x: (@left + @right) / 2, y: (@top + @bottom) / 2 } }
 
 // The box is inside the space, with the same room on opposite sides, but for an odd micrometer.
 pub spec fn is_centered(box: Rect, space: Rect) -> Bool {

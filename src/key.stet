@@ -13,21 +13,31 @@ const black = Rgb { red: 0.0, green: 0.0, blue: 0.0 }
 const light_gray = Rgb { red: 0.75, green: 0.75, blue: 0.75 }
 
 const legend = "A thread takes what's black in its pictures (not full size)."
+const letters_legend = "Match look-alikes by their gray letters. Letters aren't traced."
 
-// The last page is filled down to `y`.
-type ThreadKey { window: Rect, y: Int, pages: List<Drawing> = [] }
+// Each page begins with the `notes`. The last page is filled down to `y`.
+type ThreadKey { window: Rect, notes: List<Text>, y: Int, pages: List<Drawing> = [] }
 
-fn key_pages(design: Design, layout: Layout, paper: Paper) -> List<Drawing> {
+fn key_pages(
+  design: Design,
+  layout: Layout,
+  letters: Map<Text, Text>,
+  paper: Paper,
+) -> List<Drawing> {
   window = paper.window()
   row_length = pdf.characters_within(window.extent().width - words_indent, text_size)
   motifs = layout.cloth.placed_motifs()
-  var key = ThreadKey { window, y: window.bottom }
+  var key = ThreadKey { window, notes: [legend], y: window.bottom }
+  if not letters.is_empty() { key.notes.push(letters_legend) }
+
+  // A letter goes under its picture.
+  row_height = cell_side + if letters.is_empty() { 0 } else { line_height }
   for at, thread in design.threads {
     words = describe_thread(design, layout, at).flat_map(text => wrapped(text, row_length))
     own = motifs.filter(motif => motif.strokes.any(stroke => stroke.thread == at))
 
     // A thread's heading stays with its first pictures.
-    opening = words.size * line_height + if own.is_empty() { 0 } else { cell_side }
+    opening = words.size * line_height + if own.is_empty() { 0 } else { row_height }
     if not key.has_room(opening) { key.start_page() }
     key.add_heading(thread, words[0])
     for row in words[1..] {
@@ -36,8 +46,9 @@ fn key_pages(design: Design, layout: Layout, paper: Paper) -> List<Drawing> {
     }
 
     for row in own.chunks(window.extent().width / cell_side) {
-      if not key.has_room(cell_side) { key.continue_thread(thread, at) }
-      key.add_pictures(row, at)
+      if not key.has_room(row_height) { key.continue_thread(thread, at) }
+      key.add_pictures(row, at, letters)
+      key.y += row_height
     }
   }
 
@@ -77,9 +88,13 @@ fn ThreadKey.has_room(self, height: Int) -> Bool { @y + height <= @window.bottom
 fn ThreadKey.start_page(edit self) {
   var page = Drawing()
   page.label(@window.top_left(), 5 * mm, "Threads")
-  page.label(Point { x: @window.left, y: @window.top + line_height }, text_size, legend)
+  @y = @window.top + line_height
+  for note in @notes {
+    page.label(Point { x: @window.left, y: @y }, text_size, note)
+    @y += line_height
+  }
+
   @pages.push(page)
-  @y = @window.top + 2 * line_height
 }
 
 fn ThreadKey.continue_thread(edit self, thread: Thread, at: Size) {
@@ -100,14 +115,18 @@ fn ThreadKey.add_words(edit self, text: Str) {
   @pages[@pages.size - 1].label(Point { x: @window.left + words_indent, y: @y }, text_size, text)
 }
 
-fn ThreadKey.add_pictures(edit self, motifs: [Motif], thread: Size) {
+fn ThreadKey.add_pictures(edit self, motifs: [Motif], thread: Size, letters: Map<Text, Text>) {
+  edit page = @pages[@pages.size - 1]
   for column, motif in motifs {
     corner = Point { x: @window.left + column * cell_side, y: @y }
     cell = Rect.at(corner, Extent { width: cell_side, height: cell_side })
-    draw_picture(edit @pages[@pages.size - 1], pictured(motif, cell), thread)
+    strokes = pictured(motif, cell)
+    draw_picture(edit page, strokes, thread)
+    if letters.get(motif.name) is some(letter) {
+      box = Rect.around(strokes.flat_map(stroke => stroke.points))
+      draw_tags(edit page, [Tag(letter, Point { x: box.middle().x, y: box.bottom + 3 * mm })])
+    }
   }
-
-  @y += cell_side
 }
 
 // Returns the motif's strokes in the middle of the cell. A picture isn't traced, so the designer's

@@ -20,9 +20,9 @@ pub fn Drawing.new() -> Drawing { Drawing {} }
 
 pub fn Drawing.is_empty(self) -> Bool { @commands.is_empty() }
 
-pub fn Drawing.set_color(edit self, color: Rgb) {
-  @commands.add("{color.red.to_fixed(3)} {color.green.to_fixed(3)} {color.blue.to_fixed(3)} RG\n")
-}
+pub fn Drawing.set_color(edit self, color: Rgb) { @commands.add("{channels(color)} RG\n") }
+
+pub fn Drawing.set_text_color(edit self, color: Rgb) { @commands.add("{channels(color)} rg\n") }
 
 pub fn Drawing.set_pen(edit self, width: Int, is_dashed: Bool = false) {
   @commands.add("{in_mm(width)} w [{if is_dashed { "2 2" } else { "" }}] 0 d\n")
@@ -122,6 +122,10 @@ fn Document.write_object(edit self, number: Int, object: Str) {
 fn resources(drawing: Drawing) -> Text {
   stamps = drawing.stamps.map(stamp => "/S{Int(stamp)} {Int(stamp)} 0 R ").join("")
   "/Resources << /Font << /F {font} 0 R >> /XObject << {stamps}>> >>"
+}
+
+fn channels(color: Rgb) -> Text {
+  "{color.red.to_fixed(3)} {color.green.to_fixed(3)} {color.blue.to_fixed(3)}"
 }
 
 fn pair(point: Point) -> Text { "{in_mm(point.x)} {in_mm(point.y)}" }

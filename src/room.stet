@@ -48,11 +48,11 @@ pub fn Newcomer.find_place(self, places: Rect, others: [Footprint], wish: Point)
     y: wish.y.clamp(places.top, places.bottom),
   }
 
-  if not near.any(other => @is_blocked(only(nearest), other)) { return nearest }
+  if not near.any(other => @is_blocked(nearest.box(), other)) { return nearest }
 
   (first, second) = @divide(places, near)
   proof parts_have_no_place(self, first, second, places, near, others)
-  if first.encloses(only(nearest)) {
+  if first.encloses(nearest.box()) {
     @find_place(first, near, wish) else @find_place(second, near, wish)
   } else {
     @find_place(second, near, wish) else @find_place(first, near, wish)
@@ -124,8 +124,8 @@ fn Newcomer.divide(self, places: Rect, others: [Footprint]) -> (Rect, Rect) {
   claim are_parts(result.0, result.1, places)
 
   Rect { left, top, right, bottom } = places
-  middle = Point { x: (left + right) / 2, y: (top + bottom) / 2 }
-  other = others.first_where(each => @is_blocked(only(middle), each)) else return halves(places)
+  middle = places.middle()
+  other = others.first_where(each => @is_blocked(middle.box(), each)) else return halves(places)
   reach = Rect {
     left: other.x.low - @shape.x.high,
     top: other.y.low - @shape.y.high,
@@ -171,8 +171,4 @@ fn cut_down(places: Rect, x: Int) -> (Rect, Rect) {
 
 fn cut_across(places: Rect, y: Int) -> (Rect, Rect) {
   (Rect { ..places, bottom: y }, Rect { ..places, top: y + 1 })
-}
-
-pub fn only(place: Point) -> Rect {
-  Rect { left: place.x, top: place.y, right: place.x, bottom: place.y }
 }

@@ -265,8 +265,7 @@ fn Sowing.fill(edit self, kind: Size, newcomer: Newcomer, places: Rect, others: 
   known = @cloth.pieces.size
 
   // The rarest motifs are offered the place first, or one kind would fill a whole band.
-  box = newcomer.shape.moved(at).box()
-  middle = Point { x: (box.left + box.right) / 2, y: (box.top + box.bottom) / 2 }
+  middle = newcomer.shape.moved(at).box().middle()
   if not @offer(middle, @kinds.size) { @place(kind, 0, at) }
 
   (first, second) = room.halves(places)
@@ -287,7 +286,7 @@ fn Sowing.offer(edit self, spot: Point, choices: Size) -> Bool {
   for rank in 0..choices {
     kind = @rarest_first[rank]
     figure = @rng.choice(@kinds[kind].figures) else panic("a motif has an unturned figure")
-    box = room.only(spot).centered(@cloth.figures[figure].extent())
+    box = spot.box().centered(@cloth.figures[figure].extent())
     if @try_place(kind, figure, box.top_left()) { return true }
   }
 

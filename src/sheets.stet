@@ -1,10 +1,11 @@
 // Draws the full-size tracing pages, after a map of how they join and a key to the threads.
-part key
+part key, letters
 
 import ./cloth { Piece }
 import ./design { Color, Design }
 import ./geometry { Extent, Point, Rect, mm, rounded }
 import ./layout { Layout }
+import ./lookalikes
 import ./motif { Figure, Stroke, spot_radius }
 import ./pages { Tiling, shows }
 import ./pattern_code
@@ -84,7 +85,8 @@ pub fn tracing_pdf(design: Design, layout: Layout, grid: Grid) -> Text {
   var whole = Layers { lines: backdrop(design, layout, []), dots: Drawing() }
   for piece in layout.cloth.pieces { whole.stamp(stamps[piece.figure], piece.at) }
   var front: List<Drawing> = [map_page(title(design, layout), whole, grid)]
-  front.append(key_pages(design, layout, grid.paper))
+  letters = lookalikes.letters(layout.cloth)
+  front.append(key_pages(design, layout, letters, grid.paper))
   code = "Pattern {pattern_code.of(design, layout, grid)}"
   for edit page in front {
     draw_footer(edit page, grid.paper, code)
@@ -94,6 +96,8 @@ pub fn tracing_pdf(design: Design, layout: Layout, grid: Grid) -> Text {
   // The design's name comes last, since a long one runs off the paper.
   heading = "{code}     {title(design, layout)}"
   runs = runs_by_page(layout, grid)
+  tags = tag_pieces(layout, letters)
+  tagged = tags_by_page(tags, layout, grid)
   for row, pages in pieces_by_page(layout, grid) {
     for column, pieces in pages {
       var quilt = Layers { lines: backdrop(design, layout, runs[row][column]), dots: Drawing() }
@@ -102,7 +106,8 @@ pub fn tracing_pdf(design: Design, layout: Layout, grid: Grid) -> Text {
         quilt.stamp(stamps[piece.figure], piece.at)
       }
 
-      document.add_page(tracing_page(heading, quilt, grid, row, column))
+      own_tags = tagged[row][column].map(at => tags[at])
+      document.add_page(tracing_page(heading, quilt, own_tags, grid, row, column))
     }
   }
 
@@ -249,14 +254,23 @@ fn boxes_by_page(boxes: [Rect], grid: Grid) -> List<List<List<Size>>> {
   pages
 }
 
-fn tracing_page(heading: Str, quilt: Layers, grid: Grid, row: Int, column: Int) -> Drawing {
+fn tracing_page(
+  heading: Str,
+  quilt: Layers,
+  tags: [Tag],
+  grid: Grid,
+  row: Int,
+  column: Int,
+) -> Drawing {
   window = grid.paper.window()
   shift = Point {
     x: window.left - grid.columns.start(column),
     y: window.top - grid.rows.start(row),
   }
 
+  // A letter may stick out of the frame, so that it's whole. It goes under the lines.
   var page = Drawing()
+  draw_tags(edit page, tags.map(tag => tag.moved(shift)))
   page.set_pen(pen_width)
   page.show(quilt.lines, window, shift)
   draw_guides(edit page, grid, row, column)

@@ -7,7 +7,7 @@ from xml.etree import ElementTree
 
 from key import read_pictures
 from pages import assemble, guides, length_inside, run, tracing_sheets
-from printer import box_around, depth
+from printer import depth
 
 ANGLES = [step * math.pi / 24 for step in range(49)]
 RING = [(5 + 5 * math.cos(angle), 5 + 5 * math.sin(angle)) for angle in ANGLES]
@@ -118,12 +118,11 @@ def lettered_threads(design, options, overlap=15):
     """Checks that each copy's letter leads to its threads, and returns those of the lettered ones."""
     _, printed = run(design, f"{options} --overlap {overlap}")
     key, copies, letters = read_key_letters(printed), read_copies(), {}
-    boxes = [box_around([point for line in lines for point in line]) for _, lines in copies]
     for text, box in read_page_letters(printed, overlap):
         middle = ((box[0] + box[2]) / 2, (box[1] + box[3]) / 2)
-        owner = min(range(len(copies)), key=lambda at: gap_between(boxes[at], box) + 0.01 * off_center(boxes[at], middle))
+        owner = min(range(len(copies)), key=lambda at: distance_to(copies[at][1], middle))
         threads, lines = copies[owner]
-        assert gap_between(boxes[owner], box) < 2 and owner not in letters and key[text] == threads
+        assert distance_to(lines, middle) < 4 and owner not in letters and key[text] == threads
         for line in lines:
             assert not any(length_inside(start, end, box) for start, end in zip(line, line[1:]))
             assert len(line) > 1 or depth(line[0], box) < -0.9
@@ -136,8 +135,14 @@ def lettered_threads(design, options, overlap=15):
     return lettered
 
 
-def off_center(box, point):
-    return math.dist(((box[0] + box[2]) / 2, (box[1] + box[3]) / 2), point)
+def distance_to(lines, point):
+    least = math.inf
+    for line in lines:
+        for (x, y), (to_x, to_y) in zip(line, line[1:] or line):
+            dx, dy = to_x - x, to_y - y
+            along = min(1, max(0, ((point[0] - x) * dx + (point[1] - y) * dy) / (dx * dx + dy * dy or 1)))
+            least = min(least, math.dist(point, (x + along * dx, y + along * dy)))
+    return least
 
 
 def check_made_up(rng):
@@ -170,6 +175,9 @@ def check_pairs():
     check_pair({"1": "M0 20 L20 0 40 20 20 40 Z"}, {"2": diamond}, True)
     check_pair({"1": circle.format(3)}, {"2": circle.format(30)}, True)
     check_pair({"1": square, "2": "M10 10 L30 30"}, {"2": square, "1": "M10 10 L30 30"}, True)
+
+    # A letter stays by its own lines, even if the next motif's are nearer to its middle.
+    check_pair({"1": "M0 90 V0 H90"}, {"2": "M0 9 V0 H9"}, True, scatter={"motifs": ["one", "other"], "spacing": 5})
 
     # README.md says how near is the same.
     check_pair({"1": square}, {"2": "M0 0 H40 V39.2 H0 Z"}, True)
