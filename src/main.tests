@@ -1027,3 +1027,15 @@ test "swapping two diamonds' threads changes more than the sheets' code" with sc
     expect sheets[0] != sheets[1]
   })
 }
+
+test "the key gives the lotus's line between two borders just to indigo" with scenarios {
+  with_tool(() => {
+    write_file("lotus.json", example)
+    expect run_command("lotus.json -s 150x200cm --pages out.pdf").exit_code == 0
+    file = read_file("out.pdf") else panic("it was written")
+    (madder, some(indigo)) = file.cut_text("(2 indigo #24357a)") else panic("it has a key")
+    expect madder.contains("(Inner rail of border 3)") and not madder.contains("(Rails of")
+    expect indigo.contains("(Rails of borders 1, 2)")
+    expect madder.contains("(Borders are numbered from the outside.)")
+  })
+}
