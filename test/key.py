@@ -6,7 +6,7 @@ import random
 import re
 from dataclasses import dataclass
 
-from pages import PAPERS, run
+from pages import DESIGN, INKS, PAPERS, read_preview, run
 from printer import Label, box_around, depth
 
 BLACK = (0, 0, 0)
@@ -151,7 +151,29 @@ def check(rng, paper, thread_count, border_count):
         assert not pictures
 
 
+def check_rails(rails):
+    """The key's words give each rail on the quilt to its own thread, and to no other."""
+    borders = [{"width": 30, "motif": "ring", "gap": {"min": 0, "max": 99}, "rail": rail} for rail in rails]
+    design = {**DESIGN, "margin": 0, "borders": borders, "center": None, "corners": None, "scatter": None}
+    _, printed = run(design, "-s 30x30cm --paper a2")
+
+    # Line 0 is the first border's outer edge. Rails are the only squares here.
+    stitched = [(points[0][0] // 30000, INKS[color]) for color, points in read_preview("out.svg") if len(points) == 5]
+    listed = set()
+    for (words, _), thread in zip(read_key(printed).values(), DESIGN["threads"]):
+        for text in words[1:]:
+            kind, plural, numbers = re.fullmatch(r"(Rails|Inner rails?) of border(s?) ([\d, ]+)", text).groups()
+            assert bool(plural) == ("," in numbers) and kind != ("Inner rail" if plural else "Inner rails")
+            for border in map(int, numbers.split(",")):
+                listed |= {(border, thread), (border - 1 if kind == "Rails" else border, thread)}
+    assert sorted(listed) == sorted(stitched), rails
+    assert any(rails) == any("numbered from the outside" in label.text for label in printed[1].labels)
+
+
 if __name__ == "__main__":
+    for rails in itertools.product([None, *DESIGN["threads"]], repeat=4):
+        check_rails(rails)
+
     rng = random.Random(1)
     for paper in PAPERS:
         for thread_count, border_count in [(3, 0), (2, 2), (9, 6), (40, 12)]:
