@@ -22,8 +22,9 @@ and 3 if a file can't be read or written.
 
 The key says which thread each line takes, even in black and white. Under each thread's number, it
 lists the borders whose rails it stitches, and shows each motif that uses it, with its part in black.
-It also says "Ground quilting" under the ground's thread. [Look-alike motifs](#motifs-that-look-alike)
-have letters.
+Borders are numbered from the outside. If a border's outer line is another thread's, the key lists just
+its inner one, as in "Inner rail of border 3". It also says "Ground quilting" under the ground's
+thread. [Look-alike motifs](#motifs-that-look-alike) have letters.
 
 Every sheet has a code at its foot, such as `Pattern K7QD2MXA`. Only join sheets that have the same
 code. It changes with any line, dot, run or thread, and with the design's name, the size, the paper or

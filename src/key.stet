@@ -13,6 +13,7 @@ const black = Rgb { red: 0.0, green: 0.0, blue: 0.0 }
 const light_gray = Rgb { red: 0.75, green: 0.75, blue: 0.75 }
 
 const legend = "A thread takes what's black in its pictures (not full size)."
+const rails_legend = "Borders are numbered from the outside."
 const letters_legend = "Match look-alikes by their gray letters. Letters aren't traced."
 
 // Each page begins with the `notes`. The last page is filled down to `y`.
@@ -28,6 +29,7 @@ fn key_pages(
   row_length = pdf.characters_within(window.extent().width - words_indent, text_size)
   motifs = layout.cloth.placed_motifs()
   var key = ThreadKey { window, notes: [legend], y: window.bottom }
+  if not layout.rails.is_empty() { key.notes.push(rails_legend) }
   if not letters.is_empty() { key.notes.push(letters_legend) }
 
   // A letter goes under its picture.
@@ -59,15 +61,29 @@ fn key_pages(
 fn describe_thread(design: Design, layout: Layout, thread: Size) -> List<Text> {
   Thread { name, color, .. } = design.threads[thread]
   var words: List<Text> = ["{thread + 1} {if pdf.can_print(name) { name[..] } else { "" }} {color}"]
-  var railed = List<Text>()
+  var both = List<Text>(), inner = List<Text>()
   for at, border in design.borders {
-    if border.rail == thread { railed.push("{at + 1}") }
+    if border.rail != thread { continue }
+
+    // The line between two railed borders takes the outer one's thread.
+    is_shared = at > 0 and design.borders[at - 1].rail is some(outer) and outer != thread
+    if is_shared { inner.push("{at + 1}") } else { both.push("{at + 1}") }
   }
 
-  noun = if railed.size == 1 { "border" } else { "borders" }
-  if not railed.is_empty() { words.push("Rails of {noun} {railed.join(", ")}") }
+  if not both.is_empty() {
+    words.push("Rails of border{plural(both)} {both.join(", ")}")
+  }
+
+  if not inner.is_empty() {
+    words.push("Inner rail{plural(inner)} of border{plural(inner)} {inner.join(", ")}")
+  }
+
   if layout.runs.first()?.thread == thread { words.push("Ground quilting") }
   words
+}
+
+fn plural(items: [Text]) -> Str {
+  if items.size == 1 { "" } else { "s" }
 }
 
 // Breaks ASCII text into rows, at a space where there is one.

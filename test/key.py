@@ -141,7 +141,8 @@ def check(rng, paper, thread_count, border_count):
     for (number, (words, pictures)), thread in zip(key.items(), threads):
         heading, _, rails = " ".join(words).partition("#ffffff")
         assert heading.replace(" ", "") == str(number) + (thread.replace(" ", "") if thread.isascii() else "")
-        assert re.findall(r"\d+", rails) == [str(at + 1) for at, each in enumerate(borders) if each["rail"] == thread]
+        railed = [at + 1 for at, each in enumerate(borders) if each["rail"] == thread]
+        assert sorted(map(int, re.findall(r"\d+", rails))) == railed
         assert words.count("Ground quilting") == (thread == quilted and stitch == 5)
         for name, strokes in motifs.items():
             if name in placed and any(owner == thread for owner, _ in strokes):
