@@ -1039,3 +1039,20 @@ test "the key gives the lotus's line between two borders just to indigo" with sc
     expect madder.contains("(Borders are numbered from the outside.)")
   })
 }
+
+test "the old pages stay if the preview's folder is missing" with scenarios {
+  with_tool(() => {
+    write_file("old.pdf", "kept")
+    refused = run_command("design.json -s 40x60cm --pages old.pdf --preview missing/q.svg")
+    expect refused.exit_code == 3 and refused.stdout == "" and refused.stderr.contains("missing")
+    expect read_file("old.pdf") == "kept"
+  })
+}
+
+test "naming one new file for both outputs doesn't make it" with scenarios {
+  with_tool(() => {
+    refused = run_command("design.json -s 40x60cm --pages q.svg --preview {each("", "./")}q.svg")
+    expect refused.exit_code == 2 and refused.stdout == "" and refused.stderr.contains("different")
+    expect read_file("q.svg") is none
+  })
+}
