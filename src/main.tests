@@ -1056,3 +1056,15 @@ test "naming one new file for both outputs doesn't make it" with scenarios {
     expect read_file("q.svg") is none
   })
 }
+
+test "a disk that fills up changes neither output, however much room it had" with scenarios {
+  room = each(0..40) * 1000
+  with_tool(() => {
+    write_file("old.pdf", "kept")
+    scenarios.main_host().edit_disk(disk => { disk.free_bytes = room })
+    code = run_command("design.json -s 40x60cm --pages old.pdf --preview new.svg").exit_code
+    expect code == if read_file("new.svg") is none { 3 } else { 0 }
+    expect (read_file("old.pdf") == "kept") == (code == 3)
+    expect (room > 0 or code == 3) and (room < 39_000 or code == 0)
+  })
+}
