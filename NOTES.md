@@ -27,6 +27,7 @@
     spacing plus 1 mm between its octagon and every other motif's.
 13. Each of the scatter's motifs is scattered at least once, or the summary names it as left out.
 14. The sheets give each line just one thread, even in black and white.
+15. A command that's refused makes or changes no file.
 
 ## Other rules
 - A size that a design can't fit is refused, with the reason. No border, center or corner is dropped.
@@ -96,5 +97,4 @@
   the smallest scattered motif and its spacing to 2 mm. So is a scatter of more than one motif to
   each 2 mm square, or a field with room for over 5 million squares of that motif and its spacing.
 - No length may be over 100 m, which keeps the arithmetic exact.
-- An output replaces an existing file, but never the design or the other output. A run that's
-  refused for that leaves every existing file as it was.
+- An output replaces an existing file, but never the design or the other output.

@@ -20,6 +20,15 @@ With only a size, it just prints the estimate, which is enough for a quote. It e
 design can't fit that size or is too fine to trace, 2 for a mistake in the design or the options,
 and 3 if a file can't be read or written.
 
+A command that fails makes or changes no file, even if the disk fills up while the outputs are written.
+There are four limits:
+- The preview takes its name just before the pages do. A crash or a failing disk in that instant
+  leaves the new preview with the old pages. A crash may also leave a hidden, unfinished file.
+- The summary is printed last. If it can't be, the command exits with 3, but both files are saved.
+- Pages that went to a device, such as /dev/stdout, can't be taken back.
+- On a disk that ignores case, two new outputs whose names differ only in case are refused with 2, but
+  the preview is left there.
+
 The key says which thread each line takes, even in black and white. Under each thread's number, it
 lists the borders whose rails it stitches, and shows each motif that uses it, with its part in black.
 Borders are numbered from the outside. If a border's outer line is another thread's, the key lists just
@@ -223,8 +232,8 @@ Only tested:
 - **The summary's text,** and its hours.
 - **Reading** designs, sizes and outlines, including what's a dot, and flattening curves.
 - **That a design which fits isn't refused.**
-- **That a refusal changes no existing file,** as when both outputs name the same one. But the pages
-  are saved first, so they're replaced even if the preview then can't be written.
+- **That a failure makes or changes no file.** test/files.py tries every pair of some twenty good and
+  bad outputs, and src/main.tests fills up a simulated disk.
 - **The rails, and the rest of the field:** the sizes of its motifs, their places and angles unless
   they're mirrored corners, that they aren't stretched, and that the scatter mixes its motifs.
 

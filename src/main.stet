@@ -1,5 +1,7 @@
 // The command. It does all of the reading and writing, and the other modules only compute.
 import cli
+import file_changes
+import file_details
 import io
 import system
 import ./borders { Misfit }
@@ -31,23 +33,65 @@ Options is cli.Cli {
 fn run(options: Options, size: Extent) {
   // Each output is first checked not to be the design.
   claim before io.save(path, _, _) { io.is_same_file(options.design.path(), path) returned false }
-  claim never uses files except [io.read, io.is_same_file, io.save]
+  claim before file_changes.save_by_writer(path, _, _) {
+    io.is_same_file(options.design.path(), path) returned false
+  }
+
+  claim never uses files except [
+    io.read,
+    io.is_same_file,
+    io.is_within,
+    file_details.resolve_link,
+    io.save,
+    file_changes.save_by_writer,
+    file_changes.Writer.add,
+    file_changes.Writer.sync,
+  ]
 
   chosen = design.parse(io.read(options.design.path()))
   fitted = layout.lay_out(chosen, size)
   grid = Grid(size, options.paper, options.overlap)
   refuse_clashes(options)
-  if options.pages is some(file) {
-    io.save(file.path(), sheets.tracing_pdf(chosen, fitted, grid))
-  }
-
-  if options.preview is some(file) {
-    // Two names for a new file can't be told apart until it exists.
-    refuse_clashes(options)
-    io.save(file.path(), preview.svg(chosen, fitted))
+  match (options.pages, options.preview) {
+    (some(pages), some(picture)) => save_both(
+      pages.path(),
+      sheets.tracing_pdf(chosen, fitted, grid),
+      picture.path(),
+      preview.svg(chosen, fitted),
+    )
+    (some(pages), none) => io.save(pages.path(), sheets.tracing_pdf(chosen, fitted, grid))
+    (none, some(picture)) => io.save(picture.path(), preview.svg(chosen, fitted))
+    (none, none) => {}
   }
 
   io.write_stdout(report.summary(chosen, fitted, grid))
+}
+
+// The pages wait in a hidden file, and take their name only once the preview has been saved.
+fn save_both(pages: Path, pdf: Str, picture: Path, svg: Str) {
+  var has_begun = false
+  file_changes.save_by_writer(pages, hidden => {
+    has_begun = true
+    hidden.add(pdf)
+    hidden.sync()
+    if lead_to_one_place(pages, picture) { fail SameFile {} }
+    io.save(picture, svg)
+
+    // On a disk that ignores case, some names can't be told apart until the file exists.
+    refuse_to_replace(picture, pages)
+  }) catch io.Error(error) {
+    if has_begun or error.reason is not :invalid { fail error }
+
+    // A device such as /dev/stdout can only be written directly.
+    io.save(pages, pdf)
+    io.save(picture, svg)
+  }
+}
+
+// Unlike `io.is_same_file`, this knows two names for a file that doesn't exist yet.
+fn lead_to_one_place(one: Path, other: Path) -> Bool {
+  (first, second) = (file_details.resolve_link(one), file_details.resolve_link(other))
+  io.is_within(first, second) and io.is_within(second, first)
 }
 
 type SameFile {}

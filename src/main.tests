@@ -1068,3 +1068,10 @@ test "a disk that fills up changes neither output, however much room it had" wit
     expect (room > 0 or code == 3) and (room < 39_000 or code == 0)
   })
 }
+
+test "on a disk that ignores case, one output still doesn't replace the other" with scenarios {
+  with_tool(() => {
+    scenarios.main_host().edit_disk(disk => { disk.ignores_case = true })
+    expect run_command("design.json -s 40x60cm --pages q.svg --preview Q.svg").exit_code == 2
+  })
+}
