@@ -182,9 +182,11 @@ Proved:
 - **Opposite sides match,** point for point. One is the other turned half around the quilt's center,
   to within 2 micrometers, or for an upright motif is the other moved straight across.
 - **The field.** The design's center and its four corners are on the quilt, and any other motif that
-  isn't in a border is one of the scatter's. It isn't proved that the scatter places anything. In a
-  small or narrow field it can leave out a motif, even one that would fit. So look for a count of 0
-  in the summary.
+  isn't in a border is one of the scatter's.
+- **The scatter.** Each of its motifs is either scattered or listed as left out, and never both. No
+  place is left where one would fit unturned, with 1.5 times the spacing plus 1 mm between its octagon
+  and every other motif's. The formula for that distance is only tested, and so are the search that
+  keeps the list short and the summary's line that prints it.
 - **Mirrored corners.** The top left is as drawn, in its corner of the field, at the clearance. The
   other three have each of its lines, in the same thread, and are its mirror images across the field,
   exactly. If it's upright, the bottom two are the top two moved straight down to their corners.
@@ -210,7 +212,7 @@ Proved:
 Checked when the program is built: the sines and cosines that turn a motif change no length.
 
 Checked as each pattern is made: a border, center or corner motif really has the space that was set
-aside for it. If it didn't, the program would stop rather than write a bad pattern. A scatter's
+aside for it, and a scattered one has the place that a search found. If it didn't, the program would stop rather than write a bad pattern. A scatter's
 motifs are counted as they're placed, and it's refused if there's more than one to each 2 mm square.
 
 Only tested:
@@ -227,7 +229,14 @@ Only tested:
   takes the same thread and stitches. test/mirror.py finds them on the pages, the map and the preview,
   and sees that the code changes and the key doesn't.
 - **The pattern code.** test/codes.py reads it from every sheet, after each of many small changes.
-- **The key.** test/key.py makes up designs, and reads each line's thread from their keys.
+- **The key.** test/key.py makes up designs, and reads each line's thread from their keys. It also
+  finds each rail under just its own thread, for every way of railing four borders.
+- **The letters.** test/letters.py makes up look-alikes, and follows each copy's letter to its threads.
+  src/lookalikes.tests tries how alike is the same.
+- **That a motif isn't left out needlessly.** src/scatter.tests looks for a place for each missing one,
+  and cuts fields into boxes that all have to go back in. src/room.tests compares the search for one
+  place with trying every micrometer, and measuring with a ruler.
+- **That old patterns stay the same.** A few are pinned by their codes, including both examples.
 - **The preview,** which src/preview.tests reads back and compares with the layout.
 - **The summary's text,** and its hours.
 - **Reading** designs, sizes and outlines, including what's a dot, and flattening curves.
