@@ -21,6 +21,26 @@ scattered=$(awk '$1 == "scattered" { gsub(",", "", $4); print $4 }' out)
 test "$scattered" -gt 30000
 test "$(grep -c '<use ' preview.svg)" = $((scattered + 4 * 495 + 4))
 
+# Thin streaks leave thousands of places to fill. These two look alike, and a third is too long.
+cat > design.json <<'END'
+{
+  "name": "Rain",
+  "threads": {"white": {"color": "#ffffff"}, "silver": {"color": "#c0c0c0"}},
+  "motifs": {
+    "long": {"lines": {"white": "M0 0 H200"}, "upright": true},
+    "short": {"lines": {"silver": "M0 0 H150"}, "upright": true},
+    "endless": {"lines": {"white": "M-100000 100000 L100000 -100000"}, "scale": {"min": 1000, "max": 1000}}
+  },
+  "scatter": {"motifs": ["long", "short", "endless"], "spacing": 5}
+}
+END
+
+"$PROGRAM" design.json --size 1000x1000cm --pages pages.pdf --preview preview.svg > out
+test "$(tail -n 1 out)" = 'Left out of the scatter: endless'
+scattered=$(grep -c '<use ' preview.svg)
+test "$scattered" -gt 40000
+test "$(grep -c '([AB]) Tj' pages.pdf)" -gt "$scattered"
+
 # The finest border of knots has 19,900 to a side, and each takes one stitch.
 cat > design.json <<'END'
 {
