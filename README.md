@@ -110,8 +110,8 @@ and the summary ends with a line such as `Left out of the scatter: bird, tree`.
 If the random spots miss a motif, one copy of each of the others is kept, and every place beside them
 is tried, to the micrometer. Then the program tries other arrangements of those copies. That search
 has limits:
-- It tries arrangements of 10,000 motifs in all, such as 2,500 of four, which can take a few seconds.
-  So it can miss one that's as tight as a jigsaw, above all with more than six motifs. Another `seed`
+- It gives up after moving motifs about 10,000 times in all, which can take several seconds. So it can
+  miss an arrangement that's as tight as a jigsaw, above all with six motifs or more. Another `seed`
   may find it.
 - A motif is only turned in steps of 15 degrees, and never goes in another's octagon. Its spacing has
   to be a straight strip that's level, upright or at 45 degrees.

@@ -15,22 +15,20 @@ pub data Seating {
   spacing: Size,
 }
 
-// The arrangements that are tried hold this many motifs in all.
-const max_seats_tried = 10_000
+// How many times in all a motif may be moved to make room for another.
+const max_moves = 10_000
 
 // Returns seats for all of the motifs that have one, though perhaps in other places, and for as
 // many of the `missing` as it can.
 pub fn Seating.add_missing(self, take seats: List<Seat>, missing: [Size], seed: Int) -> List<Seat> {
-  var rng = random.new(seed), tried = 0
-  var waiting = missing.filter(kind => @fits_alone(kind))
-  @add_in_gaps(edit seats, edit waiting, edit rng)
-  while tried < max_seats_tried {
-    newcomer = rng.choice(waiting) else break
-    kinds = seats.map(seat => seat.kind) + [newcomer]
-    tried += kinds.size
-    seats = @arrange(kinds, edit rng) else continue
-    waiting.retain(kind => kind != newcomer)
-    @add_in_gaps(edit seats, edit waiting, edit rng)
+  var rng = random.new(seed)
+  hopeful = missing.filter(kind => @fits_alone(kind))
+  var waiting = @seat_each(edit seats, hopeful, edit rng)
+  moves = max_moves / max(1, waiting.size)
+  for newcomer in copy waiting {
+    if waiting.has(newcomer) and @make_room(edit seats, newcomer, moves, edit rng) {
+      waiting = @seat_each(edit seats, waiting.filter(kind => kind != newcomer), edit rng)
+    }
   }
 
   seats
@@ -40,37 +38,60 @@ fn Seating.fits_alone(self, kind: Size) -> Bool {
   @find_seat(kind, @turns(kind), [], @ground.top_left()) is not none
 }
 
-// Seats each waiting motif that has a place without moving any other.
-fn Seating.add_in_gaps(
+// Lifts some motifs at random, and seats them again with the one that has no seat. If just one is
+// left over, it goes on from there, even if that's now another one. `seats` changes only if all
+// are seated.
+fn Seating.make_room(
   self,
   edit seats: List<Seat>,
-  edit waiting: List<Size>,
+  newcomer: Size,
+  moves: Size,
   edit rng: random.Rng,
-) {
-  for kind in waiting {
-    if @find_seat(kind, @turns(kind), seats, @random_wish(edit rng)) is some(seat) {
-      seats.push(seat)
+) -> Bool {
+  var trial = copy seats, unseated = newcomer, moved = 0
+  while moved < moves {
+    var kept = copy trial
+    rng.shuffle(edit kept)
+    var kinds = kept.split_off(rng.below(kept.size)).map(seat => seat.kind) + [unseated]
+    rng.shuffle(edit kinds)
+    moved += kinds.size
+    match @seat_each(edit kept, kinds, edit rng) {
+      [] => {
+        seats = kept
+        return true
+      }
+      [kind] => (trial, unseated) = (kept, kind)
+      else => {}
     }
   }
 
-  waiting.retain(kind => seats.all(seat => seat.kind != kind))
+  false
 }
 
-// Seats the motifs one by one, in a random order. Each try tosses coins for its habits, since round
-// motifs do best in scattered pockets at any angle, and square ones packed squarely together.
-fn Seating.arrange(self, take kinds: List<Size>, edit rng: random.Rng) -> List<Seat>? {
+// Seats the motifs one by one without moving any other, and returns those that have no place. It
+// tosses coins for its habits, since round motifs do best in scattered pockets at any angle, and
+// square ones packed squarely together.
+fn Seating.seat_each(
+  self,
+  edit seats: List<Seat>,
+  kinds: [Size],
+  edit rng: random.Rng,
+) -> List<Size> {
   (is_huddled, is_shuffled, is_square) = (rng.below(2) == 0, rng.below(2) == 0, rng.below(2) == 0)
-  var seats = List<Seat>(), wish = @random_wish(edit rng)
-  rng.shuffle(edit kinds)
-  for kind in kinds {
+  var left_over = List<Size>(), wish = @ground.top_left()
+  for at, kind in kinds {
+    if at == 0 or not is_huddled { wish = @random_wish(edit rng) }
     var turns = @turns(kind)
     if is_shuffled { rng.shuffle(edit turns) }
     if is_square { turns.sort_by(turn => box_area(@shapes[kind][turn])) }
-    seats.push(try @find_seat(kind, turns, seats, wish))
-    if not is_huddled { wish = @random_wish(edit rng) }
+    if @find_seat(kind, turns, seats, wish) is some(seat) {
+      seats.push(seat)
+    } else {
+      left_over.push(kind)
+    }
   }
 
-  seats
+  left_over
 }
 
 // Takes the first of the turns at which the motif has any place.
@@ -88,12 +109,13 @@ fn Seating.find_seat(self, kind: Size, turns: [Size], seats: [Seat], wish: Point
 
 fn Seating.turns(self, kind: Size) -> List<Size> { List.filled_by(@shapes[kind].size, i => i) }
 
-// Most of these are outside the ground, so that motifs are pushed to its edges and leave more room.
+// Most of these are beyond a corner of the ground, since a motif that's pushed there leaves the
+// most room.
 fn Seating.random_wish(self, edit rng: random.Rng) -> Point {
-  size = @ground.extent()
+  (across, down) = (4 * @ground.extent().width, 4 * @ground.extent().height)
   Point {
-    x: rng.between(@ground.left - size.width, @ground.right + size.width),
-    y: rng.between(@ground.top - size.height, @ground.bottom + size.height),
+    x: rng.between(@ground.left - across, @ground.right + across),
+    y: rng.between(@ground.top - down, @ground.bottom + down),
   }
 }
 
