@@ -1075,3 +1075,232 @@ test "on a disk that ignores case, one output still doesn't replace the other" w
     expect run_command("design.json -s 40x60cm --pages q.svg --preview Q.svg").exit_code == 2
   })
 }
+
+const waves = `
+  {
+    "name": "Waves",
+    "threads": {"red": {"color": "#b3261e"}, "blue": {"color": "#24357a", "strands": 2}},
+    "motifs": {
+      "wave": {"lines": {"blue": "M0 12 L16 0 L32 12"}, "stretch": {"min": 85, "max": 115}}
+    },
+    "borders": [{"width": 20, "motif": "wave", "gap": {"min": 0, "max": 0}}]
+  }
+  `
+
+test "a quilt may be sized in inches, and traced on letter paper" with scenarios {
+  summary = """
+    Waves, 508 x 762 mm
+
+    Border  Motif  Scale  Sides        Repeats   Length     Gap
+    1       wave    100%  top, bottom       14  31.3 mm  0.0 mm
+                          left, right       22  31.5 mm  0.0 mm
+
+    Thread  Color      Line  Stitches  To buy
+    1 red   #b3261e  0.00 m         0     0 m
+    2 blue  #24357a  2.84 m       576    20 m
+
+    Work: 576 stitches, or 1.0 hours at 600 an hour
+    Tracing pages: 12 of letter, 3 across and 4 down
+
+    """
+
+  with_tool(() => {
+    expect run_design(waves, "20x30in --paper letter --overlap 25")
+      == CommandResult { stdout: summary }
+  })
+}
+
+test "the line between two railed borders is priced once, in the outer one's thread"
+    with scenarios {
+  source = `
+    {
+      "name": "Rails",
+      "threads": {"red": {"color": "#b3261e"}, "blue": {"color": "#24357a", "strands": 2}},
+      "motifs": {
+        "bead": {"lines": {"red": "M0 0 h20 v10 h-20 z"}},
+        "wave": {"lines": {"blue": "M0 12 L16 0 L32 12"}, "stretch": {"min": 85, "max": 115}}
+      },
+      "borders": [
+        {"width": 20, "motif": "bead", "gap": {"min": 2, "max": 8}, "rail": "red"},
+        {"width": 22, "motif": "wave", "gap": {"min": 0, "max": 0}, "rail": "blue"},
+        {"width": 18, "motif": "bead", "gap": {"min": 0, "max": 9}}
+      ]
+    }
+    `
+
+  summary = """
+    Rails, 450 x 600 mm
+
+    Border  Motif  Scale  Sides        Repeats   Length     Gap
+    1       bead    100%  top, bottom       15  20.0 mm  5.3 mm
+                          left, right       21  20.0 mm  5.2 mm
+    2       wave    100%  top, bottom       11  30.5 mm  0.0 mm
+                          left, right       15  32.4 mm  0.0 mm
+    3       bead    100%  top, bottom       12  20.0 mm  5.0 mm
+                          left, right       18  20.0 mm  5.0 mm
+
+    Thread  Color       Line  Stitches  To buy
+    1 red   #b3261e  11.72 m     2,344    30 m
+    2 blue  #24357a   3.71 m       745    21 m
+
+    Work: 3,089 stitches, or 5.1 hours at 600 an hour
+    Tracing pages: 9 of a4, 3 across and 3 down
+
+    """
+
+  with_tool(() => {
+    expect run_design(source, "45x60cm") == CommandResult { stdout: summary }
+  })
+}
+
+test "an upright motif is stacked up the sides, at the scale that it has on top" with scenarios {
+  source = `
+    {
+      "name": "Huts",
+      "threads": {"red": {"color": "#b3261e"}, "blue": {"color": "#24357a", "strands": 2}},
+      "motifs": {
+        "hut": {
+          "lines": {"red": "M0 12 L9 0 L18 12 V30 H0 Z"}, "upright": true,
+          "scale": {"min": 50, "max": 150}, "stretch": {"min": 90, "max": 110}
+        },
+        "tile": {"lines": {"blue": "M0 0 H42 V42 H0 Z"}, "scale": {"min": 50, "max": 600}}
+      },
+      "borders": [{"width": 44, "motif": "hut", "gap": {"min": 6, "max": 6}, "corner": "tile"}]
+    }
+    `
+
+  summary = """
+    Huts, 400 x 520 mm
+
+    Border  Motif  Scale  Sides        Repeats   Length     Gap
+    1       hut     120%  top, bottom       10  22.2 mm  6.0 mm
+                          left, right       10  34.2 mm  6.0 mm
+
+    Thread  Color      Line  Stitches  To buy
+    1 red   #b3261e  3.99 m       780    10 m
+    2 blue  #24357a  0.57 m       116     3 m
+
+    Work: 896 stitches, or 1.5 hours at 600 an hour
+    Tracing pages: 9 of a4, 3 across and 3 down
+
+    """
+
+  with_tool(() => {
+    expect run_design(source, "400x520mm") == CommandResult { stdout: summary }
+  })
+}
+
+test "the summary has the scales that a crowded center and corners shrank to" with scenarios {
+  source = `
+    {
+      "name": "Tiles",
+      "threads": {"red": {"color": "#b3261e"}, "blue": {"color": "#24357a", "strands": 2}},
+      "motifs": {
+        "tile": {"lines": {"blue": "M0 0 H42 V42 H0 Z"}, "scale": {"min": 50, "max": 600}}
+      },
+      "center": {"motif": "tile", "share": 80},
+      "corners": {"motif": "tile", "share": 35}
+    }
+    `
+
+  summary = """
+    Tiles, 338 x 338 mm
+
+    Field    Motif  Scale  Count
+    center   tile    371%      1
+    corners  tile    162%      4
+
+    Thread  Color      Line  Stitches  To buy
+    1 red   #b3261e  0.00 m         0     0 m
+    2 blue  #24357a  1.71 m       341     7 m
+
+    Work: 341 stitches, or 0.6 hours at 600 an hour
+    Tracing pages: 4 of a4, 2 across and 2 down
+
+    """
+
+  with_tool(() => {
+    expect run_design(source, "338x338mm") == CommandResult { stdout: summary }
+  })
+}
+
+test "a field is still quilted if its whole scatter is left out" with scenarios {
+  source = `
+    {
+      "name": "Poles",
+      "threads": {"red": {"color": "#b3261e"}, "blue": {"color": "#24357a", "strands": 2}},
+      "motifs": {"pole": {"lines": {"red": "M0 0 V300"}, "upright": true}},
+      "scatter": {"motifs": ["pole", "pole"], "spacing": 10},
+      "ground": {"thread": "blue", "spacing": 12}
+    }
+    `
+
+  summary = """
+    Poles, 400 x 300 mm
+
+    Field      Motif  Scale  Count
+    scattered  pole    100%      0
+    scattered  pole    100%      0
+
+    Ground  Thread  Rows    Apart  Runs    Line
+    across  blue      23  11.9 mm    23  8.33 m
+
+    Thread  Color      Line  Stitches  To buy
+    1 red   #b3261e  0.00 m         0     0 m
+    2 blue  #24357a  8.33 m     1,656    33 m
+
+    Work: 0 stitches, or 0.0 hours at 600 an hour
+    Ground: 1,656 stitches, or 2.8 hours at 600 an hour
+    Total: 1,656 stitches, or 2.8 hours
+    Tracing pages: 6 of a4, 3 across and 2 down
+    Left out of the scatter: pole
+
+    """
+
+  with_tool(() => {
+    expect run_design(source, "400x300mm") == CommandResult { stdout: summary }
+  })
+}
+
+test "a border that's too narrow for its motif is refused, and makes no file" with scenarios {
+  source = `
+    {
+      "name": "Narrow",
+      "threads": {"red": {"color": "#b3261e"}, "blue": {"color": "#24357a", "strands": 2}},
+      "motifs": {"bead": {"lines": {"red": "M0 0 h20 v10 h-20 z"}}},
+      "borders": [{"width": 15, "motif": "bead", "gap": {"min": 0, "max": 9}}]
+    }
+    `
+
+  with_tool(() => {
+    refused = run_design(source, "45x60cm")
+    expect refused.exit_code == 1 and refused.stdout == "" and refused.stderr.contains("wider")
+    expect read_file("out.pdf") is none and read_file("out.svg") is none
+  })
+}
+
+test "a design still runs after it was named as the preview" with scenarios {
+  summary = """
+    Waves, 450 x 600 mm
+
+    Border  Motif  Scale  Sides        Repeats   Length     Gap
+    1       wave    100%  top, bottom       12  31.7 mm  0.0 mm
+                          left, right       17  31.2 mm  0.0 mm
+
+    Thread  Color      Line  Stitches  To buy
+    1 red   #b3261e  0.00 m         0     0 m
+    2 blue  #24357a  2.29 m       464    16 m
+
+    Work: 464 stitches, or 0.8 hours at 600 an hour
+    Tracing pages: 9 of a4, 3 across and 3 down
+
+    """
+
+  with_tool(() => {
+    write_file("design.json", waves)
+    refused = run_command("design.json --size 45x60cm --pages pages.pdf --preview ./design.json")
+    expect refused.exit_code == 2 and refused.stdout == "" and refused.stderr.contains("different")
+    expect read_file("pages.pdf") is none
+    expect run_command("design.json --size 45x60cm") == CommandResult { stdout: summary }
+  })
+}
