@@ -1,4 +1,5 @@
-// Scatters small motifs through the ground that the center and corners leave open.
+// Scatters small motifs around the center and corners. Their `area` is the field, less its
+// clearance.
 part proofs/scatter
 
 import random
@@ -19,7 +20,7 @@ type Kind { figures: List<Size> }
 
 pub const turn_step = 15
 
-// The ground is divided into squares, and each pass tries a spot in each. This many squares span a
+// The area is divided into squares, and each pass tries a spot in each. This many squares span a
 // motif and its spacing, which leaves few bare places.
 const squares_per_motif = 4
 
@@ -48,13 +49,12 @@ pub spec fn are_among(cloth: Cloth, first: Size, motifs: [Motif]) -> Bool {
   }
 }
 
-// No place is left in the ground where one of the scatter's motifs would fit unturned, with one and
+// No place is left in the area where one of the scatter's motifs would fit unturned, with one and
 // a half times the spacing and 1 mm to spare.
-pub spec fn is_filled(cloth: Cloth, scatter: Scatter, ground: Rect) -> Bool {
+pub spec fn is_filled(cloth: Cloth, scatter: Scatter, area: Rect) -> Bool {
   every motif in scatter.motifs {
     any figure in cloth.figures {
-      is_unturned(figure, motif)
-        and has_no_room(cloth, figure, ground, scatter.spacing * 3 / 2 + mm)
+      is_unturned(figure, motif) and has_no_room(cloth, figure, area, scatter.spacing * 3 / 2 + mm)
     }
   }
 }
@@ -66,9 +66,9 @@ spec fn is_unturned(figure: Figure, motif: Motif) -> Bool {
     and not figure.is_mirrored
 }
 
-spec fn has_no_room(cloth: Cloth, figure: Figure, ground: Rect, distance: Int) -> Bool {
-  every x in ground.left..=ground.right - figure.footprint.x.high {
-    every y in ground.top..=ground.bottom - figure.footprint.y.high {
+spec fn has_no_room(cloth: Cloth, figure: Figure, area: Rect, distance: Int) -> Bool {
+  every x in area.left..=area.right - figure.footprint.x.high {
+    every y in area.top..=area.bottom - figure.footprint.y.high {
       any piece in cloth.pieces {
         nearer_than(figure.footprint.moved(Point { x, y }), piece.footprint, distance)
       }
@@ -77,27 +77,27 @@ spec fn has_no_room(cloth: Cloth, figure: Figure, ground: Rect, distance: Int) -
 }
 
 // The same seed always gives the same pattern, so that a lost page can be printed again.
-pub fn scatter_motifs(edit cloth: Cloth, scatter: Scatter, ground: Rect) -> List<Scattered> {
+pub fn scatter_motifs(edit cloth: Cloth, scatter: Scatter, area: Rect) -> List<Scattered> {
   spec first = (old cloth).pieces.size
-  claim keeps(old cloth, cloth) and are_within(cloth, first, ground)
+  claim keeps(old cloth, cloth) and are_within(cloth, first, area)
   claim are_among(cloth, first, scatter.motifs)
   claim are_spaced(cloth, first, scatter.spacing)
-  claim if succeeds { is_filled(cloth, scatter, ground) }
+  claim if succeeds { is_filled(cloth, scatter, area) }
 
   // Whatever their shapes, the motifs are never packed more closely than could be stitched.
-  claim if succeeds { cloth.pieces.size - first <= capacity(ground) }
+  claim if succeeds { cloth.pieces.size - first <= capacity(area) }
 
-  var sowing = Sowing(cloth, scatter, ground)
+  var sowing = Sowing(cloth, scatter, area)
   sowing.sprinkle()
 
   // If a motif was crowded out, start again with one of each already in place.
   if sowing.better_seats() is some(seats) {
-    sowing = Sowing(cloth, scatter, ground)
+    sowing = Sowing(cloth, scatter, area)
     for seat in seats { sowing.place(seat.kind, seat.turn, seat.at) }
     sowing.sprinkle()
   }
 
-  sowing.fill_all()
+  sowing.fill_bare_cloth()
   cloth = take sowing.cloth
   take sowing.scattered
 }
@@ -134,25 +134,27 @@ pub fn missing_names(cloth: Cloth, first: Size, motifs: [Motif]) -> List<Text> {
   names
 }
 
-// A scatter in the making. `bare` is the cloth that it started from.
+// A scatter in the making. `start` is the cloth that it began with, which has the borders, the
+// center and the corners.
 type Sowing {
-  bare: Cloth,
+  start: Cloth,
   cloth: Cloth,
   scatter: Scatter,
-  ground: Rect,
+  area: Rect,
   kinds: List<Kind>,
   scattered: List<Scattered>,  // one for each kind
   rarest_first: List<Size>,
   rng: random.Rng,
 }
-  claim keeps(@bare, @cloth) and are_within(@cloth, @bare.pieces.size, @ground)
-  claim are_among(@cloth, @bare.pieces.size, @scatter.motifs)
-  claim are_spaced(@cloth, @bare.pieces.size, @scatter.spacing)
-  claim @kinds.size == @scatter.motifs.size and are_kinds_of(@kinds, @scatter.motifs, @bare.figures)
+  claim keeps(@start, @cloth) and are_within(@cloth, @start.pieces.size, @area)
+  claim are_among(@cloth, @start.pieces.size, @scatter.motifs)
+  claim are_spaced(@cloth, @start.pieces.size, @scatter.spacing)
+  claim @kinds.size == @scatter.motifs.size
+    and are_kinds_of(@kinds, @scatter.motifs, @start.figures)
 
-fn Sowing.new(take cloth: Cloth, scatter: Scatter, ground: Rect) -> Sowing {
-  claim keeps(old cloth, result.bare) and result.bare.pieces == (old cloth).pieces
-  claim result.cloth == result.bare and result.scatter == scatter and result.ground == ground
+fn Sowing.new(take cloth: Cloth, scatter: Scatter, area: Rect) -> Sowing {
+  claim keeps(old cloth, result.start) and result.start.pieces == (old cloth).pieces
+  claim result.cloth == result.start and result.scatter == scatter and result.area == area
 
   var kinds = List<Kind>()
   for at, motif in scatter.motifs {
@@ -162,10 +164,10 @@ fn Sowing.new(take cloth: Cloth, scatter: Scatter, ground: Rect) -> Sowing {
   }
 
   Sowing {
-    bare: cloth,
+    start: cloth,
     cloth,
     scatter,
-    ground,
+    area,
     kinds,
     scattered: scatter.motifs.map(motif => {
       Scattered { motif: motif.name, scale: scatter_scale(motif), count: 0 }
@@ -180,13 +182,13 @@ fn Sowing.new(take cloth: Cloth, scatter: Scatter, ground: Rect) -> Sowing {
 fn Sowing.sprinkle(edit self) {
   claim if succeeds { goes_on(old self, self) }
 
-  Squares { side, columns, rows } = divide(@ground, @scatter)
+  Squares { side, columns, rows } = divide(@area, @scatter)
   var squares = List.filled_by(columns * rows, i => i)
   @rng.shuffle(edit squares)
   for choices in [1, @kinds.size] {
     for number in squares {
-      x = @ground.left + number % columns * side + @rng.below(side)
-      y = @ground.top + number / columns * side + @rng.below(side)
+      x = @area.left + number % columns * side + @rng.below(side)
+      y = @area.top + number / columns * side + @rng.below(side)
       _ = @offer(Point { x, y }, choices)
     }
   }
@@ -195,7 +197,7 @@ fn Sowing.sprinkle(edit self) {
 // Returns a seat for each motif that's been scattered and for some that haven't, or none if there's
 // no more to be seated.
 fn Sowing.better_seats(self) -> List<Seat>? {
-  names = missing_names(@cloth, @bare.pieces.size, @scatter.motifs)
+  names = missing_names(@cloth, @start.pieces.size, @scatter.motifs)
   if names.is_empty() { return none }
 
   // A motif that's listed twice needs only one seat.
@@ -213,8 +215,8 @@ fn Sowing.better_seats(self) -> List<Seat>? {
 
   seating = Seating {
     shapes: @kinds.map(kind => kind.figures.map(figure => @cloth.figures[figure].footprint)),
-    fixed: @bare.pieces.map(piece => piece.footprint),
-    ground: @ground,
+    fixed: @start.pieces.map(piece => piece.footprint),
+    area: @area,
     spacing: @scatter.spacing,
   }
 
@@ -232,30 +234,39 @@ fn Sowing.first_seat(self, kind: Size) -> Seat? {
   none
 }
 
-// Random spots seldom hit a narrow place, so this looks at all of them. It draws no random number
-// and changes nothing unless it finds one, so that old patterns with no bare cloth stay the same.
-fn Sowing.fill_all(edit self) {
+// Random spots seldom hit a narrow place, so this looks at every place, for each kind in turn. It
+// draws no random number unless it finds one, so that old patterns with no bare cloth stay the
+// same.
+fn Sowing.fill_bare_cloth(edit self) {
   claim if succeeds { goes_on(old self, self) }
-  claim if succeeds { is_filled(@cloth, @scatter, @ground) }
+  claim if succeeds { is_filled(@cloth, @scatter, @area) }
 
   for kind in 0..@kinds.size {
-    invariant goes_on(old self, self) and every done in 0..kind { is_filled_with(self, done) }
+    invariant goes_on(old self, self) and every done in 0..kind { has_no_room_for(self, done) }
 
-    @fill_with(kind)
+    @leave_no_room_for(kind)
   }
 }
 
-fn Sowing.fill_with(edit self, kind: Size) {
+// Adds motifs of any kind, until the whole area has no place left for this one.
+fn Sowing.leave_no_room_for(edit self, kind: Size) {
   claim if succeeds { goes_on(old self, self) }
-  claim if succeeds { is_filled_with(self, kind) }
+  claim if succeeds { has_no_room_for(self, kind) }
 
   shape = @cloth.figures[@kinds[kind].figures[0]].footprint
   newcomer = Newcomer { shape, gap: :direct(@scatter.spacing * 3 / 2 + mm) }
-  @fill(kind, newcomer, newcomer.places_in(@ground), @footprints_from(0))
+  @fill_places(kind, newcomer, newcomer.places_in(@area), @footprints_from(0))
 }
 
-// `others` has to include every piece that's near the places.
-fn Sowing.fill(edit self, kind: Size, newcomer: Newcomer, places: Rect, others: [Footprint]) {
+// Does that for just these places, by filling one of them and then each half of the rest. `others`
+// has to include every piece that's near them.
+fn Sowing.fill_places(
+  edit self,
+  kind: Size,
+  newcomer: Newcomer,
+  places: Rect,
+  others: [Footprint],
+) {
   proved require are_on(others, @cloth)
   claim if succeeds { goes_on(old self, self) }
   claim if succeeds { is_shut_out(newcomer, places, @cloth) }
@@ -269,8 +280,8 @@ fn Sowing.fill(edit self, kind: Size, newcomer: Newcomer, places: Rect, others: 
   if not @offer(middle, @kinds.size) { @place(kind, 0, at) }
 
   (first, second) = room.halves(places)
-  @fill(kind, newcomer, first, near + @footprints_from(known))
-  @fill(kind, newcomer, second, near + @footprints_from(known))
+  @fill_places(kind, newcomer, first, near + @footprints_from(known))
+  @fill_places(kind, newcomer, second, near + @footprints_from(known))
 }
 
 fn Sowing.footprints_from(self, first: Size) -> List<Footprint> {
@@ -304,11 +315,9 @@ fn Sowing.try_place(edit self, kind: Size, figure: Size, at: Point) -> Bool {
   claim if succeeds { goes_on(old self, self) }
 
   box = Rect.at(at, @cloth.figures[figure].extent())
-  if not @ground.encloses(box) or not @cloth.try_place(figure, at, @scatter.spacing) {
-    return false
-  }
+  if not @area.encloses(box) or not @cloth.try_place(figure, at, @scatter.spacing) { return false }
 
-  if @cloth.pieces.size - @bare.pieces.size > capacity(@ground) {
+  if @cloth.pieces.size - @start.pieces.size > capacity(@area) {
     fail Misfit { message: "the scatter would be too dense to trace. Widen its spacing" }
   }
 
@@ -317,7 +326,7 @@ fn Sowing.try_place(edit self, kind: Size, figure: Size, at: Point) -> Bool {
   true
 }
 
-fn divide(ground: Rect, scatter: Scatter) -> Squares {
+fn divide(area: Rect, scatter: Scatter) -> Squares {
   // However a design is drawn, the spots to try are neither too many nor too close together.
   claim if succeeds {
     result.columns * result.rows <= max_squares and result.side * squares_per_motif >= least_pitch
@@ -330,8 +339,8 @@ fn divide(ground: Rect, scatter: Scatter) -> Squares {
   }
 
   side = pitch.ceil_div(squares_per_motif)
-  columns = max(0, ground.extent().width).ceil_div(side)
-  rows = max(0, ground.extent().height).ceil_div(side)
+  columns = max(0, area.extent().width).ceil_div(side)
+  rows = max(0, area.extent().height).ceil_div(side)
   if columns * rows > max_squares {
     fail Misfit { message: "the scatter would have millions of motifs. Widen its spacing" }
   }
@@ -339,9 +348,9 @@ fn divide(ground: Rect, scatter: Scatter) -> Squares {
   Squares { side, columns, rows }
 }
 
-// Returns how many specks the ground would hold, in rows that are the least pitch apart.
-fn capacity(ground: Rect) -> Int {
-  Extent { width, height } = ground.extent()
+// Returns how many specks the area would hold, in rows that are the least pitch apart.
+fn capacity(area: Rect) -> Int {
+  Extent { width, height } = area.extent()
   (max(0, width) / least_pitch + 1) * (max(0, height) / least_pitch + 1)
 }
 

@@ -79,7 +79,7 @@ fn Field.design(self) -> Design {
   scattering(paths, @is_upright, @spacing, center)
 }
 
-// Spreads 21 positions over the ground, from one edge of it to the other.
+// Spreads 21 positions over the area, from one edge of it to the other.
 fn positions(slack: Int) -> List<Int> {
   if slack < 0 { [] } else { List.filled_by(21, i => edge + slack * i / 20) }
 }

@@ -11,7 +11,7 @@ pub data Seat { kind: Size, turn: Size, at: Point }
 pub data Seating {
   shapes: List<List<Footprint>>,  // each motif at each of its angles, with the unturned one first
   fixed: List<Footprint>,         // the center, the corners and the borders
-  ground: Rect,
+  area: Rect,
   spacing: Size,
 }
 
@@ -35,7 +35,7 @@ pub fn Seating.add_missing(self, take seats: List<Seat>, missing: [Size], seed: 
 }
 
 fn Seating.fits_alone(self, kind: Size) -> Bool {
-  @find_seat(kind, @turns(kind), [], @ground.top_left()) is not none
+  @find_seat(kind, @turns(kind), [], @area.top_left()) is not none
 }
 
 // Lifts some motifs at random, and seats them again with the one that has no seat. If just one is
@@ -78,7 +78,7 @@ fn Seating.seat_each(
   edit rng: random.Rng,
 ) -> List<Size> {
   (is_huddled, is_shuffled, is_square) = (rng.below(2) == 0, rng.below(2) == 0, rng.below(2) == 0)
-  var left_over = List<Size>(), wish = @ground.top_left()
+  var left_over = List<Size>(), wish = @area.top_left()
   for at, kind in kinds {
     if at == 0 or not is_huddled { wish = @random_wish(edit rng) }
     var turns = @turns(kind)
@@ -99,7 +99,7 @@ fn Seating.find_seat(self, kind: Size, turns: [Size], seats: [Seat], wish: Point
   others = seats.map(seat => @shapes[seat.kind][seat.turn].moved(seat.at)) + @fixed
   for turn in turns {
     newcomer = Newcomer { shape: @shapes[kind][turn], gap: :strip(@spacing) }
-    if newcomer.find_place(newcomer.places_in(@ground), others, wish) is some(at) {
+    if newcomer.find_place(newcomer.places_in(@area), others, wish) is some(at) {
       return Seat { kind, turn, at }
     }
   }
@@ -109,13 +109,13 @@ fn Seating.find_seat(self, kind: Size, turns: [Size], seats: [Seat], wish: Point
 
 fn Seating.turns(self, kind: Size) -> List<Size> { List.filled_by(@shapes[kind].size, i => i) }
 
-// Most of these are beyond a corner of the ground, since a motif that's pushed there leaves the
+// Most of these are beyond a corner of the area, since a motif that's pushed there leaves the
 // most room.
 fn Seating.random_wish(self, edit rng: random.Rng) -> Point {
-  (across, down) = (4 * @ground.extent().width, 4 * @ground.extent().height)
+  (across, down) = (4 * @area.extent().width, 4 * @area.extent().height)
   Point {
-    x: rng.between(@ground.left - across, @ground.right + across),
-    y: rng.between(@ground.top - down, @ground.bottom + down),
+    x: rng.between(@area.left - across, @area.right + across),
+    y: rng.between(@area.top - down, @area.bottom + down),
   }
 }
 

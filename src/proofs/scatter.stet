@@ -1,15 +1,15 @@
 // The terms in which each step of a sowing says what it has done.
 part of scatter
 
-// Pieces have only been added, and not past the ground's capacity.
+// Pieces have only been added, and not past the area's capacity.
 spec fn goes_on(before: Sowing, after: Sowing) -> Bool {
-  after.bare == before.bare
+  after.start == before.start
     and after.scatter == before.scatter
-    and after.ground == before.ground
+    and after.area == before.area
     and after.kinds == before.kinds
     and keeps(before.cloth, after.cloth)
     and (after.cloth.pieces.size == before.cloth.pieces.size
-      or after.cloth.pieces.size - after.bare.pieces.size <= capacity(after.ground))
+      or after.cloth.pieces.size - after.start.pieces.size <= capacity(after.area))
 }
 
 spec fn are_on(footprints: [Footprint], cloth: Cloth) -> Bool {
@@ -27,7 +27,7 @@ spec fn is_shut_out(newcomer: Newcomer, places: Rect, cloth: Cloth) -> Bool {
   }
 }
 
-spec fn is_filled_with(sowing: Sowing, kind: Size) -> Bool {
-  figure = sowing.bare.figures[sowing.kinds[kind].figures[0]]
-  has_no_room(sowing.cloth, figure, sowing.ground, sowing.scatter.spacing * 3 / 2 + mm)
+spec fn has_no_room_for(sowing: Sowing, kind: Size) -> Bool {
+  figure = sowing.start.figures[sowing.kinds[kind].figures[0]]
+  has_no_room(sowing.cloth, figure, sowing.area, sowing.scatter.spacing * 3 / 2 + mm)
 }
