@@ -93,7 +93,7 @@ pub fn scatter_motifs(edit cloth: Cloth, scatter: Scatter, area: Rect) -> List<S
   // If a motif was crowded out, start again with one of each already in place.
   if sowing.better_seats() is some(seats) {
     sowing = Sowing(cloth, scatter, area)
-    for seat in seats { sowing.place(seat.kind, seat.turn, seat.at) }
+    for seat in seats { sowing.place(seat) }
     sowing.sprinkle()
   }
 
@@ -214,7 +214,8 @@ fn Sowing.better_seats(self) -> List<Seat>? {
   }
 
   seating = Seating {
-    shapes: @kinds.map(kind => kind.figures.map(figure => @cloth.figures[figure].footprint)),
+    figures: @kinds.map(kind => kind.figures),
+    shapes: @start.figures.map(figure => figure.footprint),
     fixed: @start.pieces.map(piece => piece.footprint),
     area: @area,
     spacing: @scatter.spacing,
@@ -225,13 +226,8 @@ fn Sowing.better_seats(self) -> List<Seat>? {
 }
 
 fn Sowing.first_seat(self, kind: Size) -> Seat? {
-  for piece in @cloth.pieces {
-    if @kinds[kind].figures.find(piece.figure) is some(turn) {
-      return Seat { kind, turn, at: piece.at }
-    }
-  }
-
-  none
+  piece = try @cloth.pieces.first_where(each => @kinds[kind].figures.has(each.figure))
+  Seat { kind, figure: piece.figure, at: piece.at }
 }
 
 // Random spots seldom hit a narrow place, so this looks at every place, for each kind in turn. It
@@ -277,7 +273,7 @@ fn Sowing.fill_places(
 
   // The rarest motifs are offered the place first, or one kind would fill a whole band.
   middle = newcomer.shape.moved(at).box().middle()
-  if not @offer(middle, @kinds.size) { @place(kind, 0, at) }
+  if not @offer(middle, @kinds.size) { @place(Seat { kind, figure: @kinds[kind].figures[0], at }) }
 
   (first, second) = room.halves(places)
   @fill_places(kind, newcomer, first, near + @footprints_from(known))
@@ -298,22 +294,23 @@ fn Sowing.offer(edit self, spot: Point, choices: Size) -> Bool {
     kind = @rarest_first[rank]
     figure = @rng.choice(@kinds[kind].figures) else panic("a motif has an unturned figure")
     box = spot.box().centered(@cloth.figures[figure].extent())
-    if @try_place(kind, figure, box.top_left()) { return true }
+    if @try_place(Seat { kind, figure, at: box.top_left() }) { return true }
   }
 
   false
 }
 
-fn Sowing.place(edit self, kind: Size, turn: Size, at: Point) {
-  if not @try_place(kind, @kinds[kind].figures[turn], at) {
-    panic("a place that was found is free")
-  }
+fn Sowing.place(edit self, seat: Seat) {
+  require @kinds[seat.kind].figures.has(seat.figure)
+
+  if not @try_place(seat) { panic("a place that was found is free") }
 }
 
-fn Sowing.try_place(edit self, kind: Size, figure: Size, at: Point) -> Bool {
-  proved require kind < @kinds.size and @kinds[kind].figures.has(figure)
+fn Sowing.try_place(edit self, seat: Seat) -> Bool {
+  proved require seat.kind < @kinds.size and @kinds[seat.kind].figures.has(seat.figure)
   claim if succeeds { goes_on(old self, self) }
 
+  Seat { kind, figure, at } = seat
   box = Rect.at(at, @cloth.figures[figure].extent())
   if not @area.encloses(box) or not @cloth.try_place(figure, at, @scatter.spacing) { return false }
 

@@ -5,12 +5,14 @@ import ./footprint { Footprint }
 import ./geometry { Point, Rect }
 import ./room { Newcomer }
 
-// `kind` is a position in the list of motifs, and `turn` is one in that motif's list of shapes.
-pub data Seat { kind: Size, turn: Size, at: Point }
+// A place for one copy of a motif. `kind` is a position in the scatter's list, `figure` is one in
+// the cloth's, and `at` is the figure's top left.
+pub data Seat { kind: Size, figure: Size, at: Point }
 
 pub data Seating {
-  shapes: List<List<Footprint>>,  // each motif at each of its angles, with the unturned one first
-  fixed: List<Footprint>,         // the center, the corners and the borders
+  figures: List<List<Size>>,  // each motif at each of its angles, with the unturned one first
+  shapes: List<Footprint>,    // of each of the cloth's figures
+  fixed: List<Footprint>,     // the center, the corners and the borders
   area: Rect,
   spacing: Size,
 }
@@ -35,7 +37,7 @@ pub fn Seating.add_missing(self, take seats: List<Seat>, missing: [Size], seed: 
 }
 
 fn Seating.fits_alone(self, kind: Size) -> Bool {
-  @find_seat(kind, @turns(kind), [], @area.top_left()) is not none
+  @find_seat(kind, @figures[kind], [], @area.top_left()) is not none
 }
 
 // Lifts some motifs at random, and seats them again with the one that has no seat. If just one is
@@ -81,10 +83,10 @@ fn Seating.seat_each(
   var left_over = List<Size>(), wish = @area.top_left()
   for at, kind in kinds {
     if at == 0 or not is_huddled { wish = @random_wish(edit rng) }
-    var turns = @turns(kind)
-    if is_shuffled { rng.shuffle(edit turns) }
-    if is_square { turns.sort_by(turn => box_area(@shapes[kind][turn])) }
-    if @find_seat(kind, turns, seats, wish) is some(seat) {
+    var figures = copy @figures[kind]
+    if is_shuffled { rng.shuffle(edit figures) }
+    if is_square { figures.sort_by(figure => box_area(@shapes[figure])) }
+    if @find_seat(kind, figures, seats, wish) is some(seat) {
       seats.push(seat)
     } else {
       left_over.push(kind)
@@ -94,20 +96,18 @@ fn Seating.seat_each(
   left_over
 }
 
-// Takes the first of the turns at which the motif has any place.
-fn Seating.find_seat(self, kind: Size, turns: [Size], seats: [Seat], wish: Point) -> Seat? {
-  others = seats.map(seat => @shapes[seat.kind][seat.turn].moved(seat.at)) + @fixed
-  for turn in turns {
-    newcomer = Newcomer { shape: @shapes[kind][turn], gap: :strip(@spacing) }
+// Takes the first of the motif's figures that has any place.
+fn Seating.find_seat(self, kind: Size, figures: [Size], seats: [Seat], wish: Point) -> Seat? {
+  others = seats.map(seat => @shapes[seat.figure].moved(seat.at)) + @fixed
+  for figure in figures {
+    newcomer = Newcomer { shape: @shapes[figure], gap: :strip(@spacing) }
     if newcomer.find_place(newcomer.places_in(@area), others, wish) is some(at) {
-      return Seat { kind, turn, at }
+      return Seat { kind, figure, at }
     }
   }
 
   none
 }
-
-fn Seating.turns(self, kind: Size) -> List<Size> { List.filled_by(@shapes[kind].size, i => i) }
 
 // Most of these are beyond a corner of the area, since a motif that's pushed there leaves the
 // most room.
