@@ -7,18 +7,13 @@ import ./borders { Misfit, too_fine }
 import ./cloth { Cloth, are_within, figure_at, keeps, motif_at }
 import ./design { Scatter }
 import ./footprint { Footprint, apart_by, nearer_than }
-import ./geometry { Extent, Point, Rect, mm }
+import ./geometry { Extent, Length, Point, Rect, mm }
+import ./kinds { Kind, add_kind, has_its_figures, is_unturned, longest_side, scatter_scale }
 import ./motif { Figure, Motif, Percent }
 import ./room { Newcomer, are_parts, has_no_place }
 import ./seating { Seat, Seating }
 
 pub data Scattered { motif: Text, scale: Percent, count: Int }
-
-// One of the scatter's motifs, with a figure for each angle at which it may be placed. The first is
-// unturned.
-type Kind { figures: List<Size> }
-
-pub const turn_step = 15
 
 // The area is divided into squares, and each pass tries a spot in each. This many squares span a
 // motif and its spacing, which leaves few bare places.
@@ -59,13 +54,6 @@ pub spec fn is_filled(cloth: Cloth, scatter: Scatter, area: Rect) -> Bool {
   }
 }
 
-spec fn is_unturned(figure: Figure, motif: Motif) -> Bool {
-  figure.motif == motif
-    and figure.size == motif.size_at(scatter_scale(motif))
-    and figure.turn == 0
-    and not figure.is_mirrored
-}
-
 spec fn has_no_room(cloth: Cloth, figure: Figure, area: Rect, distance: Int) -> Bool {
   every x in area.left..=area.right - figure.footprint.x.high {
     every y in area.top..=area.bottom - figure.footprint.y.high {
@@ -91,15 +79,23 @@ pub fn scatter_motifs(edit cloth: Cloth, scatter: Scatter, area: Rect) -> List<S
   sowing.sprinkle()
 
   // If a motif was crowded out, start again with one of each already in place.
-  if sowing.better_seats() is some(seats) {
+  if sowing.better_seats(scatter.seed) is some(seats) {
     sowing = Sowing(cloth, scatter, area)
-    for seat in seats { sowing.place(seat) }
+    spec unseated = sowing
+    for seat in seats {
+      invariant goes_on(unseated, sowing)
+
+      sowing.place(seat)
+    }
+
     sowing.sprinkle()
   }
 
   sowing.fill_bare_cloth()
   cloth = take sowing.cloth
-  take sowing.scattered
+  sowing.kinds.map(kind => {
+    Scattered { motif: kind.motif.name, scale: scatter_scale(kind.motif), count: kind.count }
+  })
 }
 
 // Each motif is named just if no piece from `first` on is a copy of it.
@@ -139,26 +135,26 @@ pub fn missing_names(cloth: Cloth, first: Size, motifs: [Motif]) -> List<Text> {
 type Sowing {
   start: Cloth,
   cloth: Cloth,
-  scatter: Scatter,
   area: Rect,
+  spacing: Length,
   kinds: List<Kind>,
-  scattered: List<Scattered>,  // one for each kind
-  rarest_first: List<Size>,
+  rarest_first: List<Size>,  // positions in `kinds`
   rng: random.Rng,
 }
   claim keeps(@start, @cloth) and are_within(@cloth, @start.pieces.size, @area)
-  claim are_among(@cloth, @start.pieces.size, @scatter.motifs)
-  claim are_spaced(@cloth, @start.pieces.size, @scatter.spacing)
-  claim @kinds.size == @scatter.motifs.size
-    and are_kinds_of(@kinds, @scatter.motifs, @start.figures)
+  claim are_of_kinds(@cloth, @start.pieces.size, @kinds)
+  claim are_spaced(@cloth, @start.pieces.size, @spacing)
+  claim every kind in @kinds { has_its_figures(kind, @start.figures) }
 
 fn Sowing.new(take cloth: Cloth, scatter: Scatter, area: Rect) -> Sowing {
   claim keeps(old cloth, result.start) and result.start.pieces == (old cloth).pieces
-  claim result.cloth == result.start and result.scatter == scatter and result.area == area
+  claim result.cloth == result.start and result.spacing == scatter.spacing and result.area == area
+  claim are_kinds_of(result.kinds, scatter.motifs)
 
   var kinds = List<Kind>()
   for at, motif in scatter.motifs {
-    invariant kinds.size == at and are_kinds_of(kinds, scatter.motifs, cloth.figures)
+    invariant are_kinds_of(kinds, scatter.motifs[..at])
+    invariant every kind in kinds { has_its_figures(kind, cloth.figures) }
 
     kinds.push(add_kind(edit cloth, motif))
   }
@@ -166,13 +162,10 @@ fn Sowing.new(take cloth: Cloth, scatter: Scatter, area: Rect) -> Sowing {
   Sowing {
     start: cloth,
     cloth,
-    scatter,
     area,
+    spacing: scatter.spacing,
+    rarest_first: List.filled_by(kinds.size, i => Size(i)),
     kinds,
-    scattered: scatter.motifs.map(motif => {
-      Scattered { motif: motif.name, scale: scatter_scale(motif), count: 0 }
-    }),
-    rarest_first: List.filled_by(scatter.motifs.size, i => Size(i)),
     rng: random.new(scatter.seed),
   }
 }
@@ -182,7 +175,7 @@ fn Sowing.new(take cloth: Cloth, scatter: Scatter, area: Rect) -> Sowing {
 fn Sowing.sprinkle(edit self) {
   claim if succeeds { goes_on(old self, self) }
 
-  Squares { side, columns, rows } = divide(@area, @scatter)
+  Squares { side, columns, rows } = divide(@area, @kinds, @spacing)
   var squares = List.filled_by(columns * rows, i => i)
   @rng.shuffle(edit squares)
   for choices in [1, @kinds.size] {
@@ -196,37 +189,34 @@ fn Sowing.sprinkle(edit self) {
 
 // Returns a seat for each motif that's been scattered and for some that haven't, or none if there's
 // no more to be seated.
-fn Sowing.better_seats(self) -> List<Seat>? {
-  names = missing_names(@cloth, @start.pieces.size, @scatter.motifs)
-  if names.is_empty() { return none }
+fn Sowing.better_seats(self, seed: Int) -> List<Seat>? {
+  if @kinds.all(kind => kind.count > 0) { return none }
 
-  // A motif that's listed twice needs only one seat.
+  // A motif that's listed twice needs only one seat, and is missing only if neither kind has one.
   var seats = List<Seat>(), missing = List<Size>(), seen = Set<Text>()
-  for kind, motif in @scatter.motifs {
-    if seen.has(motif.name) { continue }
-    if @first_seat(kind) is some(seat) {
-      seats.push(seat)
-      seen.add(motif.name)
-    } else if names.has(motif.name) {
-      missing.push(kind)
-      seen.add(motif.name)
-    }
+  for number, kind in @kinds {
+    if kind.count > 0 and seen.add(kind.motif.name) { seats.push(@first_seat(number)) }
+  }
+
+  for number, kind in @kinds {
+    if seen.add(kind.motif.name) { missing.push(number) }
   }
 
   seating = Seating {
-    figures: @kinds.map(kind => kind.figures),
+    kinds: @kinds,
     shapes: @start.figures.map(figure => figure.footprint),
     fixed: @start.pieces.map(piece => piece.footprint),
     area: @area,
-    spacing: @scatter.spacing,
+    spacing: @spacing,
   }
 
-  more = seating.add_missing(seats, missing, @scatter.seed)
+  more = seating.add_missing(seats, missing, seed)
   if more.size > seats.size { more } else { none }
 }
 
-fn Sowing.first_seat(self, kind: Size) -> Seat? {
-  piece = try @cloth.pieces.first_where(each => @kinds[kind].figures.has(each.figure))
+fn Sowing.first_seat(self, kind: Size) -> Seat {
+  piece = @cloth.pieces.first_where(each => @kinds[kind].figures.has(each.figure))
+    else panic("it has been scattered")
   Seat { kind, figure: piece.figure, at: piece.at }
 }
 
@@ -235,7 +225,9 @@ fn Sowing.first_seat(self, kind: Size) -> Seat? {
 // same.
 fn Sowing.fill_bare_cloth(edit self) {
   claim if succeeds { goes_on(old self, self) }
-  claim if succeeds { is_filled(@cloth, @scatter, @area) }
+  claim if succeeds {
+    every kind in 0..@kinds.size { has_no_room_for(self, kind) }
+  }
 
   for kind in 0..@kinds.size {
     invariant goes_on(old self, self) and every done in 0..kind { has_no_room_for(self, done) }
@@ -250,7 +242,7 @@ fn Sowing.leave_no_room_for(edit self, kind: Size) {
   claim if succeeds { has_no_room_for(self, kind) }
 
   shape = @cloth.figures[@kinds[kind].figures[0]].footprint
-  newcomer = Newcomer { shape, gap: :direct(@scatter.spacing * 3 / 2 + mm) }
+  newcomer = Newcomer { shape, gap: :direct(@spacing * 3 / 2 + mm) }
   @fill_places(kind, newcomer, newcomer.places_in(@area), @footprints_from(0))
 }
 
@@ -302,6 +294,7 @@ fn Sowing.offer(edit self, spot: Point, choices: Size) -> Bool {
 
 fn Sowing.place(edit self, seat: Seat) {
   require @kinds[seat.kind].figures.has(seat.figure)
+  claim if succeeds { goes_on(old self, self) }
 
   if not @try_place(seat) { panic("a place that was found is free") }
 }
@@ -312,25 +305,25 @@ fn Sowing.try_place(edit self, seat: Seat) -> Bool {
 
   Seat { kind, figure, at } = seat
   box = Rect.at(at, @cloth.figures[figure].extent())
-  if not @area.encloses(box) or not @cloth.try_place(figure, at, @scatter.spacing) { return false }
+  if not @area.encloses(box) or not @cloth.try_place(figure, at, @spacing) { return false }
 
   if @cloth.pieces.size - @start.pieces.size > capacity(@area) {
     fail Misfit { message: "the scatter would be too dense to trace. Widen its spacing" }
   }
 
-  @scattered[kind].count += 1
-  @rarest_first.sort_by(each => @scattered[each].count)
+  @kinds[kind].count += 1
+  @rarest_first.sort_by(each => @kinds[each].count)
   true
 }
 
-fn divide(area: Rect, scatter: Scatter) -> Squares {
+fn divide(area: Rect, kinds: [Kind], spacing: Length) -> Squares {
   // However a design is drawn, the spots to try are neither too many nor too close together.
   claim if succeeds {
     result.columns * result.rows <= max_squares and result.side * squares_per_motif >= least_pitch
   }
 
-  smallest = scatter.motifs.map(longest_side).min() else panic("a scatter has a motif")
-  pitch = smallest + scatter.spacing
+  smallest = kinds.map(kind => longest_side(kind.motif)).min() else panic("a scatter has a motif")
+  pitch = smallest + spacing
   if pitch < least_pitch {
     fail too_fine("the scatter's smallest motif and its spacing", least_pitch)
   }
@@ -349,43 +342,4 @@ fn divide(area: Rect, scatter: Scatter) -> Squares {
 fn capacity(area: Rect) -> Int {
   Extent { width, height } = area.extent()
   (max(0, width) / least_pitch + 1) * (max(0, height) / least_pitch + 1)
-}
-
-spec fn are_kinds_of(kinds: [Kind], motifs: [Motif], figures: [Figure]) -> Bool {
-  kinds.size <= motifs.size and every at, kind in kinds { is_kind_of(kind, motifs[at], figures) }
-}
-
-spec fn is_kind_of(kind: Kind, motif: Motif, figures: [Figure]) -> Bool {
-  are_figures_of(kind.figures, motif, figures)
-    and not kind.figures.is_empty()
-    and is_unturned(figures[kind.figures[0]], motif)
-}
-
-spec fn are_figures_of(numbers: [Size], motif: Motif, figures: [Figure]) -> Bool {
-  every number in numbers {
-    number < figures.size and figures[number].motif == motif and not figures[number].is_mirrored
-  }
-}
-
-fn add_kind(edit cloth: Cloth, motif: Motif) -> Kind {
-  claim keeps(old cloth, cloth) and cloth.pieces == (old cloth).pieces
-  claim is_kind_of(result, motif, cloth.figures)
-
-  size = motif.size_at(scatter_scale(motif))
-  var figures: List<Size> = [cloth.add_figure(Figure(motif, size, 0))]
-  if not motif.is_upright {
-    for turn in turn_step..360 by turn_step {
-      figures.push(cloth.add_figure(Figure(motif, size, turn)))
-    }
-  }
-
-  Kind { figures }
-}
-
-// A scattered motif is as near to its drawn size as its limits allow.
-fn scatter_scale(motif: Motif) -> Percent { motif.nearest_scale(100) }
-
-fn longest_side(motif: Motif) -> Int {
-  size = motif.size_at(scatter_scale(motif))
-  max(size.width, size.height)
 }

@@ -3,6 +3,7 @@
 import random
 import ./footprint { Footprint }
 import ./geometry { Point, Rect }
+import ./kinds { Kind }
 import ./room { Newcomer }
 
 // A place for one copy of a motif. `kind` is a position in the scatter's list, `figure` is one in
@@ -10,9 +11,9 @@ import ./room { Newcomer }
 pub data Seat { kind: Size, figure: Size, at: Point }
 
 pub data Seating {
-  figures: List<List<Size>>,  // each motif at each of its angles, with the unturned one first
-  shapes: List<Footprint>,    // of each of the cloth's figures
-  fixed: List<Footprint>,     // the center, the corners and the borders
+  kinds: [Kind],
+  shapes: List<Footprint>,  // of each of the cloth's figures
+  fixed: List<Footprint>,   // the center, the corners and the borders
   area: Rect,
   spacing: Size,
 }
@@ -37,7 +38,7 @@ pub fn Seating.add_missing(self, take seats: List<Seat>, missing: [Size], seed: 
 }
 
 fn Seating.fits_alone(self, kind: Size) -> Bool {
-  @find_seat(kind, @figures[kind], [], @area.top_left()) is not none
+  @find_seat(kind, @kinds[kind].figures, [], @area.top_left()) is not none
 }
 
 // Lifts some motifs at random, and seats them again with the one that has no seat. If just one is
@@ -83,7 +84,7 @@ fn Seating.seat_each(
   var left_over = List<Size>(), wish = @area.top_left()
   for at, kind in kinds {
     if at == 0 or not is_huddled { wish = @random_wish(edit rng) }
-    var figures = copy @figures[kind]
+    var figures = copy @kinds[kind].figures
     if is_shuffled { rng.shuffle(edit figures) }
     if is_square { figures.sort_by(figure => box_area(@shapes[figure])) }
     if @find_seat(kind, figures, seats, wish) is some(seat) {
