@@ -1,5 +1,6 @@
 // These tests run the real main on a simulated machine.
 import server/scenarios { CommandResult, read_file, run_command, write_file }
+import ./command { read_output, run_design, with_tool }
 import ./samples { design_file }
 
 const members = `
@@ -8,11 +9,7 @@ const members = `
   ]
   `
 
-fn with_tool(scene: fn()) {
-  source = design_file(members)
-  files = [("design.json", source.bytes), ("broken.json", "[]".bytes)]
-  scenarios.run(main, autostart: false, files: files, scene)
-}
+fn bordered() -> Text { design_file(members) }
 
 test "the summary gives each border's repeats, the thread and the work" with scenarios {
   summary = """
@@ -32,7 +29,7 @@ test "the summary gives each border's repeats, the thread and the work" with sce
     """
 
   with_tool(() => {
-    expect run_command("design.json --size 40x60cm") == CommandResult { stdout: summary }
+    expect run_design(bordered(), "40x60cm", "") == CommandResult { stdout: summary }
   })
 }
 
@@ -66,8 +63,7 @@ test "the summary follows each thread's strands, and the workshop's stitching" w
     .replace(`"#b22222"`, `"#b22222", "strands": 6`)
     .replace(`"#1f3a93"`, `"#1f3a93", "strands": 3`)
   with_tool(() => {
-    write_file("design.json", source)
-    expect run_command("design.json -s 43x63cm --paper a3") == CommandResult { stdout: summary }
+    expect run_design(source, "43x63cm", "--paper a3") == CommandResult { stdout: summary }
   })
 }
 
@@ -94,21 +90,20 @@ test "the summary has each border, and each motif's own scale" with scenarios {
     """
 
   with_tool(() => {
-    write_file("design.json", source)
-    expect run_command("design.json -s 35x43cm").stdout.contains(tables)
+    expect run_design(source, "35x43cm", "").stdout.contains(tables)
   })
 }
 
 test "each kind of failure has its own exit code" with scenarios {
   with_tool(() => {
-    expect run_command("design.json -s 8x60cm") == CommandResult {
+    expect run_design(bordered(), "8x60cm", "") == CommandResult {
       exit_code: 1,
       stderr: "kantha: the design doesn't fit 80 x 600 mm: border 1: the quilt is too small to hold it\n",
     }
 
-    broken = run_command("broken.json -s 40x60cm")
-    expect broken.exit_code == 2 and broken.stderr.starts_with("kantha: broken.json: ")
-    no_unit = run_command("design.json -s 40x60")
+    broken = run_design("[]", "40x60cm", "")
+    expect broken.exit_code == 2 and broken.stderr.starts_with("kantha: design.json: ")
+    no_unit = run_design(bordered(), "40x60", "")
     expect no_unit.exit_code == 2 and no_unit.stderr.contains("--size has to be like")
     expect run_command("x -s 40x60cm")
       == CommandResult { exit_code: 3, stderr: "kantha: \"x\": no such file or folder\n" }
@@ -117,27 +112,25 @@ test "each kind of failure has its own exit code" with scenarios {
 
 test "the preview shows every motif and rail, in its thread's color" with scenarios {
   with_tool(() => {
-    expect run_command("design.json -s 40x60cm --preview out.svg").exit_code == 0
-    picture = read_file("out.svg") else panic("it was written")
+    expect run_design(bordered(), "40x60cm", "--preview out.svg").exit_code == 0
+    picture = read_output("out.svg")
     expect picture.count("<use ") == 2 * 11 + 2 * 17 + 4
     expect picture.contains("stroke='#b22222' points='40,40 360,40 360,560 40,560 40,40'")
   })
 }
 
 test "an output never replaces the design" with scenarios {
+  options = each("--preview ./design.json", "--pages design.json", "--pages out --preview out")
   with_tool(() => {
-    expect run_command("design.json -s 40x60cm --preview ./design.json").exit_code == 2
-    expect run_command("design.json -s 40x60cm --pages design.json").exit_code == 2
-    expect run_command("design.json -s 40x60cm --pages out --preview out").exit_code == 2
-    expect read_file("design.json") == design_file(members)
+    expect run_design(bordered(), "40x60cm", options).exit_code == 2
+    expect read_file("design.json") == bordered()
   })
 }
 
 test "naming one file for both outputs leaves that file alone" with scenarios {
   with_tool(() => {
     write_file("quilt.svg", "approved")
-    expect run_command("design.json -s 40x60cm --pages quilt.svg --preview quilt.svg").exit_code
-      == 2
+    expect run_design(bordered(), "40x60cm", "--pages quilt.svg --preview quilt.svg").exit_code == 2
     expect read_file("quilt.svg") == "approved"
   })
 }
@@ -151,28 +144,28 @@ test "a run that's refused changes no file that was there" with scenarios {
   with_tool(() => {
     write_file("old", "kept")
     write_file("other", "kept")
-    result = run_command("design.json -s {size} --pages {pages} --preview {preview}")
+    result = run_design(bordered(), size, "--pages {pages} --preview {preview}")
     expect (result.exit_code == 0) == is_sound
     expect is_sound or (read_file("old") == "kept" and read_file("other") == "kept")
-    expect read_file("design.json") == design_file(members)
+    expect read_file("design.json") == bordered()
   })
 }
 
 test "the paper and the overlap change the pages, and never the estimate" with scenarios {
   options = "--paper {each(Paper.all).name} --overlap {each(1, 100)} --pages out.pdf"
   ground = each("", `, "ground": {"thread": "blue", "spacing": 25}`)
+  source = design_file(members + ground)
   with_tool(() => {
-    write_file("design.json", design_file(members + ground))
-    usual = run_command("design.json -s 40x60cm").stdout
-    expect run_command("design.json -s 40x60cm {options}").stdout
+    usual = run_design(source, "40x60cm", "").stdout
+    expect run_design(source, "40x60cm", options).stdout
       .starts_with(usual.cut_text("Tracing pages").0)
   })
 }
 
 test "a map and a key come before the tracing pages" with scenarios {
   with_tool(() => {
-    expect run_command("design.json -s 40x60cm --pages out.pdf").exit_code == 0
-    file = read_file("out.pdf") else panic("it was written")
+    expect run_design(bordered(), "40x60cm", "--pages out.pdf").exit_code == 0
+    file = read_output("out.pdf")
     expect file.contains("/Count 11 ")
     expect file.contains("(3-3)")
       and not file.contains("(3-4)")
@@ -181,11 +174,11 @@ test "a map and a key come before the tracing pages" with scenarios {
 }
 
 test "Bengali names are in the summary, and the key gives their numbers" with scenarios {
+  source = bordered().replace("blue", "নীল").replace("Sampler", "পদ্ম")
   with_tool(() => {
-    write_file("design.json", design_file(members).replace("blue", "নীল").replace("Sampler", "পদ্ম"))
-    summary = run_command("design.json -s 40x60cm --pages out.pdf").stdout
+    summary = run_design(source, "40x60cm", "--pages out.pdf").stdout
     expect summary.starts_with("পদ্ম, 400 x 600 mm") and summary.contains("2 নীল")
-    file = read_file("out.pdf") else panic("it was written")
+    file = read_output("out.pdf")
     expect file.is_ascii() and file.contains("(2  #1f3a93)")
   })
 }
@@ -202,9 +195,8 @@ const pale_tile = `
 test "two Bengali designs of one size label their pages differently" with scenarios {
   with_tool(() => {
     labels: List<Text> = [pale_tile.replace("V30", "V29"), pale_tile].map(source => {
-      write_file("design.json", source)
-      expect run_command("design.json -s 300x300mm --pages out.pdf").exit_code == 0
-      file = read_file("out.pdf") else panic("it was written")
+      expect run_design(source, "300x300mm", "--pages out.pdf").exit_code == 0
+      file = read_output("out.pdf")
       copy (file.lines().first_where(line => line.contains("(Row 1")) else panic("it has a page"))
     })
 
@@ -214,9 +206,8 @@ test "two Bengali designs of one size label their pages differently" with scenar
 
 test "the key shows which square is white, and which is cream" with scenarios {
   with_tool(() => {
-    write_file("design.json", pale_tile)
-    expect run_command("design.json -s 300x300mm --pages out.pdf").exit_code == 0
-    file = read_file("out.pdf") else panic("it was written")
+    expect run_design(pale_tile, "300x300mm", "--pages out.pdf").exit_code == 0
+    file = read_output("out.pdf")
     (white, some(cream)) = file.cut_text("(2 cream #fffdf0)") else panic("it has a key")
     black = "0.000 0.000 0.000 RG"
     expect white.count(black) == 1 and cream.count(black) == 1
@@ -240,27 +231,25 @@ test "the summary doesn't show the pattern code" with scenarios {
     """
 
   with_tool(() => {
-    write_file("design.json", pale_tile)
-    expect run_command("design.json -s 300x300mm --pages out.pdf")
+    expect run_design(pale_tile, "300x300mm", "--pages out.pdf")
       == CommandResult { stdout: summary }
   })
 }
 
 test "a design that's far too fine to trace is refused at once" with scenarios {
   specks = `"scatter": {"motifs": ["tile"], "spacing": 0.001}`
+  source = design_file(specks).replace("h20 v20 h-20 z", "h0.001")
   with_tool(() => {
-    write_file("design.json", design_file(specks).replace("h20 v20 h-20 z", "h0.001"))
-    result = run_command("design.json -s 150x200cm")
+    result = run_design(source, "150x200cm", "")
     expect result.exit_code == 1 and result.stderr.contains("too fine to trace")
   })
 }
 
-// Runs a design that has these members, and a red and a black thread.
-fn run_dotted(dotted: Str, options: Str, black_strands: Int = 1) -> CommandResult {
+// Returns a design that has these members, and a red and a black thread.
+fn dotted(more: Str, black_strands: Int = 1) -> Text {
   black = "\{\"color\": \"#000000\", \"strands\": {black_strands}}"
   threads = `{"red": {"color": "#b3261e"}, "black": ` + black + "}"
-  write_file("dotted.json", "\{\"name\": \"Dots\", \"threads\": {threads}, {dotted}}")
-  run_command("dotted.json --pages out.pdf --preview out.svg {options}")
+  "\{\"name\": \"Dots\", \"threads\": {threads}, {more}}"
 }
 
 test "a motif's eye takes a stitch" with scenarios {
@@ -270,7 +259,7 @@ test "a motif's eye takes a stitch" with scenarios {
     `
 
   with_tool(() => {
-    summary = run_dotted(eye, "-s 300x300mm").stdout
+    summary = run_design(dotted(eye), "300x300mm").stdout
     expect summary.contains("1 red    #b3261e  0.16 m        33     1 m\n")
     expect summary.contains("Work: 33 stitches")
   })
@@ -302,7 +291,8 @@ test "a thread may have only dots, each with its tail" with scenarios {
     """
 
   with_tool(() => {
-    expect run_dotted(seeds, "-s 300x300mm", black_strands: 2) == CommandResult { stdout: summary }
+    expect run_design(dotted(seeds, black_strands: 2), "300x300mm")
+      == CommandResult { stdout: summary }
   })
 }
 
@@ -329,7 +319,7 @@ test "a dot counts in its motif's length along a border" with scenarios {
     """
 
   with_tool(() => {
-    expect run_dotted(beads, "-s 400x480mm") == CommandResult { stdout: summary }
+    expect run_design(dotted(beads), "400x480mm") == CommandResult { stdout: summary }
   })
 }
 
@@ -358,7 +348,7 @@ test "a dot counts in the size of a center" with scenarios {
     """
 
   with_tool(() => {
-    expect run_dotted(moon, "-s 440x440mm") == CommandResult { stdout: summary }
+    expect run_design(dotted(moon), "440x440mm") == CommandResult { stdout: summary }
   })
 }
 
@@ -387,10 +377,10 @@ test "a border may be of single dots, unless it's too fine" with scenarios {
     """
 
   with_tool(() => {
-    expect run_dotted(knots, "-s 250x350mm") == CommandResult { stdout: summary }
+    expect run_design(dotted(knots), "250x350mm") == CommandResult { stdout: summary }
 
     fine = knots.replace(`"min": 10, "max": 10`, `"min": 0.25, "max": 0.25`)
-    refused = run_dotted(fine, "-s 250x350mm")
+    refused = run_design(dotted(fine), "250x350mm")
     expect refused.exit_code == 1 and refused.stdout == "" and refused.stderr.contains("too fine")
   })
 }
@@ -402,14 +392,9 @@ test "a thread that has only a move is refused" with scenarios {
     `
 
   with_tool(() => {
-    refused = run_dotted(blind, "-s 300x300mm")
+    refused = run_design(dotted(blind), "300x300mm")
     expect refused.exit_code == 2 and refused.stdout == "" and refused.stderr.contains("nothing")
   })
-}
-
-fn run_design(source: Str, size: Str) -> CommandResult {
-  write_file("quilt.json", source)
-  run_command("quilt.json --size {size} --pages out.pdf --preview out.svg")
 }
 
 const plain = `
@@ -821,23 +806,19 @@ test "a mirror that isn't true or false is a mistake, and so is a center's" with
   })
 }
 
-const example: [u8] = embed "../examples/lotus-pond.json"
+const example: Str = embed "../examples/lotus-pond.json"
 
 test "the example fits quilts from a baby's to a double bed's" with scenarios {
   size = each("60x80cm", "45x60in", "230x250cm")
-  with_tool(() => {
-    write_file("lotus.json", example)
-    expect run_command("lotus.json -s {size}").exit_code == 0
-  })
+  with_tool(() => { expect run_design(example, size, "").exit_code == 0 })
 }
 
-const quilted_example: [u8] = embed "../examples/quilted-river.json"
+const quilted_example: Str = embed "../examples/quilted-river.json"
 
 test "so does the example with a ground" with scenarios {
   size = each("60x80cm", "45x60in", "230x250cm")
   with_tool(() => {
-    write_file("river.json", quilted_example)
-    result = run_command("river.json -s {size}")
+    result = run_design(quilted_example, size, "")
     expect result.exit_code == 0 and result.stdout.contains("\ndown    cream ")
   })
 }
@@ -846,9 +827,8 @@ test "so does the example with a ground" with scenarios {
 test "the examples keep their codes" with scenarios {
   (source, code) = each((example, "XIM37ODZ"), (quilted_example, "725VOQYP"))
   with_tool(() => {
-    write_file("design.json", source)
-    expect run_command("design.json -s 150x200cm --pages out.pdf").exit_code == 0
-    expect (read_file("out.pdf") else panic("it was written")).contains("(Pattern {code})")
+    expect run_design(source, "150x200cm", "--pages out.pdf").exit_code == 0
+    expect read_output("out.pdf").contains("(Pattern {code})")
   })
 }
 
@@ -901,8 +881,7 @@ fn scattered_counts(summary: Str) -> List<Int> {
 test "a small lotus has all four of its scattered motifs" with scenarios {
   size = each("50x65cm", "45x75cm")
   with_tool(() => {
-    write_file("lotus.json", example)
-    summary = run_command("lotus.json -s {size}").stdout
+    summary = run_design(example, size, "").stdout
     expect scattered_counts(summary).count(count => count > 0) == 4
     expect not summary.contains("Left out")
   })
@@ -910,8 +889,7 @@ test "a small lotus has all four of its scattered motifs" with scenarios {
 
 test "a lotus with no room for its scatter names all four" with scenarios {
   with_tool(() => {
-    write_file("lotus.json", example)
-    result = run_command("lotus.json -s 50x50cm")
+    result = run_design(example, "50x50cm", "")
     expect result.exit_code == 0
     expect result.stdout.ends_with(" down\nLeft out of the scatter: bird, tree, flower, star\n")
   })
@@ -1020,7 +998,7 @@ test "swapping two diamonds' threads changes more than the sheets' code" with sc
   with_tool(() => {
     sheets = [copy diamonds, swapped].map(source => {
       expect run_design(source, "60x80cm").exit_code == 0
-      file = read_file("out.pdf") else panic("it was written")
+      file = read_output("out.pdf")
       file.lines().filter(line => not line.contains("Pattern ")).join("\n")
     })
 
@@ -1030,9 +1008,8 @@ test "swapping two diamonds' threads changes more than the sheets' code" with sc
 
 test "the key gives the lotus's line between two borders just to indigo" with scenarios {
   with_tool(() => {
-    write_file("lotus.json", example)
-    expect run_command("lotus.json -s 150x200cm --pages out.pdf").exit_code == 0
-    file = read_file("out.pdf") else panic("it was written")
+    expect run_design(example, "150x200cm", "--pages out.pdf").exit_code == 0
+    file = read_output("out.pdf")
     (madder, some(indigo)) = file.cut_text("(2 indigo #24357a)") else panic("it has a key")
     expect madder.contains("(Inner rail of border 3)") and not madder.contains("(Rails of")
     expect indigo.contains("(Rails of borders 1, 2)")
@@ -1043,7 +1020,7 @@ test "the key gives the lotus's line between two borders just to indigo" with sc
 test "the old pages stay if the preview's folder is missing" with scenarios {
   with_tool(() => {
     write_file("old.pdf", "kept")
-    refused = run_command("design.json -s 40x60cm --pages old.pdf --preview missing/q.svg")
+    refused = run_design(bordered(), "40x60cm", "--pages old.pdf --preview missing/q.svg")
     expect refused.exit_code == 3 and refused.stdout == "" and refused.stderr.contains("missing")
     expect read_file("old.pdf") == "kept"
   })
@@ -1051,7 +1028,7 @@ test "the old pages stay if the preview's folder is missing" with scenarios {
 
 test "naming one new file for both outputs doesn't make it" with scenarios {
   with_tool(() => {
-    refused = run_command("design.json -s 40x60cm --pages q.svg --preview {each("", "./")}q.svg")
+    refused = run_design(bordered(), "40x60cm", "--pages q.svg --preview {each("", "./")}q.svg")
     expect refused.exit_code == 2 and refused.stdout == "" and refused.stderr.contains("different")
     expect read_file("q.svg") is none
   })
@@ -1062,7 +1039,7 @@ test "a disk that fills up changes neither output, however much room it had" wit
   with_tool(() => {
     write_file("old.pdf", "kept")
     scenarios.main_host().edit_disk(disk => { disk.free_bytes = room })
-    code = run_command("design.json -s 40x60cm --pages old.pdf --preview new.svg").exit_code
+    code = run_design(bordered(), "40x60cm", "--pages old.pdf --preview new.svg").exit_code
     expect code == if read_file("new.svg") is none { 3 } else { 0 }
     expect (read_file("old.pdf") == "kept") == (code == 3)
     expect (room > 0 or code == 3) and (room < 39_000 or code == 0)
@@ -1072,7 +1049,7 @@ test "a disk that fills up changes neither output, however much room it had" wit
 test "on a disk that ignores case, one output still doesn't replace the other" with scenarios {
   with_tool(() => {
     scenarios.main_host().edit_disk(disk => { disk.ignores_case = true })
-    expect run_command("design.json -s 40x60cm --pages q.svg --preview Q.svg").exit_code == 2
+    expect run_design(bordered(), "40x60cm", "--pages q.svg --preview Q.svg").exit_code == 2
   })
 }
 
@@ -1104,9 +1081,9 @@ test "a quilt may be sized in inches, and traced on letter paper" with scenarios
 
     """
 
+  options = "--paper letter --overlap 25 --pages out.pdf --preview out.svg"
   with_tool(() => {
-    expect run_design(waves, "20x30in --paper letter --overlap 25")
-      == CommandResult { stdout: summary }
+    expect run_design(waves, "20x30in", options) == CommandResult { stdout: summary }
   })
 }
 
@@ -1297,10 +1274,9 @@ test "a design still runs after it was named as the preview" with scenarios {
     """
 
   with_tool(() => {
-    write_file("design.json", waves)
-    refused = run_command("design.json --size 45x60cm --pages pages.pdf --preview ./design.json")
+    refused = run_design(waves, "45x60cm", "--pages pages.pdf --preview ./design.json")
     expect refused.exit_code == 2 and refused.stdout == "" and refused.stderr.contains("different")
     expect read_file("pages.pdf") is none
-    expect run_command("design.json --size 45x60cm") == CommandResult { stdout: summary }
+    expect run_command("design.json -s 45x60cm") == CommandResult { stdout: summary }
   })
 }
