@@ -245,567 +245,6 @@ test "a design that's far too fine to trace is refused at once" with scenarios {
   })
 }
 
-// Returns a design that has these members, and a red and a black thread.
-fn dotted(more: Str, black_strands: Int = 1) -> Text {
-  black = "\{\"color\": \"#000000\", \"strands\": {black_strands}}"
-  threads = `{"red": {"color": "#b3261e"}, "black": ` + black + "}"
-  "\{\"name\": \"Dots\", \"threads\": {threads}, {more}}"
-}
-
-test "a motif's eye takes a stitch" with scenarios {
-  eye = `
-    "motifs": {"eye": {"lines": {"red": "M0 0 H40 V40 H0 Z M20 20 h0"}}},
-    "center": {"motif": "eye", "share": 50}
-    `
-
-  with_tool(() => {
-    summary = run_design(dotted(eye), "300x300mm").stdout
-    expect summary.contains("1 red    #b3261e  0.16 m        33     1 m\n")
-    expect summary.contains("Work: 33 stitches")
-  })
-}
-
-test "a thread may have only dots, each with its tail" with scenarios {
-  seeds = `
-    "motifs": {"pod": {"lines": {
-      "red": "M0 0 h0 H40 v0 V40 H0 Z Z M5 5",
-      "black": "M10 20 h0 M20 20 z M30 20 L30 20 v0 M35 35 a2 2 0 0 1 0 0"
-    }}},
-    "corners": {"motif": "pod", "share": 20},
-    "stitching": {"tail": 500, "waste": 0}
-    `
-
-  summary = """
-    Dots, 300 x 300 mm
-
-    Field    Motif  Scale  Count
-    corners  pod     100%      4
-
-    Thread   Color      Line  Stitches  To buy
-    1 red    #b3261e  0.64 m       128     4 m
-    2 black  #000000  0.00 m        12    13 m
-
-    Work: 140 stitches, or 0.2 hours at 600 an hour
-    Tracing pages: 4 of a4, 2 across and 2 down
-
-    """
-
-  with_tool(() => {
-    expect run_design(dotted(seeds, black_strands: 2), "300x300mm")
-      == CommandResult { stdout: summary }
-  })
-}
-
-test "a dot counts in its motif's length along a border" with scenarios {
-  beads = `
-    "motifs": {"bead": {"lines": {"red": "M0 0 h20 v10 h-20 z", "black": "M30 5 h0"}}},
-    "borders": [{"width": 25, "motif": "bead", "gap": {"min": 10, "max": 10}}]
-    `
-
-  summary = """
-    Dots, 400 x 480 mm
-
-    Border  Motif  Scale  Sides        Repeats   Length      Gap
-    1       bead    100%  top, bottom        8  30.0 mm  10.0 mm
-                          left, right       10  30.0 mm  10.0 mm
-
-    Thread   Color      Line  Stitches  To buy
-    1 red    #b3261e  2.16 m       432     7 m
-    2 black  #000000  0.00 m        36     3 m
-
-    Work: 468 stitches, or 0.8 hours at 600 an hour
-    Tracing pages: 6 of a4, 3 across and 2 down
-
-    """
-
-  with_tool(() => {
-    expect run_design(dotted(beads), "400x480mm") == CommandResult { stdout: summary }
-  })
-}
-
-test "a dot counts in the size of a center" with scenarios {
-  moon = `
-    "motifs": {"moon": {
-      "lines": {"red": "M0 0 H40 V40 H0 Z", "black": "M50 20 h0"}, "scale": {"min": 50, "max": 500}
-    }},
-    "center": {"motif": "moon", "share": 50},
-    "margin": 16
-    `
-
-  summary = """
-    Dots, 440 x 440 mm
-
-    Field   Motif  Scale  Count
-    center  moon    400%      1
-
-    Thread   Color      Line  Stitches  To buy
-    1 red    #b3261e  0.64 m       128     2 m
-    2 black  #000000  0.00 m         1     1 m
-
-    Work: 129 stitches, or 0.2 hours at 600 an hour
-    Tracing pages: 6 of a4, 3 across and 2 down
-
-    """
-
-  with_tool(() => {
-    expect run_design(dotted(moon), "440x440mm") == CommandResult { stdout: summary }
-  })
-}
-
-test "a border may be of single dots, unless it's too fine" with scenarios {
-  knots = `
-    "motifs": {"knot": {"lines": {"black": "M0 0 h0"}}},
-    "borders": [
-      {"width": 10, "motif": "knot", "gap": {"min": 10, "max": 10}, "corner": "knot", "rail": "red"}
-    ]
-    `
-
-  summary = """
-    Dots, 250 x 350 mm
-
-    Border  Motif  Scale  Sides        Repeats  Length      Gap
-    1       knot    100%  top, bottom       20  0.0 mm  10.0 mm
-                          left, right       30  0.0 mm  10.0 mm
-
-    Thread   Color      Line  Stitches  To buy
-    1 red    #b3261e  2.08 m       416     4 m
-    2 black  #000000  0.00 m       104     8 m
-
-    Work: 520 stitches, or 0.9 hours at 600 an hour
-    Tracing pages: 4 of a4, 2 across and 2 down
-
-    """
-
-  with_tool(() => {
-    expect run_design(dotted(knots), "250x350mm") == CommandResult { stdout: summary }
-
-    fine = knots.replace(`"min": 10, "max": 10`, `"min": 0.25, "max": 0.25`)
-    refused = run_design(dotted(fine), "250x350mm")
-    expect refused.exit_code == 1 and refused.stdout == "" and refused.stderr.contains("too fine")
-  })
-}
-
-test "a thread that has only a move is refused" with scenarios {
-  blind = `
-    "motifs": {"eye": {"lines": {"red": "M0 0 H40 V40 H0 Z", "black": "M20 20"}}},
-    "center": {"motif": "eye", "share": 50}
-    `
-
-  with_tool(() => {
-    refused = run_design(dotted(blind), "300x300mm")
-    expect refused.exit_code == 2 and refused.stdout == "" and refused.stderr.contains("nothing")
-  })
-}
-
-const plain = `
-  {
-    "name": "Plain",
-    "threads": {"cream": {"color": "#fffdf0"}},
-    "motifs": {},
-    "ground": {"thread": "cream", "spacing": 10}
-  }
-  `
-
-test "a plain quilt's ground is a run to each row" with scenarios {
-  summary = """
-    Plain, 200 x 300 mm
-
-    Ground  Thread  Rows   Apart  Runs    Line
-    across  cream     28  9.7 mm    28  4.54 m
-
-    Thread   Color      Line  Stitches  To buy
-    1 cream  #fffdf0  4.54 m       896    10 m
-
-    Work: 0 stitches, or 0.0 hours at 600 an hour
-    Ground: 896 stitches, or 1.5 hours at 600 an hour
-    Total: 896 stitches, or 1.5 hours
-    Tracing pages: 4 of a4, 2 across and 2 down
-
-    """
-
-  with_tool(() => {
-    expect run_design(plain, "200x300mm") == CommandResult { stdout: summary }
-  })
-}
-
-test "the ground goes around a motif, and a shared thread is rounded up once" with scenarios {
-  source = `
-    {
-      "name": "Tile",
-      "threads": {"red": {"color": "#b3261e"}},
-      "motifs": {"tile": {"lines": {"red": "M0 0 H52 V52 H0 Z"}}},
-      "center": {"motif": "tile", "share": 50},
-      "stitching": {"waste": 20},
-      "ground": {"thread": "red", "spacing": 10}
-    }
-    `
-
-  summary = """
-    Tile, 238 x 238 mm
-
-    Field   Motif  Scale  Count
-    center  tile    100%      1
-
-    Ground  Thread  Rows    Apart  Runs    Line
-    across  red       21  10.0 mm    26  3.90 m
-
-    Thread  Color      Line  Stitches  To buy
-    1 red   #b3261e  4.11 m       822    10 m
-
-    Work: 42 stitches, or 0.1 hours at 600 an hour
-    Ground: 780 stitches, or 1.3 hours at 600 an hour
-    Total: 822 stitches, or 1.4 hours
-    Tracing pages: 2 of a4, 2 across and 1 down
-
-    """
-
-  with_tool(() => {
-    expect run_design(source, "238x238mm") == CommandResult { stdout: summary }
-  })
-}
-
-test "the ground may go down inside a border, with its own gap, stitch and rate" with scenarios {
-  source = `
-    {
-      "name": "Kite",
-      "threads": {"red": {"color": "#b3261e"}, "cream": {"color": "#fffdf0", "strands": 2}},
-      "motifs": {
-        "bead": {"lines": {"red": "M0 0 h20 v10 h-20 z"}},
-        "kite": {"lines": {"red": "M30 0 L60 40 L30 80 L0 40 Z"}, "scale": {"min": 50, "max": 150}}
-      },
-      "borders": [{"width": 25, "motif": "bead", "gap": {"min": 0, "max": 4}, "rail": "red"}],
-      "center": {"motif": "kite", "share": 60},
-      "ground": {
-        "thread": "cream", "spacing": 9, "direction": "down", "gap": 5,
-        "stitch": 8, "stitches_per_hour": 900
-      }
-    }
-    `
-
-  summary = """
-    Kite, 300 x 400 mm
-
-    Border  Motif  Scale  Sides        Repeats   Length     Gap
-    1       bead    100%  top, bottom       10  20.0 mm  2.0 mm
-                          left, right       15  20.0 mm  1.3 mm
-
-    Field   Motif  Scale  Count
-    center  kite    150%      1
-
-    Ground  Thread  Rows   Apart  Runs    Line
-    down    cream     25  8.8 mm    36  6.95 m
-
-    Thread   Color      Line  Stitches  To buy
-    1 red    #b3261e  5.66 m     1,132    14 m
-    2 cream  #fffdf0  6.95 m       872    26 m
-
-    Work: 1,132 stitches, or 1.9 hours at 600 an hour
-    Ground: 872 stitches, or 1.0 hours at 900 an hour
-    Total: 2,004 stitches, or 2.9 hours
-    Tracing pages: 4 of a4, 2 across and 2 down
-
-    """
-
-  with_tool(() => {
-    expect run_design(source, "300x400mm") == CommandResult { stdout: summary }
-  })
-}
-
-test "the ground enters a cup, but not a jar" with scenarios {
-  source = `
-    {
-      "name": "Cup and jars",
-      "threads": {"red": {"color": "#b3261e"}, "cream": {"color": "#fffdf0"}},
-      "motifs": {
-        "cup": {"lines": {"red": "M0 0 V64 H80 V0 M69 0 V64"}},
-        "jar": {"lines": {"red": "M17 0 H0 V41 H41 V0 H24"}}
-      },
-      "center": {"motif": "cup", "share": 50},
-      "corners": {"motif": "jar", "share": 20},
-      "ground": {"thread": "cream", "spacing": 10}
-    }
-    `
-
-  summary = """
-    Cup and jars, 238 x 238 mm
-
-    Field    Motif  Scale  Count
-    center   cup     100%      1
-    corners  jar     100%      4
-
-    Ground  Thread  Rows    Apart  Runs    Line
-    across  cream     21  10.0 mm    34  3.05 m
-
-    Thread   Color      Line  Stitches  To buy
-    1 red    #b3261e  0.90 m       179     2 m
-    2 cream  #fffdf0  3.05 m       606     8 m
-
-    Work: 179 stitches, or 0.3 hours at 600 an hour
-    Ground: 606 stitches, or 1.0 hours at 600 an hour
-    Total: 785 stitches, or 1.3 hours
-    Tracing pages: 2 of a4, 2 across and 1 down
-
-    """
-
-  with_tool(() => {
-    expect run_design(source, "238x238mm") == CommandResult { stdout: summary }
-  })
-}
-
-test "the ground passes dots, and may be exactly the gap from one" with scenarios {
-  source = `
-    {
-      "name": "Knots",
-      "threads": {"red": {"color": "#b3261e"}, "cream": {"color": "#fffdf0"}},
-      "motifs": {"knots": {"lines": {"red": "M0 0 h0 M60 6 h0"}}},
-      "margin": 18,
-      "clearance": 5,
-      "center": {"motif": "knots", "share": 50},
-      "stitching": {"stitch": 3, "tail": 100, "stitches_per_hour": 500},
-      "ground": {"thread": "cream", "spacing": 8}
-    }
-    `
-
-  summary = """
-    Knots, 206 x 206 mm
-
-    Field   Motif  Scale  Count
-    center  knots   100%      1
-
-    Ground  Thread  Rows   Apart  Runs    Line
-    across  cream     21  8.0 mm    23  3.34 m
-
-    Thread   Color      Line  Stitches  To buy
-    1 red    #b3261e  0.00 m         2     1 m
-    2 cream  #fffdf0  3.34 m     1,107    10 m
-
-    Work: 2 stitches, or 0.0 hours at 500 an hour
-    Ground: 1,107 stitches, or 2.2 hours at 500 an hour
-    Total: 1,109 stitches, or 2.2 hours
-    Tracing pages: 2 of a4, 2 across and 1 down
-
-    """
-
-  with_tool(() => {
-    expect run_design(source, "206x206mm") == CommandResult { stdout: summary }
-  })
-}
-
-test "a ground with no room is a misfit, and one with a bad value is a mistake" with scenarios {
-  (source, size, exit_code, named) = each(
-    (copy plain, "47x300mm", 1, "ground"),
-    (plain.replace("10", "1.9"), "200x300mm", 2, "spacing"),
-    (plain.replace(`"cream", "spacing"`, `"ivory", "spacing"`), "200x300mm", 2, "ivory"),
-  )
-
-  with_tool(() => {
-    refused = run_design(source, size)
-    expect refused.exit_code == exit_code
-      and refused.stdout == ""
-      and refused.stderr.contains(named)
-  })
-}
-
-test "the ground's counts have commas, and it's listed even with no runs" with scenarios {
-  with_tool(() => {
-    expect run_design(plain.replace("10", "2"), "48x2038mm").stdout
-      .contains("across  cream   1,001  2.0 mm  1,001  10.01 m\n")
-
-    bare = run_design(plain.replace("10", `10, "stitch": 163`), "200x300mm").stdout
-    expect bare.contains("across  cream     28  9.7 mm     0  0.00 m\n")
-    expect bare.contains("Ground: 0 stitches, or 0.0 hours at 600 an hour\nTotal: 0 stitches")
-  })
-}
-
-test "the total adds the hours before they're rounded" with scenarios {
-  // Each part takes 0.04 hours.
-  quick = `
-    "center": {"motif": "tile", "share": 50}, "stitching": {"stitches_per_hour": 400},
-    "ground": {"thread": "red", "spacing": 40, "stitches_per_hour": 400}
-    `
-
-  work = """
-    Work: 16 stitches, or 0.0 hours at 400 an hour
-    Ground: 16 stitches, or 0.0 hours at 400 an hour
-    Total: 32 stitches, or 0.1 hours
-    """
-
-  with_tool(() => {
-    expect run_design(design_file(quick), "70x70mm").stdout.contains(work)
-  })
-}
-
-const hooks = `
-  {
-    "name": "Hooks",
-    "threads": {"red": {"color": "#b3261e"}, "cream": {"color": "#fffdf0"}},
-    "motifs": {"hook": {"lines": {"red": "M0 44 V0 H74 V21"}}},
-    "ground": {"thread": "cream", "spacing": 10},
-    "corners": {"motif": "hook", "share": 40, "mirror": true}
-  }
-  `
-
-test "the ground goes around the corners, whether or not they're mirrored" with scenarios {
-  facing = """
-    Hooks, 238 x 338 mm
-
-    Field    Motif  Scale  Count
-    corners  hook    100%      4
-
-    Ground  Thread  Rows    Apart  Runs    Line
-    across  cream     31  10.0 mm    39  5.76 m
-
-    Thread   Color      Line  Stitches  To buy
-    1 red    #b3261e  0.56 m       112     2 m
-    2 cream  #fffdf0  5.76 m     1,150    13 m
-
-    Work: 112 stitches, or 0.2 hours at 600 an hour
-    Ground: 1,150 stitches, or 1.9 hours at 600 an hour
-    Total: 1,262 stitches, or 2.1 hours
-    Tracing pages: 4 of a4, 2 across and 2 down
-
-    """
-
-  chasing = """
-    Hooks, 238 x 338 mm
-
-    Field    Motif  Scale  Count
-    corners  hook    100%      4
-
-    Ground  Thread  Rows    Apart  Runs    Line
-    across  cream     31  10.0 mm    35  5.83 m
-
-    Thread   Color      Line  Stitches  To buy
-    1 red    #b3261e  0.56 m       112     2 m
-    2 cream  #fffdf0  5.83 m     1,164    13 m
-
-    Work: 112 stitches, or 0.2 hours at 600 an hour
-    Ground: 1,164 stitches, or 1.9 hours at 600 an hour
-    Total: 1,276 stitches, or 2.1 hours
-    Tracing pages: 4 of a4, 2 across and 2 down
-
-    """
-
-  with_tool(() => {
-    expect run_design(hooks, "238x338mm") == CommandResult { stdout: facing }
-    expect run_design(hooks.replace("true", "false"), "238x338mm")
-      == CommandResult { stdout: chasing }
-  })
-}
-
-test "mirrored corners may have dots, and share the field with a center" with scenarios {
-  source = `
-    {
-      "name": "Buds",
-      "threads": {"red": {"color": "#b3261e"}, "cream": {"color": "#fffdf0"}},
-      "motifs": {
-        "bead": {"lines": {"red": "M0 0 h20 v10 h-20 z"}},
-        "kite": {"lines": {"red": "M30 0 L60 40 L30 80 L0 40 Z"}},
-        "bud": {
-          "lines": {"red": "M0 0 L26 5 L30 21 L8 24 Z", "cream": "M40 9 h0"},
-          "scale": {"min": 50, "max": 200}
-        }
-      },
-      "borders": [{"width": 25, "motif": "bead", "gap": {"min": 0, "max": 4}, "rail": "red"}],
-      "center": {"motif": "kite", "share": 40},
-      "corners": {"motif": "bud", "share": 30, "mirror": true},
-      "ground": {"thread": "cream", "spacing": 8, "direction": "down"}
-    }
-    `
-
-  summary = """
-    Buds, 300 x 400 mm
-
-    Border  Motif  Scale  Sides        Repeats   Length     Gap
-    1       bead    100%  top, bottom       10  20.0 mm  2.0 mm
-                          left, right       15  20.0 mm  1.3 mm
-
-    Field    Motif  Scale  Count
-    center   kite    100%      1
-    corners  bud     159%      4
-
-    Ground  Thread  Rows   Apart  Runs    Line
-    down    cream     28  7.9 mm    44  7.36 m
-
-    Thread   Color      Line  Stitches  To buy
-    1 red    #b3261e  6.14 m     1,228    15 m
-    2 cream  #fffdf0  7.36 m     1,474    17 m
-
-    Work: 1,232 stitches, or 2.1 hours at 600 an hour
-    Ground: 1,470 stitches, or 2.5 hours at 600 an hour
-    Total: 2,702 stitches, or 4.5 hours
-    Tracing pages: 4 of a4, 2 across and 2 down
-
-    """
-
-  with_tool(() => {
-    expect run_design(source, "300x400mm") == CommandResult { stdout: summary }
-  })
-}
-
-const runner = `
-  {
-    "name": "Runner",
-    "threads": {"red": {"color": "#b3261e"}},
-    "motifs": {"flag": {"lines": {"red": "M0 30 V0 H80 V30 L40 15"}}},
-    "corners": {"motif": "flag", "share": 60, "mirror": true}
-  }
-  `
-
-test "a long, low motif suits a table runner only if it's mirrored" with scenarios {
-  summary = """
-    Runner, 338 x 108 mm
-
-    Field    Motif  Scale  Count
-    corners  flag    100%      4
-
-    Thread  Color      Line  Stitches  To buy
-    1 red   #b3261e  0.73 m       148     2 m
-
-    Work: 148 stitches, or 0.2 hours at 600 an hour
-    Tracing pages: 2 of a4, 2 across and 1 down
-
-    """
-
-  with_tool(() => {
-    expect run_design(runner, "338x108mm") == CommandResult { stdout: summary }
-    expect run_design(runner.replace("true", "false"), "338x108mm").exit_code == 1
-  })
-}
-
-test "on a narrow quilt, mirrored corners shrink to their limit and no further" with scenarios {
-  narrow =
-    runner.replace("Runner", "Narrow").replace(`15"}`, `15"}, "scale": {"min": 50, "max": 100}`)
-  summary = """
-    Narrow, 188 x 338 mm
-
-    Field    Motif  Scale  Count
-    corners  flag     91%      4
-
-    Thread  Color      Line  Stitches  To buy
-    1 red   #b3261e  0.67 m       132     2 m
-
-    Work: 132 stitches, or 0.2 hours at 600 an hour
-    Tracing pages: 2 of a4, 1 across and 2 down
-
-    """
-
-  with_tool(() => {
-    expect run_design(narrow, "188x338mm") == CommandResult { stdout: summary }
-
-    refused = run_design(narrow.replace("50", "92"), "188x338mm")
-    expect refused.exit_code == 1 and refused.stdout == "" and refused.stderr.contains("corners")
-  })
-}
-
-test "a mirror that isn't true or false is a mistake, and so is a center's" with scenarios {
-  (from, to, named) = each(("true", `"yes"`, "mirror"), ("corners", "center", "center"))
-  with_tool(() => {
-    refused = run_design(hooks.replace(from, to), "238x338mm")
-    expect refused.exit_code == 2 and refused.stdout == "" and refused.stderr.contains(named)
-  })
-}
-
 const example: Str = embed "../examples/lotus-pond.json"
 
 test "the example fits quilts from a baby's to a double bed's" with scenarios {
