@@ -2,6 +2,7 @@ import ./design
 import ./geometry { Extent, mm }
 import ./layout { lay_out }
 import ./outline
+import ./samples { lotus, river }
 
 fn look(path: Str) -> Look {
   Look(outline.parse(path).map(points => Stroke { thread: 0, points }))
@@ -48,9 +49,6 @@ test "lines that are 1.5 mm apart aren't" (x: Place, y: Place) {
   (dx, dy) = each((1500, 0), (0, -1500), (1061, 1061), (-1061, 1061))
   expect not framed([(x, y)]).matches(framed([(x + dx, y + dy)]))
 }
-
-const lotus: [u8] = embed "../examples/lotus-pond.json"
-const river: [u8] = embed "../examples/quilted-river.json"
 
 test "the examples have no look-alikes" {
   chosen = design.parse(each(lotus, river))

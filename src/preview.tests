@@ -1,6 +1,8 @@
+import server/scenarios
+import ./command { read_output, run_design, with_tool }
 import ./geometry { Extent, Millimeters, Point, mm }
 import ./layout { lay_out }
-import ./samples { sample }
+import ./samples { bordered, sample }
 
 // A line as a viewer would show it, on the quilt.
 data Seen { color: Text, points: List<Point> }
@@ -102,4 +104,13 @@ test "the picture has each line where the layout put it, in its color" (width: S
   }
 
   expect lines_seen(svg(chosen, layout)) == placed
+}
+
+test "the preview shows every motif and rail, in its thread's color" with scenarios {
+  with_tool(() => {
+    expect run_design(bordered(), "40x60cm", "--preview out.svg").exit_code == 0
+    picture = read_output("out.svg")
+    expect picture.count("<use ") == 2 * 11 + 2 * 17 + 4
+    expect picture.contains("stroke='#b22222' points='40,40 360,40 360,560 40,560 40,40'")
+  })
 }

@@ -1,4 +1,5 @@
-// Designs that several tests share. Their lines are straight, so that they can be measured by hand.
+// Designs and measurements that several tests share. But for the examples, the designs' lines are
+// straight, so that they can be measured by hand.
 import ./design { Design }
 import ./footprint { Footprint }
 import ./geometry { Point }
@@ -20,6 +21,40 @@ const shared_members = `
 pub fn design_file(members: Str) -> Text { "\{{shared_members}, {members}}" }
 
 pub fn sample(members: Str) -> Design { design.parse(design_file(members)) }
+
+// It has one border, with corners and rails.
+pub fn bordered(more: Str = "") -> Text {
+  members = `
+    "borders": [
+      {"width": 30, "motif": "flag", "gap": {"min": 0, "max": 0}, "corner": "tile", "rail": "red"}
+    ]
+    `
+
+  design_file(members + more)
+}
+
+pub const pale_tile = `
+  {
+    "name": "পদ্ম",
+    "threads": {"white": {"color": "#ffffff"}, "cream": {"color": "#fffdf0"}},
+    "motifs": {"tile": {"lines": {"white": "M0 0 H40 V40 H0 Z", "cream": "M10 10 H30 V30 H10 Z"}}},
+    "center": {"motif": "tile", "share": 50}
+  }
+  `
+
+pub const waves = `
+  {
+    "name": "Waves",
+    "threads": {"red": {"color": "#b3261e"}, "blue": {"color": "#24357a", "strands": 2}},
+    "motifs": {
+      "wave": {"lines": {"blue": "M0 12 L16 0 L32 12"}, "stretch": {"min": 85, "max": 115}}
+    },
+    "borders": [{"width": 20, "motif": "wave", "gap": {"min": 0, "max": 0}}]
+  }
+  `
+
+pub const lotus: Str = embed "../examples/lotus-pond.json"
+pub const river: Str = embed "../examples/quilted-river.json"
 
 // Measures from each corner of one octagon to each side of the other, as with a ruler.
 pub fn distance_between(a: Footprint, b: Footprint) -> F64 {
