@@ -1,16 +1,5 @@
 import ./geometry { mm }
-import ./samples { design_file, sample }
-
-fn laid_out(members: Str, width: Int, height: Int) -> Layout {
-  lay_out(sample(members), Extent { width: width * mm, height: height * mm })
-}
-
-// Returns the sample design, with this path in place of its tile.
-fn with_tile(path: Str, members: Str) -> Design {
-  design.parse(design_file(members).replace("M0 0 h20 v20 h-20 z", path))
-}
-
-fn with_dashes(members: Str) -> Design { with_tile("M0 0 h0.4", members) }
+import ./samples { design_file, features, laid_out, with_dashes, with_tile }
 
 fn misfit(members: Str, width: Int, height: Int) -> Text {
   _ = laid_out(members, width, height) catch Misfit(e) { return e.message }
@@ -99,9 +88,6 @@ test "a design that can't fit is refused with the reason" {
     .starts_with(`border 1: whole repeats of "tile" can't fill sides of 420 and 430 mm.`)
 }
 
-const features =
-  `"center": {"motif": "gem", "share": 50}, "corners": {"motif": "flag", "share": 15}`
-
 test "the center and corners take their shares of the field" {
   expect pieces(laid_out(features, 430, 630)) == [
     "115,215 200x200 0", "15,15 60x40 0", "375,15 40x60 90", "355,575 60x40 180",
@@ -164,67 +150,6 @@ test "mirrored corners that would crowd each other shrink, and the center with t
   expect laid_out(members, 230, 630).field == FieldFit { center: 97, corners: 323 }
 }
 
-fn scatter(motifs: Str, seed: Int) -> Text {
-  "\"scatter\": \{\"motifs\": {motifs}, \"spacing\": 10, \"seed\": {seed}}"
-}
-
-test "a seed repeats its scatter, and another seed changes it" {
-  first = pieces(laid_out(scatter(`["tile"]`, 1), 300, 300))
-  expect first == pieces(laid_out(scatter(`["tile"]`, 1), 300, 300))
-  expect first != pieces(laid_out(scatter(`["tile"]`, 2), 300, 300))
-}
-
-test "the scatter mixes its motifs, and leaves no bald patch" {
-  layout = laid_out(scatter(`["tile", "flag"]`, each(1..4)), 630, 630)
-  expect layout.scattered.sum(kind => kind.count) == layout.cloth.pieces.size
-  expect layout.scattered.all(kind => 3 * kind.count > layout.cloth.pieces.size)
-  for x in 15..=555 by 20 {
-    for y in 15..=555 by 20 {
-      patch = Rect.at(Point { x: x * mm, y: y * mm }, Extent { width: 60 * mm, height: 60 * mm })
-      expect layout.cloth.pieces.any(piece => {
-        box = piece.footprint.box()
-        box.left < patch.right
-          and patch.left < box.right
-          and box.top < patch.bottom
-          and patch.top < box.bottom
-      })
-    }
-  }
-}
-
-test "a scattered motif keeps its drawn size, and takes every multiple of 15 degrees" {
-  cloth = laid_out(scatter(`["flag"]`, 1), 900, 900).cloth
-  figures = cloth.pieces.map(piece => cloth.figures[piece.figure])
-  expect figures.all(figure => figure.size == Extent { width: 30 * mm, height: 20 * mm })
-  expect Set.of(figures.map(figure => Int(figure.turn))) == Set.of(List.filled_by(24, i => 15 * i))
-}
-
-test "a field with no room for a scattered motif stays empty" {
-  expect laid_out(scatter(`["tile"]`, 1), each(21, 30, 49), 300).scattered[0].count == 0
-}
-
-test "a small motif doesn't crowd out a larger one" {
-  layout = laid_out(scatter(`["gem", "tile"]`, each(1..4)), 1000, 1000)
-  expect 5 * layout.scattered[0].count > 2 * layout.cloth.pieces.size
-}
-
-test "scattered motifs keep their spacing from each other and the center" (seed: Int) {
-  cloth = laid_out("{features}, {scatter(`["tile", "flag", "tree"]`, seed)}", 300, 300).cloth
-  outlines = cloth.pieces.map(piece => {
-    cloth.figures[piece.figure].strokes
-      .flat_map(stroke => stroke.points)
-      .map(point => point.plus(piece.at))
-  })
-
-  // The center and the four corners come first.
-  expect outlines.size > 10
-  for at in 5..outlines.size {
-    for other in outlines[..at] {
-      expect outlines[at].all(a => other.all(b => geometry.line_length([a, b]) >= 10 * mm))
-    }
-  }
-}
-
 test "a border's repeats may be half a millimeter apart, and no closer" {
   tight = `"borders": [{"width": 20, "motif": "tile", "gap": {"min": 0.1, "max": 0.1}}]`
   size = Extent { width: 100 * mm, height: 100 * mm }
@@ -233,29 +158,4 @@ test "a border's repeats may be half a millimeter apart, and no closer" {
     message: `border 1: "tile" and its gap come to under 0.5 mm, which is too fine to trace. `
       + "Are the design's lengths in millimeters?",
   }
-}
-
-test "a scatter may be as fine as 2 mm, unless it would have millions of motifs" {
-  fine = `"scatter": {"motifs": ["tree", "tile"], "spacing": 1.6}`
-  (small, huge) =
-    (Extent { width: 60 * mm, height: 60 * mm }, Extent { width: 4600 * mm, height: 4600 * mm })
-  expect lay_out(with_dashes(fine), small).scattered[1].count > 100
-  expect lay_out(with_dashes(fine.replace("1.6", "1.599")), small) fails Misfit { .. }
-  expect lay_out(with_dashes(fine), huge) fails Misfit {
-    message: "the scatter would have millions of motifs. Widen its spacing",
-  }
-}
-
-test "a thin motif may lie close to the next, but not be packed solid" {
-  hairs = `"scatter": {"motifs": ["tile"], "spacing": 0.001}`
-  size = Extent { width: 60 * mm, height: 60 * mm }
-  expect lay_out(with_tile("M0 0 h10", hairs.replace("0.001", "1")), size).scattered[0].count > 10
-  expect lay_out(with_tile(each("M0 0 h2", "M0 0 l2 2"), hairs), size) fails Misfit { .. }
-}
-
-test "single dots may be scattered 2 mm apart, and no closer" {
-  knots = `"scatter": {"motifs": ["tile"], "spacing": 2}`
-  size = Extent { width: 60 * mm, height: 60 * mm }
-  expect lay_out(with_tile("M5 5 z", knots), size).scattered[0].count > 100
-  expect lay_out(with_tile("M5 5 z", knots.replace("2", "1.999")), size) fails Misfit { .. }
 }

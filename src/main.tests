@@ -1,7 +1,7 @@
 // The command's exit codes and files. These tests run the real main on a simulated machine.
 import server/scenarios { CommandResult, read_file, run_command, write_file }
 import ./command { run_design, with_tool }
-import ./samples { bordered, design_file, lotus, river, waves }
+import ./samples { bordered, lotus, river, waves }
 
 test "the example fits quilts from a baby's to a double bed's" with scenarios {
   size = each("60x80cm", "45x60in", "230x250cm")
@@ -139,199 +139,5 @@ test "a disk that fills up changes neither output, however much room it had" wit
     expect code == if read_file("new.svg") is none { 3 } else { 0 }
     expect (read_file("old.pdf") == "kept") == (code == 3)
     expect (room > 0 or code == 3) and (room < 39_000 or code == 0)
-  })
-}
-
-test "a design that's far too fine to trace is refused at once" with scenarios {
-  specks = `"scatter": {"motifs": ["tile"], "spacing": 0.001}`
-  source = design_file(specks).replace("h20 v20 h-20 z", "h0.001")
-  with_tool(() => {
-    result = run_design(source, "150x200cm", "")
-    expect result.exit_code == 1 and result.stderr.contains("too fine to trace")
-  })
-}
-
-const band = `
-  {
-    "name": "Band",
-    "threads": {"red": {"color": "#b3261e"}},
-    "motifs": {
-      "pond": {"lines": {"red": "M0 0 H300 V300 H0 Z"}, "scale": {"min": 10, "max": 100}},
-      "hut": {"lines": {"red": "M0 20 L20 0 L40 20 V56 H0 Z"}, "upright": true},
-      "pole": {"lines": {"red": "M0 0 V57"}, "upright": true},
-      "flag": {"lines": {"red": "M0 56 V0 H40 V30 H0"}, "upright": true},
-      "post": {"lines": {"red": "M0 0 H20 V56 H0 Z"}}
-    },
-    "scatter": {"motifs": ["hut"], "spacing": 24}
-  }
-  `
-
-fn band_with_post() -> Text {
-  band.replace(`"scatter"`, `"center": {"motif": "post", "share": 100}, "scatter"`)
-}
-
-test "a hut goes on each side of a post, with no height to spare" with scenarios {
-  summary = """
-    Band, 238 x 94 mm
-
-    Field      Motif  Scale  Count
-    center     post    100%      1
-    scattered  hut     100%      2
-
-    Thread  Color      Line  Stitches  To buy
-    1 red   #b3261e  0.49 m        98     2 m
-
-    Work: 98 stitches, or 0.2 hours at 600 an hour
-    Tracing pages: 2 of a4, 2 across and 1 down
-
-    """
-
-  with_tool(() => {
-    expect run_design(band_with_post(), "238x94mm") == CommandResult { stdout: summary }
-  })
-}
-
-// Returns the summary's count of each scattered motif.
-fn scattered_counts(summary: Str) -> List<Int> {
-  rows = summary.lines().filter(line => line.starts_with("scattered"))
-  rows.map(row => row.cut_last(' ').1?.to_int() else panic("a row ends with its count"))
-}
-
-test "a small lotus has all four of its scattered motifs" with scenarios {
-  size = each("50x65cm", "45x75cm")
-  with_tool(() => {
-    summary = run_design(lotus, size, "").stdout
-    expect scattered_counts(summary).count(count => count > 0) == 4
-    expect not summary.contains("Left out")
-  })
-}
-
-test "a lotus with no room for its scatter names all four" with scenarios {
-  with_tool(() => {
-    result = run_design(lotus, "50x50cm", "")
-    expect result.exit_code == 0
-    expect result.stdout.ends_with(" down\nLeft out of the scatter: bird, tree, flower, star\n")
-  })
-}
-
-test "a motif that's a millimeter too tall is left out, and named" with scenarios {
-  summary = """
-    Band, 1500 x 93 mm
-
-    Field      Motif  Scale  Count
-    scattered  hut     100%      0
-
-    Thread  Color      Line  Stitches  To buy
-    1 red   #b3261e  0.00 m         0     0 m
-
-    Work: 0 stitches, or 0.0 hours at 600 an hour
-    Tracing pages: 9 of a4, 9 across and 1 down
-    Left out of the scatter: hut
-
-    """
-
-  with_tool(() => {
-    expect run_design(band, "1500x93mm") == CommandResult { stdout: summary }
-  })
-}
-
-test "a motif that fits exactly is scattered, and one that doesn't isn't shrunk" with scenarios {
-  summary = """
-    Band, 78 x 94 mm
-
-    Field      Motif  Scale  Count
-    scattered  pond    100%      0
-    scattered  hut     100%      1
-    scattered  pole    100%      0
-
-    Thread  Color      Line  Stitches  To buy
-    1 red   #b3261e  0.17 m        34     1 m
-
-    Work: 34 stitches, or 0.1 hours at 600 an hour
-    Tracing pages: 1 of a4, 1 across and 1 down
-    Left out of the scatter: pond, pole
-
-    """
-
-  with_tool(() => {
-    expect run_design(band.replace(`["hut"]`, `["pond", "hut", "pole"]`), "78x94mm")
-      == CommandResult { stdout: summary }
-  })
-}
-
-test "two motifs share the only two places" with scenarios {
-  summary = """
-    Band, 238 x 94 mm
-
-    Field      Motif  Scale  Count
-    center     post    100%      1
-    scattered  hut     100%      1
-    scattered  flag    100%      1
-
-    Thread  Color      Line  Stitches  To buy
-    1 red   #b3261e  0.49 m        97     2 m
-
-    Work: 97 stitches, or 0.2 hours at 600 an hour
-    Tracing pages: 2 of a4, 2 across and 1 down
-
-    """
-
-  with_tool(() => {
-    expect run_design(band_with_post().replace(`["hut"]`, `["hut", "flag"]`), "238x94mm")
-      == CommandResult { stdout: summary }
-  })
-}
-
-test "a motif that's listed twice is named once, and only if it's nowhere" with scenarios {
-  source = band.replace(`["hut"]`, `["pole", "hut", "pond", "pole", "hut"]`)
-  with_tool(() => {
-    summary = run_design(source, "78x94mm").stdout
-    expect scattered_counts(summary).sum() == 1
-    expect summary.ends_with(" down\nLeft out of the scatter: pole, pond\n")
-  })
-}
-
-test "a name that's left out can't break its line" with scenarios {
-  with_tool(() => {
-    expect run_design(band.replace("hut", `h\nut`), "1500x93mm").stdout
-      .ends_with(" down\nLeft out of the scatter: h\u{fffd}ut\n")
-  })
-}
-
-test "a field is still quilted if its whole scatter is left out" with scenarios {
-  source = `
-    {
-      "name": "Poles",
-      "threads": {"red": {"color": "#b3261e"}, "blue": {"color": "#24357a", "strands": 2}},
-      "motifs": {"pole": {"lines": {"red": "M0 0 V300"}, "upright": true}},
-      "scatter": {"motifs": ["pole", "pole"], "spacing": 10},
-      "ground": {"thread": "blue", "spacing": 12}
-    }
-    `
-
-  summary = """
-    Poles, 400 x 300 mm
-
-    Field      Motif  Scale  Count
-    scattered  pole    100%      0
-    scattered  pole    100%      0
-
-    Ground  Thread  Rows    Apart  Runs    Line
-    across  blue      23  11.9 mm    23  8.33 m
-
-    Thread  Color      Line  Stitches  To buy
-    1 red   #b3261e  0.00 m         0     0 m
-    2 blue  #24357a  8.33 m     1,656    33 m
-
-    Work: 0 stitches, or 0.0 hours at 600 an hour
-    Ground: 1,656 stitches, or 2.8 hours at 600 an hour
-    Total: 1,656 stitches, or 2.8 hours
-    Tracing pages: 6 of a4, 3 across and 2 down
-    Left out of the scatter: pole
-
-    """
-
-  with_tool(() => {
-    expect run_design(source, "400x300mm") == CommandResult { stdout: summary }
   })
 }

@@ -2,7 +2,8 @@
 // straight, so that they can be measured by hand.
 import ./design { Design }
 import ./footprint { Footprint }
-import ./geometry { Point }
+import ./geometry { Extent, Point, mm }
+import ./layout { Layout, lay_out }
 
 const shared_members = `
   "name": "Sampler", "margin": 10, "clearance": 5,
@@ -21,6 +22,20 @@ const shared_members = `
 pub fn design_file(members: Str) -> Text { "\{{shared_members}, {members}}" }
 
 pub fn sample(members: Str) -> Design { design.parse(design_file(members)) }
+
+pub fn laid_out(members: Str, width: Int, height: Int) -> Layout {
+  lay_out(sample(members), Extent { width: width * mm, height: height * mm })
+}
+
+// Returns the sample design, with this path in place of its tile.
+pub fn with_tile(path: Str, members: Str) -> Design {
+  design.parse(design_file(members).replace("M0 0 h20 v20 h-20 z", path))
+}
+
+pub fn with_dashes(members: Str) -> Design { with_tile("M0 0 h0.4", members) }
+
+pub const features =
+  `"center": {"motif": "gem", "share": 50}, "corners": {"motif": "flag", "share": 15}`
 
 // It has one border, with corners and rails.
 pub fn bordered(more: Str = "") -> Text {
