@@ -1,5 +1,5 @@
 import ./geometry { mm }
-import ./samples { design_file, features, laid_out, with_dashes, with_tile }
+import ./samples { design_file, features, laid_out, points_by_piece, with_dashes, with_tile }
 
 fn misfit(members: Str, width: Int, height: Int) -> Text {
   _ = laid_out(members, width, height) catch Misfit(e) { return e.message }
@@ -110,12 +110,8 @@ test "a center and corners that would collide shrink together" {
 
 // Gives each piece's points on the quilt, in millimeters.
 fn traced(layout: Layout) -> List<Text> {
-  layout.cloth.pieces.map(piece => {
-    layout.cloth.figures[piece.figure].strokes
-      .flat_map(stroke => stroke.points)
-      .map(point => point.plus(piece.at))
-      .map(point => "{geometry.in_mm(point.x)},{geometry.in_mm(point.y)}")
-      .join(" ")
+  points_by_piece(layout.cloth).map(points => {
+    points.map(point => "{geometry.in_mm(point.x)},{geometry.in_mm(point.y)}").join(" ")
   })
 }
 

@@ -2,7 +2,7 @@ import server/scenarios
 import ./command { read_output, run_design, with_tool }
 import ./geometry { Extent, Millimeters, Point, mm }
 import ./layout { lay_out }
-import ./samples { bordered, sample }
+import ./samples { bordered, sample, strokes_by_piece }
 
 // A line as a viewer would show it, on the quilt.
 data Seen { color: Text, points: List<Point> }
@@ -91,18 +91,8 @@ test "the picture has each line where the layout put it, in its color" (width: S
   chosen = sample(everything)
   layout = lay_out(chosen, Extent { width, height })
   colors: List<Text> = ["#b22222", "#1f3a93"]
-  var placed = (layout.runs + layout.rails).map(line => Seen {
-    color: colors[line.thread],
-    points: line.points,
-  })
-
-  for piece in layout.cloth.pieces {
-    for stroke in layout.cloth.figures[piece.figure].strokes {
-      points = stroke.points.map(point => point.plus(piece.at))
-      placed.push(Seen { color: colors[stroke.thread], points })
-    }
-  }
-
+  lines = layout.runs + layout.rails + strokes_by_piece(layout.cloth).flat_map(strokes => strokes)
+  placed = lines.map(line => Seen { color: colors[line.thread], points: line.points })
   expect lines_seen(svg(chosen, layout)) == placed
 }
 

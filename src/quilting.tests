@@ -1,7 +1,7 @@
 import ./design { Design }
 import ./geometry { Extent, mm }
 import ./layout { Layout, lay_out }
-import ./samples { design_file, sample }
+import ./samples { design_file, sample, strokes_by_piece }
 
 fn ground_json(spacing: Int, more: Str = "") -> Text {
   "\"ground\": \{\"thread\": \"blue\", \"spacing\": {in_mm(spacing)}{more}}"
@@ -96,9 +96,9 @@ data Line { a: Spot, b: Spot }
 
 fn spot(point: Point) -> Spot { Spot { x: F64(point.x), y: F64(point.y) } }
 
-fn lines_of(strokes: [Stroke], at: Point) -> List<Line> {
+fn lines_of(strokes: [Stroke]) -> List<Line> {
   strokes.flat_map(stroke => {
-    spots = stroke.points.map(point => spot(point.plus(at)))
+    spots = stroke.points.map(spot)
     List.filled_by(spots.size, i => Line { a: spots[i], b: spots[min(i + 1, spots.size - 1)] })
   })
 }
@@ -138,8 +138,8 @@ fn Quilt.point(self, along: Int, row: Int) -> Point {
 fn expect_runs_as_described(quilt: Quilt) {
   layout = lay_out(quilt.design(), quilt.size())
   (cloth, gap, low) = (layout.cloth, quilt.gap, 40 * mm + quilt.gap)
-  motifs = cloth.pieces.map(piece => lines_of(cloth.figures[piece.figure].strokes, piece.at))
-  all_lines = motifs.flat_map(lines => lines) + lines_of(layout.rails, Point { x: 0, y: 0 })
+  motifs = strokes_by_piece(cloth).map(strokes => lines_of(strokes))
+  all_lines = motifs.flat_map(lines => lines) + lines_of(layout.rails)
   high = quilt.point(quilt.width - low, quilt.height - low)
   steps = geometry.rounded((F64(high.y - low) / F64(quilt.spacing)).ceil())
   var found = 0

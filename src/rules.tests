@@ -1,11 +1,12 @@
 // Checks the rules in NOTES.md on generated designs and sizes. It measures the lines that would be
 // traced, and doesn't rely on the footprints, sizes or turns that the layout records.
 import ./borders { Misfit }
+import ./cloth { Cloth }
 import ./design { Design }
 import ./estimate { Tally, tally_threads }
 import ./geometry { Extent, Point, Rect, in_mm, mm }
-import ./layout { Layout, lay_out }
-import ./samples { sample }
+import ./layout { lay_out }
+import ./samples { points_by_piece, sample }
 
 // What samples.tests says of each motif, in millimeters and percent.
 table Shape | width: F64 | height: F64 | least: F64 | most: F64 | stretch: (F64, F64) {
@@ -29,13 +30,14 @@ fn band_json(band: Band) -> Text {
   "\{\"width\": {30 + band.extra_width}, \"motif\": \"{band.motif.name}\", \"gap\": {gap}{corner}}"
 }
 
-fn drawn(layout: Layout) -> List<Drawn> {
-  layout.cloth.pieces.map(piece => {
-    figure = layout.cloth.figures[piece.figure]
-    shape = Shape.from_name(figure.motif.name) else panic("it's one of the samples")
-    points = figure.strokes.flat_map(stroke => stroke.points).map(point => point.plus(piece.at))
-    Drawn { shape, points }
-  })
+fn drawn(cloth: Cloth) -> List<Drawn> {
+  var motifs = List<Drawn>()
+  for at, points in points_by_piece(cloth) {
+    name = cloth.figures[cloth.pieces[at].figure].motif.name
+    motifs.push(Drawn { shape: Shape.from_name(name) else panic("it's a sample"), points })
+  }
+
+  motifs
 }
 
 fn distance(a: Point, b: Point) -> F64 { F64(a.x - b.x).hypot(F64(a.y - b.y)) / 1000.0 }
@@ -108,7 +110,7 @@ fn check(bands: [Band], center: Shape, corners: Shape, mirror: Bool, size: Exten
     """)
 
   layout = lay_out(design, size) catch Misfit(_) { return false }
-  motifs = drawn(layout)
+  motifs = drawn(layout.cloth)
   boxes = motifs.map(motif => Rect.around(motif.points))
   var outer = Rect.at(Point { x: 0, y: 0 }, size).inset(10 * mm)
 
@@ -203,7 +205,8 @@ fn gap_json(scribble: Scribble, most: Int) -> Text {
   if is_thin { `{"min": 0.5, "max": 1}` } else { "\{\"min\": 0, \"max\": {most}}" }
 }
 
-// The proofs say nothing of a run that stops, as one does if a space that was set aside is taken.
+// The proofs say nothing of a command that stops, as one does if a space that was set aside is
+// taken.
 test "motifs of any shape get their spaces, with no room to spare" (
   repeat: Scribble,
   corner: Scribble,
@@ -242,13 +245,6 @@ fn scribbled_corners(corner: Scribble, member: Str) -> Design {
     """)
 }
 
-fn points_by_piece(layout: Layout) -> List<List<Point>> {
-  layout.cloth.pieces.map(piece => {
-    strokes = layout.cloth.figures[piece.figure].strokes
-    strokes.flat_map(stroke => stroke.points).map(point => point.plus(piece.at))
-  })
-}
-
 test "a mirrored corner is the top left one to the micrometer, and costs the same" (
   corner: Scribble,
   width: Reach,
@@ -257,7 +253,7 @@ test "a mirrored corner is the top left one to the micrometer, and costs the sam
   size = Extent { width: 100 * mm + width, height: 100 * mm + height }
   chasing = scribbled_corners(corner, `"corners": {"motif": "it", "share": 20}`)
   facing = scribbled_corners(corner, `"corners": {"motif": "it", "share": 20, "mirror": true}`)
-  top_left = points_by_piece(lay_out(chasing, size))[0]
+  top_left = points_by_piece(lay_out(chasing, size).cloth)[0]
   top_right = top_left.map(p => Point { ..p, x: size.width - p.x })
   box = Rect.around(top_left)
   below = [top_right, top_left].map(points => points.map(p => {
@@ -272,7 +268,7 @@ test "a mirrored corner is the top left one to the micrometer, and costs the sam
   }))
 
   layout = lay_out(facing, size)
-  expect points_by_piece(layout) == [top_left, top_right, below[0], below[1]]
+  expect points_by_piece(layout.cloth) == [top_left, top_right, below[0], below[1]]
 
   single = scribbled_corners(corner, `"center": {"motif": "it", "share": 20}`)
   one = tally_threads(single, lay_out(single, size))[0]
@@ -323,11 +319,7 @@ test "a border that fits exactly is laid out, with just its gap between the line
   length_down = if is_upright { height } else { width }
   (right, bottom) = (band + across * (width + gap), band + down * (length_down + gap))
   cloth = lay_out(chosen, Extent { width: right + band, height: bottom + band }).cloth
-  boxes = cloth.pieces.map(piece => {
-    strokes = cloth.figures[piece.figure].strokes
-    Rect.around(strokes.flat_map(stroke => stroke.points).map(point => point.plus(piece.at)))
-  })
-
+  boxes = points_by_piece(cloth).map(points => Rect.around(points))
   top = spans(boxes, Rect { left: band, top: 0, right, bottom: band }, true)
   left = spans(boxes, Rect { left: 0, top: band, right: band, bottom }, false)
   expect top == evenly(band, across, width, gap) and left == evenly(band, down, length_down, gap)

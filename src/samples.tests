@@ -1,9 +1,11 @@
 // Designs and measurements that several tests share. But for the examples, the designs' lines are
 // straight, so that they can be measured by hand.
+import ./cloth { Cloth }
 import ./design { Design }
 import ./footprint { Footprint }
 import ./geometry { Extent, Point, mm }
 import ./layout { Layout, lay_out }
+import ./motif { Stroke }
 
 const shared_members = `
   "name": "Sampler", "margin": 10, "clearance": 5,
@@ -70,6 +72,19 @@ pub const waves = `
 
 pub const lotus: Str = embed "../examples/lotus-pond.json"
 pub const river: Str = embed "../examples/quilted-river.json"
+
+// Returns each piece's lines and dots, where they're traced on the quilt.
+pub fn strokes_by_piece(cloth: Cloth) -> List<List<Stroke>> {
+  cloth.pieces.map(piece => {
+    cloth.figures[piece.figure].strokes.map(stroke => {
+      Stroke { thread: stroke.thread, points: stroke.points.map(point => point.plus(piece.at)) }
+    })
+  })
+}
+
+pub fn points_by_piece(cloth: Cloth) -> List<List<Point>> {
+  strokes_by_piece(cloth).map(strokes => strokes.flat_map(stroke => stroke.points))
+}
 
 // Measures from each corner of one octagon to each side of the other, as with a ruler.
 pub fn distance_between(a: Footprint, b: Footprint) -> F64 {

@@ -6,7 +6,7 @@ import ./layout { Layout, lay_out }
 import ./motif { Figure }
 import ./report
 import ./samples {
-  design_file, distance_between, features, laid_out, lotus, with_dashes, with_tile,
+  design_file, distance_between, features, laid_out, lotus, points_by_piece, with_dashes, with_tile,
 }
 import ./sheets { Grid }
 
@@ -112,11 +112,7 @@ test "a scattered motif keeps its drawn size, and takes every multiple of 15 deg
 
 test "scattered motifs keep their spacing from each other and the center" (seed: Int) {
   cloth = laid_out("{features}, {scatter_json(`["tile", "flag", "tree"]`, seed)}", 300, 300).cloth
-  outlines = cloth.pieces.map(piece => {
-    cloth.figures[piece.figure].strokes
-      .flat_map(stroke => stroke.points)
-      .map(point => point.plus(piece.at))
-  })
+  outlines = points_by_piece(cloth)
 
   // The center and the four corners come first.
   expect outlines.size > 10
