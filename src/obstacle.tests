@@ -40,7 +40,8 @@ test "the longest and shallowest line is measured exactly" {
   expect uncovered(blocked_spans(line, gap + 1, gap), row)[0].high == max_length / 2 - 1
 }
 
-// The rest is a slow model, from the ticket's words. A point that's too near is hemmed in too.
+// The rest is a slow model, from README.md's "Quilting the ground". A point that's too near is
+// hemmed in too.
 type Place = Int where -12 <= it <= 12
 type Gap = Int where 1 <= it <= 5
 type Corners = List<(Place, Place)> where 1 <= it.size <= 6

@@ -90,7 +90,8 @@ test "adding a ground moves no motif or rail" (quilt: Quilt) {
   expect without == Layout { ..with_ground, rows: none, runs: [] }
 }
 
-// The rest is a slow model, from the ticket's words. It measures from one segment to another.
+// The rest is a slow model, from README.md's "Quilting the ground". It measures from one segment to
+// another.
 data Spot { x: F64, y: F64 }
 data Line { a: Spot, b: Spot }
 
@@ -181,7 +182,7 @@ fn expect_runs_as_described(quilt: Quilt) {
   expect layout.runs.all(run => run.thread == 1 and run.points.size == 2)
 }
 
-test "the runs are just the stretches that the ticket describes" (quilt: Quilt) {
+test "the runs are just the stretches that README.md describes" (quilt: Quilt) {
   expect_runs_as_described(quilt)
 }
 
