@@ -5,8 +5,10 @@ import os
 import re
 import subprocess
 
-from pages import DESIGN, PAPERS, guides, tracing_sheets
-from printer import depth, read_sheets
+from helpers.geometry import depth
+from helpers.printer import read_sheets
+from helpers.samples import DESIGN, PAPERS
+from helpers.tracing import guides, tracing_sheets
 
 OPTIONS = "-s 200x300mm --paper a4 --overlap 15"
 PATHS = ["M1 1 L7 3 L5 8 L9 9", "M2 6 z", "M1 2 L4 5 L8 7", "M6 3 z", "M3 3 L9 5"]

@@ -1,12 +1,13 @@
 #!/usr/bin/env python3
 """Works out by hand where a design's dots belong, and looks for them in each of the outputs."""
-import math
 import random
 import re
-from xml.etree import ElementTree
 
-from pages import DESIGN, GRAY, INKS, PAPERS, assemble, guides, in_micrometers, run, tracing_sheets
-from printer import box_around, depth
+from helpers.geometry import in_micrometers
+from helpers.program import run
+from helpers.samples import DESIGN, INKS, PAPERS
+from helpers.spots import check_map_spots, check_page_spots, check_preview_spots
+from helpers.tracing import assemble, tracing_sheets
 
 COLORS = {name: color for color, name in INKS.items()}
 CLEARANCE = 0.001
@@ -50,46 +51,6 @@ def dotted_quilt(rng, paper, overlap):
     return design, size, sorted((COLORS[thread], *in_micrometers([at])) for thread, at in dots)
 
 
-def check_sheet(sheet, corner, dots):
-    """It has each dot in its frame whole, any other that reaches into it, and no line over them."""
-    frame, _, _ = guides(sheet)
-    shift = (corner[0] - frame[0], corner[1] - frame[1])
-    found = [(spot.color, *in_micrometers([spot.at], shift)) for spot in sheet.spots]
-    [width] = {spot.width for spot in sheet.spots}
-    shown = box_around(in_micrometers([frame[:2], frame[2:]], shift))
-    reaching = {dot for dot in dots if depth(dot[1], shown) > -1000 * width / 2}
-    assert 1 <= width <= 2
-    assert len(set(found)) == len(found) and reaching <= set(found) <= set(dots)
-    for spot in sheet.spots:
-        assert spot.lines_below == len(sheet.lines)
-        if depth(spot.at, frame) > -0.001:
-            assert depth(spot.at, spot.clip) > width / 2 - 0.001
-    return found
-
-
-def check_map(sheet, size, dots):
-    [edge] = [box_around(line.points) for line in sheet.lines if line.clip and line.color == GRAY]
-    scale = (edge[2] - edge[0]) / size[0]
-    places = in_micrometers([(spot.at[0] - edge[0]) / scale, (spot.at[1] - edge[1]) / scale] for spot in sheet.spots)
-    assert sorted(zip((spot.color for spot in sheet.spots), places)) == dots
-
-
-def check_preview(dots):
-    picture = ElementTree.parse("out.svg").getroot()
-    left, top, width, height = map(float, picture.get("viewBox").split())
-    view = box_around(in_micrometers([(left, top), (left + width, top + height)]))
-    groups = {"#" + group.get("id"): group for group in picture.find("{*}defs")}
-    found = []
-    for use in picture.iterfind("{*}g/{*}use"):
-        assert not found or groups[use.get("href")].find("{*}polyline") is None, "a line is over a dot"
-        for circle in groups[use.get("href")].iterfind("{*}circle"):
-            x, y, radius = (float(circle.get(name)) for name in ("cx", "cy", "r"))
-            [at] = in_micrometers([(x, y)], (float(use.get("x")), float(use.get("y"))))
-            assert 1 <= 2 * radius <= 2 and depth(at, view) >= 1000 * radius
-            found.append((tuple(byte / 255 for byte in bytes.fromhex(circle.get("fill")[1:])), at))
-    assert sorted(found) == dots
-
-
 def check(rng, paper, overlap):
     design, size, dots = dotted_quilt(rng, paper, overlap)
 
@@ -102,10 +63,10 @@ def check(rng, paper, overlap):
 
     sheets = tracing_sheets(printed)
     corners = assemble(sheets, overlap)
-    traced = {dot for place, sheet in sheets.items() for dot in check_sheet(sheet, corners[place], dots)}
+    traced = {dot for place, sheet in sheets.items() for dot in check_page_spots(sheet, corners[place], dots)}
     assert len(sheets) == 4 and sorted(traced) == dots
-    check_map(printed[0], size, dots)
-    check_preview(dots)
+    check_map_spots(printed[0], size, dots)
+    check_preview_spots(dots)
 
 
 def check_lone_knot():
@@ -119,7 +80,7 @@ def check_lone_knot():
         spotted = [place for place, sheet in sheets.items() if sheet.spots]
         assert spotted == [(0, 0), (0, 1), (1, 0), (1, 1)]
         for place in spotted:
-            check_sheet(sheets[place], corners[place], [(COLORS["red"], *in_micrometers([(x, y)]))])
+            check_page_spots(sheets[place], corners[place], [(COLORS["red"], *in_micrometers([(x, y)]))])
 
 
 if __name__ == "__main__":

@@ -7,7 +7,7 @@ import subprocess
 import tempfile
 from pathlib import Path
 
-from pages import DESIGN
+from helpers.samples import DESIGN
 
 # Each name, and the file that it leads to.
 GOOD = {

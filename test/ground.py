@@ -7,8 +7,11 @@ import re
 import resource
 import subprocess
 
-from pages import DESIGN, GRAY, assemble, guides, in_micrometers, read_preview, run, tracing_sheets
-from printer import box_around
+from helpers.geometry import box_around, in_micrometers
+from helpers.preview import read_preview
+from helpers.program import run
+from helpers.samples import DESIGN, GRAY
+from helpers.tracing import assemble, guides, tracing_sheets
 
 PALE = (1, 1, 0.8)
 THREADS = DESIGN["threads"] | {"cream": {"color": "#ffffcc"}}

@@ -5,9 +5,10 @@ import random
 import re
 from xml.etree import ElementTree
 
-from key import read_pictures
-from pages import assemble, guides, length_inside, run, tracing_sheets
-from printer import depth
+from helpers.geometry import depth, length_inside
+from helpers.key import read_pictures
+from helpers.program import run
+from helpers.tracing import assemble, guides, tracing_sheets
 
 ANGLES = [step * math.pi / 24 for step in range(49)]
 RING = [(5 + 5 * math.cos(angle), 5 + 5 * math.sin(angle)) for angle in ANGLES]

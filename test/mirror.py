@@ -1,7 +1,12 @@
 #!/usr/bin/env python3
 """Works out by hand where mirrored corners belong, and looks for them in each of the outputs."""
-import dots
-from pages import DESIGN, GRAY, assemble, check_map, check_pattern, in_micrometers, read_preview, run, tracing_sheets
+from helpers.geometry import in_micrometers
+from helpers.lines import check_map_lines, check_page_lines
+from helpers.preview import read_preview
+from helpers.program import run
+from helpers.samples import DESIGN, GRAY
+from helpers.spots import check_map_spots, check_page_spots, check_preview_spots
+from helpers.tracing import assemble, tracing_sheets
 
 RED, BLUE = (1, 0, 0), (0, 0, 1)
 SIZE = WIDTH, HEIGHT = (300, 400)
@@ -43,15 +48,15 @@ def check(is_upright):
     eyes = sorted((BLUE, at) for at in in_micrometers(in_each_corner(EYE, is_upright)))
     summary, printed = run(hooks(is_upright, mirror=True), OPTIONS)
     assert read_preview("out.svg", has_dots=True) == lines
-    dots.check_preview(eyes)
+    check_preview_spots(eyes)
 
     lines.append((GRAY, in_micrometers([(0, 0), (WIDTH, 0), SIZE, (0, HEIGHT), (0, 0)])))
     sheets = tracing_sheets(printed)
     corners = assemble(sheets, 15)
-    assert check_pattern(sheets, corners, SIZE, lines) == set(lines)
-    assert sorted(eye for place in sheets for eye in dots.check_sheet(sheets[place], corners[place], eyes)) == eyes
-    check_map(printed[0], corners, SIZE, lines)
-    dots.check_map(printed[0], SIZE, eyes)
+    assert check_page_lines(sheets, corners, SIZE, lines) == set(lines)
+    assert sorted(eye for place in sheets for eye in check_page_spots(sheets[place], corners[place], eyes)) == eyes
+    check_map_lines(printed[0], corners, SIZE, lines)
+    check_map_spots(printed[0], SIZE, eyes)
 
     # The code changes, but the key and the summary don't.
     plain_summary, plain = run(hooks(is_upright), OPTIONS)

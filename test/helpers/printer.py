@@ -7,6 +7,8 @@ import math
 import re
 from dataclasses import dataclass, replace
 
+from .geometry import box_around, depth
+
 MM_PER_POINT = 25.4 / 72
 RESOURCES = r"/Resources << /Font << /F \d+ 0 R >> /XObject << (?P<stamps>(?:/S\d+ \d+ 0 R )*)>> >>"
 PAGE = (
@@ -196,13 +198,3 @@ def combine(outer, inner):
     a, b, c, d, e, f = inner
     linear = (*outer[:4], 0, 0)
     return (*place(linear, a, b), *place(linear, c, d), *place(outer, e, f))
-
-
-def box_around(points):
-    xs, ys = zip(*points)
-    return (min(xs), min(ys), max(xs), max(ys))
-
-
-def depth(point, box):
-    """Returns how far inside the box the point is, which is negative if it's outside."""
-    return min(point[0] - box[0], point[1] - box[1], box[2] - point[0], box[3] - point[1])
