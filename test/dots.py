@@ -61,10 +61,9 @@ def check(rng, paper, overlap):
         stitches = int(re.search(name + r" +#\w+ +[\d.]+ m +(\d+)", summary)[1])
         assert stitches == squares + sum(color == COLORS[name] for color, _ in dots)
 
-    sheets = tracing_sheets(printed)
-    corners = assemble(sheets, overlap)
-    traced = {dot for place, sheet in sheets.items() for dot in check_page_spots(sheet, corners[place], dots)}
-    assert len(sheets) == 4 and sorted(traced) == dots
+    pages = assemble(tracing_sheets(printed), overlap)
+    traced = {dot for page in pages.values() for dot in check_page_spots(page, dots)}
+    assert len(pages) == 4 and sorted(traced) == dots
     check_map_spots(printed[0], size, dots)
     check_preview_spots(dots)
 
@@ -75,12 +74,11 @@ def check_lone_knot():
     design.update(borders=[], corners=None, scatter=None)
     for x, y in [(174.6, 265.4), (190.4, 249.6)]:
         _, printed = run(design, f"-s {2 * x}x{2 * y}mm")
-        sheets = tracing_sheets(printed)
-        corners = assemble(sheets, 15)
-        spotted = [place for place, sheet in sheets.items() if sheet.spots]
+        pages = assemble(tracing_sheets(printed), 15)
+        spotted = [place for place, page in pages.items() if page.sheet.spots]
         assert spotted == [(0, 0), (0, 1), (1, 0), (1, 1)]
         for place in spotted:
-            check_page_spots(sheets[place], corners[place], [(COLORS["red"], *in_micrometers([(x, y)]))])
+            check_page_spots(pages[place], [(COLORS["red"], *in_micrometers([(x, y)]))])
 
 
 if __name__ == "__main__":

@@ -7,11 +7,11 @@ import re
 import resource
 import subprocess
 
-from helpers.geometry import box_around, in_micrometers
+from helpers.geometry import in_micrometers
 from helpers.preview import read_preview
 from helpers.program import run
 from helpers.samples import DESIGN, GRAY
-from helpers.tracing import assemble, guides, tracing_sheets
+from helpers.tracing import assemble, tracing_sheets
 
 PALE = (1, 1, 0.8)
 THREADS = DESIGN["threads"] | {"cream": {"color": "#ffffcc"}}
@@ -21,12 +21,10 @@ def is_run(line):
     return line.clip and line.width < 0.3
 
 
-def check_sheet(sheet, corner, runs):
+def check_page_runs(page, runs):
     """It has just the runs that reach its frame, thin and darkened, and under every other line."""
-    frame, _, _ = guides(sheet)
-    shift = (corner[0] - frame[0], corner[1] - frame[1])
-    left, top, right, bottom = box_around(in_micrometers([frame[:2], frame[2:]], shift))
-    edge, *lines = [line for line in sheet.lines if line.clip]
+    left, top, right, bottom = page.shown()
+    edge, *lines = [line for line in page.sheet.lines if line.clip]
     found = [line for line in lines if is_run(line)]
     assert edge.color == GRAY and lines[:len(found)] == found
     assert all(line.width == edge.width for line in lines[len(found):])
@@ -35,7 +33,7 @@ def check_sheet(sheet, corner, runs):
         assert math.dist(line.color, [0.6135 * part for part in PALE]) < 0.001
 
     reaching = [(a, b) for a, b in runs if a[0] <= right and left <= b[0] and a[1] <= bottom and top <= b[1]]
-    assert [in_micrometers(line.points, shift) for line in found] == reaching
+    assert [in_micrometers(page.on_quilt(line.points)) for line in found] == reaching
     return reaching
 
 
@@ -50,15 +48,14 @@ def check(size, paper, overlap, direction, **changes):
     assert count == f"{len(set(runs)):,}" and len(set(runs)) == len(runs) > 100
     assert abs(sum(math.dist(*ends) for ends in runs) / 1e6 - float(meters)) <= 0.005
 
-    sheets = tracing_sheets(printed)
-    corners = assemble(sheets, overlap)
-    traced = {ends for place, sheet in sheets.items() for ends in check_sheet(sheet, corners[place], runs)}
+    pages = assemble(tracing_sheets(printed), overlap)
+    traced = {ends for page in pages.values() for ends in check_page_runs(page, runs)}
     assert traced == set(runs)
 
     # The map has no runs, and nothing else on a tracing page has changed.
     assert printed[0].lines == plain[0].lines
     for place, sheet in tracing_sheets(plain).items():
-        assert [line for line in sheets[place].lines if not is_run(line)] == sheet.lines
+        assert [line for line in pages[place].sheet.lines if not is_run(line)] == sheet.lines
 
 
 def check_speed():

@@ -8,7 +8,7 @@ from xml.etree import ElementTree
 from helpers.geometry import depth, length_inside
 from helpers.key import read_pictures
 from helpers.program import run
-from helpers.tracing import assemble, guides, tracing_sheets
+from helpers.tracing import assemble, tracing_sheets
 
 ANGLES = [step * math.pi / 24 for step in range(49)]
 RING = [(5 + 5 * math.cos(angle), 5 + 5 * math.sin(angle)) for angle in ANGLES]
@@ -98,17 +98,14 @@ def read_key_letters(printed):
 
 def read_page_letters(printed, overlap):
     """Returns each letter and its ink's box on the quilt. It's whole on every sheet that it reaches."""
-    sheets = tracing_sheets(printed)
     found, frames = {}, {}
-    for place, corner in assemble(sheets, overlap).items():
-        frame, _, _ = guides(sheets[place])
-        shift = 2 * (corner[0] - frame[0], corner[1] - frame[1])
-        frames[place] = [side + by for side, by in zip(frame, shift)]
-        for label in sheets[place].labels:
+    for place, page in assemble(tracing_sheets(printed), overlap).items():
+        frames[place] = page.box_on_quilt(page.frame)
+        for label in page.sheet.labels:
             assert label.color == ((0.5, 0.5, 0.5) if is_letter(label) else (0, 0, 0))
             if is_letter(label):
-                assert 2 <= label.size <= 3 and label.clip is None and gap_between(ink_of(label), frame) < 3
-                box = tuple(round(side + by, 4) for side, by in zip(ink_of(label), shift))
+                assert 2 <= label.size <= 3 and label.clip is None and gap_between(ink_of(label), page.frame) < 3
+                box = tuple(round(side, 4) for side in page.box_on_quilt(ink_of(label)))
                 found.setdefault((label.text, tuple(round(side * 1000 + 0.25) for side in box)), (box, []))[1].append(place)
     for box, places in found.values():
         assert all(place in places for place, frame in frames.items() if gap_between(box, frame) == 0)

@@ -51,11 +51,10 @@ def check(is_upright):
     check_preview_spots(eyes)
 
     lines.append((GRAY, in_micrometers([(0, 0), (WIDTH, 0), SIZE, (0, HEIGHT), (0, 0)])))
-    sheets = tracing_sheets(printed)
-    corners = assemble(sheets, 15)
-    assert check_page_lines(sheets, corners, SIZE, lines) == set(lines)
-    assert sorted(eye for place in sheets for eye in check_page_spots(sheets[place], corners[place], eyes)) == eyes
-    check_map_lines(printed[0], corners, SIZE, lines)
+    pages = assemble(tracing_sheets(printed), 15)
+    assert check_page_lines(pages, SIZE, lines) == set(lines)
+    assert sorted(eye for page in pages.values() for eye in check_page_spots(page, eyes)) == eyes
+    check_map_lines(printed[0], pages, SIZE, lines)
     check_map_spots(printed[0], SIZE, eyes)
 
     # The code changes, but the key and the summary don't.

@@ -102,9 +102,9 @@ def check(size, paper, overlap):
 
     edge = [(0, 0), (size[0], 0), size, (0, size[1]), (0, 0)]
     expected = read_preview("out.svg") + [(GRAY, in_micrometers(edge))]
-    corners = assemble(sheets, overlap)
-    check_huts(check_page_lines(sheets, corners, size, expected), size)
-    check_map_lines(printed[0], corners, size, expected)
+    pages = assemble(sheets, overlap)
+    check_huts(check_page_lines(pages, size, expected), size)
+    check_map_lines(printed[0], pages, size, expected)
     assert read_key(printed) == [((1, 0, 0), "1 red #ff0000"), ((0, 0, 1), "2 blue #0000ff")]
 
 

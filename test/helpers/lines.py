@@ -3,20 +3,17 @@ import math
 
 from .geometry import box_around, in_micrometers, is_near
 from .samples import GRAY
-from .tracing import guides
 
 
-def check_page_lines(sheets, corners, size, expected):
+def check_page_lines(pages, size, expected):
     """Each sheet has every line that crosses its frame, in its place to a micrometer, and no other."""
     boxes = {line: box_around(line[1]) for line in expected}
     traced = set()
-    for place, sheet in sheets.items():
-        frame, _, _ = guides(sheet)
-        shift = (corners[place][0] - frame[0], corners[place][1] - frame[1])
-        lines = [line for line in sheet.lines if line.clip]
-        assert all(is_near(line.clip, frame) and not line.is_dashed and 0.3 < line.width < 0.4 for line in lines)
-        found = [(line.color, in_micrometers(line.points, shift)) for line in lines]
-        (left, top), (right, bottom) = in_micrometers([frame[:2], frame[2:]], shift)
+    for place, page in pages.items():
+        lines = [line for line in page.sheet.lines if line.clip]
+        assert all(is_near(line.clip, page.frame) and not line.is_dashed and 0.3 < line.width < 0.4 for line in lines)
+        found = [(line.color, in_micrometers(page.on_quilt(line.points))) for line in lines]
+        left, top, right, bottom = page.shown()
         crossing = {
             line for line, box in boxes.items()
             if box[0] <= right and left <= box[2] and box[1] <= bottom and top <= box[3]
@@ -29,7 +26,7 @@ def check_page_lines(sheets, corners, size, expected):
     return traced
 
 
-def check_map_lines(sheet, corners, size, expected):
+def check_map_lines(sheet, pages, size, expected):
     """It's the whole pattern in miniature, with each sheet's row and column in that sheet's place."""
     lines = [line for line in sheet.lines if line.clip]
     [edge] = [box_around(line.points) for line in lines if line.color == GRAY]
@@ -43,7 +40,7 @@ def check_map_lines(sheet, corners, size, expected):
 
     assert sorted((line.color, in_micrometers(map(enlarged, line.points))) for line in lines) == sorted(expected)
     frames = [box_around(line.points) for line in sheet.lines if line.is_dashed]
-    for (row, column), corner in corners.items():
+    for (row, column), page in pages.items():
         [(x, y)] = [label.at for label in sheet.labels if label.text == f"{row + 1}-{column + 1}"]
         [frame] = [box for box in frames if box[0] < x < box[2] and box[1] < y < box[3]]
-        assert math.dist(enlarged(frame), corner) * scale < 0.002
+        assert math.dist(enlarged(frame), page.corner) * scale < 0.002

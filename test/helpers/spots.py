@@ -3,22 +3,20 @@ from xml.etree import ElementTree
 
 from .geometry import box_around, depth, in_micrometers
 from .samples import GRAY
-from .tracing import guides
 
 
-def check_page_spots(sheet, corner, dots):
+def check_page_spots(page, dots):
     """It has each dot in its frame whole, any other that reaches into it, and no line over them."""
-    frame, _, _ = guides(sheet)
-    shift = (corner[0] - frame[0], corner[1] - frame[1])
-    found = [(spot.color, *in_micrometers([spot.at], shift)) for spot in sheet.spots]
+    sheet = page.sheet
+    found = [(spot.color, *in_micrometers(page.on_quilt([spot.at]))) for spot in sheet.spots]
     [width] = {spot.width for spot in sheet.spots}
-    shown = box_around(in_micrometers([frame[:2], frame[2:]], shift))
+    shown = page.shown()
     reaching = {dot for dot in dots if depth(dot[1], shown) > -1000 * width / 2}
     assert 1 <= width <= 2
     assert len(set(found)) == len(found) and reaching <= set(found) <= set(dots)
     for spot in sheet.spots:
         assert spot.lines_below == len(sheet.lines)
-        if depth(spot.at, frame) > -0.001:
+        if depth(spot.at, page.frame) > -0.001:
             assert depth(spot.at, spot.clip) > width / 2 - 0.001
     return found
 

@@ -1,8 +1,28 @@
 """Finds the tracing pages among the printed sheets, and joins them as an embroiderer would."""
 import re
+from dataclasses import dataclass
 
-from .geometry import box_around, is_near
+from .geometry import box_around, in_micrometers, is_near
+from .printer import Sheet
 from .samples import GRAY
+
+
+@dataclass
+class Page:
+    """A tracing sheet that's been joined to the rest. Its frame's top left is at `corner` on the quilt."""
+    sheet: Sheet
+    frame: tuple
+    corner: tuple
+
+    def on_quilt(self, points):
+        return [(x + self.corner[0] - self.frame[0], y + self.corner[1] - self.frame[1]) for x, y in points]
+
+    def box_on_quilt(self, box):
+        return box_around(self.on_quilt([box[:2], box[2:]]))
+
+    def shown(self):
+        """Returns the part of the quilt that's in the frame, in micrometers."""
+        return box_around(in_micrometers(self.on_quilt([self.frame[:2], self.frame[2:]])))
 
 
 def tracing_sheets(sheets):
@@ -58,8 +78,8 @@ def join(before, sheet, axis):
 
 
 def assemble(sheets, overlap):
-    """Joins the sheets by their guides alone, and returns where each one's frame is on the quilt."""
-    corners = {(0, 0): (0, 0)}
+    """Joins the sheets by their guides alone, and returns a Page for each row and column."""
+    corners, pages = {(0, 0): (0, 0)}, {}
     for (row, column), sheet in sheets.items():
         frame, _, dashed = guides(sheet)
         neighbors = [(row, column - 1), (row - 1, column), (row, column + 1), (row + 1, column)]
@@ -71,4 +91,5 @@ def assemble(sheets, overlap):
                 x, y = corners[before]
                 corner = (x + step, y) if axis == 0 else (x, y + step)
                 assert is_near(corners.setdefault((row, column), corner), corner)
-    return corners
+        pages[row, column] = Page(sheet, frame, corners[row, column])
+    return pages
