@@ -4,6 +4,7 @@ import random
 import re
 
 from helpers.geometry import in_micrometers
+from helpers.preview import read_preview
 from helpers.program import run
 from helpers.samples import DESIGN, INKS, PAPERS
 from helpers.spots import check_map_spots, check_page_spots, check_preview_spots
@@ -65,7 +66,7 @@ def check(rng, paper, overlap):
     traced = {dot for page in pages.values() for dot in check_page_spots(page, dots)}
     assert len(pages) == 4 and sorted(traced) == dots
     check_map_spots(printed[0], size, dots)
-    check_preview_spots(dots)
+    check_preview_spots(read_preview("out.svg"), dots)
 
 
 def check_lone_knot():

@@ -43,7 +43,9 @@ def check(size, paper, overlap, direction, **changes):
     _, plain = run(design, options)
     ground = {"thread": "cream", "spacing": 5, "direction": direction}
     summary, printed = run({**design, "ground": ground}, options)
-    runs = [points for color, points in read_preview("out.svg") if color == PALE]
+    preview = read_preview("out.svg")
+    assert not preview.spots()
+    runs = [points for color, points in preview.lines() if color == PALE]
     count, meters = re.search(direction + r" +cream .* mm +([\d,]+) +([\d.]+) m", summary).groups()
     assert count == f"{len(set(runs)):,}" and len(set(runs)) == len(runs) > 100
     assert abs(sum(math.dist(*ends) for ends in runs) / 1e6 - float(meters)) <= 0.005

@@ -126,9 +126,11 @@ def check_rails(rails):
     borders = [{"width": 30, "motif": "ring", "gap": {"min": 0, "max": 99}, "rail": rail} for rail in rails]
     design = {**DESIGN, "margin": 0, "borders": borders, "center": None, "corners": None, "scatter": None}
     _, printed = run(design, "-s 30x30cm --paper a2")
+    preview = read_preview("out.svg")
+    assert not preview.spots()
 
     # Line 0 is the first border's outer edge. Rails are the only squares here.
-    stitched = [(points[0][0] // 30000, INKS[color]) for color, points in read_preview("out.svg") if len(points) == 5]
+    stitched = [(points[0][0] // 30000, INKS[color]) for color, points in preview.lines() if len(points) == 5]
     listed = set()
     for (words, _), thread in zip(read_key(printed).values(), DESIGN["threads"]):
         for text in words[1:]:

@@ -3,10 +3,10 @@
 import math
 import random
 import re
-from xml.etree import ElementTree
 
 from helpers.geometry import depth, length_inside
 from helpers.key import read_pictures
+from helpers.preview import read_preview
 from helpers.program import run
 from helpers.tracing import assemble, tracing_sheets
 
@@ -49,21 +49,10 @@ def design_of(motifs, **members):
     return {"name": "Letters", "threads": threads, "motifs": motifs, **members}
 
 
-def read_copies():
-    """Returns the threads and the lines of each motif in the preview."""
-    picture = ElementTree.parse("out.svg").getroot()
-    groups = {group.get("id"): group for group in picture.find("{*}defs")}
-    copies = []
-    for use in picture.iterfind("{*}g/{*}use"):
-        if use.get("href").startswith("#f"):
-            left, top, number = float(use.get("x")), float(use.get("y")), use.get("href")[2:]
-            threads, lines = set(), []
-            for mark in [*groups["f" + number], *groups.get("d" + number, [])]:
-                threads.add(int((mark.get("stroke") or mark.get("fill"))[1:], 16))
-                pairs = (mark.get("points") or f"{mark.get('cx')},{mark.get('cy')}").split()
-                lines.append([(left + float(x), top + float(y)) for x, y in (pair.split(",") for pair in pairs)])
-            copies.append((threads, lines))
-    return copies
+def threads_and_lines(marks):
+    """Returns the numbers of a copy's threads, and its lines and dots in millimeters."""
+    threads = {int.from_bytes(bytes(round(255 * part) for part in mark.color), "big") for mark in marks}
+    return threads, [[(x / 1000, y / 1000) for x, y in mark.points] for mark in marks]
 
 
 def is_letter(label):
@@ -115,7 +104,8 @@ def read_page_letters(printed, overlap):
 def lettered_threads(design, options, overlap=15):
     """Checks that each copy's letter leads to its threads, and returns those of the lettered ones."""
     _, printed = run(design, f"{options} --overlap {overlap}")
-    key, copies, letters = read_key_letters(printed), read_copies(), {}
+    copies = [threads_and_lines(marks) for marks in read_preview("out.svg").copies]
+    key, letters = read_key_letters(printed), {}
     for text, box in read_page_letters(printed, overlap):
         middle = ((box[0] + box[2]) / 2, (box[1] + box[3]) / 2)
         owner = min(range(len(copies)), key=lambda at: distance_to(copies[at][1], middle))

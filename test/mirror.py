@@ -47,8 +47,9 @@ def check(is_upright):
     lines = [(RED, in_micrometers(line)) for line in zip(*(in_each_corner(point, is_upright) for point in LINE))]
     eyes = sorted((BLUE, at) for at in in_micrometers(in_each_corner(EYE, is_upright)))
     summary, printed = run(hooks(is_upright, mirror=True), OPTIONS)
-    assert read_preview("out.svg", has_dots=True) == lines
-    check_preview_spots(eyes)
+    preview = read_preview("out.svg")
+    assert preview.lines() == lines
+    check_preview_spots(preview, eyes)
 
     lines.append((GRAY, in_micrometers([(0, 0), (WIDTH, 0), SIZE, (0, HEIGHT), (0, 0)])))
     pages = assemble(tracing_sheets(printed), 15)

@@ -101,7 +101,9 @@ def check(size, paper, overlap):
     check_estimate(sheets, overlap, summary)
 
     edge = [(0, 0), (size[0], 0), size, (0, size[1]), (0, 0)]
-    expected = read_preview("out.svg") + [(GRAY, in_micrometers(edge))]
+    preview = read_preview("out.svg")
+    assert not preview.spots()
+    expected = preview.lines() + [(GRAY, in_micrometers(edge))]
     pages = assemble(sheets, overlap)
     check_huts(check_page_lines(pages, size, expected), size)
     check_map_lines(printed[0], pages, size, expected)

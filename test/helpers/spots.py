@@ -1,6 +1,4 @@
 """Looks for the dots that a script expects, on the tracing pages, the map and the preview."""
-from xml.etree import ElementTree
-
 from .geometry import box_around, depth, in_micrometers
 from .samples import GRAY
 
@@ -28,17 +26,9 @@ def check_map_spots(sheet, size, dots):
     assert sorted(zip((spot.color for spot in sheet.spots), places)) == dots
 
 
-def check_preview_spots(dots):
-    picture = ElementTree.parse("out.svg").getroot()
-    left, top, width, height = map(float, picture.get("viewBox").split())
-    view = box_around(in_micrometers([(left, top), (left + width, top + height)]))
-    groups = {"#" + group.get("id"): group for group in picture.find("{*}defs")}
-    found = []
-    for use in picture.iterfind("{*}g/{*}use"):
-        assert not found or groups[use.get("href")].find("{*}polyline") is None, "a line is over a dot"
-        for circle in groups[use.get("href")].iterfind("{*}circle"):
-            x, y, radius = (float(circle.get(name)) for name in ("cx", "cy", "r"))
-            [at] = in_micrometers([(x, y)], (float(use.get("x")), float(use.get("y"))))
-            assert 1 <= 2 * radius <= 2 and depth(at, view) >= 1000 * radius
-            found.append((tuple(byte / 255 for byte in bytes.fromhex(circle.get("fill")[1:])), at))
-    assert sorted(found) == dots
+def check_preview_spots(preview, dots):
+    spots = preview.spots()
+    assert preview.marks[len(preview.lines()):] == spots, "a line is over a dot"
+    for spot in spots:
+        assert 1000 <= 2 * spot.radius <= 2000 and depth(spot.points[0], preview.view) >= spot.radius
+    assert sorted((spot.color, *spot.points) for spot in spots) == dots
