@@ -5,10 +5,9 @@ import os
 import re
 import subprocess
 
-from helpers.geometry import depth
+from helpers.labels import read_code
 from helpers.printer import read_sheets
 from helpers.samples import DESIGN, PAPERS
-from helpers.tracing import guides, tracing_sheets
 
 OPTIONS = "-s 200x300mm --paper a4 --overlap 15"
 PATHS = ["M1 1 L7 3 L5 8 L9 9", "M2 6 z", "M1 2 L4 5 L8 7", "M6 3 z", "M3 3 L9 5"]
@@ -27,23 +26,12 @@ SOURCE = json.dumps({
 }, ensure_ascii=False)
 
 
-def read_code(source, options=OPTIONS, name="quilt"):
-    """Returns the code that's on every sheet, where neither the printer nor the cut takes it off."""
+def code_for(source, options=OPTIONS, name="quilt"):
+    """Prints the design's sheets, and returns their code."""
     with open(name + ".json", "w", encoding="utf-8") as file:
         file.write(source)
     subprocess.check_output([os.environ["PROGRAM"], *f"{name}.json --pages {name}.pdf {options}".split()])
-    printed = read_sheets(name + ".pdf")
-    frame, _, _ = guides(tracing_sheets(printed)[0, 0])
-    codes = set()
-    for sheet in printed:
-        [label] = [label for label in sheet.labels if "Pattern " in label.text]
-        code = re.search(r"Pattern ([A-Za-z0-9]{6,8})\b", label.text)
-        left, top, right, bottom = label.box(code.end())
-        assert left > frame[0] - 0.001 and top > frame[3] and depth((right, bottom), (0, 0, *sheet.size)) > 5
-        codes.add(code[1])
-
-    [code] = codes
-    return code
+    return read_code(read_sheets(name + ".pdf"))
 
 
 def edits():
@@ -84,7 +72,7 @@ def check_changes():
     variants += [(source, OPTIONS.replace(*change)) for source in (SOURCE, bare) for change in changes]
     seen = {}
     for variant in variants + [(bare, OPTIONS)]:
-        code = read_code(*variant)
+        code = code_for(*variant)
         assert code not in seen, (variant, seen[code])
         seen[code] = variant
 
@@ -94,18 +82,18 @@ def check_repeats():
     design = json.loads(SOURCE)
     for motif in design["motifs"].values():
         motif["lines"] = dict(reversed(motif["lines"].items()))
-    assert read_code(json.dumps(design, indent=2), "-s 20x30cm --preview a.svg", "other") == read_code(SOURCE)
+    assert code_for(json.dumps(design, indent=2), "-s 20x30cm --preview a.svg", "other") == code_for(SOURCE)
 
     # Nor does it depend on what a ground costs, or on one that has no runs.
-    assert read_code(with_ground(stitches_per_hour=1)) == read_code(with_ground())
-    assert read_code(with_ground(stitch=1000)) == read_code(SOURCE)
+    assert code_for(with_ground(stitches_per_hour=1)) == code_for(with_ground())
+    assert code_for(with_ground(stitch=1000)) == code_for(SOURCE)
 
     # Sheets that were printed before there were grounds still join with new ones.
-    assert read_code(SOURCE) == "CJWMYGNI"
+    assert code_for(SOURCE) == "CJWMYGNI"
 
 
 if __name__ == "__main__":
     check_changes()
     check_repeats()
     for paper in PAPERS:
-        read_code(json.dumps({**DESIGN, "name": "W" * 500}), f"-s 61x83cm --paper {paper}")
+        code_for(json.dumps({**DESIGN, "name": "W" * 500}), f"-s 61x83cm --paper {paper}")

@@ -5,37 +5,11 @@ import math
 import random
 import re
 
-from helpers.geometry import box_around, depth
-from helpers.key import are_apart, ink_box, read_pictures
+from helpers.geometry import box_around
+from helpers.key import read_key
 from helpers.preview import read_preview
-from helpers.printer import Label
 from helpers.program import run
 from helpers.samples import BLACK, DESIGN, INKS, PAPERS
-
-
-def read_key(printed):
-    """Returns the words and the pictures that are under each thread's number."""
-    key = {}
-    for sheet in printed:
-        if sheet.labels[0].text != "Threads":
-            continue
-        assert not any(mark.clip for mark in sheet.lines + sheet.spots)
-        samples = [ink_box(line.points, line.width) for line in sheet.lines if line.width > 0.9]
-        items = [(label.box(), label) for label in sheet.labels] + [(each.box, each) for each in read_pictures(sheet)]
-        boxes = samples + [box for box, _ in items]
-        assert all(depth(corner, (0, 0, *sheet.size)) > 5 for box in boxes for corner in (box[:2], box[2:]))
-        assert all(are_apart(a, b) for a, b in itertools.combinations(boxes, 2))
-
-        # Each sheet has to say for itself whose pictures it has. The last item is its footer.
-        entry = None
-        for box, item in sorted(items, key=lambda item: item[0][1])[:-1]:
-            if not isinstance(item, Label):
-                entry[1].append(item)
-            elif any(box[1] < sample[1] < box[3] for sample in samples):
-                entry = key.setdefault(int(re.match(r"\d+", item.text)[0]), ([item.text], []))
-            elif entry:
-                entry[0].append(item.text)
-    return key
 
 
 def shows(picture, strokes, thread):
@@ -107,7 +81,8 @@ def check(rng, paper, thread_count, border_count):
     placed |= {border[part] for border in borders for part in ("motif", "corner")}
     key = read_key(printed)
     assert list(key) == list(range(1, thread_count + 1))
-    for (number, (words, pictures)), thread in zip(key.items(), threads):
+    for (number, entry), thread in zip(key.items(), threads):
+        words, pictures = entry.words, entry.pictures
         heading, _, rails = " ".join(words).partition("#ffffff")
         assert heading.replace(" ", "") == str(number) + (thread.replace(" ", "") if thread.isascii() else "")
         railed = [at + 1 for at, each in enumerate(borders) if each["rail"] == thread]
@@ -132,8 +107,8 @@ def check_rails(rails):
     # Line 0 is the first border's outer edge. Rails are the only squares here.
     stitched = [(points[0][0] // 30000, INKS[color]) for color, points in preview.lines() if len(points) == 5]
     listed = set()
-    for (words, _), thread in zip(read_key(printed).values(), DESIGN["threads"]):
-        for text in words[1:]:
+    for entry, thread in zip(read_key(printed).values(), DESIGN["threads"]):
+        for text in entry.words[1:]:
             kind, plural, numbers = re.fullmatch(r"(Rails|Inner rails?) of border(s?) ([\d, ]+)", text).groups()
             assert bool(plural) == ("," in numbers) and kind != ("Inner rail" if plural else "Inner rails")
             for border in map(int, numbers.split(",")):

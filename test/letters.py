@@ -2,10 +2,10 @@
 """Makes up quilts with look-alike motifs, and works out each copy's threads as a tracer would."""
 import math
 import random
-import re
 
-from helpers.geometry import depth, length_inside
-from helpers.key import read_pictures
+from helpers.geometry import depth, gap_between, length_inside
+from helpers.key import read_key
+from helpers.labels import ink_of, is_letter
 from helpers.preview import read_preview
 from helpers.program import run
 from helpers.tracing import assemble, tracing_sheets
@@ -55,34 +55,14 @@ def threads_and_lines(marks):
     return threads, [[(x / 1000, y / 1000) for x, y in mark.points] for mark in marks]
 
 
-def is_letter(label):
-    return re.fullmatch("[A-Z]+", label.text)
-
-
-def ink_of(label):
-    """Helvetica's capitals are about 0.7 of their size, both ways."""
-    x, y = label.at
-    return (x, y - 0.7 * label.size, x + 0.7 * label.size * len(label.text), y)
-
-
-def gap_between(a, b):
-    return math.hypot(max(0, a[0] - b[2], b[0] - a[2]), max(0, a[1] - b[3], b[1] - a[3]))
-
-
-def read_key_letters(printed):
+def threads_by_letter(printed):
     """Returns the numbers of the threads that have a picture with each letter."""
-    key = {}
-    for sheet in (sheet for sheet in printed if sheet.labels[0].text == "Threads"):
-        headings = [label for label in sheet.labels if re.match(r"\d+ .*#", label.text)]
-        pictures, taken = read_pictures(sheet), []
-        for label in filter(is_letter, sheet.labels):
-            assert any("aren't traced" in other.text for other in sheet.labels)
-            picture = min(pictures, key=lambda picture: gap_between(picture.box, ink_of(label)))
-            assert gap_between(picture.box, ink_of(label)) < 3 and picture not in taken
-            taken.append(picture)
-            heading = [heading for heading in headings if heading.at[1] < picture.box[1]][-1]
-            key.setdefault(label.text, set()).add(int(heading.text.split()[0]))
-    return key
+    threads = {}
+    for number, entry in read_key(printed).items():
+        for picture in entry.pictures:
+            if picture.letter:
+                threads.setdefault(picture.letter, set()).add(number)
+    return threads
 
 
 def read_page_letters(printed, overlap):
@@ -105,7 +85,7 @@ def lettered_threads(design, options, overlap=15):
     """Checks that each copy's letter leads to its threads, and returns those of the lettered ones."""
     _, printed = run(design, f"{options} --overlap {overlap}")
     copies = [threads_and_lines(marks) for marks in read_preview("out.svg").copies]
-    key, letters = read_key_letters(printed), {}
+    key, letters = threads_by_letter(printed), {}
     for text, box in read_page_letters(printed, overlap):
         middle = ((box[0] + box[2]) / 2, (box[1] + box[3]) / 2)
         owner = min(range(len(copies)), key=lambda at: distance_to(copies[at][1], middle))

@@ -1,6 +1,8 @@
 #!/usr/bin/env python3
 """Works out by hand where mirrored corners belong, and looks for them in each of the outputs."""
 from helpers.geometry import in_micrometers
+from helpers.key import key_sheets
+from helpers.labels import read_code
 from helpers.lines import check_map_lines, check_page_lines
 from helpers.preview import read_preview
 from helpers.program import run
@@ -34,13 +36,8 @@ def in_each_corner(point, is_upright):
 
 
 def key_of(printed):
-    [key] = [sheet for sheet in printed if sheet.labels[0].text == "Threads"]
+    [key] = key_sheets(printed)
     return key.lines, key.spots
-
-
-def code_of(printed):
-    [code] = [label.text for label in printed[0].labels if label.text.startswith("Pattern ")]
-    return code
 
 
 def check(is_upright):
@@ -60,12 +57,12 @@ def check(is_upright):
 
     # The code changes, but the key and the summary don't.
     plain_summary, plain = run(hooks(is_upright), OPTIONS)
-    assert code_of(printed) != code_of(plain)
+    assert read_code(printed) != read_code(plain)
     assert key_of(printed) == key_of(plain) and summary == plain_summary
     assert run(hooks(is_upright, mirror=False), OPTIONS) == (plain_summary, plain)
-    return code_of(plain)
+    return read_code(plain)
 
 
 if __name__ == "__main__":
     # Sheets that were printed before corners could be mirrored still join with new ones.
-    assert [check(is_upright) for is_upright in (False, True)] == ["Pattern 7U7EVHIR", "Pattern GHX6GLXX"]
+    assert [check(is_upright) for is_upright in (False, True)] == ["7U7EVHIR", "GHX6GLXX"]

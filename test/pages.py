@@ -3,6 +3,7 @@
 import re
 
 from helpers.geometry import box_around, in_micrometers, is_near, length_inside
+from helpers.key import read_key
 from helpers.lines import check_map_lines, check_page_lines
 from helpers.preview import read_preview
 from helpers.program import run
@@ -57,15 +58,9 @@ def check_huts(traced, size):
             assert ((1, 0, 0), in_micrometers(hut, (left, top))) in traced
 
 
-def read_key(sheets):
-    """Returns each sample line's color, and the label that's beside it. test/key.py reads the rest."""
-    key = []
-    for sheet in sheets:
-        if sheet.labels[0].text == "Threads":
-            for line in (line for line in sheet.lines if line.width > 0.9):
-                beside = min(sheet.labels, key=lambda label: abs(label.at[1] - line.points[0][1]))
-                key.append((line.color, beside.text))
-    return key
+def key_headings(printed):
+    """test/key.py checks the rest of the key."""
+    return [heading for entry in read_key(printed).values() for heading in entry.headings]
 
 
 def check_footer(sheet, size):
@@ -80,7 +75,7 @@ def check_long_key():
     """The key goes on to more sheets, even of the shortest paper."""
     spare = {f"spare{number}": {"color": "#00ff00"} for number in range(3, 81)}
     _, printed = run({**DESIGN, "threads": DESIGN["threads"] | spare}, "-s 61x83cm --paper letter")
-    assert read_key(printed)[2:] == [((0, 1, 0), f"{number} spare{number} #00ff00") for number in range(3, 81)]
+    assert key_headings(printed)[2:] == [((0, 1, 0), f"{number} spare{number} #00ff00") for number in range(3, 81)]
 
 
 def check_rail_on_edge():
@@ -107,7 +102,7 @@ def check(size, paper, overlap):
     pages = assemble(sheets, overlap)
     check_huts(check_page_lines(pages, size, expected), size)
     check_map_lines(printed[0], pages, size, expected)
-    assert read_key(printed) == [((1, 0, 0), "1 red #ff0000"), ((0, 0, 1), "2 blue #0000ff")]
+    assert key_headings(printed) == [((1, 0, 0), "1 red #ff0000"), ((0, 0, 1), "2 blue #0000ff")]
 
 
 if __name__ == "__main__":

@@ -30,3 +30,11 @@ def length_inside(start, end, box):
 
 def in_micrometers(points, shift=(0, 0)):
     return tuple((round(1000 * (x + shift[0])), round(1000 * (y + shift[1]))) for x, y in points)
+
+
+def are_apart(a, b):
+    return a[2] < b[0] or b[2] < a[0] or a[3] < b[1] or b[3] < a[1]
+
+
+def gap_between(a, b):
+    return math.hypot(max(0, a[0] - b[2], b[0] - a[2]), max(0, a[1] - b[3], b[1] - a[3]))

@@ -1,7 +1,10 @@
 """Reads the key to the threads."""
-from dataclasses import dataclass
+import itertools
+import re
+from dataclasses import dataclass, field
 
-from .geometry import box_around
+from .geometry import are_apart, box_around, depth, gap_between
+from .labels import ink_of, is_letter
 from .samples import BLACK
 
 
@@ -9,10 +12,54 @@ from .samples import BLACK
 class Picture:
     box: tuple  # around its ink
     marks: list  # the color and the points of each line and dot
+    letter: str = None
 
 
-def are_apart(a, b):
-    return a[2] < b[0] or b[2] < a[0] or a[3] < b[1] or b[3] < a[1]
+@dataclass
+class Entry:
+    """What's under one thread's number."""
+    words: list  # its rows of text, from its first heading on
+    headings: list = field(default_factory=list)  # each one's sample color and text, a sheet at a time
+    pictures: list = field(default_factory=list)
+
+
+def key_sheets(printed):
+    return [sheet for sheet in printed if sheet.labels[0].text == "Threads"]
+
+
+def read_key(printed):
+    """Returns the Entry for each thread's number, and checks that nothing is cut off or overlaps."""
+    key = {}
+    for sheet in key_sheets(printed):
+        assert not any(mark.clip for mark in sheet.lines + sheet.spots)
+        samples = [(ink_box(line.points, line.width), line.color) for line in sheet.lines if line.width > 0.9]
+        pictures = read_pictures(sheet)
+        items = [(label.box(), label) for label in sheet.labels] + [(each.box, each) for each in pictures]
+        boxes = [box for box, _ in samples + items]
+        assert all(depth(corner, (0, 0, *sheet.size)) > 5 for box in boxes for corner in (box[:2], box[2:]))
+        assert all(are_apart(a, b) for a, b in itertools.combinations(boxes, 2))
+
+        # Each sheet has to say for itself whose pictures it has. The last item is its footer.
+        entry = None
+        for box, item in sorted(items, key=lambda item: item[0][1])[:-1]:
+            if isinstance(item, Picture):
+                entry.pictures.append(item)
+            elif is_letter(item):
+                assert any("aren't traced" in label.text for label in sheet.labels)
+                give_letter(item, pictures)
+            elif samples and box[1] < samples[0][0][1] < box[3]:
+                entry = key.setdefault(int(re.match(r"\d+", item.text)[0]), Entry([item.text]))
+                entry.headings.append((samples.pop(0)[1], item.text))
+            elif entry:
+                entry.words.append(item.text)
+        assert not samples, "a sample line has no heading beside it"
+    return key
+
+
+def give_letter(label, pictures):
+    picture = min(pictures, key=lambda picture: gap_between(picture.box, ink_of(label)))
+    assert gap_between(picture.box, ink_of(label)) < 3 and picture.letter is None
+    picture.letter = label.text
 
 
 def ink_box(points, width):
