@@ -5,8 +5,10 @@ import ./border_rules {
   is_suited, side_of, slot_start,
 }
 import ./cloth { Cloth, keeps }
+import ./corner { Corner }
 import ./design { Border }
-import ./geometry { Extent, Length, Point, Rect, in_mm }
+import ./geometry { Extent, Length, Rect, in_mm }
+import ./misfit { Misfit, too_fine }
 import ./motif {
   Figure, Motif, Percent, allows, allows_at, is_scaled, is_stretched, lines_fill_the_size,
   scale_within, scaled,
@@ -27,9 +29,6 @@ pub data Fit {
 // A border on the quilt, just inside `outer`. Its pieces are together on the cloth, from `first`
 // on.
 pub data Band { border: Border, outer: Rect, clearance: Length, fit: Fit, first: Size }
-
-// Why a design can't be made at this size.
-pub data Misfit { message: Text }
 
 // The lines of repeats that were any closer would run together on the page.
 const least_pitch = 500
@@ -173,13 +172,6 @@ fn too_wide(motif: Motif, drawn: Size, room: Int) -> Misfit {
   Misfit { message: "it has to be {needed} mm wider to hold \"{motif.name}\"" }
 }
 
-pub fn too_fine(repeat: Str, least: Int) -> Misfit {
-  Misfit {
-    message: "{repeat} come to under {in_mm(least)} mm, which is too fine to trace. "
-      + "Are the design's lengths in millimeters?",
-  }
-}
-
 // Returns the motif's drawn lengths along and across the left and right sides, where an upright one
 // is stacked.
 fn vertical_lengths(motif: Motif) -> (Size, Size) {
@@ -288,19 +280,4 @@ fn Edge.strip(self, outer: Rect, width: Length) -> Rect {
     :left => Rect { ..inner, left: outer.left, right: inner.left }
     :right => Rect { ..inner, left: inner.right, right: outer.right }
   }
-}
-
-// A corner motif is drawn for the top left, and turned for the others.
-pub table Corner | turn: Degrees | is_left: Bool | is_top: Bool {
-  top_left       | 0             | true          | true
-  top_right      | 90            | false         | true
-  bottom_right   | 180           | false         | false
-  bottom_left    | 270           | true          | false
-}
-
-// Returns a box of this size that's tucked into this corner of `outer`.
-pub fn Corner.of(self, outer: Rect, size: Extent) -> Rect {
-  x = if @is_left { outer.left } else { outer.right - size.width }
-  y = if @is_top { outer.top } else { outer.bottom - size.height }
-  Rect.at(Point { x, y }, size)
 }

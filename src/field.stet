@@ -1,12 +1,13 @@
 // Places the center motif and the four corner motifs in the field that the borders enclose.
 part proofs/field
 
-import ./borders { Corner, Misfit }
 import ./cloth { Cloth, are_within, figure_at, keeps, motif_at }
+import ./corner { Corner }
 import ./corner_rules { corners_face_each_other, is_image }
 import ./design { Corners, Design, Feature }
 import ./footprint { Footprint }
 import ./geometry { Extent, Point, Rect }
+import ./misfit { Misfit }
 import ./motif { Figure, Percent, allows, mirroring_and_turning_flip }
 
 // The scales that were chosen.

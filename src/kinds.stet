@@ -1,8 +1,7 @@
 // The motifs that a scatter chooses among, at the size and the angles that it may give them.
 import ./cloth { Cloth, keeps }
 import ./motif { Figure, Motif, Percent }
-
-pub const turn_step = 15
+import ./rotation { turn_step }
 
 // One of the scatter's motifs. It has a figure on the cloth for each angle at which it may be
 // placed, with the unturned one first, and `count` is how many copies have been placed so far.

@@ -3,13 +3,14 @@ import ./border_rules {
   band_is_kept, band_stays_within, end_of, holds_band, is_left_clear, opposite_sides_match,
   sides_match,
 }
-import ./borders { Band, Misfit, place_border }
+import ./borders { Band, place_border }
 import ./cloth { Cloth }
 import ./corner_rules { corners_face_each_other }
 import ./design { Design }
 import ./field { FieldFit, feature_count, holds_features, place_features }
 import ./geometry { Extent, Point, Rect }
 import ./ground_rules { is_run, keeps_off, keeps_off_rails, stays_outside }
+import ./misfit { Misfit }
 import ./motif { Stroke }
 import ./quilting { Rows, quilt_ground, runs_keep_off_rails }
 import ./scatter {

@@ -2,9 +2,8 @@
 // compares their ink, so it doesn't matter how a shape's lines are ordered, directed or divided.
 import ./cloth { Cloth }
 import ./geometry { Point, Rect, walk_line }
-import ./kinds { turn_step }
 import ./motif { Figure, Motif, Stroke }
-import ./rotation { turned }
+import ./rotation { turn_step, turned }
 
 // A shape is laid on a grid with this many cells along its longer side, which makes them 0.5 mm
 // each on its picture in the key.

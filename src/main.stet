@@ -4,10 +4,10 @@ import file_changes
 import file_details
 import io
 import system
-import ./borders { Misfit }
 import ./design { Mistake }
 import ./geometry { Extent }
 import ./layout
+import ./misfit { Misfit }
 import ./preview
 import ./quilt_size
 import ./report

@@ -1,7 +1,6 @@
 // Fills the ground with straight rows of running stitch, which skip the motifs.
 part proofs/quilting
 
-import ./borders { Misfit }
 import ./cloth { Cloth, Piece }
 import ./design { Direction, Ground }
 import ./footprint { Span }
@@ -10,6 +9,7 @@ import ./ground_rules {
   is_inside, is_near, is_near_line, is_near_part, is_on, is_run, keeps_off, keeps_off_rails,
   stays_outside,
 }
+import ./misfit { Misfit }
 import ./motif { Figure, Stroke }
 import ./obstacle {
   Segment, blocked_spans, is_buried, is_covered, is_hemmed_in, is_near_any, near_is_by_the_box,

@@ -4,6 +4,9 @@ import ./geometry { Point }
 
 pub type Degrees = Int where 0 <= it < 360
 
+// A motif on the quilt is only ever turned by a multiple of this many degrees.
+pub const turn_step = 15
+
 // Sines and cosines are multiples of 1 / unit, which is as fine as a float's.
 const unit = 1 << 60
 

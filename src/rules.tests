@@ -1,11 +1,11 @@
 // Checks the rules in NOTES.md on generated designs and sizes. It measures the lines that would be
 // traced, and doesn't rely on the footprints, sizes or turns that the layout records.
-import ./borders { Misfit }
 import ./cloth { Cloth }
 import ./design { Design }
 import ./estimate { Tally, tally_threads }
 import ./geometry { Extent, Point, Rect, in_mm, mm }
 import ./layout { lay_out }
+import ./misfit { Misfit }
 import ./samples { points_by_piece, sample }
 
 // What samples.tests says of each motif, in millimeters and percent.

@@ -3,12 +3,12 @@
 part proofs/scatter
 
 import random
-import ./borders { Misfit, too_fine }
 import ./cloth { Cloth, are_within, figure_at, keeps, motif_at }
 import ./design { Scatter }
 import ./footprint { Footprint, apart_by, nearer_than }
 import ./geometry { Extent, Length, Point, Rect, mm }
 import ./kinds { Kind, add_kind, has_its_figures, is_unturned, longest_side, scatter_scale }
+import ./misfit { Misfit, too_fine }
 import ./motif { Figure, Motif, Percent }
 import ./room { Newcomer, are_parts, has_no_place }
 import ./seating { Seat, Seating }
