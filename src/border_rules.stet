@@ -5,7 +5,7 @@ import ./cloth { Cloth, are_within, keeps }
 import ./footprint { Span }
 import ./geometry { Extent }
 import ./motif { Figure, Motif, are_twins, have_same_outline, opposite_figures_are_twins }
-import ./spacing { Run }
+import ./spacing { Repeats }
 
 // The repeats that were chosen are the ones that are placed, and so are the corners.
 pub spec fn holds_band(cloth: Cloth, band: Band) -> Bool {
@@ -20,9 +20,9 @@ pub spec fn is_suited(band: Band) -> Bool {
   suits(band.fit, band.border, level.end - level.start, plumb.end - plumb.start, room)
 }
 
-// A side runs from `start` to `end` between two corner squares, and is bounded by `near` and `far`.
+// A side goes from `start` to `end` between two corner squares, and is bounded by `near` and `far`.
 pub spec data Side {
-  run: Run,
+  repeats: Repeats,
   size: Extent,
   is_level: Bool,
   start: Int,
@@ -43,7 +43,7 @@ pub spec fn side_of(band: Band, edge: Edge) -> Side {
   if edge is :top | :bottom {
     (start, end) = (outer.left + width, outer.right - width)
     Side {
-      run: fit.horizontal,
+      repeats: fit.horizontal,
       size: fit.horizontal_size,
       is_level: true,
       start,
@@ -54,7 +54,7 @@ pub spec fn side_of(band: Band, edge: Edge) -> Side {
   } else {
     (start, end) = (outer.top + width, outer.bottom - width)
     Side {
-      run: fit.vertical,
+      repeats: fit.vertical,
       size: fit.vertical_size,
       is_level: false,
       start,
@@ -85,7 +85,7 @@ pub spec fn corner_count(band: Band) -> Int {
 pub spec fn end_of(band: Band) -> Int { first_corner(band) + corner_count(band) }
 
 pub spec fn holds_side(cloth: Cloth, band: Band, edge: Edge) -> Bool {
-  every slot in 0..side_of(band, edge).run.count { holds_repeat(cloth, band, edge, slot) }
+  every slot in 0..side_of(band, edge).repeats.count { holds_repeat(cloth, band, edge, slot) }
 }
 
 // A whole motif is in the middle of this slot, with its top facing outward. Its lines take up all
@@ -108,15 +108,15 @@ pub spec fn holds_repeat(cloth: Cloth, band: Band, edge: Edge, slot: Int) -> Boo
 
   is_turned(figure, band.border.motif, turn)
     and figure.size == side.size
-    and along.high - along.low == side.run.length
-    and is_midway(along, slot_start(side, slot), slot_start(side, slot + 1), side.run.gap)
+    and along.high - along.low == side.repeats.length
+    and is_midway(along, slot_start(side, slot), slot_start(side, slot + 1), side.repeats.gap)
     and is_midway(across, side.near, side.far, 2 * band.clearance)
 }
 
 // The slots are equal, and are centered between the corner squares.
 pub spec fn slot_start(side: Side, slot: Int) -> Int {
-  pitch = side.run.length + side.run.gap
-  side.start + (side.end - side.start - side.run.count * pitch) / 2 + slot * pitch
+  pitch = side.repeats.length + side.repeats.gap
+  side.start + (side.end - side.start - side.repeats.count * pitch) / 2 + slot * pitch
 }
 
 // Corners are numbered clockwise from the top left, and each is turned a quarter more than the
@@ -176,7 +176,7 @@ pub spec fn has_opposite(cloth: Cloth, band: Band, edge: Edge, opposite: Edge, s
 }
 
 pub spec fn opposite_slot(band: Band, edge: Edge, slot: Int) -> Int {
-  if band.border.motif.is_upright { slot } else { side_of(band, edge).run.count - 1 - slot }
+  if band.border.motif.is_upright { slot } else { side_of(band, edge).repeats.count - 1 - slot }
 }
 
 pub proof fn opposite_sides_match(cloth: Cloth, band: Band) {
@@ -245,7 +245,7 @@ pub proof fn band_stays_within(cloth: Cloth, band: Band) {
 }
 
 proof fn repeat_stays_within(cloth: Cloth, band: Band, edge: Edge, slot: Int) {
-  require holds_band(cloth, band), 0 <= slot < side_of(band, edge).run.count
+  require holds_band(cloth, band), 0 <= slot < side_of(band, edge).repeats.count
   claim cloth.pieces.get(first_of(band, edge) + slot) is some(piece)
     and band.outer.encloses(piece.footprint.box())
 

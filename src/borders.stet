@@ -1,5 +1,5 @@
-// Lays out one border: a square at each corner, and a run of whole motifs along each side between
-// them. Motifs turn with the border, so that their tops face outward.
+// Lays out one border: a square at each corner, and whole repeats of its motif along each side
+// between them. Motifs turn with the border, so that their tops face outward.
 import ./border_rules {
   band_is_kept, end_of, first_corner, first_of, holds_band, holds_corner, holds_repeat, holds_side,
   is_suited, side_of, slot_start,
@@ -14,14 +14,14 @@ import ./motif {
   scale_within, scaled,
 }
 import ./rotation { Degrees }
-import ./spacing { Leeway, Run, fills, fit_run }
+import ./spacing { Leeway, Repeats, fills, fit_repeats }
 
-// Opposite sides share one run, and all four share one scale. The sizes are the motif's own, before
-// it's turned.
+// Opposite sides share their repeats, and all four share one scale. The sizes are the motif's own,
+// before it's turned.
 pub data Fit {
   scale: Percent,
-  horizontal: Run,
-  vertical: Run,
+  horizontal: Repeats,
+  vertical: Repeats,
   horizontal_size: Extent,
   vertical_size: Extent,
 }
@@ -52,7 +52,7 @@ pub fn place_border(edit cloth: Cloth, border: Border, outer: Rect, clearance: L
   claim if succeeds {
     every edge: Edge {
       side = side_of(result, edge)
-      side.run.count * least_pitch <= side.end - side.start
+      side.repeats.count * least_pitch <= side.end - side.start
     }
   }
 
@@ -77,10 +77,10 @@ pub fn place_border(edit cloth: Cloth, border: Border, outer: Rect, clearance: L
   band
 }
 
-proof fn repeats_are_few(run: Run, side: Int) {
-  require run.count >= 1, run.length + run.gap >= least_pitch
-  require run.count * (run.length + run.gap) <= side
-  claim run.count * least_pitch <= side
+proof fn repeats_are_few(repeats: Repeats, side: Int) {
+  require repeats.count >= 1, repeats.length + repeats.gap >= least_pitch
+  require repeats.count * (repeats.length + repeats.gap) <= side
+  claim repeats.count * least_pitch <= side
 }
 
 // Whole repeats at this scale fill all four sides, and fit across the band. An upright motif is
@@ -106,11 +106,17 @@ pub spec fn suits(fit: Fit, border: Border, width: Int, height: Int, room: Int) 
 }
 
 // `drawn` is the motif's length along the side, before it's resized.
-pub spec fn fills_side(run: Run, border: Border, drawn: Int, scale: Int, side: Int) -> Bool {
-  run.count >= 1
-    and is_stretched(run.length, drawn, scale, border.motif.stretch)
-    and border.gap.least <= run.gap <= border.gap.most
-    and 0 <= side - run.count * (run.length + run.gap) < run.count
+pub spec fn fills_side(
+  repeats: Repeats,
+  border: Border,
+  drawn: Int,
+  scale: Int,
+  side: Int,
+) -> Bool {
+  repeats.count >= 1
+    and is_stretched(repeats.length, drawn, scale, border.motif.stretch)
+    and border.gap.least <= repeats.gap <= border.gap.most
+    and 0 <= side - repeats.count * (repeats.length + repeats.gap) < repeats.count
 }
 
 fn fit_sides(border: Border, width: Length, height: Length, room: Int) -> Fit {
@@ -151,10 +157,10 @@ fn fit_sides(border: Border, width: Length, height: Length, room: Int) -> Fit {
   }
 }
 
-fn fit_side(border: Border, drawn: Size, scale: Percent, side: Length) -> Run? {
-  claim if result is some(run) { fills_side(run, border, drawn, scale, side) }
+fn fit_side(border: Border, drawn: Size, scale: Percent, side: Length) -> Repeats? {
+  claim if result is some(repeats) { fills_side(repeats, border, drawn, scale, side) }
   claim if result is none {
-    every run: Run { not fills_side(run, border, drawn, scale, side) }
+    every repeats: Repeats { not fills_side(repeats, border, drawn, scale, side) }
   }
 
   stretch = border.motif.stretch
@@ -164,7 +170,7 @@ fn fit_side(border: Border, drawn: Size, scale: Percent, side: Length) -> Run? {
     most: (drawn * scale * stretch.max).ceil_div(10_000),
   }
 
-  fit_run(side, length, border.gap)
+  fit_repeats(side, length, border.gap)
 }
 
 fn too_wide(motif: Motif, drawn: Size, room: Int) -> Misfit {
@@ -181,14 +187,14 @@ fn vertical_lengths(motif: Motif) -> (Size, Size) {
 fn place_side(edit cloth: Cloth, band: Band, edge: Edge) {
   proved require is_suited(band) and cloth.pieces.size == first_of(band, edge)
   claim keeps(old cloth, cloth) and holds_side(cloth, band, edge)
-  claim cloth.pieces.size == first_of(band, edge) + side_of(band, edge).run.count
+  claim cloth.pieces.size == first_of(band, edge) + side_of(band, edge).repeats.count
   claim every other: Edge {
     if holds_side(old cloth, band, other) { holds_side(cloth, band, other) }
   } by {
     band_is_kept(old cloth, cloth, band)
   }
 
-  (run, size) = if edge.is_level {
+  (repeats, size) = if edge.is_level {
     (band.fit.horizontal, band.fit.horizontal_size)
   } else {
     (band.fit.vertical, band.fit.vertical_size)
@@ -202,15 +208,15 @@ fn place_side(edit cloth: Cloth, band: Band, edge: Edge) {
   strip = edge.strip(band.outer, band.border.width)
   (from, to) = if edge.is_level { (strip.left, strip.right) } else { (strip.top, strip.bottom) }
 
-  // The few micrometers that the run leaves over are shared between its ends.
-  first_start = from + (to - from - run.count * run.pitch()) / 2
-  for i in 0..run.count {
+  // The few micrometers that the repeats leave over are shared between the side's ends.
+  first_start = from + (to - from - repeats.count * repeats.pitch()) / 2
+  for i in 0..repeats.count {
     invariant keeps(old cloth, cloth) and cloth.figures == figures
     invariant cloth.pieces.size == first_of(band, edge) + i
     invariant every slot in 0..i { holds_repeat(cloth, band, edge, slot) }
 
-    start = first_start + i * run.pitch()
-    end = start + run.pitch()
+    start = first_start + i * repeats.pitch()
+    end = start + repeats.pitch()
     prove start == slot_start(side_of(band, edge), i)
       and end == slot_start(side_of(band, edge), i + 1)
     slot = if edge.is_level {

@@ -5,7 +5,7 @@ import ./estimate { Tally, hours, tally_ground, tally_threads }
 import ./geometry { mm }
 import ./layout { Layout }
 import ./sheets { Grid }
-import ./spacing { Run }
+import ./spacing { Repeats }
 
 pub fn summary(design: Design, layout: Layout, grid: Grid) -> Text {
   var sections: List<Text> = [
@@ -26,8 +26,8 @@ fn border_table(layout: Layout) -> Text {
     fit = band.fit
     heading: List<Text> = ["{at + 1}", band.border.motif.name, "{fit.scale}%"]
     blank: List<Text> = ["", "", ""]
-    rows.push(heading + run_cells("top, bottom", fit.horizontal))
-    rows.push(blank + run_cells("left, right", fit.vertical))
+    rows.push(heading + repeat_cells("top, bottom", fit.horizontal))
+    rows.push(blank + repeat_cells("left, right", fit.vertical))
   }
 
   unicode.format_table(rows, [:left, :left, :right, :left, :right, :right, :right])
@@ -114,8 +114,8 @@ fn left_out_line(layout: Layout) -> Text {
   unicode.format_table([["Left out of the scatter: " + layout.left_out.join(", ")]], [])
 }
 
-fn run_cells(sides: Str, run: Run) -> List<Text> {
-  [sides, "{run.count}", to_tenths(F64(run.length)), to_tenths(F64(run.gap))]
+fn repeat_cells(sides: Str, repeats: Repeats) -> List<Text> {
+  [sides, "{repeats.count}", to_tenths(F64(repeats.length)), to_tenths(F64(repeats.gap))]
 }
 
 fn to_tenths(length: F64) -> Text { "{(length / F64(mm)).to_fixed(1)} mm" }
