@@ -6,12 +6,13 @@ import io
 import system
 import ./design { Mistake }
 import ./geometry { Extent }
+import ./grid { Grid, Overlap, Paper }
 import ./layout
 import ./misfit { Misfit }
 import ./preview
 import ./quilt_size
 import ./report
-import ./sheets { Grid, Overlap, Paper }
+import ./sheets
 
 // Fits an embroidery design to a quilt.
 data Options {

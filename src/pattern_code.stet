@@ -3,9 +3,9 @@
 import codec
 import sha256 { Sha256 }
 import ./design { Design }
+import ./grid { Grid }
 import ./layout { Layout }
 import ./motif { Stroke }
-import ./sheets { Grid }
 
 // Returns eight capital letters and digits, with no 0 or 1 to be mistaken for a letter.
 pub fn of(design: Design, layout: Layout, grid: Grid) -> Text {

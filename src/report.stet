@@ -3,8 +3,8 @@ import unicode
 import ./design { Design, Stitching }
 import ./estimate { Tally, hours, tally_ground, tally_threads }
 import ./geometry { mm }
+import ./grid { Grid }
 import ./layout { Layout }
-import ./sheets { Grid }
 import ./spacing { Repeats }
 
 pub fn summary(design: Design, layout: Layout, grid: Grid) -> Text {

@@ -2,13 +2,13 @@ import server/scenarios { CommandResult }
 import ./command { run_design, with_tool }
 import ./design { Design }
 import ./footprint { Footprint }
+import ./grid { Grid }
 import ./layout { Layout, lay_out }
 import ./motif { Figure }
 import ./report
 import ./samples {
   design_file, distance_between, features, laid_out, lotus, points_by_piece, with_dashes, with_tile,
 }
-import ./sheets { Grid }
 
 fn scatter_json(motifs: Str, seed: Int) -> Text {
   "\"scatter\": \{\"motifs\": {motifs}, \"spacing\": 10, \"seed\": {seed}}"

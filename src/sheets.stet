@@ -1,30 +1,16 @@
 // Draws the full-size tracing pages, after a map of how they join and a key to the threads.
 part key, letters
 
-import ./cloth { Piece }
 import ./design { Color, Design }
 import ./geometry { Extent, Point, Rect, mm, rounded }
+import ./grid { Grid, Paper }
 import ./layout { Layout }
 import ./lookalikes
 import ./motif { Figure, Stroke, spot_radius }
-import ./pages { Tiling, shows }
+import ./page_contents { boxes_by_page, pieces_by_page, runs_by_page }
+import ./pages { Tiling }
 import ./pattern_code
 import ./pdf { Document, Drawing, Rgb, Stamp }
-
-pub table Paper | width: Int | height: Int {
-  a4            | 210_000    | 297_000
-  a3            | 297_000    | 420_000
-  a2            | 420_000    | 594_000
-  a1            | 594_000    | 841_000
-  a0            | 841_000    | 1_189_000
-  letter        | 215_900    | 279_400
-  tabloid       | 279_400    | 431_800
-}
-
-// In millimeters. The most is about half of what the smallest paper shows.
-pub type Overlap = Int where 1 <= it <= 100
-
-pub data Grid { paper: Paper, rows: Tiling, columns: Tiling }
 
 const pen_width = 350
 const run_width = pen_width / 2
@@ -32,24 +18,6 @@ const guide_width = 150
 const text_size = 3 * mm
 const line_height = 6 * mm
 const gray = Rgb { red: 0.5, green: 0.5, blue: 0.5 }
-
-// The part of a page that shows the quilt. The rest is for labels, and the printer's margins.
-fn Paper.window(self) -> Rect {
-  Rect { left: 10 * mm, top: 16 * mm, right: @width - 10 * mm, bottom: @height - 16 * mm }
-}
-
-pub fn Grid.new(quilt: Extent, paper: Paper, overlap: Overlap) -> Grid {
-  // The pages divide this quilt, and share the overlap that was asked for.
-  claim result.rows.length == quilt.height and result.columns.length == quilt.width
-  claim result.rows.overlap == overlap * mm and result.columns.overlap == overlap * mm
-
-  window = paper.window().extent()
-  Grid {
-    paper,
-    rows: Tiling { length: quilt.height, window: window.height, overlap: overlap * mm },
-    columns: Tiling { length: quilt.width, window: window.width, overlap: overlap * mm },
-  }
-}
 
 // Dots are kept apart from lines, since they take a wider pen and go on top of everything else.
 data Layers { lines: Drawing, dots: Drawing }
@@ -186,72 +154,6 @@ fn shrunk_span(tiling: Tiling, page: Int, scale: F64) -> (Int, Int) {
   start = tiling.start(page)
   end = start + if page + 1 == tiling.count() { tiling.window } else { tiling.step() }
   (rounded(F64(start) * scale), rounded(F64(end) * scale))
-}
-
-// The page in this row and column shows some of the piece's box, or of the overhang around it.
-spec fn is_on_page(piece: Piece, overhang: Size, grid: Grid, row: Int, column: Int) -> Bool {
-  (across, down) = (piece.footprint.x, piece.footprint.y)
-  any x in across.low - overhang..=across.high + overhang { shows(grid.columns, column, x) }
-    and any y in down.low - overhang..=down.high + overhang { shows(grid.rows, row, y) }
-}
-
-// Returns the pieces for each page, by its row and then its column.
-fn pieces_by_page(layout: Layout, grid: Grid) -> List<List<List<Size>>> {
-  claim result.size == grid.rows.count()
-    and every row in result { row.size == grid.columns.count() }
-
-  // No motif is missing from a page that shows any of it.
-  claim every at, piece in layout.cloth.pieces {
-    every row in 0..result.size, column in 0..result[row].size {
-      overhang = layout.cloth.figures[piece.figure].overhang()
-      if is_on_page(piece, overhang, grid, row, column) { result[row][column].has(at) }
-    }
-  }
-
-  overhangs = layout.cloth.figures.map(figure => figure.overhang())
-  boxes = layout.cloth.pieces.map(piece => piece.footprint.box().inset(-overhangs[piece.figure]))
-  boxes_by_page(boxes, grid)
-}
-
-fn runs_by_page(layout: Layout, grid: Grid) -> List<List<List<Size>>> {
-  claim result.size == grid.rows.count()
-    and every row in result { row.size == grid.columns.count() }
-
-  // No run is missing from a page that shows any of it.
-  claim every at, run in layout.runs {
-    every row in 0..result.size, column in 0..result[row].size {
-      if is_box_on_page(Rect.around(run.points), grid, row, column) { result[row][column].has(at) }
-    }
-  }
-
-  boxes_by_page(layout.runs.map(run => Rect.around(run.points)), grid)
-}
-
-spec fn is_box_on_page(box: Rect, grid: Grid, row: Int, column: Int) -> Bool {
-  any x in box.left..=box.right { shows(grid.columns, column, x) }
-    and any y in box.top..=box.bottom { shows(grid.rows, row, y) }
-}
-
-fn boxes_by_page(boxes: [Rect], grid: Grid) -> List<List<List<Size>>> {
-  claim result.size == grid.rows.count()
-    and every row in result { row.size == grid.columns.count() }
-
-  claim every at, box in boxes {
-    every row in 0..result.size, column in 0..result[row].size {
-      if is_box_on_page(box, grid, row, column) { result[row][column].has(at) }
-    }
-  }
-
-  var pages = List.filled(grid.rows.count(), List.filled(grid.columns.count(), List<Size>()))
-  for at, box in boxes {
-    (first_row, last_row) = grid.rows.pages_showing(box.top, box.bottom)
-    (first_column, last_column) = grid.columns.pages_showing(box.left, box.right)
-    for row in first_row..last_row + 1 {
-      for column in first_column..last_column + 1 { pages[row][column].push(at) }
-    }
-  }
-
-  pages
 }
 
 fn tracing_page(
