@@ -9,8 +9,6 @@ const picture_side = 40 * mm  // the longer side of a motif's picture
 const cell_side = 47 * mm     // the square that's set aside for it
 const key_spot_width = 1200
 const words_indent = 25 * mm
-const black = Rgb { red: 0.0, green: 0.0, blue: 0.0 }
-const light_gray = Rgb { red: 0.75, green: 0.75, blue: 0.75 }
 
 const legend = "A thread takes what's black in its pictures (not full size)."
 const rails_legend = "Borders are numbered from the outside."

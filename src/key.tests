@@ -8,8 +8,8 @@ test "the key shows which square is white, and which is cream" with scenarios {
     expect run_design(pale_tile, "300x300mm", "--pages out.pdf").exit_code == 0
     file = read_output("out.pdf")
     (white, some(cream)) = file.cut_text("(2 cream #fffdf0)") else panic("it has a key")
-    black = "0.000 0.000 0.000 RG"
-    expect white.count(black) == 1 and cream.count(black) == 1
+    black_pen = "0.000 0.000 0.000 RG"
+    expect white.count(black_pen) == 1 and cream.count(black_pen) == 1
   })
 }
 
