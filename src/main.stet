@@ -4,10 +4,10 @@ import file_changes
 import file_details
 import io
 import system
-import ./design { Mistake }
+import ./design { Design, Mistake }
 import ./geometry { Extent }
 import ./grid { Grid, Overlap, Paper }
-import ./layout
+import ./layout { Layout }
 import ./misfit { Misfit }
 import ./preview
 import ./quilt_size
@@ -52,14 +52,10 @@ fn run(options: Options, size: Extent) {
   chosen = design.parse(io.read(options.design.path()))
   fitted = layout.lay_out(chosen, size)
   grid = Grid(size, options.paper, options.overlap)
-  refuse_clashes(options)
+  if options.pages is some(pages) { refuse_same_file(options.design.path(), pages.path()) }
+  if options.preview is some(picture) { refuse_same_file(options.design.path(), picture.path()) }
   match (options.pages, options.preview) {
-    (some(pages), some(picture)) => save_both(
-      pages.path(),
-      sheets.tracing_pdf(chosen, fitted, grid),
-      picture.path(),
-      preview.svg(chosen, fitted),
-    )
+    (some(pages), some(picture)) => save_both(pages.path(), picture.path(), chosen, fitted, grid)
     (some(pages), none) => io.save(pages.path(), sheets.tracing_pdf(chosen, fitted, grid))
     (none, some(picture)) => io.save(picture.path(), preview.svg(chosen, fitted))
     (none, none) => {}
@@ -68,45 +64,63 @@ fn run(options: Options, size: Extent) {
   io.write_stdout(report.summary(chosen, fitted, grid))
 }
 
-// The pages wait in a hidden file, and take their name only once the preview has been saved.
-fn save_both(pages: Path, pdf: Str, picture: Path, svg: Str) {
-  var has_begun = false
-  file_changes.save_by_writer(pages, hidden => {
-    has_begun = true
-    hidden.add(pdf)
-    hidden.sync()
-    if lead_to_one_place(pages, picture) { fail SameFile {} }
+// Saves both outputs or neither. Their names can lead to one file in three ways, and each is caught
+// by its own check.
+fn save_both(pages: Path, picture: Path, chosen: Design, fitted: Layout, grid: Grid) {
+  // 1. The file is already there, so it's known by any name.
+  refuse_same_file(pages, picture)
+
+  (pdf, svg) = (sheets.tracing_pdf(chosen, fitted, grid), preview.svg(chosen, fitted))
+  is_saved = try_save_after(pages, pdf, () => {
+    // 2. The file is new, so only the names can be compared. By now the pages have been written, so
+    // if they can't be, that's what is reported.
+    refuse_same_place(pages, picture)
     io.save(picture, svg)
 
-    // On a disk that ignores case, some names can't be told apart until the file exists.
-    refuse_to_replace(picture, pages)
-  }) catch io.Error(error) {
-    if has_begun or error.reason is not :invalid { fail error }
+    // 3. The names differ only in case, on a disk that ignores it. That can't be seen until the
+    // preview has made the file.
+    refuse_same_file(picture, pages)
+  })
 
-    // A device such as /dev/stdout can only be written directly.
+  // What goes to a device can't be held back. The device is already there, so check 1 was enough.
+  // If the pages' name is just a bad one, their save fails before the preview is touched.
+  if not is_saved {
     io.save(pages, pdf)
     io.save(picture, svg)
   }
 }
 
-// Unlike `io.is_same_file`, this knows two names for a file that doesn't exist yet.
-fn lead_to_one_place(one: Path, other: Path) -> Bool {
-  (first, second) = (file_details.resolve_link(one), file_details.resolve_link(other))
-  io.is_within(first, second) and io.is_within(second, first)
+// Keeps the contents in a hidden file, which takes its name only once `step` has succeeded. Returns
+// false, having done nothing, if no file can take that name, as with a device such as /dev/stdout.
+fn try_save_after(path: Path, contents: Str, step: fn() fails SameFile | io.Error) -> Bool {
+  var has_begun = false
+  file_changes.save_by_writer(path, hidden => {
+    has_begun = true
+    hidden.add(contents)
+    hidden.sync()
+    step()
+  }) catch io.Error(error) {
+    // A device is refused as :invalid before the closure is called. After that, :invalid is a real
+    // failure, which may be the step's.
+    if error.reason is :invalid and not has_begun { return false }
+    fail error
+  }
+
+  true
 }
 
+// An output would replace the design or the other output.
 type SameFile {}
 
-fn refuse_clashes(options: Options) {
-  if options.pages is some(pages) { refuse_to_replace(options.design.path(), pages.path()) }
-  if options.preview is some(picture) {
-    refuse_to_replace(options.design.path(), picture.path())
-    if options.pages is some(pages) { refuse_to_replace(pages.path(), picture.path()) }
-  }
+// This knows a file by any name or link, but only if it exists.
+fn refuse_same_file(one: Path, other: Path) {
+  if io.is_same_file(one, other) { fail SameFile {} }
 }
 
-fn refuse_to_replace(kept: Path, output: Path) {
-  if io.is_same_file(kept, output) { fail SameFile {} }
+// This needs no file, since it compares the full paths, with their links followed.
+fn refuse_same_place(one: Path, other: Path) {
+  (first, second) = (file_details.resolve_link(one), file_details.resolve_link(other))
+  if io.is_within(first, second) and io.is_within(second, first) { fail SameFile {} }
 }
 
 fn refuse(message: LogLine) -> u8 { cli.report(cli.invalid("kantha", message)) }
