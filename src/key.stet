@@ -4,6 +4,7 @@ part of sheets
 
 import ./design { Thread }
 import ./motif { Motif }
+import ./rails { rail_thread }
 
 const picture_side = 40 * mm  // the longer side of a motif's picture
 const cell_side = 47 * mm     // the square that's set aside for it
@@ -63,9 +64,9 @@ fn describe_thread(design: Design, layout: Layout, thread: Size) -> List<Text> {
   for at, border in design.borders {
     if border.rail != thread { continue }
 
-    // The line between two railed borders takes the outer one's thread.
-    is_shared = at > 0 and design.borders[at - 1].rail is some(outer) and outer != thread
-    if is_shared { inner.push("{at + 1}") } else { both.push("{at + 1}") }
+    // A border's inner rail is always its own, but its outer one may be its neighbor's.
+    has_both = rail_thread(design.borders, at) == thread
+    if has_both { both.push("{at + 1}") } else { inner.push("{at + 1}") }
   }
 
   if not both.is_empty() {

@@ -8,11 +8,12 @@ import ./cloth { Cloth }
 import ./corner_rules { corners_face_each_other }
 import ./design { Design }
 import ./field { FieldFit, feature_count, holds_features, place_features }
-import ./geometry { Extent, Point, Rect }
-import ./ground_rules { is_run, keeps_off, keeps_off_rails, stays_outside }
+import ./geometry { Extent, Rect }
+import ./ground_rules { is_run, keeps_off, keeps_off_rails }
 import ./misfit { Misfit }
 import ./motif { Stroke }
 import ./quilting { Rows, quilt_ground, runs_keep_off_rails }
+import ./rails { rails_along }
 import ./scatter {
   Scattered, are_among, are_spaced, is_filled, missing_names, names_the_missing, scatter_motifs,
 }
@@ -143,7 +144,7 @@ pub fn lay_out(design: Design, size: Extent) -> Layout {
   // The runs are in the field. None is inside a motif, or nearer than the gap to a motif or a rail.
   claim if succeeds { holds_ground(result, design) }
 
-  var cloth = Cloth(size), rails = List<Stroke>(), bands = List<Band>()
+  var cloth = Cloth(size), bands = List<Band>()
   var outer = cloth.bounds.inset(design.margin)
   if min(size.width, size.height) <= 2 * design.margin {
     fail Misfit { message: "the margin takes up the whole quilt" }
@@ -161,9 +162,6 @@ pub fn lay_out(design: Design, size: Extent) -> Layout {
     invariant every band in bands { holds_band(cloth, band) and is_left_clear(cloth, band) }
     invariant every band in bands { surrounds(band, outer) }
 
-    // This is why the ground needn't look at the rails.
-    invariant every line in rails { stays_outside(line, outer) }
-
     spec before = cloth
     band = place_border(edit cloth, border, outer, design.clearance) catch e {
       fail Misfit { message: "border {at + 1}: {e.message}" }
@@ -175,16 +173,10 @@ pub fn lay_out(design: Design, size: Extent) -> Layout {
 
     proof band_stays_within(cloth, band)
     bands.push(band)
-    inner = outer.inset(border.width)
-    if border.rail is some(thread) {
-      // Where two railed borders meet, the line between them is stitched only once.
-      if at == 0 or design.borders[at - 1].rail is none { rails.push(rail(outer, thread)) }
-      rails.push(rail(inner, thread))
-    }
-
-    outer = inner
+    outer = outer.inset(border.width)
   }
 
+  rails = rails_along(bands.map(band => band.outer) + [outer], design.borders)
   spec bordered = cloth
   open = outer.inset(design.clearance)
   field = place_features(edit cloth, design, open)
@@ -209,12 +201,4 @@ pub fn lay_out(design: Design, size: Extent) -> Layout {
   }
 
   Layout { cloth, rails, bands, field, scattered, left_out, rows, runs }
-}
-
-fn rail(edge: Rect, thread: Size) -> Stroke {
-  claim stays_outside(result, edge)
-
-  Rect { left, top, right, bottom } = edge
-  corners = [(left, top), (right, top), (right, bottom), (left, bottom), (left, top)]
-  Stroke { thread, points: corners.map(((x, y)) => Point { x, y }) }
 }
