@@ -42,7 +42,6 @@ These are the ones that neither SPEC.md nor README.md gives.
   then take up the slack, starting from the middle of their range, before the motif is stretched.
 - Each end of a side has half a gap, and a vine needn't join around a corner. A border's corner motif
   has its own scale, and a border with no `corner` has plain corner squares.
-- Where two railed borders meet, there's one line, in the outer border's thread.
 - If the center and corners would crowd each other, they shrink together, each to its own limit.
 - Scattered motifs are as near their drawn size as their limits allow. They're placed in equal numbers
   at first, and then whichever fits fills the gaps. A bare place is offered to the rarest first.

@@ -1,46 +1,104 @@
 # kantha
 
-Fits an embroiderer's motifs and borders to a quilt of any size. It chooses each border's repeats
-and spacing, places the center and corners, and scatters small motifs through the open ground. It
-can fill what's left with rows of running stitch. It writes full-size tracing pages, and prints the
-thread to buy and the stitches to pay for.
+A kantha is a quilt of layered cloth that's covered in running stitch. This program is for a workshop
+whose buyers ask for familiar designs in new sizes. You give it a design and a size, and it fits the
+one to the other. It writes full-size pages to trace onto the cloth, and prints the thread to buy and
+the stitches to pay for.
 
-    stet build    # writes tmp/main
-    tmp/main examples/lotus-pond.json --size 150x200cm --pages pages.pdf --preview quilt.svg
+A design is made of *motifs*, which are small drawings such as a fish or a lotus. Each *border* is a
+band around the quilt that repeats one motif, and it may have *rails*, which are plain stitched lines
+along its two edges. Inside the borders is the *field*. It may have a motif in the center, one in each
+corner, and a *scatter* of small ones between them. The cloth that's left may be filled with rows of
+running stitch, which are called the *ground*.
+
+## Making a pattern
+Run these commands in this folder. The first builds the program as tmp/main, and the second fits an
+example design to a quilt that's 150 cm wide and 200 cm long.
+
+```sh
+stet build
+tmp/main examples/lotus-pond.json --size 150x200cm --pages pages.pdf --preview quilt.svg
+```
+
+It writes the tracing pages to pages.pdf and a picture of the whole quilt to quilt.svg, and prints
+this summary.
+
+```text
+Lotus pond, 1500 x 2000 mm
+
+Border  Motif   Scale  Sides        Repeats   Length      Gap
+1       temple   100%  top, bottom       59  24.0 mm   0.0 mm
+                       left, right       80  23.9 mm   0.0 mm
+2       vine     120%  top, bottom       14  93.0 mm   0.0 mm
+                       left, right       19  94.8 mm   0.0 mm
+3       fish     120%  top, bottom       13  79.2 mm  14.2 mm
+                       left, right       18  79.2 mm  16.0 mm
+
+Field      Motif   Scale  Count
+center     lotus    221%      1
+corners    kalka    235%      4
+scattered  bird     100%     51
+scattered  tree     100%     51
+scattered  flower   100%     52
+scattered  star     100%    123
+
+Thread      Color       Line  Stitches  To buy
+1 madder    #b3261e  59.12 m    11,723   180 m
+2 indigo    #24357a  50.52 m    10,080   108 m
+3 turmeric  #d9970b  21.01 m     4,280    70 m
+4 leaf      #2f7a3d  25.20 m     5,023    61 m
+
+Work: 31,106 stitches, or 51.8 hours at 600 an hour
+Tracing pages: 72 of a4, 9 across and 8 down
+```
+
+- **The borders** are numbered from the outside in. The first has 59 temples along the top and the
+  bottom, and 80 along each side. "Scale" is a motif's size as a percentage of its drawing, "Length" is
+  how long each repeat is, and "Gap" is the space from one to the next.
+- **The field** has a lotus in the center and a kalka in each corner, with four small motifs scattered
+  around them. "Count" is how many copies there are of each.
+- **The threads** each have a row. Madder has 59.12 m of line to follow, which takes 11,723 stitches.
+  You need to buy 180 m, since thread also goes through the layers, into the tails at each line's
+  ends, and to waste.
+- **The work** is all of the stitches, and the hours that they take. The estimate covers just what's
+  traced, so it includes the background quilting only if the design has a
+  [ground](#quilting-the-ground). Its stitch length and speed are guesses until you
+  [set your own](#writing-a-design).
+- **The tracing pages** are 72 sheets of A4, which join up 9 across and 8 down.
+
+Print the PDF at actual size. Its first sheet is a map that shows how to cut and join the pages, and
+then comes a key to the threads. For a quote, leave out `--pages` and `--preview`, and the program
+just prints the summary.
 
 | Option | Meaning |
 |-|-|
 | `--size` | The finished quilt's width and height, in `mm`, `cm` or `in`, as in `60x80in` |
-| `--pages FILE` | Writes a PDF with a map, a key to the threads and the tracing pages. Print it at actual size |
+| `--pages FILE` | Writes a PDF with a map, a key to the threads and the tracing pages |
 | `--paper` | `a4` (the default), `a3`, `a2`, `a1`, `a0`, `letter` or `tabloid` |
 | `--overlap` | How many millimeters neighboring pages share, 15 by default |
 | `--preview FILE` | Writes a picture of the whole quilt as SVG |
 
-With only a size, it just prints the estimate, which is enough for a quote. It exits with 1 if the
-design can't fit that size or is too fine to trace, 2 for a mistake in the design or the options,
-and 3 if a file can't be read or written.
+## How far to trust it
+It's proved that every border holds a whole number of motifs, and that its opposite sides match. It's
+also proved that no motif overlaps another or is resized beyond the designer's limits, that an upright
+one is never turned, and that each line counts just once in the estimate.
 
-A command that fails makes or changes no file, even if the disk fills up while the outputs are written.
-There are four limits:
-- The preview takes its name just before the pages do. A crash or a failing disk in that instant
-  leaves the new preview with the old pages. A crash may also leave a hidden, unfinished file.
-- The summary is printed last. If it can't be, the command exits with 3, but both files are saved.
-- Pages that went to a device, such as /dev/stdout, can't be taken back.
-- On a disk that ignores case, two new outputs whose names differ only in case are refused with 2, but
-  the preview is left there.
+Reading a design, measuring its lines, drawing the pages and the preview, and printing the summary are
+only tested. The tests read the PDF with a reader of our own, and not a real viewer or printer.
+[The full list](#whats-proved-and-whats-tested) is near the end.
 
+## Reading the sheets
 The key says which thread each line takes, even in black and white. Under each thread's number, it
-lists the borders whose rails it stitches, and shows each motif that uses it, with its part in black.
-Borders are numbered from the outside. If a border's outer line is another thread's, the key lists just
-its inner one, as in "Inner rail of border 3". It also says "Ground quilting" under the ground's
-thread. [Look-alike motifs](#motifs-that-look-alike) have letters.
+shows each motif that uses that thread, with its part in black. It also lists the borders whose rails
+the thread stitches, and says "Ground quilting" if it's the ground's. Look-alike motifs have letters,
+and [their section](#motifs-that-look-alike) gives the limits of what the sheets can tell apart.
+
+Where two railed borders meet, there's just one line, in the outer border's thread. If the inner
+border's thread is a different one, the key lists only its other rail, as in "Inner rail of border 3".
 
 Every sheet has a code at its foot, such as `Pattern K7QD2MXA`. Only join sheets that have the same
 code. It changes with any line, dot, run or thread, and with the design's name, the size, the paper or
 the overlap. Printing the same pattern again gives the same code.
-
-The estimate covers what's traced. That includes the background quilting if the design has a
-[ground](#quilting-the-ground).
 
 ## Writing a design
 A design is a JSON file, and all of its lengths are in millimeters.
@@ -133,9 +191,9 @@ tracing pages. Letters aren't traced, and they change no code, estimate, map or 
   very same lines in the same threads.
 
 A letter says which motif a copy is, and not which way it's turned. So if a motif's shape is
-symmetrical but its threads aren't, only the ink's color tells its parts apart. Mark it `upright`, or
-give it a line that breaks the symmetry. Where motifs are under about 5 mm apart, a letter may be as
-near to a neighbor as to its own.
+symmetrical but its threads aren't, only the ink's color or the preview tells its parts apart. Mark it
+`upright`, or give it a line that breaks the symmetry. Where motifs are under about 5 mm apart, a letter
+may be as near to a neighbor as to its own.
 
 ## Quilting the ground
 To cover the cloth between the motifs in running stitch, add a `ground`, as
@@ -167,13 +225,26 @@ table for the ground. "Work:" covers the motifs and rails, "Ground:" has the run
 and "Total:" adds the two. The tracing pages and the preview show runs as thin lines, and the map
 leaves them out.
 
+## When a command fails
+The program says why it failed. It exits with 1 if the design can't fit that size or is too fine to
+trace, 2 for a mistake in the design or the options, and 3 if a file can't be read or written.
+
+A command that fails makes or changes no file, even if the disk fills up while the outputs are written.
+There are four limits:
+- The preview takes its name just before the pages do. A crash or a failing disk in that instant
+  leaves the new preview with the old pages. A crash may also leave a hidden, unfinished file.
+- The summary is printed last. If it can't be, the command exits with 3, but both files are saved.
+- Pages that went to a device, such as /dev/stdout, can't be taken back.
+- On a disk that ignores case, two new outputs whose names differ only in case are refused with 2, but
+  the preview is left there.
+
 ## What's proved, and what's tested
 The proofs are about the layout, which is each line's place on the quilt, in micrometers. They start
 from a design that has been read, and stop before anything is written out. They hold whenever the
 program makes a pattern. What they say of lines holds of dots too. But they give a line no width and
 a dot no size, so the printed spots of close dots can still run together.
 
-Proved:
+### What's proved
 - **Borders.** Each of the design's borders is on the quilt, just inside the one before. A whole
   number of evenly spaced repeats fills each side, to within a micrometer a repeat, with gaps that
   are within the limits. They face outward unless they're upright, have the largest scale that fits,
@@ -209,13 +280,15 @@ Proved:
   meters to buy follow the formula under `stitching`, rounded up. Measuring each line is only tested.
 - **The design file.** An output is never saved without first checking that it isn't the design.
 
-Checked when the program is built: the sines and cosines that turn a motif change no length.
+### What's checked
+When the program is built, it's checked that the sines and cosines that turn a motif change no length.
 
-Checked as each pattern is made: a border, center or corner motif really has the space that was set
-aside for it, and a scattered one has the place that a search found. If it didn't, the program would stop rather than write a bad pattern. A scatter's
-motifs are counted as they're placed, and it's refused if there's more than one to each 2 mm square.
+As each pattern is made, the program checks that a border, center or corner motif really has the space
+that was set aside for it, and that a scattered one has the place that a search found. If it didn't,
+the program would stop rather than write a bad pattern. A scatter's motifs are counted as they're
+placed, and it's refused if there's more than one to each 2 mm square.
 
-Only tested:
+### What's only tested
 - **The PDF.** test/pages.py reads it for every paper, and measures the sheets and their rulers. It
   joins them by their dashed lines and crosses, and compares each line with the preview's, point for
   point. It also trims off the overlaps and compares the ink with the estimate, and checks the map
@@ -233,20 +306,36 @@ Only tested:
   finds each rail under just its own thread, for every way of railing four borders.
 - **The letters.** test/letters.py makes up look-alikes, and follows each copy's letter to its threads.
   src/lookalikes.tests tries how alike is the same.
-- **That a motif isn't left out needlessly.** src/scatter.tests looks for a place for each missing one,
+- **No motif is left out needlessly.** src/scatter.tests looks for a place for each missing one,
   and cuts fields into boxes that all have to go back in. src/room.tests compares the search for one
   place with trying every micrometer, and measuring with a ruler.
-- **That old patterns stay the same.** A few are pinned by their codes, including both examples.
-- **The preview,** which src/preview.tests reads back and compares with the layout.
-- **The summary's text,** and its hours.
-- **Reading** designs, sizes and outlines, including what's a dot, and flattening curves.
-- **That a design which fits isn't refused.**
-- **That a failure makes or changes no file.** test/files.py tries every pair of some twenty good and
-  bad outputs, and src/main.tests fills up a simulated disk.
-- **The rails, and the rest of the field:** the sizes of its motifs, their places and angles unless
-  they're mirrored corners, that they aren't stretched, and that the scatter mixes its motifs.
+- **Old patterns stay the same.** A few are pinned by their codes, including both examples.
+- **The preview.** src/preview.tests reads it back, and compares it with the layout.
+- **The summary.** Tests compare its text and its hours with those of known designs. test/readme.py
+  runs the example at the top of this page.
+- **Reading.** Tests cover designs, sizes and outlines, including what's a dot and how curves are
+  flattened.
+- **A design that fits isn't refused.** src/rules.tests tries made-up borders that fit exactly.
+- **A failure makes or changes no file.** test/files.py tries every pair of some twenty good and bad
+  outputs, and src/main.tests fills up a simulated disk.
+- **The rails, and the rest of the field.** Tests cover where the rails are and which thread each takes.
+  They also cover the sizes of the field's motifs, their places and angles unless they're mirrored
+  corners, that they aren't stretched, and that the scatter mixes its motifs.
 
+## How long it takes
 With the example design, a bed quilt takes under 0.1 s, and one of 50 m a side takes about a minute.
 The finest scatter of single dots takes up to two minutes on a double bed's.
 A ground of rows 5 mm apart brings the example to about 0.2 s on that quilt, with both files. A wide
 gap is slower, since each motif then reaches more rows.
+
+## Working on the program
+`stet prove` proves the claims, and `stet test --scripts` runs the tests. NOTES.md has the rules that
+must always hold, and the smaller ones that this page leaves out.
+
+src/main.stet is the command, and does all of the reading and writing. It has design.stet read the
+design, and layout.stet fit it to the quilt. Then sheets.stet, preview.stet and report.stet make the
+three outputs.
+
+The .tests files in src/ are named for their subjects. They share the designs in samples.tests, and run
+the command through command.tests. The scripts in test/ run the built program, and share the readers in
+test/helpers/.
