@@ -152,12 +152,7 @@ fn Sowing.new(take cloth: Cloth, scatter: Scatter, area: Rect) -> Sowing {
   claim are_kinds_of(result.kinds, scatter.motifs)
 
   var kinds = List<Kind>()
-  for at, motif in scatter.motifs {
-    invariant are_kinds_of(kinds, scatter.motifs[..at])
-    invariant every kind in kinds { has_its_figures(kind, cloth.figures) }
-
-    kinds.push(add_kind(edit cloth, motif))
-  }
+  for motif in scatter.motifs { kinds.push(add_kind(edit cloth, motif)) }
 
   Sowing {
     start: cloth,
