@@ -85,6 +85,7 @@ pub fn scatter_motifs(edit cloth: Cloth, scatter: Scatter, area: Rect) -> List<S
     for seat in seats {
       invariant goes_on(unseated, sowing)
 
+      // allow(slow-guard): it looks through just one motif's angles.
       sowing.place(seat)
     }
 
