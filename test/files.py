@@ -16,7 +16,7 @@ GOOD = {
     "old": "old", "link to old": "old", "other": "other", "/dev/null": None,
 }
 DESIGNS = ["design.json", "link to design.json"]
-UNWRITABLE = ["missing/new", "folder/missing/new", "/dev/missing/new", "old/new", "folder", "pipe", "n" * 300]
+UNWRITABLE = ["missing/new", "folder/missing/new", "/dev/missing/new", "old/new", "folder", "pipe", "n" * 300, "unmade/"]
 
 
 def contents():
