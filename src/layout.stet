@@ -176,7 +176,6 @@ pub fn lay_out(design: Design, size: Extent) -> Layout {
     outer = outer.inset(border.width)
   }
 
-  rails = rails_along(bands.map(band => band.outer) + [outer], design.borders)
   spec bordered = cloth
   open = outer.inset(design.clearance)
   field = place_features(edit cloth, design, open)
@@ -190,6 +189,8 @@ pub fn lay_out(design: Design, size: Extent) -> Layout {
   // Filling the field disturbs no border.
   prove every band in bands { holds_band(cloth, band) } by { band_is_kept(bordered, cloth, band) }
   prove every band in bands { sides_match(cloth, band) } by { opposite_sides_match(cloth, band) }
+
+  rails = rails_along(bands.map(band => band.outer) + [outer], design.borders)
 
   // The ground comes last, and goes around what's there.
   var rows: Rows? = none, runs = List<Stroke>()
