@@ -201,5 +201,14 @@ pub fn lay_out(design: Design, size: Extent) -> Layout {
     }
   }
 
-  Layout { cloth, rails, bands, field, scattered, left_out, rows, runs }
+  layout = Layout { cloth, rails, bands, field, scattered, left_out, rows, runs }
+
+  // The area that the claims speak of is the one that was filled.
+  prove every inside: Rect, area: Rect {
+    if is_field(inside, layout, design) and is_inset(area, inside, design.clearance) {
+      area == open
+    }
+  }
+
+  layout
 }
